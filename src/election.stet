@@ -1,0 +1,86 @@
+// Who should lead, and why each of the others shouldn't. Nothing here reads a file or a clock.
+import ./policy { Policy, Position }
+
+pub type Name = Text where is_name(it), "has to be 1 to 255 letters, digits, dashes or underscores"
+
+// A name is also a folder's name, and a word in the log.
+fn is_name(text: Str) -> Bool {
+  1 <= text.size <= 255
+    and text.bytes.all(byte => byte is 'a'..='z' | 'A'..='Z' | '0'..='9' | '-' | '_')
+}
+
+// The operator's preference. A lower rank is better.
+pub type Rank = Int where 0 <= it, "can't be negative"
+
+pub type Health = up | stopping | unresponsive | down
+
+pub data Candidate {
+  name: Name,
+  rank: Rank,
+  health: Health,
+  position: Position?,  // none until its worker first reports
+}
+
+// Why a copy may not lead, whoever else is standing.
+pub type Objection = stopping | unresponsive | down | no_position | too_far_behind(Position)
+
+// Why a copy didn't win.
+pub type Reason = unfit(Objection) | less_caught_up | worse_rank | later_name
+
+pub data Election {
+  policy: Policy,
+  // The furthest position that any copy has reported, including copies that are gone.
+  mark: Position,
+  candidates: List<Candidate>,
+}
+
+pub spec fn Election.is_fit(self, candidate: Candidate) -> Bool {
+  candidate.health is :up
+    and candidate.position is some(position)
+    and @mark - position <= @policy.max_gap
+}
+
+pub fn Election.objection(self, candidate: Candidate) -> Objection? {
+  claim (result is none) == @is_fit(candidate)
+
+  match candidate.health {
+    :up => {}
+    :stopping => return :stopping
+    :unresponsive => return :unresponsive
+    :down => return :down
+  }
+
+  position = candidate.position else return :no_position
+  if @mark - position > @policy.max_gap { return :too_far_behind(@mark - position) }
+  none
+}
+
+// The fit candidate with the lowest of these wins. No position sorts after every position.
+fn precedence(candidate: Candidate) -> (Int, Int, Text) {
+  (-(candidate.position else -1), candidate.rank, candidate.name)
+}
+
+spec fn is_at_least_as_good(a: Candidate, b: Candidate) -> Bool {
+  a.position is some(ours)
+    and b.position is some(theirs)
+    and (ours > theirs or (ours == theirs and a.rank <= b.rank))
+}
+
+pub fn Election.winner(self) -> Candidate? {
+  // The group goes without a leader only if nobody is fit.
+  claim (result is none) == every candidate in @candidates { not @is_fit(candidate) }
+  claim if result is some(winner) { @candidates.has(winner) and @is_fit(winner) }
+  claim if result is some(winner) {
+    every other in @candidates {
+      if @is_fit(other) { is_at_least_as_good(winner, other) }
+    }
+  }
+
+  @candidates.filter(candidate => @objection(candidate) is none).min_by(precedence)
+}
+
+pub fn Election.reason_against(self, loser: Candidate, winner: Candidate) -> Reason {
+  if @objection(loser) is some(objection) { return :unfit(objection) }
+  if loser.position != winner.position { return :less_caught_up }
+  if loser.rank != winner.rank { :worse_rank } else { :later_name }
+}

@@ -1,0 +1,54 @@
+fn standby(name: Name, rank: Rank, position: Position?) -> Candidate {
+  Candidate { name, rank, health: :up, position }
+}
+
+// An election with a mark of 100 and an allowed gap of 10.
+fn among(candidates: List<Candidate>) -> Election {
+  Election { policy: Policy { max_gap: 10 }, mark: 100, candidates }
+}
+
+fn Election.winner_name(self) -> Text { @winner()?.name else "nobody" }
+
+test "the most caught-up standby wins, then the best rank, then the first name" {
+  election =
+    among([standby("a", 1, 98), standby("b", 3, 99), standby("d", 2, 99), standby("c", 2, 99)])
+  winner = election.winner() else panic("all four are fit")
+  expect winner.name == "c"
+  expect election.reason_against(election.candidates[0], winner) == :less_caught_up
+  expect election.reason_against(election.candidates[1], winner) == :worse_rank
+  expect election.reason_against(election.candidates[2], winner) == :later_name
+}
+
+test "a standby may be behind by the allowed gap, and no more" {
+  expect among([standby("a", 1, 90)]).winner_name() == "a"
+  expect among([standby("a", 1, 89)]).winner_name() == "nobody"
+  expect among([]).objection(standby("a", 1, 89)) == :too_far_behind(11)
+}
+
+test "the gap is exact at the largest position" {
+  election = Election { ..among([]), mark: Int.max_value() }
+  expect election.objection(standby("a", 1, 0)) == :too_far_behind(Int.max_value())
+  expect election.objection(standby("a", 1, Int.max_value())) is none
+}
+
+test "a copy that isn't up, or hasn't reported, doesn't win" {
+  absent = Candidate { ..standby("a", 1, 100), health: each(:stopping, :unresponsive, :down) }
+  expect among([absent, standby("b", 1, none), standby("c", 9, 90)]).winner_name() == "c"
+}
+
+test "nobody wins an empty election" { expect among([]).winner_name() == "nobody" }
+
+// Each copy works out the winner for itself, so they all have to get the same answer.
+test "the order of the candidates doesn't matter" (standings: List<(Bool, u8)>) {
+  var candidates = List<Candidate>()
+  for index, (is_preferred, lag) in standings {
+    candidates.push(standby("copy{index}", if is_preferred { 1 } else { 2 }, 91 - Int(lag % 3)))
+  }
+
+  expect among(candidates).winner() == among(candidates.reversed()).winner()
+}
+
+test "a name can't leave the group's folder or break a line of the log" {
+  expect Name.of(each("", "..", "a/b", "a b", "a\n")) is none
+  expect Name.of("db-2_East") is not none
+}
