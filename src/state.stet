@@ -1,0 +1,113 @@
+// What a group remembers, and every way that it can change. Nothing here reads a file or a clock.
+import ./election { Candidate, Election, Name, Rank }
+import ./policy { Policy, Position }
+
+// Terms count from 1. A group that has never had a leader is at 0.
+pub type Term = Int where 0 <= it
+
+// How a run of a copy's worker ended.
+pub type Ending =
+  | finished          // It exited with 0.
+  | stopped           // Its wrapper was told to stop.
+  | exited(Int)       // It exited with this other code.
+  | killed(Int)       // It was killed by this signal.
+  | promotion_failed  // The promotion command failed, or took too long.
+  | vanished          // The wrapper ended without saying why.
+
+pub data Departure { name: Name, ending: Ending }
+
+// The leader's seat. A vacant one remembers who left it, if anyone has ever led.
+pub type Seat = vacant(Departure?) | promoting(Name) | led(Name)
+
+pub data Member { rank: Rank, is_running: Bool }
+
+// The outcome of an election, for the log.
+pub data Succession { term: Term, predecessor: Departure?, winner: Candidate, election: Election }
+
+pub type State {
+  pub readonly policy: Policy,
+  pub readonly term: Term,
+  // The furthest position that any copy has reported. Gaps are measured from here.
+  pub readonly mark: Position,
+  pub readonly seat: Seat,
+  pub readonly members: Map<Name, Member>,
+}
+  claim every method { @term >= old @term }
+  claim every method { @mark >= old @mark }
+  // The seat never passes straight from one copy to another, and is only filled for a new term.
+  claim every method {
+    if @holder() is not none and @holder() != (old self).holder() {
+      (old self).holder() is none and @term > old @term
+    }
+  }
+
+pub fn State.new(policy: Policy) -> State {
+  State { policy, term: 0, mark: 0, seat: :vacant(none), members: Map() }
+}
+
+// Returns the copy that leads, or is being promoted.
+pub fn State.holder(self) -> Name? {
+  match @seat {
+    :vacant(_) => none
+    :promoting(name) | :led(name) => name
+  }
+}
+
+pub fn State.is_running(self, name: Name) -> Bool { @members.get(name)?.is_running == true }
+
+pub fn State.set_policy(edit self, policy: Policy) { @policy = policy }
+
+pub fn State.note_position(edit self, position: Position) {
+  claim @mark >= position
+
+  @mark = max(@mark, position)
+}
+
+// Records that a copy's worker is starting, as a standby.
+pub fn State.begin_run(edit self, name: Name, rank: Rank) {
+  @members[name] = Member { rank, is_running: true }
+}
+
+// Records that a copy's worker is gone, and frees the seat if the copy had it.
+pub fn State.end_run(edit self, name: Name, ending: Ending) {
+  claim @holder() == if (old self).holder() == name { none } else { (old self).holder() }
+
+  if @holder() == name { @seat = :vacant(Departure { name, ending }) }
+  if edit @members.get(name) is some(member) { member.is_running = false }
+}
+
+pub fn State.election(self, candidates: [Candidate]) -> Election {
+  Election { policy: @policy, mark: @mark, candidates: copy candidates }
+}
+
+// Gives a vacant seat to the named copy, if that's who wins. Only a copy's own wrapper can promote
+// it, so each one asks for itself.
+pub fn State.elect(edit self, name: Name, candidates: [Candidate]) -> Succession? {
+  claim (result is not none)
+    == ((old self).holder() is none and (old self).election(candidates).winner()?.name == name)
+  claim if result is none { identical(self, old self) }
+  claim if result is some(won) {
+    won.term == @term and @term == old @term + 1 and @holder() == name and won.winner.name == name
+  }
+
+  // The harm: a promotion loses more work than the operator allowed.
+  claim if result is some(won) {
+    candidates.has(won.winner)
+      and won.winner.position is some(position)
+      and old @mark - position <= @policy.max_gap
+  }
+
+  :vacant(predecessor) = copy @seat else return none
+  held = @election(candidates)
+  winner = try held.winner()
+  if winner.name != name { return none }
+
+  @term += 1
+  @seat = :promoting(name)
+  Succession { term: @term, predecessor, winner, election: held }
+}
+
+// Records that the promotion command has succeeded.
+pub fn State.confirm_promotion(edit self) {
+  if @seat is :promoting(name) { @seat = :led(name) }
+}

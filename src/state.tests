@@ -1,0 +1,42 @@
+fn standby(name: Name, position: Position) -> Candidate {
+  Candidate { name, rank: 1, health: :up, position }
+}
+
+// A group with an allowed gap of 10, in which a leads term 1 at position 100.
+fn led_by_a() -> State {
+  var state = State.new(Policy { max_gap: 10 })
+  state.begin_run("a", 1)
+  state.begin_run("b", 1)
+  state.note_position(100)
+  expect state.elect("a", [standby("a", 100), standby("b", 100)])?.term == 1
+  state.confirm_promotion()
+  state
+}
+
+test "nobody is elected while the seat is held" {
+  var state = led_by_a()
+  expect state.elect("b", [standby("b", 200)]) is none
+  state.end_run("b", :vanished)
+  expect state.seat == :led("a") and not state.is_running("b")
+}
+
+test "the winner takes a vacant seat for the next term" {
+  var state = led_by_a()
+  state.end_run("a", :exited(3))
+  candidates = [standby("b", 95), standby("c", 94)]
+  expect state.elect("c", candidates) is none
+
+  won = state.elect("b", candidates) else panic("b is the most caught up")
+  expect won.term == 2 and won.predecessor == Departure { name: "a", ending: :exited(3) }
+  expect state.seat == :promoting("b")
+}
+
+test "one failover after another doesn't add up to more than the allowed gap" {
+  var state = led_by_a()
+  state.end_run("a", :vanished)
+  expect state.elect("b", [standby("b", 92), standby("c", 84)]) is not none
+  state.confirm_promotion()
+  state.note_position(92)
+  state.end_run("b", :vanished)
+  expect state.elect("c", [standby("c", 84)]) is none
+}
