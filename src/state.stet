@@ -1,4 +1,5 @@
 // What a group remembers, and every way that it can change. Nothing here reads a file or a clock.
+import json { Json }
 import ./election { Candidate, Election, Name, Rank }
 import ./policy { Policy, Position }
 
@@ -40,6 +41,8 @@ pub type State {
       (old self).holder() is none and @term > old @term
     }
   }
+
+pub State is Json { is_saved = true }
 
 pub fn State.new(policy: Policy) -> State {
   State { policy, term: 0, mark: 0, seat: :vacant(none), members: Map() }
