@@ -2,24 +2,33 @@
 //
 //   state.json   the State, which is only changed under a lock on the folder itself
 //   leader.lock  locked by the leader
+//   copies/      a folder for each copy (see presence.stet)
 import io
 import json
+import ./election { Candidate, Name }
 import ./policy { Policy }
+import ./presence { CopyFolder, Sighting }
 import ./state { State }
 
 // The folder is only ever locked for a moment, so a longer wait means that its holder is frozen.
 const lock_wait = 10s
 
-pub type Problem = no_group | damaged_state(Text)
+// How long a new wrapper waits for the processes of a killed one of the same name to die.
+const presence_wait = 2s
+
+pub type Problem = no_group | damaged_state(Text) | name_in_use(Name)
 
 pub Problem is Shown {
   fn text(self) -> LogLine {
     match self {
       :no_group => "there's no group in that folder; make one with `standby init`"
       :damaged_state(why) => "state.json can't be read: {why}"
+      :name_in_use(name) => "a copy named {name} is already running"
     }
   }
 }
+
+pub data Survey { state: State, candidates: List<Candidate> }
 
 pub type Folder { path: Path }
 
@@ -27,6 +36,8 @@ pub fn Folder.new(path: Path) -> Folder { Folder { path } }
 
 fn Folder.state_file(self) -> Path { "{@path}/state.json" }
 fn Folder.leader_lock(self) -> Path { "{@path}/leader.lock" }
+
+pub fn Folder.copy_folder(self, name: Name) -> CopyFolder { CopyFolder("{@path}/copies/{name}") }
 
 // Makes a new group, or replaces the policy of the one that's here.
 pub fn Folder.init(self, policy: Policy) {
@@ -38,9 +49,64 @@ pub fn Folder.init(self, policy: Policy) {
   @save(state)
 }
 
-pub fn Folder.look(self) -> State {
+// Returns how things stand, and saves nothing.
+pub fn Folder.look(self) -> Survey {
   _lock = @lock()
-  @load()
+  @survey(@load())
+}
+
+// Takes a turn at the state: brings it up to date, lets `work` change it, and saves it durably.
+pub fn Folder.change<R: Owned, E>(self, work: fn(edit State, [Candidate]) -> R fails E) -> R {
+  _lock = @lock()
+  saved = @load()
+  var survey = @survey(saved)
+  answer = work(edit survey.state, survey.candidates)
+  if survey.state != saved { @save(survey.state) }
+  answer
+}
+
+// Takes the copy's presence lock, which lasts until the result is closed.
+pub fn Folder.join(self, name: Name) -> io.File {
+  _ = @look()  // Nothing is created in a folder that has no group.
+  own = @copy_folder(name)
+  file = own.create()
+  if presence.is_locked(own.lock_file(), presence_wait) { fail Problem.name_in_use(name) }
+
+  // The lock is taken after a survey has found it free. Otherwise this wrapper would hide that an
+  // earlier one had vanished, and be taken for it.
+  @change((edit state, _) => {
+    if state.is_running(name) { fail Problem.name_in_use(name) }
+    file.lock(presence_wait) catch io.Error { reason: :busy, .. } { fail Problem.name_in_use(name) }
+  })
+
+  file
+}
+
+// Looks at every copy, raises the mark, and notices the copies that have vanished.
+fn Folder.survey(self, take state: State) -> Survey {
+  var candidates = List<Candidate>()
+  for name, member in copy state.members {
+    var seen = Sighting { health: :down }
+    if member.is_running {
+      seen = @copy_folder(name).look() catch e {
+        // One standby's bad file mustn't stop an election, but the mark depends on the leader's.
+        if state.holder() == name { fail e }
+        Sighting { health: :unresponsive }
+      }
+
+      if seen.position is some(position) { state.note_position(position) }
+      if seen.health is :down { state.end_run(name, :vanished) }
+    }
+
+    candidates.push(Candidate {
+      name,
+      rank: member.rank,
+      health: seen.health,
+      position: seen.position,
+    })
+  }
+
+  Survey { state, candidates: candidates.sorted_by(candidate => candidate.name[..]) }
 }
 
 fn Folder.lock(self) -> io.Lock {

@@ -19,7 +19,10 @@ Action is cli.Cli
 fn perform(action: Action) {
   match action {
     :init(dir, options) => Folder(dir.path()).init(Policy { max_gap: options.max_gap })
-    :status(dir) => io.write_stdout(wording.status(Folder(dir.path()).look()))
+    :status(dir) => {
+      survey = Folder(dir.path()).look()
+      io.write_stdout(wording.status(survey.state, survey.candidates))
+    }
   }
 }
 

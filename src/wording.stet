@@ -1,4 +1,6 @@
 // The text of the status report.
+import unicode
+import ./election { Candidate, Objection }
 import ./state { Departure, Ending, State }
 
 pub fn ending(how: Ending) -> Text {
@@ -12,6 +14,16 @@ pub fn ending(how: Ending) -> Text {
   }
 }
 
+fn objection(why: Objection) -> Text {
+  match why {
+    :stopping => "stopping"
+    :unresponsive => "not responding"
+    :down => "not running"
+    :no_position => "no position reported"
+    :too_far_behind(gap) => "{gap} behind, which is over the allowed gap"
+  }
+}
+
 fn seat(state: State) -> Text {
   match state.seat {
     :led(name) => "{name} leads"
@@ -21,6 +33,28 @@ fn seat(state: State) -> Text {
   }
 }
 
-pub fn status(state: State) -> Text {
-  "term {state.term}: {seat(state)}\nmark {state.mark}, allowed gap {state.policy.max_gap}\n"
+fn standing(state: State, candidate: Candidate) -> Text {
+  if state.holder() == candidate.name {
+    return match candidate.health {
+      :stopping => "leader, stopping"
+      :unresponsive => "leader, not responding"
+      :up | :down => "leader"
+    }
+  }
+
+  if state.election([]).objection(candidate) is some(why) { objection(why) } else { "ready" }
+}
+
+pub fn status(state: State, candidates: [Candidate]) -> Text {
+  summary =
+    "term {state.term}: {seat(state)}\nmark {state.mark}, allowed gap {state.policy.max_gap}\n"
+  if candidates.is_empty() { return summary }
+
+  var rows: List<List<Text>> = [["COPY", "RANK", "POSITION", "STANDING"]]
+  for candidate in candidates {
+    position: Text = if candidate.position is some(number) { "{number}" } else { "-" }
+    rows.push([candidate.name, "{candidate.rank}", position, standing(state, candidate)])
+  }
+
+  "{summary}\n{unicode.format_table(rows, [:left, :right, :right])}"
 }

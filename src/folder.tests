@@ -1,0 +1,60 @@
+import system { FakeDisk }
+import unix { FakeProcess }
+import ./presence { Card }
+
+with Fs, Disk, FileInfo, FileControl = FakeDisk.new(), Process = FakeProcess.new()
+
+fn new_group() -> Folder {
+  group = Folder("g")
+  group.init(Policy { max_gap: 10 })
+  group
+}
+
+// Does what a wrapper does for a standby, and returns its presence lock.
+fn Folder.add_copy(self, name: Name, report: Str) -> io.File {
+  lock = @join(name)
+  @copy_folder(name).publish(Card { written: presence.uptime(), position: 7 })
+  @change((edit state, _) => state.begin_run(name, 1))
+  io.save("g/copies/{name}/position", report)
+  lock
+}
+
+test "a copy is up while it holds its presence lock, and its last report outlasts it" {
+  group = new_group()
+  lock = group.add_copy("a", "100")
+  expect group.look().candidates[0].health == :up
+
+  io.save("g/copies/a/position", "120")
+  lock.close()
+  survey = group.look()
+  expect survey.candidates[0].health == :down and not survey.state.is_running("a")
+  expect survey.state.mark == 120
+}
+
+test "the card stands in for a report that's blank or garbled" {
+  group = new_group()
+  _lock = group.add_copy("a", each("", "soon"))
+  expect group.look().candidates[0].position == 7
+}
+
+test "a name can only be in use once" {
+  group = new_group()
+  lock = group.add_copy("a", "100")
+  expect group.join("a") fails Problem.name_in_use("a")
+
+  lock.close()
+  _again = group.join("a")
+  expect not group.look().state.is_running("a")
+}
+
+test "an unreadable report rules a standby out, and stops the survey if it's the leader's" {
+  group = new_group()
+  _a = group.add_copy("a", "100")
+  _b = group.add_copy("b", "100")
+  _ = group.change((edit state, candidates) => state.elect("a", candidates))
+
+  Fs.denied = ["g/copies/b/position"]
+  expect group.look().candidates[1].health == :unresponsive
+  Fs.denied = ["g/copies/a/position"]
+  expect group.look() fails io.Error { reason: :denied, .. }
+}

@@ -1,0 +1,118 @@
+// What one copy shows the others, in the folder copies/NAME:
+//
+//   presence.lock  locked for as long as its wrapper, or anything that the wrapper started, lives
+//   position       written by its worker
+//   card.json      written by its wrapper, several times a second
+import io
+import json { Json }
+import time
+import unix
+import ./election { Health }
+import ./policy { Position }
+
+// A wrapper that holds its lock but publishes nothing for this long is taken to be frozen.
+const max_silence = 5s
+
+// Far more than any position needs.
+const max_report_bytes = 4096
+
+// The time since boot, which all processes agree on, and which doesn't jump when the date is set.
+pub fn uptime() -> Duration { Process.read_clock(:since_boot) / 1000 * 1us }
+
+pub data Card {
+  written: time.Milliseconds,  // an uptime
+  position: Position? = none,  // the worker's last good report
+  is_stopping: Bool = false,
+}
+
+Card is Json
+
+// What's in the position file. It's `blank` for a moment whenever a worker rewrites it in place.
+pub type Report = at(Position) | blank | garbled
+
+pub data Sighting { health: Health, position: Position? = none }
+
+pub type CopyFolder { path: Path }
+
+pub fn CopyFolder.new(path: Path) -> CopyFolder { CopyFolder { path } }
+
+pub fn CopyFolder.lock_file(self) -> Path { "{@path}/presence.lock" }
+fn CopyFolder.position_file(self) -> Path { "{@path}/position" }
+fn CopyFolder.card_file(self) -> Path { "{@path}/card.json" }
+
+// Returns the presence file, not yet locked.
+pub fn CopyFolder.create(self) -> io.File {
+  io.make_folders(@path)
+  io.open_to_write(@lock_file())
+}
+
+// Removes the last worker's report, which says nothing about the next one. Returns the file's
+// absolute path, since a worker may change its folder.
+pub fn CopyFolder.prepare_position_file(self) -> Text {
+  io.remove(@position_file())
+  "{io.real_path(@path)}/position"
+}
+
+// A card isn't synced, as it means nothing once its wrapper is gone.
+pub fn CopyFolder.publish(self, card: Card) {
+  io.save(@card_file(), json.encode(card), durable: false)
+}
+
+pub fn CopyFolder.report(self) -> Report {
+  bytes = io.read(@position_file(), max_report_bytes) catch e {
+    if e.reason is :missing | :changed { return :blank }
+    if e.reason is :too_large { return :garbled }
+    fail e
+  }
+
+  parse_report(bytes)
+}
+
+fn parse_report(bytes: [u8]) -> Report {
+  if bytes.trim().is_empty() { return :blank }
+  number = bytes.trim().to_int() else return :garbled
+  :at(Position.of(number) else return :garbled)
+}
+
+pub fn CopyFolder.look(self) -> Sighting {
+  // The lock is tried first, so that a copy that's found to be down has made its last report.
+  is_present = is_locked(@lock_file())
+  card = @card()
+  Sighting {
+    health: if is_present { health_of(card, uptime()) } else { :down },
+    position: if @report() is :at(position) { position } else { card?.position },
+  }
+}
+
+// Returns none if the card is missing, or was torn by a power cut.
+fn CopyFolder.card(self) -> Card? {
+  bytes = io.read(@card_file()) catch io.Error { reason: :missing, .. } { return none }
+  json.try_decode<Card>(try bytes.utf8())
+}
+
+fn health_of(published: Card?, now: Duration) -> Health {
+  card = published else return :unresponsive
+  if card.is_stopping { return :stopping }
+  if now - card.written > max_silence { :unresponsive } else { :up }
+}
+
+// Whether someone holds the file's lock for all of `wait`. The test takes a shared lock, so two
+// tests don't see each other.
+pub fn is_locked(path: Path, wait: Duration = 0s) -> Bool {
+  file = io.open(path) catch io.Error { reason: :missing, .. } { return false }
+  file.lock(wait, shared: true) catch io.Error { reason: :busy, .. } { return true }
+  false
+}
+
+test "a report is one number that isn't negative" {
+  expect parse_report(each("42", "42\n", " 42\r\n")) == :at(42)
+  expect parse_report("9223372036854775807") == :at(Int.max_value())
+  expect parse_report(each("", "\n")) == :blank
+  expect parse_report(each("-1", "4 2", "1.5", "soon", "9223372036854775808")) == :garbled
+}
+
+test "a wrapper is unresponsive after five seconds of silence" {
+  expect health_of(Card { written: 10s }, 15s) == :up
+  expect health_of(Card { written: 10s }, 15.1s) == :unresponsive
+  expect health_of(none, 15s) == :unresponsive
+}
