@@ -1,24 +1,48 @@
 // The command line. README.md says what each command does.
 import cli
 import io
+import sockets
+import ./election { Name, Rank }
 import ./folder { Folder }
 import ./policy { Policy, Position }
 import ./wording
+import ./wrapper
 
 // Keeps exactly one of several copies of a worker active. The copies share the folder DIR.
 type Action =
-  | init(dir: cli.File, Init)  // make a group, or replace its settings
-  | status(dir: cli.File)      // show who leads, and how each copy stands
+  | init(dir: cli.File, Init)                           // make a group, or replace its settings
+  | run(dir: cli.File, name: Name, worker: Words, Run)  // run one copy of the worker
+  | status(dir: cli.File)                               // show who leads, and how each copy stands
 
 data Init {
   max_gap: Position,  // how far behind a standby may be, and still be promoted automatically
 }
 
+data Run {
+  rank: Rank = 100,          // the operator's preference, in which lower is better
+  stop_timeout: Wait = 10s,  // how long the worker has between SIGTERM and SIGKILL
+}
+
+type Words = List<Text> where it.size > 0
+type Wait = Duration where it >= 0s, "can't be negative"
+
 Action is cli.Cli
+
+fn run_copy(group: Folder, name: Name, worker: Words, options: Run) {
+  settings = wrapper.Settings {
+    name,
+    rank: options.rank,
+    worker,
+    stop_timeout: options.stop_timeout,
+  }
+
+  sockets.receive_signals([:term, :int, :hup], signals => wrapper.run(group, settings, signals))
+}
 
 fn perform(action: Action) {
   match action {
     :init(dir, options) => Folder(dir.path()).init(Policy { max_gap: options.max_gap })
+    :run(dir, name, worker, options) => run_copy(Folder(dir.path()), name, worker, options)
     :status(dir) => {
       survey = Folder(dir.path()).look()
       io.write_stdout(wording.status(survey.state, survey.candidates))

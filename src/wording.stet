@@ -1,4 +1,4 @@
-// The text of the status report.
+// The text of the status report, and of what a wrapper says.
 import unicode
 import ./election { Candidate, Objection }
 import ./state { Departure, Ending, State }

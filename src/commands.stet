@@ -1,0 +1,47 @@
+// Starts the operator's commands.
+import exec
+import io
+import net
+import system
+
+// The first descriptor that a command gets a lock in. It's above those that shell scripts use.
+const first_lock_descriptor = 100
+
+pub data CannotStart { program: Text, why: Text }
+
+pub CannotStart is Shown {
+  fn text(self) -> LogLine { "can't run {@program}: {system.unquoted_line(@why)}" }
+}
+
+// A copy's two lock files. A flock belongs to the open file, and each command gets a copy of both.
+// So however the wrapper ends, they stay locked until the last of its processes is dead, even if
+// the lock was taken after those had started.
+pub data Locks { presence: read io.File, leader: read io.File }
+
+// Whatever the command starts is killed when it exits, or when the wrapper does.
+pub fn start(words: [Text], take variables: List<exec.EnvVar>, locks: Locks) -> exec.Child {
+  program = words.first() else panic("a command has a program")
+  presence = share(locks.presence)
+  leader = share(locks.leader)
+  options = exec.Start {
+    output: :inherit,
+    error: :inherit,
+    settings: variables,
+    group: :tree(0s),
+    extra_fds: [presence.id(), leader.id()],
+    first_extra_fd: first_lock_descriptor,
+  }
+
+  match exec.start(exec.any_program(program, words[1..]), options) {
+    :started(child) => child
+    :not_runnable => fail CannotStart { program, why: "it isn't a program" }
+    :failed(cause) => fail CannotStart { program, why: "{cause}" }
+  }
+}
+
+fn share(file: io.File) -> net.Conn {
+  match Exec.from_file(file.handle, 0) {
+    :ok(descriptor) => descriptor
+    :failed(cause) => fail file.error(cause)
+  }
+}
