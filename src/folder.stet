@@ -40,7 +40,9 @@ fn Folder.leader_lock(self) -> Path { "{@path}/leader.lock" }
 pub fn Folder.copy_folder(self, name: Name) -> CopyFolder { CopyFolder("{@path}/copies/{name}") }
 
 // Only `init` creates this file, since a second one could be locked by a second leader.
-pub fn Folder.open_leader_lock(self) -> io.File { io.open(@leader_lock()) }
+pub fn Folder.open_leader_lock(self) -> io.File { io.open_to_write(@leader_lock(), create: false) }
+
+pub fn Folder.is_leader_lock_held(self) -> Bool { presence.is_locked(@leader_lock()) }
 
 // Makes a new group, or replaces the policy of the one that's here.
 pub fn Folder.init(self, policy: Policy) {

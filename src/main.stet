@@ -16,10 +16,13 @@ type Action =
 
 data Init {
   max_gap: Position,  // how far behind a standby may be, and still be promoted automatically
+  settle: Wait = 2s,  // how long the standbys get to catch up before an election
 }
 
 data Run {
-  rank: Rank = 100,          // the operator's preference, in which lower is better
+  promote: Text,  // the shell command that makes the worker active, given the term as $1
+  rank: Rank = 100,  // the operator's preference, in which lower is better
+  promote_timeout: Wait = 30s,  // how long that command may take
   stop_timeout: Wait = 10s,  // how long the worker has between SIGTERM and SIGKILL
 }
 
@@ -27,12 +30,15 @@ type Words = List<Text> where it.size > 0
 type Wait = Duration where it >= 0s, "can't be negative"
 
 Action is cli.Cli
+Run is cli.Cli { promote as "--promote COMMAND" }
 
 fn run_copy(group: Folder, name: Name, worker: Words, options: Run) {
   settings = wrapper.Settings {
     name,
     rank: options.rank,
     worker,
+    promote: options.promote,
+    promote_timeout: options.promote_timeout,
     stop_timeout: options.stop_timeout,
   }
 
@@ -41,7 +47,8 @@ fn run_copy(group: Folder, name: Name, worker: Words, options: Run) {
 
 fn perform(action: Action) {
   match action {
-    :init(dir, options) => Folder(dir.path()).init(Policy { max_gap: options.max_gap })
+    :init(dir, options) =>
+      Folder(dir.path()).init(Policy { max_gap: options.max_gap, settle: options.settle })
     :run(dir, name, worker, options) => run_copy(Folder(dir.path()), name, worker, options)
     :status(dir) => {
       survey = Folder(dir.path()).look()

@@ -1,8 +1,8 @@
 // These tests run the real main on a simulated machine. The scripts in test/ use real processes.
 import exec { Script }
 import server/scenarios {
-  CommandResult, HostProcess, check_all_or_nothing, read_file, run_command, start_command, wait,
-  write_file,
+  CommandResult, HostProcess, check_all_or_nothing, main_host, power_loss, read_file, run_command,
+  start_command, wait, write_file,
 }
 
 with scenarios
@@ -13,6 +13,7 @@ fn with_group(settings: Str, scene: fn()) {
     expect run_command("init g {settings}") == CommandResult {}
     Exec.only_scripts = true
     Exec.register("worker", Script { steps: [:sleep(1000h)] })
+    Exec.register("sh", Script {})
     scene()
   })
 }
@@ -23,7 +24,7 @@ fn status() -> Text { run_command("status g").stdout }
 fn report(name: Str, position: Int) { write_file("g/copies/{name}/position", "{position}\n") }
 
 fn start_copy(name: Str, rank: Int, position: Int) -> HostProcess {
-  process = start_command("run g {name} --rank {rank} -- worker {name}")
+  process = start_command("run g {name} --rank {rank} --promote {name} -- worker {name}")
   wait(100ms)
   report(name, position)
   process
@@ -33,6 +34,21 @@ fn start_copy(name: Str, rank: Int, position: Int) -> HostProcess {
 fn standing(name: Str) -> Text {
   row = status().lines().first_where(line => line.starts_with("{name} ")) else return "unknown"
   row.words().list()[3..].join(" ")
+}
+
+fn headline() -> Text { status().lines()[0] }
+
+// Every promotion command that has been started, as in "a1 b2" for a's term 1 and b's term 2.
+fn promotions() -> Text {
+  Exec.calls.filter(words => words[0] == "sh").map(words => words[2] + words[4]).join(" ")
+}
+
+// Starts a, b and c, ranked in that order, and waits until a leads at position 100.
+fn start_three(b_position: Int, c_position: Int) -> [HostProcess; 3] {
+  copies = [start_copy("a", 1, 100), start_copy("b", 2, b_position), start_copy("c", 3, c_position)]
+  wait(3s)
+  expect headline() == "term 1: a leads"
+  copies
 }
 
 fn refusal(message: Str) -> CommandResult {
@@ -73,7 +89,7 @@ test "status shows each copy's rank and position" {
   with_group("--max-gap 10", () => {
     _ = start_copy("b", 2, 100)
     _ = start_copy("a", 1, 80)
-    _ = start_command("run g c -- worker")
+    _ = start_command("run g c --promote true -- worker")
     wait(100ms)
     expect status() == """
       term 0: nobody has led yet
@@ -113,10 +129,12 @@ test "a worker that crashes is started again, and one that finishes isn't" {
 test "a name that's in use, or a worker that's missing, is refused" {
   with_group("--max-gap 10", () => {
     _ = start_copy("a", 1, 100)
-    expect run_command("run g a -- worker") == refusal("a copy named a is already running")
-    expect run_command("run g b -- absent") == refusal("can't run absent: no such file or folder")
-    expect run_command("run g ../b -- worker").exit_code == 2
-    expect run_command("run g b").exit_code == 2
+    expect run_command("run g a --promote true -- worker")
+      == refusal("a copy named a is already running")
+    expect run_command("run g b --promote true -- absent")
+      == refusal("can't run absent: no such file or folder")
+    expect run_command("run g ../b --promote true -- worker").exit_code == 2
+    expect run_command("run g b --promote true").exit_code == 2
   })
 }
 
@@ -128,5 +146,87 @@ test "a garbled report is mentioned once, and the last good one stands" {
     wait(1s)
     expect a.stderr().count("the position file doesn't hold a position") == 1
     expect status().contains("mark 100,")
+  })
+}
+
+test "when the leader goes, the most caught-up standby is promoted with the next term" {
+  with_group("--max-gap 10", () => {
+    [a, _, _] = start_three(95, 97)
+    a.signal(each(:term, :kill))
+    wait(3s)
+    expect headline() == "term 2: c leads" and promotions() == "a1 c2"
+  })
+}
+
+test "a standby that catches up while the seat is open wins it" {
+  with_group("--max-gap 10", () => {
+    [a, _, _] = start_three(95, 97)
+    a.signal(:kill)
+    wait(1500ms)
+    report("b", 100)
+    wait(2s)
+    expect promotions() == "a1 b2"
+  })
+}
+
+test "nobody is promoted from too far behind the leader's last report" {
+  with_group("--max-gap 10", () => {
+    [a, _, _] = start_three(100, 100)
+    report("a", 111)  // Its wrapper dies without having seen this.
+    a.signal(:kill)
+    wait(20s)
+    expect headline() == "term 1: nobody leads since a vanished"
+
+    report("c", 101)
+    wait(1s)
+    expect promotions() == "a1 c2"
+  })
+}
+
+test "the term and the mark survive a power cut" {
+  with_group("--max-gap 10", () => {
+    _ = start_three(50, 50)
+    power_loss()
+    _ = start_copy("b", 2, 50)
+    wait(5s)
+    expect promotions() == "a1"
+
+    report("b", 90)
+    wait(1s)
+    expect promotions() == "a1 b2"
+  })
+}
+
+test "a promotion that fails or hangs passes the seat on" {
+  with_group("--max-gap 10", () => {
+    Exec.register("sh", each(Script { code: 1 }, Script { steps: [:sleep(1h)] }), ["a"])
+    a = start_copy("a", 1, 100)
+    _ = start_copy("b", 2, 100)
+    wait(36s)
+    expect headline() == "term 2: b leads" and promotions() == "a1 b2"
+    expect a.stderr().contains("failed its promotion")
+  })
+}
+
+test "the seat stays empty until a stubborn leader's worker has been killed" {
+  with_group("--max-gap 10", () => {
+    Exec.register("worker", Script { steps: [:sleep(1000h)], ignores_signals: true }, ["a"])
+    [a, _, _] = start_three(100, 100)
+    a.signal(:term)
+    wait(9s)
+    expect promotions() == "a1" and standing("a") == "leader, stopping"
+    wait(4s)
+    expect promotions() == "a1 b2"
+  })
+}
+
+test "a leader carries on through a full disk" {
+  with_group("--max-gap 10", () => {
+    _ = start_three(100, 100)
+    main_host().set_disk_fault(:full)
+    wait(10s)
+    main_host().set_disk_fault(:ok)
+    wait(5s)
+    expect headline() == "term 1: a leads" and Exec.signals.is_empty()
   })
 }

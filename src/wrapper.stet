@@ -1,4 +1,5 @@
-// One copy's wrapper. It keeps a worker running, and tells the other copies how that's doing.
+// One copy's wrapper. It keeps a worker running, tells the other copies how that's doing, and
+// promotes it if it wins an election.
 import exec
 import io
 import sockets
@@ -9,7 +10,7 @@ import ./election { Name, Rank }
 import ./folder { Folder }
 import ./policy { Position }
 import ./presence { Card }
-import ./state { Ending }
+import ./state { Ending, Succession, Term }
 import ./wording
 
 // How often a wrapper publishes its card and looks at the group.
@@ -18,7 +19,23 @@ const tick = 250ms
 // Keeps a worker that crashes at once from spinning.
 const restart_pause = 1s
 
-pub data Settings { name: Name, rank: Rank, worker: List<Text>, stop_timeout: Duration }
+// A winner only has to wait for other copies' tests of the leader's lock, which take a moment.
+const leader_lock_wait = 2s
+
+pub data Settings {
+  name: Name,
+  rank: Rank,
+  worker: List<Text>,
+  promote: Text,
+  promote_timeout: Duration,
+  stop_timeout: Duration,
+}
+
+// A role only moves forward. The way back to being a standby is a new run of the worker.
+type Role = standby | promoting(command: exec.Child, deadline: Duration) | leading
+
+// When this copy first saw the seat vacant after that term.
+data Vacancy { term: Term, since: Duration }
 
 // One run of the worker, from its start to its end.
 type Run {
@@ -27,9 +44,12 @@ type Run {
   presence_lock: read io.File,
   leader_lock: io.File,
   worker: exec.Child,
+  role: Role = :standby,
+  vacancy: Vacancy? = none,
   position: Position? = none,
-  // What went wrong at the last tick, so that a lasting problem is only reported once.
-  trouble: Text? = none,
+  // What went wrong in this tick and the one before, so that a lasting problem is reported once.
+  troubles: Set<Text> = Set(),
+  earlier_troubles: Set<Text> = Set(),
 }
 
 // Returns once the worker has finished, or a signal has asked the wrapper to stop.
@@ -78,7 +98,16 @@ fn Run.supervise(edit self, signals: sockets.SignalQueue) -> Ending {
     (exit, signal) = tasks.race(() => exec.wait_for_end(@worker), () => signals.next(tick))
     if signal is not none { return :stopped }
     if ending_of(exit) is some(ending) { return ending }
-    @keep_up()
+
+    // A full or failing disk is no reason to stop a healthy worker, so the next tick tries again.
+    @earlier_troubles = replace(edit @troubles, Set())
+    @relay_report() catch e { @warn("{e}") }
+    outcome = @play_role() catch e {
+      @warn("{e}")
+      continue
+    }
+
+    if outcome is some(ending) { return ending }
   }
 }
 
@@ -93,18 +122,18 @@ fn ending_of(exit: exec.StopResult) -> Ending? {
   }
 }
 
-// A full or failing disk is no reason to stop a healthy worker, so the next tick tries again.
-fn Run.keep_up(edit self) {
-  report = @group.copy_folder(@settings.name).report() catch e { return @warn("{e}") }
-  if report is :at(position) { @position = position }
-  @publish() catch e { return @warn("{e}") }
-  if report is :garbled { return @warn("the position file doesn't hold a position") }
-  @trouble = none
+fn Run.warn(edit self, trouble: Str) {
+  if @troubles.add(trouble) and not @earlier_troubles.has(trouble) { say(@settings.name, trouble) }
 }
 
-fn Run.warn(edit self, trouble: Str) {
-  if @trouble != trouble { say(@settings.name, trouble) }
-  @trouble = trouble
+fn Run.relay_report(edit self) {
+  match @group.copy_folder(@settings.name).report() {
+    :at(position) => @position = position
+    :blank => {}
+    :garbled => @warn("the position file doesn't hold a position")
+  }
+
+  @publish()
 }
 
 fn Run.publish(self, is_stopping: Bool = false) {
@@ -112,8 +141,90 @@ fn Run.publish(self, is_stopping: Bool = false) {
   @group.copy_folder(@settings.name).publish(card)
 }
 
+// This and the three below return an ending if the worker has to be stopped.
+fn Run.play_role(edit self) -> Ending? {
+  match @role {
+    :standby => @stand_by()
+    :promoting(..) => @watch_promotion()
+    :leading => @lead()
+  }
+}
+
+fn Run.stand_by(edit self) -> Ending? {
+  // While there's a leader, a standby takes no turns, so one that freezes holds nobody up.
+  if @group.is_leader_lock_held() {
+    @vacancy = none
+    return none
+  }
+
+  name = @settings.name
+  var vacancy = @vacancy
+  var has_seat = false
+  won = @group.change((edit state, candidates) => {
+    if state.holder() is some(holder) {
+      has_seat = holder == name
+      return none
+    }
+
+    now = presence.uptime()
+    since = if vacancy is some(seen) and seen.term == state.term { seen.since } else { now }
+    vacancy = Vacancy { term: state.term, since }
+    if now - since >= state.policy.settle { state.elect(name, candidates) } else { none }
+  })
+
+  @vacancy = vacancy
+
+  // An earlier win was saved, though the save reported a failure. The seat has to be given back.
+  if has_seat { return :promotion_failed }
+  @take_office(try won) catch e {
+    @warn("{e}")
+    return :promotion_failed
+  }
+
+  none
+}
+
+fn Run.take_office(edit self, won: Succession) {
+  @leader_lock.lock(leader_lock_wait)
+  say(@settings.name, "promoting for term {won.term}")
+  variables: List<exec.EnvVar> = [
+    exec.any_env("STANDBY_NAME", @settings.name),
+    exec.any_env("STANDBY_TERM", "{won.term}"),
+    exec.any_env("STANDBY_WORKER_PID", "{Exec.pid(@worker)}"),
+  ]
+  locks = Locks { presence: @presence_lock, leader: @leader_lock }
+  command = commands.start(["sh", "-c", @settings.promote, "sh", "{won.term}"], variables, locks)
+  @role = :promoting(command, presence.uptime() + @settings.promote_timeout)
+}
+
+fn Run.watch_promotion(edit self) -> Ending? {
+  :promoting(command, deadline) = @role else panic("only called during a promotion")
+  if not Exec.has_ended(command) {
+    if presence.uptime() < deadline { return none }
+    say(@settings.name, "the promotion command took too long")
+    return :promotion_failed
+  }
+
+  ending = ending_of(exec.wait_for_end(command)) else panic("the command has ended")
+  if ending is not :finished {
+    say(@settings.name, "the promotion command {wording.ending(ending)}")
+    return :promotion_failed
+  }
+
+  @role = :leading
+  say(@settings.name, "leads")
+  @lead()
+}
+
+// The leader's turn at each tick is also what saves the mark as it rises.
+fn Run.lead(self) -> Ending? {
+  @group.change((edit state, _) => state.confirm_promotion())
+  none
+}
+
 fn Run.stop(edit self) {
   // This keeps the others from waiting on a copy that's about to go.
   @publish(is_stopping: true) catch e { @warn("{e}") }
+  if @role is :promoting(command, _) { _ = exec.stop(command, :kill, 0s) }
   _ = exec.stop(@worker, :term, @settings.stop_timeout)
 }
