@@ -2,6 +2,7 @@
 //
 //   state.json   the State, which is only changed under a lock on the folder itself
 //   leader.lock  locked by the leader
+//   log          each succession, and why the other copies were passed over
 //   copies/      a folder for each copy (see presence.stet)
 import io
 import json
@@ -16,13 +17,14 @@ const lock_wait = 10s
 // How long a new wrapper waits for the processes of a killed one of the same name to die.
 const presence_wait = 2s
 
-pub type Problem = no_group | damaged_state(Text) | name_in_use(Name)
+pub type Problem = no_group | damaged_state(Text) | lost_state | name_in_use(Name)
 
 pub Problem is Shown {
   fn text(self) -> LogLine {
     match self {
       :no_group => "there's no group in that folder; make one with `standby init`"
       :damaged_state(why) => "state.json can't be read: {why}"
+      :lost_state => "that folder has a log but no state.json, and its terms would start again"
       :name_in_use(name) => "a copy named {name} is already running"
     }
   }
@@ -36,6 +38,7 @@ pub fn Folder.new(path: Path) -> Folder { Folder { path } }
 
 fn Folder.state_file(self) -> Path { "{@path}/state.json" }
 fn Folder.leader_lock(self) -> Path { "{@path}/leader.lock" }
+fn Folder.log_file(self) -> Path { "{@path}/log" }
 
 pub fn Folder.copy_folder(self, name: Name) -> CopyFolder { CopyFolder("{@path}/copies/{name}") }
 
@@ -48,7 +51,11 @@ pub fn Folder.is_leader_lock_held(self) -> Bool { presence.is_locked(@leader_loc
 pub fn Folder.init(self, policy: Policy) {
   io.make_folders(@path)
   _lock = @lock()
-  var state = @load() catch Problem.no_group { State.new(policy) }
+  var state = @load() catch Problem.no_group {
+    if io.exists(@log_file()) { fail Problem.lost_state }
+    State.new(policy)
+  }
+
   state.set_policy(policy)
   io.open_to_write(@leader_lock()).close()
   @save(state)
@@ -69,6 +76,8 @@ pub fn Folder.change<R: Owned, E>(self, work: fn(edit State, [Candidate]) -> R f
   if survey.state != saved { @save(survey.state) }
   answer
 }
+
+pub fn Folder.add_to_log(self, lines: Str) { io.append_lines(@log_file(), lines, wait: lock_wait) }
 
 // Takes the copy's presence lock, which lasts until the result is closed.
 pub fn Folder.join(self, name: Name) -> io.File {

@@ -43,6 +43,12 @@ fn promotions() -> Text {
   Exec.calls.filter(words => words[0] == "sh").map(words => words[2] + words[4]).join(" ")
 }
 
+// Returns the log's lines for one term, without their times and the term.
+fn log_of(term: Int) -> List<Text> {
+  log = read_file("g/log") else return []
+  log.lines().filter_map(line => copy line.cut_text(" term {term}: ").1)
+}
+
 // Starts a, b and c, ranked in that order, and waits until a leads at position 100.
 fn start_three(b_position: Int, c_position: Int) -> [HostProcess; 3] {
   copies = [start_copy("a", 1, 100), start_copy("b", 2, b_position), start_copy("c", 3, c_position)]
@@ -228,5 +234,44 @@ test "a leader carries on through a full disk" {
     main_host().set_disk_fault(:ok)
     wait(5s)
     expect headline() == "term 1: a leads" and Exec.signals.is_empty()
+  })
+}
+
+test "the log says who was chosen, and why each of the others wasn't" {
+  with_group("--max-gap 10", () => {
+    [a, _, _] = start_three(95, 97)
+    _ = start_copy("d", 3, 97)
+    _ = start_copy("e", 4, 97)
+    _ = start_copy("f", 1, 60)
+    _ = start_command("run g g --promote true -- worker")
+    a.signal(:kill)
+    wait(3s)
+    expect log_of(1)[0] == "chose a (rank 1, position 100) as the first leader; the mark is 100"
+    expect log_of(2) == [
+      "chose c (rank 3, position 97) after a vanished; the mark is 100",
+      "passed over a (rank 1): not running",
+      "passed over b (rank 2, position 95): less caught up",
+      "passed over d (rank 3, position 97): tied, and later by name",
+      "passed over e (rank 4, position 97): as caught up, but has a worse rank",
+      "passed over f (rank 1, position 60): 40 behind, which is over the allowed gap",
+      "passed over g (rank 100): no position reported",
+    ]
+  })
+}
+
+test "nobody is promoted unless the log can say so" {
+  with_group("--max-gap 10", () => {
+    write_file("g/log/in-the-way", "")
+    _ = start_copy("a", 1, 100)
+    wait(5s)
+    expect promotions() == "" and headline() == "term 1: nobody leads since a failed its promotion"
+  })
+}
+
+test "init doesn't start the terms again beside an old log" {
+  with_group("--max-gap 10", () => {
+    write_file("h/log", "")
+    expect run_command("init h --max-gap 1")
+      == refusal("that folder has a log but no state.json, and its terms would start again")
   })
 }

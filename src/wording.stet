@@ -1,7 +1,8 @@
-// The text of the status report, and of what a wrapper says.
+// The text of the log, of the status report, and of what a wrapper says.
+import time
 import unicode
-import ./election { Candidate, Objection }
-import ./state { Departure, Ending, State }
+import ./election { Candidate, Objection, Reason }
+import ./state { Ending, State, Succession }
 
 pub fn ending(how: Ending) -> Text {
   match how {
@@ -22,6 +23,39 @@ fn objection(why: Objection) -> Text {
     :no_position => "no position reported"
     :too_far_behind(gap) => "{gap} behind, which is over the allowed gap"
   }
+}
+
+fn reason(why: Reason) -> Text {
+  match why {
+    :unfit(cause) => objection(cause)
+    :less_caught_up => "less caught up"
+    :worse_rank => "as caught up, but has a worse rank"
+    :later_name => "tied, and later by name"
+  }
+}
+
+fn particulars(candidate: Candidate) -> Text {
+  position = candidate.position else return "rank {candidate.rank}"
+  "rank {candidate.rank}, position {position}"
+}
+
+// Returns a line for the winner, and one for each other copy.
+pub fn succession(won: Succession, now: Moment) -> Text {
+  prefix = "{time.format_ms(now)} term {won.term}:"
+  vacancy: Text = match won.predecessor {
+    some(last) => "after {last.name} {ending(last.ending)}"
+    none => "as the first leader"
+  }
+
+  var lines = "{prefix} chose {won.winner.name} ({particulars(won.winner)}) {vacancy}"
+  lines.add("; the mark is {won.election.mark}\n")
+  for other in won.election.candidates {
+    if other.name == won.winner.name { continue }
+    why = reason(won.election.reason_against(other, won.winner))
+    lines.add("{prefix} passed over {other.name} ({particulars(other)}): {why}\n")
+  }
+
+  lines
 }
 
 fn seat(state: State) -> Text {

@@ -186,6 +186,7 @@ fn Run.stand_by(edit self) -> Ending? {
 
 fn Run.take_office(edit self, won: Succession) {
   @leader_lock.lock(leader_lock_wait)
+  @group.add_to_log(wording.succession(won, Clock.now()))
   say(@settings.name, "promoting for term {won.term}")
   variables: List<exec.EnvVar> = [
     exec.any_env("STANDBY_NAME", @settings.name),
