@@ -18,11 +18,19 @@ pub data Candidate {
   name: Name,
   rank: Rank,
   health: Health,
-  position: Position?,  // none until its worker first reports
+  position: Position?,    // none until its worker first reports
+  up_for: Duration = 0s,  // since its worker last started
+  crashes: Size = 0,
 }
 
 // Why a copy may not lead, whoever else is standing.
-pub type Objection = stopping | unresponsive | down | no_position | too_far_behind(Position)
+pub type Objection =
+  | stopping
+  | unresponsive
+  | down
+  | no_position
+  | too_far_behind(Position)
+  | backing_off(crashes: Size, remaining: Duration)
 
 // Why a copy didn't win.
 pub type Reason = unfit(Objection) | less_caught_up | worse_rank | later_name
@@ -38,6 +46,7 @@ pub spec fn Election.is_fit(self, candidate: Candidate) -> Bool {
   candidate.health is :up
     and candidate.position is some(position)
     and @mark - position <= @policy.max_gap
+    and candidate.up_for >= @policy.backoff_after(candidate.crashes)
 }
 
 pub fn Election.objection(self, candidate: Candidate) -> Objection? {
@@ -52,6 +61,11 @@ pub fn Election.objection(self, candidate: Candidate) -> Objection? {
 
   position = candidate.position else return :no_position
   if @mark - position > @policy.max_gap { return :too_far_behind(@mark - position) }
+  backoff = @policy.backoff_after(candidate.crashes)
+  if candidate.up_for < backoff {
+    return :backing_off(candidate.crashes, backoff - candidate.up_for)
+  }
+
   none
 }
 

@@ -52,3 +52,11 @@ test "a name can't leave the group's folder or break a line of the log" {
   expect Name.of(each("", "..", "a/b", "a b", "a\n")) is none
   expect Name.of("db-2_East") is not none
 }
+
+test "a copy that has crashed is passed over until it has stayed up through its backoff" {
+  shaky = Candidate { ..standby("a", 1, 100), crashes: 2, up_for: 9s }
+  expect among([]).objection(shaky) == :backing_off(2, 1s)
+  expect among([shaky, standby("b", 2, 95)]).winner_name() == "b"
+  expect among([shaky]).winner_name() == "nobody"
+  expect among([Candidate { ..shaky, up_for: 10s }, standby("b", 2, 95)]).winner_name() == "a"
+}

@@ -109,6 +109,7 @@ fn Folder.survey(self, take state: State) -> Survey {
       }
 
       if seen.position is some(position) { state.note_position(position) }
+      if seen.health is :up { state.note_uptime(name, seen.up_for) }
       if seen.health is :down { state.end_run(name, :vanished) }
     }
 
@@ -117,6 +118,8 @@ fn Folder.survey(self, take state: State) -> Survey {
       rank: member.rank,
       health: seen.health,
       position: seen.position,
+      up_for: seen.up_for,
+      crashes: state.crashes_of(name),
     })
   }
 

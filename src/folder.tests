@@ -13,7 +13,7 @@ fn new_group() -> Folder {
 // Does what a wrapper does for a standby, and returns its presence lock.
 fn Folder.add_copy(self, name: Name, report: Str) -> io.File {
   lock = @join(name)
-  @copy_folder(name).publish(Card { written: presence.uptime(), position: 7 })
+  @copy_folder(name).publish(Card { started: 0s, written: presence.uptime(), position: 7 })
   @change((edit state, _) => state.begin_run(name, 1))
   io.save("g/copies/{name}/position", report)
   lock

@@ -17,6 +17,9 @@ type Action =
 data Init {
   max_gap: Position,  // how far behind a standby may be, and still be promoted automatically
   settle: Wait = 2s,  // how long the standbys get to catch up before an election
+  // how long a copy has to stay up after a crash before it may lead, doubled by each crash
+  backoff: Wait = 5s,
+  max_backoff: Wait = 5m,  // where that doubling stops
 }
 
 data Run {
@@ -31,6 +34,10 @@ type Wait = Duration where it >= 0s, "can't be negative"
 
 Action is cli.Cli
 Run is cli.Cli { promote as "--promote COMMAND" }
+
+fn Init.policy(self) -> Policy {
+  Policy { max_gap: @max_gap, settle: @settle, backoff: @backoff, max_backoff: @max_backoff }
+}
 
 fn run_copy(group: Folder, name: Name, worker: Words, options: Run) {
   settings = wrapper.Settings {
@@ -47,8 +54,7 @@ fn run_copy(group: Folder, name: Name, worker: Words, options: Run) {
 
 fn perform(action: Action) {
   match action {
-    :init(dir, options) =>
-      Folder(dir.path()).init(Policy { max_gap: options.max_gap, settle: options.settle })
+    :init(dir, options) => Folder(dir.path()).init(options.policy())
     :run(dir, name, worker, options) => run_copy(Folder(dir.path()), name, worker, options)
     :status(dir) => {
       survey = Folder(dir.path()).look()

@@ -1,5 +1,6 @@
 // These tests run the real main on a simulated machine. The scripts in test/ use real processes.
 import exec { Script }
+import sim
 import server/scenarios {
   CommandResult, HostProcess, check_all_or_nothing, main_host, power_loss, read_file, run_command,
   start_command, wait, write_file,
@@ -33,7 +34,7 @@ fn start_copy(name: Str, rank: Int, position: Int) -> HostProcess {
 // Returns the last column of the copy's row in the status report.
 fn standing(name: Str) -> Text {
   row = status().lines().first_where(line => line.starts_with("{name} ")) else return "unknown"
-  row.words().list()[3..].join(" ")
+  row.words().list()[4..].join(" ")
 }
 
 fn headline() -> Text { status().lines()[0] }
@@ -101,10 +102,10 @@ test "status shows each copy's rank and position" {
       term 0: nobody has led yet
       mark 100, allowed gap 10
 
-      COPY  RANK  POSITION  STANDING
-      a        1        80  20 behind, which is over the allowed gap
-      b        2       100  ready
-      c      100         -  no position reported
+      COPY  RANK  POSITION  CRASHES  STANDING
+      a        1        80        0  20 behind, which is over the allowed gap
+      b        2       100        0  ready
+      c      100         -        0  no position reported
 
       """
   })
@@ -194,7 +195,7 @@ test "the term and the mark survive a power cut" {
     _ = start_three(50, 50)
     power_loss()
     _ = start_copy("b", 2, 50)
-    wait(5s)
+    wait(10s)
     expect promotions() == "a1"
 
     report("b", 90)
@@ -273,5 +274,37 @@ test "init doesn't start the terms again beside an old log" {
     write_file("h/log", "")
     expect run_command("init h --max-gap 1")
       == refusal("that folder has a log but no state.json, and its terms would start again")
+  })
+}
+
+test "a copy whose promotions keep failing waits longer each time" {
+  with_group("--max-gap 0 --settle 0s --backoff 4s", () => {
+    Exec.register("sh", Script { code: 1 })
+    _ = start_copy("a", 1, 100)
+    var seconds = List<Int>()
+    for second in 0..40 {
+      report("a", 100)
+      wait(1s)
+      if promotions().words().count() > seconds.size { seconds.push(second) }
+    }
+
+    // Each attempt also takes a pause of a second and a few ticks.
+    expect seconds == [0, 5, 15, 32]
+    expect standing("a").ends_with("after 4 crashes")
+  })
+}
+
+test "killing a wrapper counts as a crash, which is forgotten in time" {
+  sim.set_max_delay(0ms)  // The log gives the time that's left, to the second.
+  with_group("--max-gap 10 --backoff 8s --max-backoff 10s", () => {
+    [a, _, _] = start_three(95, 95)
+    a.signal(:kill)
+    _ = start_copy("a", 9, 100)
+    wait(3s)
+    expect log_of(2)[1]
+      == "passed over a (rank 9, position 100): backing off for 6s more, after 1 crash"
+    expect status().contains("a        9       100        1  backing off")
+    wait(1m)
+    expect status().contains("a        9       100        0  ready")
   })
 }

@@ -11,4 +11,37 @@ pub data Policy {
   max_gap: Position,
   // How long a vacant seat stays open, so that the standbys can finish replaying.
   settle: Span = 2s,
+  // How long a copy has to stay up after one crash before it may lead. Each crash doubles that.
+  backoff: Span = 5s,
+  max_backoff: Span = 5m,
+}
+
+// How long a copy with this many crashes has to stay up before it may lead.
+pub fn Policy.backoff_after(self, crashes: Size) -> Duration {
+  claim if crashes == 0 {
+    result == 0s
+  } else {
+    min(@backoff, @max_backoff) <= result <= @max_backoff
+  }
+
+  if crashes == 0 { return 0s }
+
+  // Sixty doublings take even a microsecond to the longest Duration, where a product stops.
+  min(@backoff * (1 << min(crashes - 1, 60)), @max_backoff)
+}
+
+// How long a copy has to stay up for its crashes to be forgotten. It's well over any backoff, so a
+// copy that only crashes when it leads isn't forgiven while it waits.
+pub fn Policy.forgiveness(self) -> Duration { @max_backoff * 2 }
+
+test "the backoff doubles with each crash, up to its maximum" {
+  policy = Policy { max_gap: 0 }
+  expect [0, 1, 2, 3, 6, 7, 1_000_000].map(crashes => policy.backoff_after(crashes))
+    == [0s, 5s, 10s, 20s, 160s, 5m, 5m]
+}
+
+test "any backoff doubles, up to its maximum" (policy: Policy, earlier: u8) {
+  crashes = Int(earlier) + 1
+  expect policy.backoff_after(crashes + 1)
+    == min(policy.backoff_after(crashes) * 2, policy.max_backoff)
 }

@@ -20,7 +20,8 @@ const max_report_bytes = 4096
 pub fn uptime() -> Duration { Process.read_clock(:since_boot) / 1000 * 1us }
 
 pub data Card {
-  written: time.Milliseconds,  // an uptime
+  started: time.Milliseconds,  // the uptime at which the worker started
+  written: time.Milliseconds,  // the uptime at which this was written
   position: Position? = none,  // the worker's last good report
   is_stopping: Bool = false,
 }
@@ -30,7 +31,7 @@ Card is Json
 // What's in the position file. It's `blank` for a moment whenever a worker rewrites it in place.
 pub type Report = at(Position) | blank | garbled
 
-pub data Sighting { health: Health, position: Position? = none }
+pub data Sighting { health: Health, position: Position? = none, up_for: Duration = 0s }
 
 pub type CopyFolder { path: Path }
 
@@ -81,6 +82,8 @@ pub fn CopyFolder.look(self) -> Sighting {
   Sighting {
     health: if is_present { health_of(card, uptime()) } else { :down },
     position: if @report() is :at(position) { position } else { card?.position },
+    // A frozen wrapper can't vouch for its worker, so this only counts up to its last card.
+    up_for: if card is some(last) { last.written - last.started } else { 0s },
   }
 }
 
@@ -112,7 +115,7 @@ test "a report is one number that isn't negative" {
 }
 
 test "a wrapper is unresponsive after five seconds of silence" {
-  expect health_of(Card { written: 10s }, 15s) == :up
-  expect health_of(Card { written: 10s }, 15.1s) == :unresponsive
+  expect health_of(Card { started: 0s, written: 10s }, 15s) == :up
+  expect health_of(Card { started: 0s, written: 10s }, 15.1s) == :unresponsive
   expect health_of(none, 15s) == :unresponsive
 }

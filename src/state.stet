@@ -15,12 +15,19 @@ pub type Ending =
   | promotion_failed  // The promotion command failed, or took too long.
   | vanished          // The wrapper ended without saying why.
 
+pub fn Ending.is_crash(self) -> Bool {
+  match self {
+    :finished | :stopped => false
+    :exited(_) | :killed(_) | :promotion_failed | :vanished => true
+  }
+}
+
 pub data Departure { name: Name, ending: Ending }
 
 // The leader's seat. A vacant one remembers who left it, if anyone has ever led.
 pub type Seat = vacant(Departure?) | promoting(Name) | led(Name)
 
-pub data Member { rank: Rank, is_running: Bool }
+pub data Member { rank: Rank, is_running: Bool, crashes: Size }
 
 // The outcome of an election, for the log.
 pub data Succession { term: Term, predecessor: Departure?, winner: Candidate, election: Election }
@@ -58,6 +65,9 @@ pub fn State.holder(self) -> Name? {
 
 pub fn State.is_running(self, name: Name) -> Bool { @members.get(name)?.is_running == true }
 
+// A copy that has never run has never crashed.
+pub fn State.crashes_of(self, name: Name) -> Size { @members.get(name)?.crashes else 0 }
+
 pub fn State.set_policy(edit self, policy: Policy) { @policy = policy }
 
 pub fn State.note_position(edit self, position: Position) {
@@ -68,7 +78,15 @@ pub fn State.note_position(edit self, position: Position) {
 
 // Records that a copy's worker is starting, as a standby.
 pub fn State.begin_run(edit self, name: Name, rank: Rank) {
-  @members[name] = Member { rank, is_running: true }
+  claim @crashes_of(name) == (old self).crashes_of(name)
+
+  @members[name] = Member { rank, is_running: true, crashes: @crashes_of(name) }
+}
+
+pub fn State.note_uptime(edit self, name: Name, up_for: Duration) {
+  if up_for >= @policy.forgiveness() and edit @members.get(name) is some(member) {
+    member.crashes = 0
+  }
 }
 
 // Records that a copy's worker is gone, and frees the seat if the copy had it.
@@ -76,7 +94,10 @@ pub fn State.end_run(edit self, name: Name, ending: Ending) {
   claim @holder() == if (old self).holder() == name { none } else { (old self).holder() }
 
   if @holder() == name { @seat = :vacant(Departure { name, ending }) }
-  if edit @members.get(name) is some(member) { member.is_running = false }
+  if edit @members.get(name) is some(member) {
+    member.is_running = false
+    if ending.is_crash() { member.crashes += 1 }
+  }
 }
 
 pub fn State.election(self, candidates: [Candidate]) -> Election {
@@ -98,6 +119,11 @@ pub fn State.elect(edit self, name: Name, candidates: [Candidate]) -> Succession
     candidates.has(won.winner)
       and won.winner.position is some(position)
       and old @mark - position <= @policy.max_gap
+  }
+
+  // The harm: a copy that has just crashed gets straight back in.
+  claim if result is some(won) and won.winner.crashes > 0 {
+    won.winner.up_for >= min(@policy.backoff, @policy.max_backoff)
   }
 
   :vacant(predecessor) = copy @seat else return none

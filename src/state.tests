@@ -40,3 +40,24 @@ test "one failover after another doesn't add up to more than the allowed gap" {
   state.end_run("b", :vanished)
   expect state.elect("c", [standby("c", 84)]) is none
 }
+
+test "crashes add up across runs, until the copy has stayed up long enough" {
+  var state = led_by_a()
+  endings: List<Ending> = [
+    :exited(1),
+    :stopped,
+    :killed(9),
+    :finished,
+    :promotion_failed,
+    :vanished,
+  ]
+  for ending in endings {
+    state.end_run("a", ending)
+    state.begin_run("a", 1)
+  }
+
+  state.note_uptime("a", state.policy.forgiveness() - 1s)
+  expect state.crashes_of("a") == 4 and state.crashes_of("b") == 0
+  state.note_uptime("a", state.policy.forgiveness())
+  expect state.crashes_of("a") == 0
+}

@@ -22,6 +22,8 @@ fn objection(why: Objection) -> Text {
     :down => "not running"
     :no_position => "no position reported"
     :too_far_behind(gap) => "{gap} behind, which is over the allowed gap"
+    :backing_off(crashes, remaining) =>
+      "backing off for {remaining.round_up(1s)} more, after {crashes.with_noun("crash", "crashes")}"
   }
 }
 
@@ -84,11 +86,17 @@ pub fn status(state: State, candidates: [Candidate]) -> Text {
     "term {state.term}: {seat(state)}\nmark {state.mark}, allowed gap {state.policy.max_gap}\n"
   if candidates.is_empty() { return summary }
 
-  var rows: List<List<Text>> = [["COPY", "RANK", "POSITION", "STANDING"]]
+  var rows: List<List<Text>> = [["COPY", "RANK", "POSITION", "CRASHES", "STANDING"]]
   for candidate in candidates {
     position: Text = if candidate.position is some(number) { "{number}" } else { "-" }
-    rows.push([candidate.name, "{candidate.rank}", position, standing(state, candidate)])
+    rows.push([
+      candidate.name,
+      "{candidate.rank}",
+      position,
+      "{candidate.crashes}",
+      standing(state, candidate),
+    ])
   }
 
-  "{summary}\n{unicode.format_table(rows, [:left, :right, :right])}"
+  "{summary}\n{unicode.format_table(rows, [:left, :right, :right, :right])}"
 }

@@ -44,6 +44,7 @@ type Run {
   presence_lock: read io.File,
   leader_lock: io.File,
   worker: exec.Child,
+  started: Duration,
   role: Role = :standby,
   vacancy: Vacancy? = none,
   position: Position? = none,
@@ -78,7 +79,14 @@ fn run_once(
   ]
   locks = Locks { presence: presence_lock, leader: leader_lock }
   worker = commands.start(settings.worker, variables, locks)
-  var current = Run { group, settings, presence_lock, leader_lock, worker }
+  var current = Run {
+    group,
+    settings,
+    presence_lock,
+    leader_lock,
+    worker,
+    started: presence.uptime(),
+  }
 
   ending = current.supervise(signals) catch e {
     current.stop()
@@ -137,7 +145,7 @@ fn Run.relay_report(edit self) {
 }
 
 fn Run.publish(self, is_stopping: Bool = false) {
-  card = Card { written: presence.uptime(), position: @position, is_stopping }
+  card = Card { started: @started, written: presence.uptime(), position: @position, is_stopping }
   @group.copy_folder(@settings.name).publish(card)
 }
 
