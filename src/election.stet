@@ -98,3 +98,39 @@ pub fn Election.reason_against(self, loser: Candidate, winner: Candidate) -> Rea
   if loser.position != winner.position { return :less_caught_up }
   if loser.rank != winner.rank { :worse_rank } else { :later_name }
 }
+
+// What a leader knows of its own time in office.
+pub data Reign {
+  rank: Rank,
+  led_for: Duration,
+  // Where the mark was, at most one settling time ago. A standby that has got this far can be
+  // expected to finish replaying before the election, even if the leader is never idle.
+  recent_mark: Position,
+}
+
+spec fn Election.may_unseat(self, candidate: Candidate, reign: Reign) -> Bool {
+  @is_fit(candidate)
+    and candidate.rank < reign.rank
+    and candidate.up_for >= @policy.probation
+    and reign.led_for >= @policy.probation
+    and candidate.position is some(position)
+    and position >= reign.recent_mark
+}
+
+// Returns a favorite that a healthy leader should step down for.
+pub fn Election.challenger(self, reign: Reign) -> Candidate? {
+  claim (result is none) == every candidate in @candidates { not @may_unseat(candidate, reign) }
+  claim if result is some(favorite) { @candidates.has(favorite) and @may_unseat(favorite, reign) }
+
+  // Probation starts again with each term, or a favorite that had just lost an election would
+  // force another at once.
+  if reign.led_for < @policy.probation { return none }
+  @candidates
+    .filter(candidate => {
+      candidate.rank < reign.rank
+        and candidate.up_for >= @policy.probation
+        and @objection(candidate) is none
+        and (candidate.position else -1) >= reign.recent_mark
+    })
+    .min_by(precedence)
+}

@@ -60,3 +60,25 @@ test "a copy that has crashed is passed over until it has stayed up through its 
   expect among([shaky]).winner_name() == "nobody"
   expect among([Candidate { ..shaky, up_for: 10s }, standby("b", 2, 95)]).winner_name() == "a"
 }
+
+const long_reign = Reign { rank: 2, led_for: 1h, recent_mark: 98 }
+
+fn unseats(candidate: Candidate, reign: Reign = long_reign) -> Bool {
+  among([candidate]).challenger(reign) is not none
+}
+
+test "a favorite unseats the leader once both have been through the probation" {
+  favorite = Candidate { ..standby("a", 1, 98), up_for: 30s }
+  expect unseats(favorite)
+  expect not unseats(Candidate { ..favorite, up_for: 29.999s })
+  expect unseats(favorite, Reign { ..long_reign, led_for: 30s })
+  expect not unseats(favorite, Reign { ..long_reign, led_for: 29.999s })
+}
+
+test "nobody unseats the leader without a better rank, or while it's lagging or unfit" {
+  favorite = Candidate { ..standby("a", 1, 100), up_for: 1m }
+  expect not unseats(Candidate { ..favorite, rank: 2 })
+  expect not unseats(Candidate { ..favorite, position: 97 })
+  expect not unseats(Candidate { ..favorite, crashes: 5 })
+  expect not unseats(Candidate { ..favorite, health: :unresponsive })
+}

@@ -20,6 +20,7 @@ data Init {
   // how long a copy has to stay up after a crash before it may lead, doubled by each crash
   backoff: Wait = 5s,
   max_backoff: Wait = 5m,  // where that doubling stops
+  probation: Wait = 30s,   // how long a favorite has to stay up before it unseats a healthy leader
 }
 
 data Run {
@@ -36,7 +37,13 @@ Action is cli.Cli
 Run is cli.Cli { promote as "--promote COMMAND" }
 
 fn Init.policy(self) -> Policy {
-  Policy { max_gap: @max_gap, settle: @settle, backoff: @backoff, max_backoff: @max_backoff }
+  Policy {
+    max_gap: @max_gap,
+    settle: @settle,
+    backoff: @backoff,
+    max_backoff: @max_backoff,
+    probation: @probation,
+  }
 }
 
 fn run_copy(group: Folder, name: Name, worker: Words, options: Run) {

@@ -308,3 +308,52 @@ test "killing a wrapper counts as a crash, which is forgotten in time" {
     expect status().contains("a        9       100        0  ready")
   })
 }
+
+// Has b lead at position 100, long enough ago for its own probation to be over.
+fn start_second_choice() {
+  _ = start_copy("b", 2, 100)
+  wait(15s)
+  expect headline() == "term 1: b leads"
+}
+
+test "a returning favorite takes over after its probation, which a restart begins again" {
+  with_group("--max-gap 10 --probation 10s", () => {
+    start_second_choice()
+    a = start_copy("a", 1, 100)
+    wait(8s)
+    a.signal(:term)
+    _ = start_copy("a", 1, 100)
+    wait(9500ms)
+    expect headline() == "term 1: b leads"
+
+    wait(4s)
+    expect log_of(2)[0]
+      == "chose a (rank 1, position 100) after b stepped down for a; the mark is 100"
+    expect status().contains("b        2         -        0  no position reported")
+  })
+}
+
+test "a favorite that's stuck behind the leader doesn't unseat it" {
+  with_group("--max-gap 10 --probation 10s", () => {
+    start_second_choice()
+    _ = start_copy("a", 1, 99)
+    wait(30s)
+    expect headline() == "term 1: b leads"
+  })
+}
+
+test "a favorite that keeps pace with a busy leader does unseat it" {
+  with_group("--max-gap 10 --probation 10s", () => {
+    start_second_choice()
+    _ = start_copy("a", 1, 100)
+    for position in 101..170 {
+      if Exec.signals.has(:term) { break }
+      report("b", position)
+      report("a", position - 3)
+      wait(200ms)
+    }
+
+    wait(3s)
+    expect promotions() == "b1 a2"
+  })
+}

@@ -14,6 +14,8 @@ pub data Policy {
   // How long a copy has to stay up after one crash before it may lead. Each crash doubles that.
   backoff: Span = 5s,
   max_backoff: Span = 5m,
+  // How long a favorite has to stay up before it unseats a healthy leader.
+  probation: Span = 30s,
 }
 
 // How long a copy with this many crashes has to stay up before it may lead.
@@ -30,9 +32,9 @@ pub fn Policy.backoff_after(self, crashes: Size) -> Duration {
   min(@backoff * (1 << min(crashes - 1, 60)), @max_backoff)
 }
 
-// How long a copy has to stay up for its crashes to be forgotten. It's well over any backoff, so a
-// copy that only crashes when it leads isn't forgiven while it waits.
-pub fn Policy.forgiveness(self) -> Duration { @max_backoff * 2 }
+// How long a copy has to stay up for its crashes to be forgotten. It's well over any backoff or
+// probation, so a copy that only crashes when it leads isn't forgiven while it waits.
+pub fn Policy.forgiveness(self) -> Duration { @probation + @max_backoff * 2 }
 
 test "the backoff doubles with each crash, up to its maximum" {
   policy = Policy { max_gap: 0 }

@@ -1,6 +1,6 @@
 // What a group remembers, and every way that it can change. Nothing here reads a file or a clock.
 import json { Json }
-import ./election { Candidate, Election, Name, Rank }
+import ./election { Candidate, Election, Name, Rank, Reign }
 import ./policy { Policy, Position }
 
 // Terms count from 1. A group that has never had a leader is at 0.
@@ -14,10 +14,11 @@ pub type Ending =
   | killed(Int)       // It was killed by this signal.
   | promotion_failed  // The promotion command failed, or took too long.
   | vanished          // The wrapper ended without saying why.
+  | yielded(Name)     // It was stopped to make way for this favorite.
 
 pub fn Ending.is_crash(self) -> Bool {
   match self {
-    :finished | :stopped => false
+    :finished | :stopped | :yielded(_) => false
     :exited(_) | :killed(_) | :promotion_failed | :vanished => true
   }
 }
@@ -139,4 +140,17 @@ pub fn State.elect(edit self, name: Name, candidates: [Candidate]) -> Succession
 // Records that the promotion command has succeeded.
 pub fn State.confirm_promotion(edit self) {
   if @seat is :promoting(name) { @seat = :led(name) }
+}
+
+// Returns why a healthy leader should give up the seat, if it should.
+pub fn State.reason_to_leave(self, reign: Reign, candidates: [Candidate]) -> Ending? {
+  // The harm: a healthy leader is unseated for a copy that has only just come back.
+  claim if result is some(:yielded(name)) {
+    any favorite in candidates {
+      favorite.name == name and favorite.rank < reign.rank and favorite.up_for >= @policy.probation
+    }
+  }
+
+  favorite = try @election(candidates).challenger(reign)
+  :yielded(favorite.name)
 }

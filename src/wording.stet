@@ -12,6 +12,7 @@ pub fn ending(how: Ending) -> Text {
     :killed(signal) => "was killed by signal {signal}"
     :promotion_failed => "failed its promotion"
     :vanished => "vanished"
+    :yielded(favorite) => "stepped down for {favorite}"
   }
 }
 

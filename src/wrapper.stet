@@ -6,11 +6,11 @@ import sockets
 import system
 import tasks
 import ./commands { Locks }
-import ./election { Name, Rank }
+import ./election { Name, Rank, Reign }
 import ./folder { Folder }
 import ./policy { Position }
 import ./presence { Card }
-import ./state { Ending, Succession, Term }
+import ./state { Ending, State, Succession, Term }
 import ./wording
 
 // How often a wrapper publishes its card and looks at the group.
@@ -32,7 +32,11 @@ pub data Settings {
 }
 
 // A role only moves forward. The way back to being a standby is a new run of the worker.
-type Role = standby | promoting(command: exec.Child, deadline: Duration) | leading
+type Role = standby | promoting(command: exec.Child, deadline: Duration) | leading(Office)
+
+// When this copy began to lead, and the mark as it last sampled that.
+data Office { since: Duration, sample: Sample? = none }
+data Sample { mark: Position, taken: Duration }
 
 // When this copy first saw the seat vacant after that term.
 data Vacancy { term: Term, since: Duration }
@@ -59,7 +63,8 @@ pub fn run(group: Folder, settings: Settings, signals: sockets.SignalQueue) {
   loop {
     ending = run_once(group, settings, presence_lock, signals)
     say(settings.name, wording.ending(ending))
-    if ending is :finished | :stopped or signals.next(restart_pause) is not none { return }
+    if ending is :finished | :stopped { return }
+    if signals.next(if ending.is_crash() { restart_pause } else { 0s }) is not none { return }
   }
 }
 
@@ -154,7 +159,7 @@ fn Run.play_role(edit self) -> Ending? {
   match @role {
     :standby => @stand_by()
     :promoting(..) => @watch_promotion()
-    :leading => @lead()
+    :leading(_) => @lead()
   }
 }
 
@@ -220,15 +225,27 @@ fn Run.watch_promotion(edit self) -> Ending? {
     return :promotion_failed
   }
 
-  @role = :leading
+  @role = :leading(Office { since: presence.uptime() })
   say(@settings.name, "leads")
   @lead()
 }
 
 // The leader's turn at each tick is also what saves the mark as it rises.
-fn Run.lead(self) -> Ending? {
-  @group.change((edit state, _) => state.confirm_promotion())
-  none
+fn Run.lead(edit self) -> Ending? {
+  :leading(office) = edit @role else panic("only called while leading")
+  rank = @settings.rank
+  @group.change((edit state, candidates) => {
+    state.confirm_promotion()
+    now = presence.uptime()
+    recent_mark = office.recent_mark(state, now)
+    state.reason_to_leave(Reign { rank, led_for: now - office.since, recent_mark }, candidates)
+  })
+}
+
+fn Office.recent_mark(edit self, state: State, now: Duration) -> Position {
+  if @sample is some(last) and now - last.taken < state.policy.settle { return last.mark }
+  @sample = Sample { mark: state.mark, taken: now }
+  state.mark
 }
 
 fn Run.stop(edit self) {
