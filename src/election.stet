@@ -33,13 +33,17 @@ pub type Objection =
   | backing_off(crashes: Size, remaining: Duration)
 
 // Why a copy didn't win.
-pub type Reason = unfit(Objection) | less_caught_up | worse_rank | later_name
+pub type Reason = unfit(Objection) | stepped_down | less_caught_up | worse_rank | later_name
+
+// What the operator has asked of the next election.
+pub type Request = step_down(Name)
 
 pub data Election {
   policy: Policy,
   // The furthest position that any copy has reported, including copies that are gone.
   mark: Position,
   candidates: List<Candidate>,
+  request: Request? = none,
 }
 
 pub spec fn Election.is_fit(self, candidate: Candidate) -> Bool {
@@ -70,8 +74,9 @@ pub fn Election.objection(self, candidate: Candidate) -> Objection? {
 }
 
 // The fit candidate with the lowest of these wins. No position sorts after every position.
-fn precedence(candidate: Candidate) -> (Int, Int, Text) {
-  (-(candidate.position else -1), candidate.rank, candidate.name)
+fn Election.precedence(self, candidate: Candidate) -> (Int, Int, Int, Text) {
+  tier = if @request == :step_down(candidate.name) { 2 } else { 1 }
+  (tier, -(candidate.position else -1), candidate.rank, candidate.name)
 }
 
 spec fn is_at_least_as_good(a: Candidate, b: Candidate) -> Bool {
@@ -86,15 +91,21 @@ pub fn Election.winner(self) -> Candidate? {
   claim if result is some(winner) { @candidates.has(winner) and @is_fit(winner) }
   claim if result is some(winner) {
     every other in @candidates {
-      if @is_fit(other) { is_at_least_as_good(winner, other) }
+      // A leader that was asked to step down only wins again if nobody else can.
+      if @is_fit(other) and @request != :step_down(other.name) {
+        @request != :step_down(winner.name) and is_at_least_as_good(winner, other)
+      }
     }
   }
 
-  @candidates.filter(candidate => @objection(candidate) is none).min_by(precedence)
+  @candidates
+    .filter(candidate => @objection(candidate) is none)
+    .min_by(candidate => @precedence(candidate))
 }
 
 pub fn Election.reason_against(self, loser: Candidate, winner: Candidate) -> Reason {
   if @objection(loser) is some(objection) { return :unfit(objection) }
+  if @request == :step_down(loser.name) { return :stepped_down }
   if loser.position != winner.position { return :less_caught_up }
   if loser.rank != winner.rank { :worse_rank } else { :later_name }
 }
@@ -132,5 +143,5 @@ pub fn Election.challenger(self, reign: Reign) -> Candidate? {
         and @objection(candidate) is none
         and (candidate.position else -1) >= reign.recent_mark
     })
-    .min_by(precedence)
+    .min_by(candidate => @precedence(candidate))
 }

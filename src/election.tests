@@ -82,3 +82,12 @@ test "nobody unseats the leader without a better rank, or while it's lagging or 
   expect not unseats(Candidate { ..favorite, crashes: 5 })
   expect not unseats(Candidate { ..favorite, health: :unresponsive })
 }
+
+test "a leader that stepped down only wins again if nobody else is fit" {
+  election = Election {
+    ..among([standby("a", 1, 100), standby("b", 2, each(89, 90))]),
+    request: :step_down("a"),
+  }
+
+  expect election.winner_name() == if election.candidates[1].position == 90 { "b" } else { "a" }
+}

@@ -2,17 +2,20 @@
 import cli
 import io
 import sockets
+import system
 import ./election { Name, Rank }
 import ./folder { Folder }
 import ./policy { Policy, Position }
+import ./state { Refusal }
 import ./wording
 import ./wrapper
 
 // Keeps exactly one of several copies of a worker active. The copies share the folder DIR.
 type Action =
-  | init(dir: cli.File, Init)                           // make a group, or replace its settings
+  | init(dir: cli.File, Init)  // make a group, or replace its settings
   | run(dir: cli.File, name: Name, worker: Words, Run)  // run one copy of the worker
-  | status(dir: cli.File)                               // show who leads, and how each copy stands
+  | status(dir: cli.File)  // show who leads, and how each copy stands
+  | step_down(dir: cli.File)  // have the leader make way for the best standby
 
 data Init {
   max_gap: Position,  // how far behind a standby may be, and still be promoted automatically
@@ -67,11 +70,20 @@ fn perform(action: Action) {
       survey = Folder(dir.path()).look()
       io.write_stdout(wording.status(survey.state, survey.candidates))
     }
+    :step_down(dir) => {
+      leader =
+        Folder(dir.path()).change((edit now, candidates) => now.request_step_down(candidates))
+      io.write_stdout("asked {leader} to step down\n")
+    }
   }
 }
 
 fn main() -> u8 {
   action = cli.read<Action>("standby") catch e { return cli.report(e) }
-  perform(action) catch e { return io.report(1, "standby: {e}") }
+  perform(action) catch e {
+    message: Text = if e is Refusal(why) { wording.refusal(why) } else { "{e}" }
+    return io.report(1, "standby: {system.unquoted_line(message)}")
+  }
+
   0
 }

@@ -357,3 +357,28 @@ test "a favorite that keeps pace with a busy leader does unseat it" {
     expect promotions() == "b1 a2"
   })
 }
+
+test "step-down hands the seat on, even from the best copy" {
+  with_group("--max-gap 10", () => {
+    _ = start_three(95, 97)
+    expect run_command("step-down g") == CommandResult { stdout: "asked a to step down\n" }
+    wait(1s)
+    report("a", 100)
+    wait(3s)
+    expect headline() == "term 2: c leads" and standing("a") == "ready"
+    expect log_of(2)[..2] == [
+      "chose c (rank 3, position 97) after a stepped down on request; the mark is 100",
+      "passed over a (rank 1, position 100): asked to step down",
+    ]
+  })
+}
+
+test "step-down is refused if there's no leader, or nobody to follow it" {
+  with_group("--max-gap 10", () => {
+    expect run_command("step-down g") == refusal("nobody leads")
+    _ = start_three(89, 50)
+    expect run_command("step-down g") == refusal("no other copy is fit to lead")
+    wait(3s)
+    expect headline() == "term 1: a leads"
+  })
+}

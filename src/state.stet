@@ -1,6 +1,6 @@
 // What a group remembers, and every way that it can change. Nothing here reads a file or a clock.
 import json { Json }
-import ./election { Candidate, Election, Name, Rank, Reign }
+import ./election { Candidate, Election, Name, Rank, Reign, Request }
 import ./policy { Policy, Position }
 
 // Terms count from 1. A group that has never had a leader is at 0.
@@ -14,11 +14,12 @@ pub type Ending =
   | killed(Int)       // It was killed by this signal.
   | promotion_failed  // The promotion command failed, or took too long.
   | vanished          // The wrapper ended without saying why.
+  | stepped_down      // It was stopped because the operator asked for another leader.
   | yielded(Name)     // It was stopped to make way for this favorite.
 
 pub fn Ending.is_crash(self) -> Bool {
   match self {
-    :finished | :stopped | :yielded(_) => false
+    :finished | :stopped | :stepped_down | :yielded(_) => false
     :exited(_) | :killed(_) | :promotion_failed | :vanished => true
   }
 }
@@ -33,6 +34,9 @@ pub data Member { rank: Rank, is_running: Bool, crashes: Size }
 // The outcome of an election, for the log.
 pub data Succession { term: Term, predecessor: Departure?, winner: Candidate, election: Election }
 
+// Why the operator's request wasn't accepted.
+pub type Refusal = no_leader | no_successor
+
 pub type State {
   pub readonly policy: Policy,
   pub readonly term: Term,
@@ -40,6 +44,8 @@ pub type State {
   pub readonly mark: Position,
   pub readonly seat: Seat,
   pub readonly members: Map<Name, Member>,
+  // This stands until the next election.
+  pub readonly request: Request?,
 }
   claim every method { @term >= old @term }
   claim every method { @mark >= old @mark }
@@ -53,7 +59,7 @@ pub type State {
 pub State is Json { is_saved = true }
 
 pub fn State.new(policy: Policy) -> State {
-  State { policy, term: 0, mark: 0, seat: :vacant(none), members: Map() }
+  State { policy, term: 0, mark: 0, seat: :vacant(none), members: Map(), request: none }
 }
 
 // Returns the copy that leads, or is being promoted.
@@ -102,7 +108,7 @@ pub fn State.end_run(edit self, name: Name, ending: Ending) {
 }
 
 pub fn State.election(self, candidates: [Candidate]) -> Election {
-  Election { policy: @policy, mark: @mark, candidates: copy candidates }
+  Election { policy: @policy, mark: @mark, candidates: copy candidates, request: @request }
 }
 
 // Gives a vacant seat to the named copy, if that's who wins. Only a copy's own wrapper can promote
@@ -134,6 +140,7 @@ pub fn State.elect(edit self, name: Name, candidates: [Candidate]) -> Succession
 
   @term += 1
   @seat = :promoting(name)
+  @request = none
   Succession { term: @term, predecessor, winner, election: held }
 }
 
@@ -151,6 +158,16 @@ pub fn State.reason_to_leave(self, reign: Reign, candidates: [Candidate]) -> End
     }
   }
 
+  if @request is not none { return :stepped_down }
   favorite = try @election(candidates).challenger(reign)
   :yielded(favorite.name)
+}
+
+// Asks the leader to step down, and returns its name.
+pub fn State.request_step_down(edit self, candidates: [Candidate]) -> Name {
+  leader = @holder() else fail Refusal.no_leader
+  next = Election { ..@election(candidates), request: :step_down(leader) }
+  if next.winner() is not some(winner) or winner.name == leader { fail Refusal.no_successor }
+  @request = next.request
+  leader
 }

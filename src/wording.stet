@@ -2,7 +2,7 @@
 import time
 import unicode
 import ./election { Candidate, Objection, Reason }
-import ./state { Ending, State, Succession }
+import ./state { Ending, Refusal, State, Succession }
 
 pub fn ending(how: Ending) -> Text {
   match how {
@@ -12,6 +12,7 @@ pub fn ending(how: Ending) -> Text {
     :killed(signal) => "was killed by signal {signal}"
     :promotion_failed => "failed its promotion"
     :vanished => "vanished"
+    :stepped_down => "stepped down on request"
     :yielded(favorite) => "stepped down for {favorite}"
   }
 }
@@ -31,9 +32,17 @@ fn objection(why: Objection) -> Text {
 fn reason(why: Reason) -> Text {
   match why {
     :unfit(cause) => objection(cause)
+    :stepped_down => "asked to step down"
     :less_caught_up => "less caught up"
     :worse_rank => "as caught up, but has a worse rank"
     :later_name => "tied, and later by name"
+  }
+}
+
+pub fn refusal(why: Refusal) -> Text {
+  match why {
+    :no_leader => "nobody leads"
+    :no_successor => "no other copy is fit to lead"
   }
 }
 
