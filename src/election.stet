@@ -33,10 +33,16 @@ pub type Objection =
   | backing_off(crashes: Size, remaining: Duration)
 
 // Why a copy didn't win.
-pub type Reason = unfit(Objection) | stepped_down | less_caught_up | worse_rank | later_name
+pub type Reason =
+  | unfit(Objection)
+  | not_named
+  | stepped_down
+  | less_caught_up
+  | worse_rank
+  | later_name
 
-// What the operator has asked of the next election.
-pub type Request = step_down(Name)
+// What the operator has asked of the next election. `force` waives the allowed gap and the backoff.
+pub type Request = step_down(Name) | promote(Name) | force(Name)
 
 pub data Election {
   policy: Policy,
@@ -46,11 +52,19 @@ pub data Election {
   request: Request? = none,
 }
 
+// Whether the operator has asked for this copy to lead.
+pub fn Election.names(self, name: Name) -> Bool {
+  claim result == (@request is some(:promote(named) | :force(named)) and named == name)
+
+  @request == :promote(name) or @request == :force(name)
+}
+
 pub spec fn Election.is_fit(self, candidate: Candidate) -> Bool {
   candidate.health is :up
     and candidate.position is some(position)
-    and @mark - position <= @policy.max_gap
-    and candidate.up_for >= @policy.backoff_after(candidate.crashes)
+    and (@request == :force(candidate.name)
+      or (@mark - position <= @policy.max_gap
+        and candidate.up_for >= @policy.backoff_after(candidate.crashes)))
 }
 
 pub fn Election.objection(self, candidate: Candidate) -> Objection? {
@@ -64,6 +78,7 @@ pub fn Election.objection(self, candidate: Candidate) -> Objection? {
   }
 
   position = candidate.position else return :no_position
+  if @request == :force(candidate.name) { return none }
   if @mark - position > @policy.max_gap { return :too_far_behind(@mark - position) }
   backoff = @policy.backoff_after(candidate.crashes)
   if candidate.up_for < backoff {
@@ -75,7 +90,14 @@ pub fn Election.objection(self, candidate: Candidate) -> Objection? {
 
 // The fit candidate with the lowest of these wins. No position sorts after every position.
 fn Election.precedence(self, candidate: Candidate) -> (Int, Int, Int, Text) {
-  tier = if @request == :step_down(candidate.name) { 2 } else { 1 }
+  tier = if @names(candidate.name) {
+    0
+  } else if @request == :step_down(candidate.name) {
+    2
+  } else {
+    1
+  }
+
   (tier, -(candidate.position else -1), candidate.rank, candidate.name)
 }
 
@@ -89,7 +111,11 @@ pub fn Election.winner(self) -> Candidate? {
   // The group goes without a leader only if nobody is fit.
   claim (result is none) == every candidate in @candidates { not @is_fit(candidate) }
   claim if result is some(winner) { @candidates.has(winner) and @is_fit(winner) }
-  claim if result is some(winner) {
+  claim if result is some(winner) and not @names(winner.name) {
+    every other in @candidates { not (@is_fit(other) and @names(other.name)) }
+  }
+
+  claim if result is some(winner) and not @names(winner.name) {
     every other in @candidates {
       // A leader that was asked to step down only wins again if nobody else can.
       if @is_fit(other) and @request != :step_down(other.name) {
@@ -105,6 +131,7 @@ pub fn Election.winner(self) -> Candidate? {
 
 pub fn Election.reason_against(self, loser: Candidate, winner: Candidate) -> Reason {
   if @objection(loser) is some(objection) { return :unfit(objection) }
+  if @names(winner.name) { return :not_named }
   if @request == :step_down(loser.name) { return :stepped_down }
   if loser.position != winner.position { return :less_caught_up }
   if loser.rank != winner.rank { :worse_rank } else { :later_name }

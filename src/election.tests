@@ -91,3 +91,12 @@ test "a leader that stepped down only wins again if nobody else is fit" {
 
   expect election.winner_name() == if election.candidates[1].position == 90 { "b" } else { "a" }
 }
+
+test "the operator's choice wins if it's fit, and force waives the gap and the backoff" {
+  shaky = Candidate { ..standby("d", 4, 0), crashes: 9 }
+  election = among([standby("a", 1, 100), standby("b", 2, 90), standby("c", 3, none), shaky])
+  expect Election { ..election, request: :promote("b") }.winner_name() == "b"
+  expect Election { ..election, request: :promote("d") }.winner_name() == "a"
+  expect Election { ..election, request: :force("d") }.winner_name() == "d"
+  expect Election { ..election, request: :force(each("c", "absent")) }.winner_name() == "a"
+}

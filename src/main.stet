@@ -16,6 +16,7 @@ type Action =
   | run(dir: cli.File, name: Name, worker: Words, Run)  // run one copy of the worker
   | status(dir: cli.File)  // show who leads, and how each copy stands
   | step_down(dir: cli.File)  // have the leader make way for the best standby
+  | promote(dir: cli.File, name: Name, Promote)  // have this copy lead
 
 data Init {
   max_gap: Position,  // how far behind a standby may be, and still be promoted automatically
@@ -31,6 +32,10 @@ data Run {
   rank: Rank = 100,  // the operator's preference, in which lower is better
   promote_timeout: Wait = 30s,  // how long that command may take
   stop_timeout: Wait = 10s,  // how long the worker has between SIGTERM and SIGKILL
+}
+
+data Promote {
+  force: Bool,  // even if it's backing off, or so far behind that work will be lost
 }
 
 type Words = List<Text> where it.size > 0
@@ -74,6 +79,11 @@ fn perform(action: Action) {
       leader =
         Folder(dir.path()).change((edit now, candidates) => now.request_step_down(candidates))
       io.write_stdout("asked {leader} to step down\n")
+    }
+    :promote(dir, name, options) => {
+      group = Folder(dir.path())
+      group.change((edit now, candidates) => now.request_promotion(name, options.force, candidates))
+      io.write_stdout("asked for {name} to lead\n")
     }
   }
 }

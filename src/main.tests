@@ -382,3 +382,32 @@ test "step-down is refused if there's no leader, or nobody to follow it" {
     expect headline() == "term 1: a leads"
   })
 }
+
+test "promote seats the named copy, and no favorite unseats it" {
+  with_group("--max-gap 10 --probation 5s", () => {
+    _ = start_three(100, 95)
+    expect run_command("promote g c") == CommandResult { stdout: "asked for c to lead\n" }
+    wait(20s)
+    expect promotions() == "a1 c2"
+    expect log_of(2)[0].starts_with("the operator named c (rank 3, position 95)")
+    expect log_of(2)[2] == "passed over b (rank 2, position 100): the operator named another"
+  })
+}
+
+test "a copy that's too far behind is only promoted by force, which moves the mark" {
+  with_group("--max-gap 10", () => {
+    [a, _, _] = start_three(50, 45)
+    expect run_command("promote g a") == refusal("a already leads")
+    expect run_command("promote g z") == refusal("there's no copy named z")
+    a.signal(:kill)
+    wait(5s)
+    expect run_command("promote g a --force") == refusal("a can't lead: not running")
+    expect run_command("promote g b")
+      == refusal("b can't lead: 50 behind, which is over the allowed gap (--force overrides that)")
+
+    expect run_command("promote g b --force").exit_code == 0
+    wait(1s)
+    expect log_of(2)[0].starts_with("the operator forced b") and standing("c") == "ready"
+    expect status().starts_with("term 2: b leads\nmark 50,")
+  })
+}

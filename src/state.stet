@@ -1,6 +1,6 @@
 // What a group remembers, and every way that it can change. Nothing here reads a file or a clock.
 import json { Json }
-import ./election { Candidate, Election, Name, Rank, Reign, Request }
+import ./election { Candidate, Election, Name, Objection, Rank, Reign, Request }
 import ./policy { Policy, Position }
 
 // Terms count from 1. A group that has never had a leader is at 0.
@@ -29,13 +29,27 @@ pub data Departure { name: Name, ending: Ending }
 // The leader's seat. A vacant one remembers who left it, if anyone has ever led.
 pub type Seat = vacant(Departure?) | promoting(Name) | led(Name)
 
+// How the latest leader came to be chosen. One that was forced has its position at the time.
+pub type Grounds = elected | named | forced(Position)
+
 pub data Member { rank: Rank, is_running: Bool, crashes: Size }
 
 // The outcome of an election, for the log.
-pub data Succession { term: Term, predecessor: Departure?, winner: Candidate, election: Election }
+pub data Succession {
+  term: Term,
+  grounds: Grounds,
+  predecessor: Departure?,
+  winner: Candidate,
+  election: Election,
+}
 
 // Why the operator's request wasn't accepted.
-pub type Refusal = no_leader | no_successor
+pub type Refusal =
+  | no_leader
+  | no_successor
+  | unknown_copy(Name)
+  | already_leads(Name)
+  | unfit(Name, Objection)
 
 pub type State {
   pub readonly policy: Policy,
@@ -43,12 +57,13 @@ pub type State {
   // The furthest position that any copy has reported. Gaps are measured from here.
   pub readonly mark: Position,
   pub readonly seat: Seat,
+  pub readonly grounds: Grounds,
   pub readonly members: Map<Name, Member>,
   // This stands until the next election.
   pub readonly request: Request?,
 }
   claim every method { @term >= old @term }
-  claim every method { @mark >= old @mark }
+  claim every method { @mark >= old @mark or old @grounds is :forced(_) }
   // The seat never passes straight from one copy to another, and is only filled for a new term.
   claim every method {
     if @holder() is not none and @holder() != (old self).holder() {
@@ -59,7 +74,15 @@ pub type State {
 pub State is Json { is_saved = true }
 
 pub fn State.new(policy: Policy) -> State {
-  State { policy, term: 0, mark: 0, seat: :vacant(none), members: Map(), request: none }
+  State {
+    policy,
+    term: 0,
+    mark: 0,
+    seat: :vacant(none),
+    grounds: :elected,
+    members: Map(),
+    request: none,
+  }
 }
 
 // Returns the copy that leads, or is being promoted.
@@ -101,6 +124,9 @@ pub fn State.end_run(edit self, name: Name, ending: Ending) {
   claim @holder() == if (old self).holder() == name { none } else { (old self).holder() }
 
   if @holder() == name { @seat = :vacant(Departure { name, ending }) }
+
+  // The operator chose the copy as it was then, and not as it may come back.
+  if @election([]).names(name) { @request = none }
   if edit @members.get(name) is some(member) {
     member.is_running = false
     if ending.is_crash() { member.crashes += 1 }
@@ -122,14 +148,15 @@ pub fn State.elect(edit self, name: Name, candidates: [Candidate]) -> Succession
   }
 
   // The harm: a promotion loses more work than the operator allowed.
-  claim if result is some(won) {
-    candidates.has(won.winner)
+  claim if result is some(won) and old @request != :force(name) {
+    @grounds is not :forced(_)
+      and candidates.has(won.winner)
       and won.winner.position is some(position)
       and old @mark - position <= @policy.max_gap
   }
 
   // The harm: a copy that has just crashed gets straight back in.
-  claim if result is some(won) and won.winner.crashes > 0 {
+  claim if result is some(won) and won.winner.crashes > 0 and old @request != :force(name) {
     won.winner.up_for >= min(@policy.backoff, @policy.max_backoff)
   }
 
@@ -140,13 +167,25 @@ pub fn State.elect(edit self, name: Name, candidates: [Candidate]) -> Succession
 
   @term += 1
   @seat = :promoting(name)
+  @grounds = if @request == :force(name) {
+    :forced(winner.position else panic("a winner has a position"))
+  } else if held.names(name) {
+    :named
+  } else {
+    :elected
+  }
+
   @request = none
-  Succession { term: @term, predecessor, winner, election: held }
+  Succession { term: @term, grounds: @grounds, predecessor, winner, election: held }
 }
 
 // Records that the promotion command has succeeded.
 pub fn State.confirm_promotion(edit self) {
-  if @seat is :promoting(name) { @seat = :led(name) }
+  :promoting(name) = @seat else return
+  @seat = :led(name)
+
+  // The operator has given up the work that this copy lacked, so nobody is behind for lacking it.
+  if @grounds is :forced(position) { @mark = position }
 }
 
 // Returns why a healthy leader should give up the seat, if it should.
@@ -159,6 +198,7 @@ pub fn State.reason_to_leave(self, reign: Reign, candidates: [Candidate]) -> End
   }
 
   if @request is not none { return :stepped_down }
+  if @grounds is not :elected { return none }  // A favorite doesn't overrule the operator.
   favorite = try @election(candidates).challenger(reign)
   :yielded(favorite.name)
 }
@@ -170,4 +210,18 @@ pub fn State.request_step_down(edit self, candidates: [Candidate]) -> Name {
   if next.winner() is not some(winner) or winner.name == leader { fail Refusal.no_successor }
   @request = next.request
   leader
+}
+
+// Asks for the named copy to lead next, and for any leader to step down.
+pub fn State.request_promotion(edit self, name: Name, is_forced: Bool, candidates: [Candidate]) {
+  claim if succeeds {
+    @request == if is_forced { :force(name) } else { :promote(name) }
+  }
+
+  chosen = candidates.first_where(each => each.name == name) else fail Refusal.unknown_copy(name)
+  if @holder() == name { fail Refusal.already_leads(name) }
+  request: Request = if is_forced { :force(name) } else { :promote(name) }
+  next = Election { ..@election(candidates), request }
+  if next.objection(chosen) is some(why) { fail Refusal.unfit(name, why) }
+  @request = request
 }

@@ -61,3 +61,23 @@ test "crashes add up across runs, until the copy has stayed up long enough" {
   state.note_uptime("a", state.policy.forgiveness())
   expect state.crashes_of("a") == 0
 }
+
+test "a forced promotion lowers the mark, but only once it has succeeded" {
+  var state = led_by_a()
+  state.end_run("a", :vanished)
+  state.request_promotion("b", true, [standby("b", 40)])
+  expect state.elect("b", [standby("b", 50)])?.grounds == :forced(50)
+  has_failed = each(false, true)
+  if has_failed { state.end_run("b", :promotion_failed) }
+  state.confirm_promotion()
+  expect state.mark == if has_failed { 100 } else { 50 }
+}
+
+test "a forced request lapses if its copy's worker ends first" {
+  var state = led_by_a()
+  state.end_run("a", :vanished)
+  state.request_promotion("b", true, [standby("b", 50)])
+  state.end_run("b", :stopped)
+  state.begin_run("b", 1)
+  expect state.elect("b", [standby("b", 0)]) is none
+}

@@ -32,6 +32,7 @@ fn objection(why: Objection) -> Text {
 fn reason(why: Reason) -> Text {
   match why {
     :unfit(cause) => objection(cause)
+    :not_named => "the operator named another"
     :stepped_down => "asked to step down"
     :less_caught_up => "less caught up"
     :worse_rank => "as caught up, but has a worse rank"
@@ -43,6 +44,17 @@ pub fn refusal(why: Refusal) -> Text {
   match why {
     :no_leader => "nobody leads"
     :no_successor => "no other copy is fit to lead"
+    :unknown_copy(name) => "there's no copy named {name}"
+    :already_leads(name) => "{name} already leads"
+    :unfit(name, cause) => {
+      hint = if cause is :too_far_behind(_) | :backing_off(..) {
+        " (--force overrides that)"
+      } else {
+        ""
+      }
+
+      "{name} can't lead: {objection(cause)}{hint}"
+    }
   }
 }
 
@@ -59,7 +71,13 @@ pub fn succession(won: Succession, now: Moment) -> Text {
     none => "as the first leader"
   }
 
-  var lines = "{prefix} chose {won.winner.name} ({particulars(won.winner)}) {vacancy}"
+  verb = match won.grounds {
+    :elected => "chose"
+    :named => "the operator named"
+    :forced(_) => "the operator forced"
+  }
+
+  var lines = "{prefix} {verb} {won.winner.name} ({particulars(won.winner)}) {vacancy}"
   lines.add("; the mark is {won.election.mark}\n")
   for other in won.election.candidates {
     if other.name == won.winner.name { continue }
