@@ -6,6 +6,7 @@
 //   copies/      a folder for each copy (see presence.stet)
 import io
 import json
+import ./commands { Locks }
 import ./election { Candidate, Name }
 import ./policy { Policy }
 import ./presence { CopyFolder, Sighting }
@@ -17,7 +18,7 @@ const lock_wait = 10s
 // How long a new wrapper waits for the processes of a killed one of the same name to die.
 const presence_wait = 2s
 
-pub type Problem = no_group | damaged_state(Text) | lost_state | name_in_use(Name)
+pub type Problem = no_group | damaged_state(Text) | lost_state | lost_lock | name_in_use(Name)
 
 pub Problem is Shown {
   fn text(self) -> LogLine {
@@ -25,6 +26,7 @@ pub Problem is Shown {
       :no_group => "there's no group in that folder; make one with `standby init`"
       :damaged_state(why) => "state.json can't be read: {why}"
       :lost_state => "that folder has a log but no state.json, and its terms would start again"
+      :lost_lock => "a lock file was removed or replaced, so it no longer keeps other copies out"
       :name_in_use(name) => "a copy named {name} is already running"
     }
   }
@@ -46,6 +48,16 @@ pub fn Folder.copy_folder(self, name: Name) -> CopyFolder { CopyFolder("{@path}/
 pub fn Folder.open_leader_lock(self) -> io.File { io.open_to_write(@leader_lock(), create: false) }
 
 pub fn Folder.is_leader_lock_held(self) -> Bool { presence.is_locked(@leader_lock()) }
+
+// Whether these open files still have their names. If not, another copy could lock their
+// successors.
+pub fn Folder.still_has(self, name: Name, locks: Locks) -> Bool {
+  is_at(locks.leader, @leader_lock()) and is_at(locks.presence, @copy_folder(name).lock_file())
+}
+
+fn is_at(file: io.File, path: Path) -> Bool {
+  io.stat(path) is some(found) and found.is_same_file(file.stat())
+}
 
 // Makes a new group, or replaces the policy of the one that's here.
 pub fn Folder.init(self, policy: Policy) {

@@ -1,5 +1,6 @@
 // These tests run the real main on a simulated machine. The scripts in test/ use real processes.
 import exec { Script }
+import io
 import sim
 import server/scenarios {
   CommandResult, HostProcess, check_all_or_nothing, main_host, power_loss, read_file, run_command,
@@ -409,5 +410,21 @@ test "a copy that's too far behind is only promoted by force, which moves the ma
     wait(1s)
     expect log_of(2)[0].starts_with("the operator forced b") and standing("c") == "ready"
     expect status().starts_with("term 2: b leads\nmark 50,")
+  })
+}
+
+test "a leader whose lock file is removed stops its worker, and the terms carry on after init" {
+  with_group("--max-gap 10", () => {
+    a = start_copy("a", 1, 100)
+    wait(3s)
+    lock: Path = each("g/leader.lock", "g/copies/a/presence.lock")
+    main_host().run_function(() => io.remove(lock) catch e { panic("{e}") })
+    expect a.wait_for_exit(1s) == 1 and Exec.signals.has(:term)
+    expect a.stderr().contains("a lock file was removed or replaced")
+
+    expect run_command("init g --max-gap 10").exit_code == 0
+    _ = start_copy("b", 1, 100)
+    wait(3s)
+    expect promotions() == "a1 b2"
   })
 }

@@ -7,7 +7,7 @@ import system
 import tasks
 import ./commands { Locks }
 import ./election { Name, Rank, Reign }
-import ./folder { Folder }
+import ./folder { Folder, Problem }
 import ./policy { Position }
 import ./presence { Card }
 import ./state { Ending, State, Succession, Term }
@@ -114,6 +114,7 @@ fn Run.supervise(edit self, signals: sockets.SignalQueue) -> Ending {
 
     // A full or failing disk is no reason to stop a healthy worker, so the next tick tries again.
     @earlier_troubles = replace(edit @troubles, Set())
+    if @has_lost_locks() { fail Problem.lost_lock }
     @relay_report() catch e { @warn("{e}") }
     outcome = @play_role() catch e {
       @warn("{e}")
@@ -137,6 +138,17 @@ fn ending_of(exit: exec.StopResult) -> Ending? {
 
 fn Run.warn(edit self, trouble: Str) {
   if @troubles.add(trouble) and not @earlier_troubles.has(trouble) { say(@settings.name, trouble) }
+}
+
+fn Run.locks(self) -> Locks { Locks { presence: @presence_lock, leader: @leader_lock } }
+
+fn Run.has_lost_locks(edit self) -> Bool {
+  is_intact = @group.still_has(@settings.name, @locks()) catch e {
+    @warn("{e}")
+    return false
+  }
+
+  not is_intact
 }
 
 fn Run.relay_report(edit self) {
@@ -206,8 +218,7 @@ fn Run.take_office(edit self, won: Succession) {
     exec.any_env("STANDBY_TERM", "{won.term}"),
     exec.any_env("STANDBY_WORKER_PID", "{Exec.pid(@worker)}"),
   ]
-  locks = Locks { presence: @presence_lock, leader: @leader_lock }
-  command = commands.start(["sh", "-c", @settings.promote, "sh", "{won.term}"], variables, locks)
+  command = commands.start(["sh", "-c", @settings.promote, "sh", "{won.term}"], variables, @locks())
   @role = :promoting(command, presence.uptime() + @settings.promote_timeout)
 }
 
