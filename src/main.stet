@@ -10,6 +10,12 @@ import ./state { Refusal }
 import ./wording
 import ./wrapper
 
+// No saved term is lower than the one that it replaces.
+claim before Folder.save(_, now) {
+  (last Folder.load returned was and now.term >= was.term)
+    or (Folder.load never returned _ and now.term == 0)
+}
+
 // Keeps exactly one of several copies of a worker active. The copies share the folder DIR.
 type Action =
   | init(dir: cli.File, Init)  // make a group, or replace its settings

@@ -63,7 +63,13 @@ pub type State {
   pub readonly request: Request?,
 }
   claim every method { @term >= old @term }
-  claim every method { @mark >= old @mark or old @grounds is :forced(_) }
+  claim every method {
+    @mark >= old @mark or (old @grounds is :forced(_) and old @seat is :promoting(_))
+  }
+  // Nothing is forced unless the operator asks.
+  claim every method except [request_promotion] {
+    @request == old @request or @request is not some(:force(_))
+  }
   // The seat never passes straight from one copy to another, and is only filled for a new term.
   claim every method {
     if @holder() is not none and @holder() != (old self).holder() {

@@ -176,6 +176,13 @@ fn Run.play_role(edit self) -> Ending? {
 }
 
 fn Run.stand_by(edit self) -> Ending? {
+  // A term is on the disk before anybody hears of it.
+  claim before Run.take_office(_, taken) {
+    last Folder.save(_, saved) returned _
+      and saved.term == taken.term
+      and saved.holder() == taken.winner.name
+  }
+
   // While there's a leader, a standby takes no turns, so one that freezes holds nobody up.
   if @group.is_leader_lock_held() {
     @vacancy = none
@@ -210,6 +217,9 @@ fn Run.stand_by(edit self) -> Ending? {
 }
 
 fn Run.take_office(edit self, won: Succession) {
+  // The promotion command only starts once the leader's lock is held and the log has been written.
+  claim before commands.start(_, _, _) { io.File.lock returned _ and io.append_lines returned _ }
+
   @leader_lock.lock(leader_lock_wait)
   @group.add_to_log(wording.succession(won, Clock.now()))
   say(@settings.name, "promoting for term {won.term}")
