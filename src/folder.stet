@@ -18,12 +18,19 @@ const lock_wait = 10s
 // How long a new wrapper waits for the processes of a killed one of the same name to die.
 const presence_wait = 2s
 
-pub type Problem = no_group | damaged_state(Text) | lost_state | lost_lock | name_in_use(Name)
+pub type Problem =
+  | no_group
+  | busy
+  | damaged_state(Text)
+  | lost_state
+  | lost_lock
+  | name_in_use(Name)
 
 pub Problem is Shown {
   fn text(self) -> LogLine {
     match self {
       :no_group => "there's no group in that folder; make one with `standby init`"
+      :busy => "the folder has been locked for {lock_wait}, perhaps by a frozen process"
       :damaged_state(why) => "state.json can't be read: {why}"
       :lost_state => "that folder has a log but no state.json, and its terms would start again"
       :lost_lock => "a lock file was removed or replaced, so it no longer keeps other copies out"
@@ -139,7 +146,11 @@ fn Folder.survey(self, take state: State) -> Survey {
 }
 
 fn Folder.lock(self) -> io.Lock {
-  io.lock("{@path}/", lock_wait) catch io.Error { reason: :missing, .. } { fail Problem.no_group }
+  io.lock("{@path}/", lock_wait) catch e {
+    if e.reason is :missing { fail Problem.no_group }
+    if e.reason is :busy { fail Problem.busy }
+    fail e
+  }
 }
 
 fn Folder.load(self) -> State {

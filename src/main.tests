@@ -3,8 +3,8 @@ import exec { Script }
 import io
 import sim
 import server/scenarios {
-  CommandResult, HostProcess, check_all_or_nothing, main_host, power_loss, read_file, run_command,
-  start_command, wait, write_file,
+  CommandResult, HostProcess, check_all_or_nothing, check_concurrent, main_host, power_loss,
+  read_file, run_command, start_command, wait, write_file,
 }
 
 with scenarios
@@ -426,5 +426,44 @@ test "a leader whose lock file is removed stops its worker, and the terms carry 
     _ = start_copy("b", 1, 100)
     wait(3s)
     expect promotions() == "a1 b2"
+  })
+}
+
+test "whatever fails in a failover, terms rise, each is logged, and a laggard never leads" {
+  set_time_limit(300s)
+  with_group("--max-gap 10 --settle 0s --backoff 1s", () => {
+    a = start_copy("a", 1, 100)
+    wait(500ms)
+    _ = start_copy("b", 3, 95)
+    _ = start_copy("c", 2, 89)
+    wait(500ms)
+    simulate(() => {
+      a.signal(:term)
+      wait(600ms)
+    })
+
+    // Whoever is left goes down too, and the group has to get back on its feet.
+    power_loss()
+    _ = start_copy("c", 2, 89)
+    _ = start_copy("d", 4, 90)
+    wait(1s)
+    expect headline().ends_with("d leads")
+
+    var last_term = 0
+    for words in Exec.calls.filter(words => words[0] == "sh") {
+      (name, term) = (words[2], words[4].to_int() else panic("a term is a number"))
+      expect term > last_term and name != "c"
+      expect log_of(term).any(line => line.starts_with("chose {name} "))
+      last_term = term
+    }
+  })
+}
+
+test "two operators who ask at once act as if one came after the other" {
+  with_group("--max-gap 10", () => {
+    // The first may be paused for longer than the second waits, which then gives up.
+    check_concurrent("init g --max-gap 1", "init g --max-gap 2", reads: ["status g"], busy: [
+      "a frozen process",
+    ])
   })
 }
