@@ -78,8 +78,10 @@ fn perform(action: Action) {
     :init(dir, options) => Folder(dir.path()).init(options.policy())
     :run(dir, name, worker, options) => run_copy(Folder(dir.path()), name, worker, options)
     :status(dir) => {
-      survey = Folder(dir.path()).look()
-      io.write_stdout(wording.status(survey.state, survey.candidates))
+      group = Folder(dir.path())
+      is_locked = group.is_leader_lock_held()
+      survey = group.look()
+      io.write_stdout(wording.status(survey.state, survey.candidates, is_locked))
     }
     :step_down(dir) => {
       leader =

@@ -109,9 +109,13 @@ fn standing(state: State, candidate: Candidate) -> Text {
   if state.election([]).objection(candidate) is some(why) { objection(why) } else { "ready" }
 }
 
-pub fn status(state: State, candidates: [Candidate]) -> Text {
-  summary =
+pub fn status(state: State, candidates: [Candidate], is_leader_lock_held: Bool) -> Text {
+  var summary =
     "term {state.term}: {seat(state)}\nmark {state.mark}, allowed gap {state.policy.max_gap}\n"
+  if state.holder() is none and is_leader_lock_held {
+    summary.add("leader.lock is still held, so there's no election until its holder ends\n")
+  }
+
   if candidates.is_empty() { return summary }
 
   var rows: List<List<Text>> = [["COPY", "RANK", "POSITION", "CRASHES", "STANDING"]]

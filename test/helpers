@@ -1,0 +1,54 @@
+# Shared by the scripts here. Each runs in an empty folder, and keeps its group in g.
+toy_worker=$(dirname "$0")/../examples/worker.sh
+
+# start NAME RANK [WORKER...]: starts a wrapper, and keeps its process id in NAME.pid.
+start() {
+  name=$1 rank=$2
+  shift 2
+  [ $# -gt 0 ] || set -- "$toy_worker"
+  "$PROGRAM" run g "$name" --rank "$rank" \
+    --promote 'echo $STANDBY_WORKER_PID > $STANDBY_NAME.worker; echo $1 > $STANDBY_NAME.term' \
+    -- "$@" 2>> "$name.err" &
+  echo $! > "$name.pid"
+}
+
+signal() { kill "-$1" "$(cat "$2.pid")"; }
+
+# end SIGNAL NAME: ends a wrapper, and returns its exit code.
+end() {
+  pid=$(cat "$2.pid")
+  rm "$2.pid"
+  kill "-$1" "$pid"
+  wait "$pid" 2> /dev/null
+}
+
+end_all() {
+  for file in *.pid; do
+    [ ! -e "$file" ] || end KILL "${file%.pid}" || true
+  done
+}
+trap end_all EXIT
+
+give_up() {
+  echo "$*"
+  "$PROGRAM" status g
+  tail g/log ./*.err
+  exit 1
+}
+
+# wait_for TEST...: waits up to about a minute for the test to pass.
+wait_for() {
+  for _ in $(seq 600); do
+    if "$@"; then return; fi
+    sleep 0.1
+  done
+  give_up "still not true: $*"
+}
+
+status_has() { "$PROGRAM" status g | grep -q -- "$1"; }
+
+# If two copies were ever active at once, the journal's terms would go backward or be shared.
+check_journal() {
+  awk '$1 < term || ($1 == term && $2 != name) { exit 1 } { term = $1; name = $2 }' journal \
+    || give_up "two copies were active at once: $(uniq journal)"
+}

@@ -1,0 +1,36 @@
+#!/bin/sh
+# The leader's work is done by a process that has left its worker's session and ignores SIGTERM.
+# No successor may start while that lives.
+set -eu
+. "$(dirname "$0")/helpers"
+
+start_evasive() {
+  start "$1" 1 sh -c 'trap "" TERM; setsid "$0" & echo $! > "$STANDBY_NAME.helper"; wait' "$toy_worker"
+}
+
+"$PROGRAM" init g --max-gap 100 --settle 0s --probation 1h
+start_evasive a
+wait_for grep -qsx '1 a' journal
+start_evasive b
+wait_for status_has '^b .*ready'
+
+# Killing the wrapper kills everything below it.
+end KILL a || true
+wait_for grep -qx '2 b' journal
+start c 2
+wait_for status_has '^c .*ready'
+
+# If the process that does that killing is killed first, the helper lives on, and so does its lock.
+helper=$(cat b.helper)
+trap 'kill -KILL $helper 2> /dev/null || true; end_all' EXIT
+kill -KILL "$(cut -d ' ' -f 4 "/proc/$(cat b.worker)/stat")"
+wait_for status_has '^term 2: nobody leads'
+end KILL b || true
+sleep 1
+status_has '^term 2: nobody leads'
+status_has 'leader.lock is still held'
+
+kill -KILL "$helper"
+trap end_all EXIT
+wait_for grep -qx '3 c' journal
+check_journal
