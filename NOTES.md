@@ -19,3 +19,39 @@
 5. A returning favorite doesn't unseat a healthy leader until it has stayed up through its probation.
 6. A copy that keeps crashing has to stay up longer each time before it may lead.
 7. Every promotion is in the log, with why each other copy was passed over.
+
+## Other rules that a user would notice
+- Ties in position and rank go to the name that sorts first.
+- A name is up to 255 letters, digits, dashes or underscores. A copy that has ever run stays in the
+  status report and the log's reasons.
+- A crash is an exit other than 0 or a signal that the wrapper didn't send, a promotion command that
+  fails or times out, or a wrapper that's killed or fails. A power cut counts as one for each copy.
+- A crashed worker is started again after a second, and replays while it backs off. A copy that's
+  backing off isn't promoted even if it's the only one.
+- A copy's crashes are forgotten once it has stayed up for the probation plus twice the maximum backoff.
+- Probation starts again when the favorite's worker restarts, and with each new term. The favorite
+  also has to be fit to lead, and to have reached where the mark was at most one settling time ago.
+  An ordinary election follows, which it loses if it hasn't finished catching up.
+- No favorite unseats a leader that the operator named with `promote`.
+- `step-down` and `promote` return once the request is saved. Each is refused unless there's a fit
+  successor at that moment, and replaces any earlier request. If the successor isn't fit by the
+  election, that's an ordinary one, and the old leader may win it if nobody else can.
+- A request to promote a copy lapses if that copy's worker ends first. Even `--force` needs the copy
+  to be running and to have reported.
+- A forced promotion that succeeds lowers the mark to that copy's position. Any copy that still
+  reports more raises it again, so rewind or stop the copies that have the abandoned work.
+- A report that's blank or isn't a position leaves the last good one standing.
+- Wrappers look at the group four times a second, so a power cut can lose that much of the mark's rise.
+- A term is used up even if its promotion fails, and one that fails before it's logged leaves a gap
+  in the log's terms.
+- A wrapper that's silent for five seconds is passed over. A frozen leader keeps its seat, since its
+  worker may still be active, and a process that's frozen while it has the folder locked holds up
+  everyone's changes. Resume it or kill it.
+- Killing a wrapper kills its worker and all that it started. Any of those that survive keep the
+  locks, and so put off the election, unless they've closed those descriptors.
+- A running worker isn't stopped for a full or failing disk, but nobody is promoted until the term
+  and the log can be saved. A wrapper exits with 1 if it can't start its worker, can't record that
+  worker's start or end, or finds that a lock file was removed.
+- Terms are kept in state.json. If that's damaged or lost there are no elections, and restoring an
+  old copy of it would give terms out again.
+- All of a group's copies run as one user, on a local disk.
