@@ -239,6 +239,29 @@ test "a leader carries on through a full disk" {
   })
 }
 
+test "a win that was saved, though the save reported a failure, is given back" {
+  with_group("--max-gap 10", () => {
+    a = start_copy("a", 1, 100)
+    _ = start_copy("b", 2, 95)
+    wait(1s)
+
+    // The new state is synced and takes its name, and then its folder's sync fails. The disk has to
+    // work again by the next tick, or the wrapper would exit.
+    main_host().set_disk_fault(:error_after(1))
+    for _ in 0..300 {
+      if a.stderr().contains("state.json") { break }
+      wait(10ms)
+    }
+
+    main_host().set_disk_fault(:ok)
+    expect headline() == "term 1: a is being promoted"
+    wait(4s)
+    expect promotions() == "b2"
+    expect log_of(2)[0]
+      == "chose b (rank 2, position 95) after a failed its promotion; the mark is 100"
+  })
+}
+
 test "the log says who was chosen, and why each of the others wasn't" {
   with_group("--max-gap 10", () => {
     [a, _, _] = start_three(95, 97)

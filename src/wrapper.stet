@@ -183,6 +183,15 @@ fn Run.stand_by(edit self) -> Ending? {
       and saved.holder() == taken.winner.name
   }
 
+  // The harm: a standby sits in the seat, so that nobody is ever promoted.
+  claim every Folder.survey(_, _) returned found {
+    if succeeds and found.state.holder() == @settings.name { result == :promotion_failed }
+  }
+
+  claim every State.elect(_, _, _) returned won {
+    if succeeds and won is not none { @role is :promoting(..) or result == :promotion_failed }
+  }
+
   // While there's a leader, a standby takes no turns, so one that freezes holds nobody up.
   if @group.is_leader_lock_held() {
     @vacancy = none
