@@ -20,6 +20,12 @@ pub data Locks { presence: read io.File, leader: read io.File }
 
 // Whatever the command starts is killed when it exits, or when the wrapper does.
 pub fn start(words: [Text], take variables: List<exec.EnvVar>, locks: Locks) -> exec.Child {
+  claim before exec.start(_, options) {
+    options.group is :tree(_)
+      and is_passed_on(locks.presence, options)
+      and is_passed_on(locks.leader, options)
+  }
+
   program = words.first() else panic("a command has a program")
   presence = share(locks.presence)
   leader = share(locks.leader)
@@ -36,6 +42,13 @@ pub fn start(words: [Text], take variables: List<exec.EnvVar>, locks: Locks) -> 
     :started(child) => child
     :not_runnable => fail CannotStart { program, why: "it isn't a program" }
     :failed(cause) => fail CannotStart { program, why: "{cause}" }
+  }
+}
+
+// Whether a command that's started with these options gets a copy of the open file.
+spec fn is_passed_on(file: io.File, options: exec.Start) -> Bool {
+  any Exec.from_file(handle, _) returned :ok(descriptor) {
+    identical(handle, file.handle) and options.extra_fds.has(descriptor.id())
   }
 }
 

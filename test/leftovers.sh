@@ -30,6 +30,9 @@ sleep 1
 status_has '^term 2: nobody leads'
 status_has 'leader.lock is still held'
 
+# It has b's presence lock too, so the name is still taken.
+timeout 20 "$PROGRAM" run g b --promote true -- true 2>&1 | grep -q 'b is already running'
+
 kill -KILL "$helper"
 trap end_all EXIT
 wait_for grep -qx '3 c' journal
