@@ -3,6 +3,7 @@ import exec
 import io
 import net
 import system
+import unix
 
 // The first descriptor that a command gets a lock in. It's above those that shell scripts use.
 const first_lock_descriptor = 100
@@ -50,6 +51,21 @@ spec fn is_passed_on(file: io.File, options: exec.Start) -> Bool {
   any Exec.from_file(handle, _) returned :ok(descriptor) {
     identical(handle, file.handle) and options.extra_fds.has(descriptor.id())
   }
+}
+
+// Whether the command, and all that it started, has been seen to end.
+pub spec fn has_ended(child: exec.Child) -> Bool {
+  any Exec.has_ended(asked) returned true { identical(asked, child) }
+}
+
+// Signals the command, kills it after `grace`, and returns once it has ended.
+pub fn stop(child: exec.Child, signal: unix.SignalKind, grace: Duration) {
+  claim has_ended(child)
+
+  _ = exec.stop(child, signal, grace)
+
+  // That gives up a second after the kill, and a process that's stuck on a disk can take longer.
+  while not Exec.has_ended(child) { _ = exec.wait_for_end(child) }
 }
 
 fn share(file: io.File) -> net.Conn {

@@ -4,7 +4,7 @@ import io
 import sim
 import server/scenarios {
   CommandResult, HostProcess, check_all_or_nothing, check_concurrent, main_host, power_loss,
-  read_file, run_command, start_command, wait, write_file,
+  read_file, remove_file, run_command, start_command, wait, write_file,
 }
 
 with scenarios
@@ -225,6 +225,50 @@ test "the seat stays empty until a stubborn leader's worker has been killed" {
     expect promotions() == "a1" and standing("a") == "leader, stopping"
     wait(4s)
     expect promotions() == "a1 b2"
+  })
+}
+
+test "the seat stays taken while a leader's worker is slow to die of its kill" {
+  with_group("--max-gap 10", () => {
+    Exec.register("worker", Script { steps: [:sleep(30s)] }, ["a"])
+    [a, _, _] = start_three(100, 100)
+
+    // SIGTERM, SIGCONT and SIGKILL have no effect.
+    for _ in 0..3 { Exec.signal.answer_next(:done) }
+    a.signal(:term)
+    wait(25s)
+    expect promotions() == "a1" and standing("a") == "leader, stopping"
+    wait(5s)
+    expect promotions() == "a1 b2" and a.exit_code() == 0
+  })
+}
+
+test "a promotion command is killed before its worker is stopped" {
+  with_group("--max-gap 10", () => {
+    Exec.register("worker", Script { steps: [:sleep(1000h)], ignores_signals: true })
+    Exec.register("sh", Script { steps: [:sleep(5s), :stderr("made active\n")] })
+    a = start_copy("a", 1, 100)
+    wait(3s)
+    expect headline() == "term 1: a is being promoted"
+
+    is_stopped = each(false, true)
+    if is_stopped { a.signal(:term) }
+    wait(9s)
+    expect a.stderr().contains("made active") == not is_stopped
+  })
+}
+
+test "nobody is promoted while anyone else has any lock on leader.lock" {
+  with_group("--max-gap 10", () => {
+    is_shared = each(false, true)
+    _lock = main_host().run_function(() => {
+      io.lock("g/leader.lock", shared: is_shared) catch e { panic("{e}") }
+    })
+
+    _ = start_copy("a", 1, 100)
+    wait(10s)
+    expect promotions() == ""
+    expect status().contains("leader.lock is still held") == not is_shared
   })
 }
 
@@ -449,6 +493,15 @@ test "a leader whose lock file is removed stops its worker, and the terms carry 
     _ = start_copy("b", 1, 100)
     wait(3s)
     expect promotions() == "a1 b2"
+  })
+}
+
+test "a wrapper doesn't make a new leader.lock, which a second leader could lock" {
+  with_group("--max-gap 10", () => {
+    remove_file("g/leader.lock")
+    a = start_copy("a", 1, 100)
+    expect a.wait_for_exit(1s) == 1 and Exec.calls.is_empty()
+    expect read_file("g/leader.lock") is none
   })
 }
 

@@ -46,7 +46,7 @@ type Run {
   group: read Folder,
   settings: read Settings,
   presence_lock: read io.File,
-  leader_lock: io.File,
+  leader_lock: read io.File,  // only borrowed, so that a run can't close it early
   worker: exec.Child,
   started: Duration,
   role: Role = :standby,
@@ -70,12 +70,31 @@ pub fn run(group: Folder, settings: Settings, signals: sockets.SignalQueue) {
 
 fn say(name: Name, message: Str) { Log.line("standby {name}: {system.unquoted_line(message)}") }
 
+spec fn have_all_ended() -> Bool {
+  after commands.start(_, _, _) returned child { commands.has_ended(child) }
+}
+
 fn run_once(
   group: Folder,
   settings: Settings,
   presence_lock: io.File,
   signals: sockets.SignalQueue,
 ) -> Ending {
+  // The worker and its promotion command get the same two open files, so the lock that's taken for
+  // the promotion is one that the worker holds too.
+  claim before commands.start(_, _, locks) {
+    identical(locks.presence, presence_lock)
+      and Folder.open_leader_lock returned _
+      and every Folder.open_leader_lock(_) returned opened { identical(locks.leader, opened) }
+  }
+
+  // Both have ended before this copy gives up the seat. A copy that has `vanished` is another one.
+  claim before State.end_run(_, _, how) { how is :vanished or have_all_ended() }
+
+  // And before it gives up the leader's lock, which only happens on the way out of here.
+  claim have_all_ended()
+  claim never uses io.File.unlock except [io.lock, io.append_lines]
+
   leader_lock = group.open_leader_lock()
   position_file = group.copy_folder(settings.name).prepare_position_file()
   variables: List<exec.EnvVar> = [
@@ -103,11 +122,22 @@ fn run_once(
   ending
 }
 
+// Whether this promotion command has ended, or else is the one that `stop` would kill.
+spec fn Run.accounts_for(self, child: exec.Child) -> Bool {
+  commands.has_ended(child) or (@role is :promoting(command, _) and identical(command, child))
+}
+
 fn Run.supervise(edit self, signals: sockets.SignalQueue) -> Ending {
+  claim identical(@worker, old @worker)
+  claim after commands.start(_, _, _) returned child { @accounts_for(child) }
+
   @publish()
   @group.change((edit state, _) => state.begin_run(@settings.name, @settings.rank))
   say(@settings.name, "started as a standby")
   loop {
+    invariant identical(@worker, old @worker)
+    invariant after commands.start(_, _, _) returned child { @accounts_for(child) }
+
     (exit, signal) = tasks.race(() => exec.wait_for_end(@worker), () => signals.next(tick))
     if signal is not none { return :stopped }
     if ending_of(exit) is some(ending) { return ending }
@@ -226,8 +256,15 @@ fn Run.stand_by(edit self) -> Ending? {
 }
 
 fn Run.take_office(edit self, won: Succession) {
-  // The promotion command only starts once the leader's lock is held and the log has been written.
-  claim before commands.start(_, _, _) { io.File.lock returned _ and io.append_lines returned _ }
+  // The promotion command only starts once this copy alone holds the leader's lock, and the log has
+  // been written.
+  claim before commands.start(_, _, locks) {
+    any io.File.lock(file, _, is_shared) returned _ {
+      identical(file, locks.leader) and not is_shared
+    }
+  }
+
+  claim before commands.start(_, _, _) { io.append_lines returned _ }
 
   @leader_lock.lock(leader_lock_wait)
   @group.add_to_log(wording.succession(won, Clock.now()))
@@ -279,8 +316,17 @@ fn Office.recent_mark(edit self, state: State, now: Duration) -> Position {
 }
 
 fn Run.stop(edit self) {
+  claim commands.has_ended(@worker)
+
+  // The harm: a promotion command makes the worker active while that's being stopped.
+  claim before commands.stop(child, _, _) {
+    if old @role is :promoting(command, _) {
+      identical(child, command) or commands.has_ended(command)
+    }
+  }
+
   // This keeps the others from waiting on a copy that's about to go.
   @publish(is_stopping: true) catch e { @warn("{e}") }
-  if @role is :promoting(command, _) { _ = exec.stop(command, :kill, 0s) }
-  _ = exec.stop(@worker, :term, @settings.stop_timeout)
+  if @role is :promoting(command, _) { commands.stop(command, :kill, 0s) }
+  commands.stop(@worker, :term, @settings.stop_timeout)
 }
