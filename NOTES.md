@@ -48,7 +48,10 @@
   worker may still be active, and a process that's frozen while it has the folder locked holds up
   everyone's changes. Resume it or kill it.
 - Killing a wrapper kills its worker and all that it started. Any of those that survive keep the
-  locks, and so put off the election, unless they've closed those descriptors.
+  locks, and so keep the seat, unless they've closed those descriptors.
+- A stop lasts until the worker is dead, however long after the kill that is. A leader's wrapper also
+  waits for any survivor that has the leader's lock, and doesn't start the worker again meanwhile. A
+  signal during that second wait has it exit with 1, and the seat stays taken.
 - A running worker isn't stopped for a full or failing disk, but nobody is promoted until the term
   and the log can be saved. A wrapper exits with 1 if it can't start its worker, can't record that
   worker's start or end, or finds that a lock file was removed.

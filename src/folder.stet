@@ -24,6 +24,7 @@ pub type Problem =
   | damaged_state(Text)
   | lost_state
   | lost_lock
+  | leftovers
   | name_in_use(Name)
 
 pub Problem is Shown {
@@ -34,6 +35,7 @@ pub Problem is Shown {
       :damaged_state(why) => "state.json can't be read: {why}"
       :lost_state => "that folder has a log but no state.json, and its terms would start again"
       :lost_lock => "a lock file was removed or replaced, so it no longer keeps other copies out"
+      :leftovers => "the seat stays taken until what the worker left behind has ended"
       :name_in_use(name) => "a copy named {name} is already running"
     }
   }

@@ -57,6 +57,9 @@ type Run {
   earlier_troubles: Set<Text> = Set(),
 }
 
+// How a run ended, and whether it got as far as starting the promotion command.
+data Outcome { ending: Ending, was_promoted: Bool }
+
 // Returns once the worker has finished, or a signal has asked the wrapper to stop.
 pub fn run(group: Folder, settings: Settings, signals: sockets.SignalQueue) {
   presence_lock = group.join(settings.name)
@@ -70,16 +73,51 @@ pub fn run(group: Folder, settings: Settings, signals: sockets.SignalQueue) {
 
 fn say(name: Name, message: Str) { Log.line("standby {name}: {system.unquoted_line(message)}") }
 
-spec fn have_all_ended() -> Bool {
-  after commands.start(_, _, _) returned child { commands.has_ended(child) }
-}
-
 fn run_once(
   group: Folder,
   settings: Settings,
   presence_lock: io.File,
   signals: sockets.SignalQueue,
 ) -> Ending {
+  // The seat is only given up once the worker and its promotion command have ended, and if there
+  // was a promotion, once nothing that they started has the leader's lock. A copy that has
+  // `vanished` is another one.
+  claim before State.end_run(_, _, how) {
+    how is :vanished
+      or (have_all_ended()
+        and (Run.take_office never returned _ or last Folder.is_leader_lock_held returned false))
+  }
+
+  Outcome { ending, was_promoted } = run_worker(group, settings, presence_lock, signals)
+  if was_promoted { wait_for_leftovers(group, settings.name, signals) }
+  group.change((edit state, _) => state.end_run(settings.name, ending))
+  ending
+}
+
+// A process can outlive the worker if the keeper of its tree was killed. It may still be active, so
+// the seat stays taken, and its reports count, until it lets go of the leader's lock.
+fn wait_for_leftovers(group: Folder, name: Name, signals: sockets.SignalQueue) {
+  var ticks = 0
+  while group.is_leader_lock_held() {
+    if ticks == 1 {
+      say(name, "something that the worker started is still running")
+    }
+
+    if signals.next(tick) is not none { fail Problem.leftovers }
+    ticks += 1
+  }
+}
+
+spec fn have_all_ended() -> Bool {
+  after commands.start(_, _, _) returned child { commands.has_ended(child) }
+}
+
+fn run_worker(
+  group: Folder,
+  settings: Settings,
+  presence_lock: io.File,
+  signals: sockets.SignalQueue,
+) -> Outcome {
   // The worker and its promotion command get the same two open files, so the lock that's taken for
   // the promotion is one that the worker holds too.
   claim before commands.start(_, _, locks) {
@@ -88,12 +126,10 @@ fn run_once(
       and every Folder.open_leader_lock(_) returned opened { identical(locks.leader, opened) }
   }
 
-  // Both have ended before this copy gives up the seat. A copy that has `vanished` is another one.
-  claim before State.end_run(_, _, how) { how is :vanished or have_all_ended() }
-
-  // And before it gives up the leader's lock, which only happens on the way out of here.
+  // Both have ended before the wrapper lets go of that lock, which it does on the way out of here.
   claim have_all_ended()
   claim never uses io.File.unlock except [io.lock, io.append_lines]
+  claim if succeeds and Run.take_office returned _ { result.was_promoted }
 
   leader_lock = group.open_leader_lock()
   position_file = group.copy_folder(settings.name).prepare_position_file()
@@ -118,8 +154,7 @@ fn run_once(
   }
 
   current.stop()
-  group.change((edit state, _) => state.end_run(settings.name, ending))
-  ending
+  Outcome { ending, was_promoted: current.role is not :standby }
 }
 
 // Whether this promotion command has ended, or else is the one that `stop` would kill.

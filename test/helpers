@@ -22,6 +22,9 @@ end() {
   wait "$pid" 2> /dev/null
 }
 
+# Kills the process that would kill whatever a leader's worker leaves behind.
+kill_keeper() { kill -KILL "$(cut -d ' ' -f 4 "/proc/$(cat "$1.worker")/stat")"; }
+
 end_all() {
   for file in *.pid; do
     [ ! -e "$file" ] || end KILL "${file%.pid}" || true

@@ -23,14 +23,15 @@ wait_for status_has '^c .*ready'
 # If the process that does that killing is killed first, the helper lives on, and so does its lock.
 helper=$(cat b.helper)
 trap 'kill -KILL $helper 2> /dev/null || true; end_all' EXIT
-kill -KILL "$(cut -d ' ' -f 4 "/proc/$(cat b.worker)/stat")"
-wait_for status_has '^term 2: nobody leads'
+kill_keeper b
+wait_for grep -q 'still running' b.err
 end KILL b || true
 sleep 1
-status_has '^term 2: nobody leads'
-status_has 'leader.lock is still held'
+flock --nonblock --shared g/leader.lock true && give_up "the helper has lost the leader's lock"
 
-# It has b's presence lock too, so the name is still taken.
+# It has b's presence lock too, so the seat and the name are still taken.
+status_has '^term 2: b leads'
+status_has '^b .*leader, stopping'
 timeout 20 "$PROGRAM" run g b --promote true -- true 2>&1 | grep -q 'b is already running'
 
 kill -KILL "$helper"
