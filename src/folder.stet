@@ -117,13 +117,67 @@ pub fn Folder.join(self, name: Name) -> io.File {
   file
 }
 
+fn Folder.look_at(self, name: Name) -> Sighting { @copy_folder(name).look() }
+
+spec fn was_looked_at(name: Name) -> Bool {
+  any Folder.look_at(_, looked) returned _ { looked == name }
+}
+
+// Whether no position that has been read is beyond this one.
+pub spec fn covers_what_was_read(mark: Int) -> Bool {
+  every Folder.look_at(_, _) returned seen { (seen.position else 0) <= mark }
+}
+
+// Whether a candidate that's up has the position and the uptime that were read from its own folder.
+spec fn is_as_seen(candidate: Candidate) -> Bool {
+  candidate.health is not :up
+    or any Folder.look_at(_, name) returned seen {
+      name == candidate.name
+        and seen.health is :up
+        and seen.position == candidate.position
+        and seen.up_for == candidate.up_for
+    }
+}
+
+// A survey decides nothing. It can only empty the seat, or have a request lapse.
+spec fn keeps_decisions(was: State, now: State) -> Bool {
+  now.policy == was.policy
+    and now.term == was.term
+    and now.grounds == was.grounds
+    and (now.seat == was.seat or now.seat is :vacant(_))
+    and (now.request == was.request or now.request is none)
+}
+
 // Looks at every copy, raises the mark, and notices the copies that have vanished.
 fn Folder.survey(self, take state: State) -> Survey {
+  claim if succeeds {
+    covers_what_was_read(result.state.mark) and result.state.mark >= old state.mark
+  }
+
+  claim if succeeds { keeps_decisions(old state, result.state) }
+
+  // The leader is always looked at, even if it has died, or else there's no survey.
+  claim if succeeds and (old state).holder() is some(leader) and (old state).is_running(leader) {
+    was_looked_at(leader)
+  }
+
+  claim if succeeds {
+    every candidate in result.candidates { is_as_seen(candidate) }
+  }
+
   var candidates = List<Candidate>()
-  for name, member in copy state.members {
+  members = copy state.members
+  for name, member in members {
+    invariant covers_what_was_read(state.mark) and state.mark >= old state.mark
+    invariant keeps_decisions(old state, state)
+    invariant every candidate in candidates { is_as_seen(candidate) }
+    invariant if (old state).holder() is some(leader) and (old state).is_running(leader) {
+      if _rest.has(leader) { state.holder() == leader } else { was_looked_at(leader) }
+    }
+
     var seen = Sighting { health: :down }
     if member.is_running {
-      seen = @copy_folder(name).look() catch e {
+      seen = @look_at(name) catch e {
         // One standby's bad file mustn't stop an election, but the mark depends on the leader's.
         if state.holder() == name { fail e }
         Sighting { health: :unresponsive }

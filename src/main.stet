@@ -16,6 +16,17 @@ claim before Folder.save(_, now) {
     or (Folder.load never returned _ and now.term == 0)
 }
 
+// Each saved mark has taken in the one that it replaces, and every position that was read in that
+// turn, unless a forced promotion is being confirmed.
+claim before Folder.save(_, now) inside Folder.change, Folder.init {
+  Folder.load never returned _
+    or (last Folder.load returned was
+      and ((now.mark >= was.mark and folder.covers_what_was_read(now.mark))
+        or (was.grounds == :forced(now.mark)
+          and was.seat is :promoting(_)
+          and now.seat is :led(_))))
+}
+
 // Keeps exactly one of several copies of a worker active. The copies share the folder DIR.
 type Action =
   | init(dir: cli.File, Init)  // make a group, or replace its settings

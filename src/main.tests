@@ -191,6 +191,19 @@ test "nobody is promoted from too far behind the leader's last report" {
   })
 }
 
+test "what a leader reports while it's being stopped outlasts its worker's restart" {
+  with_group("--max-gap 10", () => {
+    Exec.register("worker", Script { steps: [:sleep(1000h)], ignores_signals: true }, ["a"])
+    _ = start_three(100, 100)
+    expect run_command("step-down g").exit_code == 0
+    wait(5s)
+    report("a", 111)  // Nobody looks at the group again until this worker has been killed.
+    wait(20s)
+    expect promotions() == "a1" and standing("a") == "no position reported"
+    expect standing("b") == "11 behind, which is over the allowed gap"
+  })
+}
+
 test "the term and the mark survive a power cut" {
   with_group("--max-gap 10", () => {
     _ = start_three(50, 50)

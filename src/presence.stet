@@ -77,6 +77,13 @@ fn parse_report(bytes: [u8]) -> Report {
 
 pub fn CopyFolder.look(self) -> Sighting {
   // The lock is tried first, so that a copy that's found to be down has made its last report.
+  claim before CopyFolder.report(_) { is_locked returned _ }
+  claim if succeeds { (result.health is :down) == (last is_locked returned false) }
+  claim if succeeds {
+    last CopyFolder.report returned report
+      and (report is not :at(position) or result.position == position)
+  }
+
   is_present = is_locked(@lock_file())
   card = @card()
   Sighting {

@@ -99,6 +99,7 @@ fn run_once(
 fn wait_for_leftovers(group: Folder, name: Name, signals: sockets.SignalQueue) {
   var ticks = 0
   while group.is_leader_lock_held() {
+    // The lock can outlast an ordinary stop by a moment, which isn't worth a message.
     if ticks == 1 {
       say(name, "something that the worker started is still running")
     }
@@ -246,6 +247,16 @@ fn Run.stand_by(edit self) -> Ending? {
     last Folder.save(_, saved) returned _
       and saved.term == taken.term
       and saved.holder() == taken.winner.name
+  }
+
+  // The harm: a promotion loses more work than the operator allowed, judged by the saved mark and
+  // by every position that was read in this turn.
+  claim before Run.take_office(_, taken) {
+    last Folder.load returned was
+      and taken.winner.position is some(position)
+      and (was.request == :force(taken.winner.name)
+        or (was.mark <= position + was.policy.max_gap
+          and folder.covers_what_was_read(position + was.policy.max_gap)))
   }
 
   // The harm: a standby sits in the seat, so that nobody is ever promoted.
