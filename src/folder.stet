@@ -165,12 +165,34 @@ fn Folder.survey(self, take state: State) -> Survey {
     every candidate in result.candidates { is_as_seen(candidate) }
   }
 
+  // Every copy that has ever run is a candidate, with the crashes that it has now.
+  claim if succeeds {
+    every name, _ in result.state.members {
+      any candidate in result.candidates { candidate.name == name }
+    }
+  }
+
+  claim if succeeds {
+    every candidate in result.candidates {
+      candidate.crashes == result.state.crashes_of(candidate.name)
+    }
+  }
+
   var candidates = List<Candidate>()
   members = copy state.members
   for name, member in members {
     invariant covers_what_was_read(state.mark) and state.mark >= old state.mark
     invariant keeps_decisions(old state, state)
     invariant every candidate in candidates { is_as_seen(candidate) }
+    invariant every known: Name { state.members.has(known) == members.has(known) }
+    invariant every known, _ in members {
+      _rest.has(known) or any candidate in candidates { candidate.name == known }
+    }
+
+    invariant every candidate in candidates {
+      not _rest.has(candidate.name) and candidate.crashes == state.crashes_of(candidate.name)
+    }
+
     invariant if (old state).holder() is some(leader) and (old state).is_running(leader) {
       if _rest.has(leader) { state.holder() == leader } else { was_looked_at(leader) }
     }

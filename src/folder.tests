@@ -58,3 +58,15 @@ test "an unreadable report rules a standby out, and stops the survey if it's the
   Fs.denied = ["g/copies/a/position"]
   expect group.look() fails io.Error { reason: :denied, .. }
 }
+
+test "a frozen wrapper's copy gains no uptime, and keeps its seat" {
+  group = new_group()
+  _lock = group.add_copy("a", "100")
+  _ = group.change((edit state, candidates) => state.elect("a", candidates))
+  now = presence.uptime()
+  group.copy_folder("a").publish(Card { started: now - 1h, written: now - 59m })
+
+  survey = group.look()
+  expect survey.candidates[0].health == :unresponsive and survey.candidates[0].up_for == 1m
+  expect survey.state.holder() == "a" and survey.state.crashes_of("a") == 0
+}

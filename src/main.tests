@@ -375,6 +375,24 @@ test "a copy whose promotions keep failing waits longer each time" {
   })
 }
 
+test "a worker that keeps crashing as leader waits longer each time, up to the maximum" {
+  with_group("--max-gap 0 --settle 0s --backoff 2s --max-backoff 6s", () => {
+    // Each run lasts this long, and so only leads if its backoff is shorter.
+    for seconds in [1, 3, 3, 5, 7] {
+      Exec.register_once("worker", Script { steps: [:sleep(1s * seconds)], code: 1 })
+    }
+
+    a = start_copy("a", 1, 100)
+    for _ in 0..70 {
+      report("a", 100)
+      wait(400ms)
+    }
+
+    runs = a.stderr().split_text("started as a standby").list()[1..=5]
+    expect runs.map(run => run.contains("leads")) == [true, true, false, false, true]
+  })
+}
+
 test "killing a wrapper counts as a crash, which is forgotten in time" {
   sim.set_max_delay(0ms)  // The log gives the time that's left, to the second.
   with_group("--max-gap 10 --backoff 8s --max-backoff 10s", () => {

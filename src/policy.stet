@@ -26,10 +26,23 @@ pub fn Policy.backoff_after(self, crashes: Size) -> Duration {
     min(@backoff, @max_backoff) <= result <= @max_backoff
   }
 
+  claim if crashes == 1 { result == min(@backoff, @max_backoff) }
+
   if crashes == 0 { return 0s }
 
   // Sixty doublings take even a microsecond to the longest Duration, where a product stops.
   min(@backoff * (1 << min(crashes - 1, 60)), @max_backoff)
+}
+
+pub proof fn each_crash_doubles_the_backoff(policy: Policy, crashes: Size, one_more: Size) {
+  require crashes > 0, one_more == crashes + 1
+
+  claim policy.backoff_after(one_more) == min(policy.backoff_after(crashes) * 2, policy.max_backoff)
+
+  // The harm: a copy can keep crashing at no further cost, short of the operator's maximum.
+  claim if policy.backoff > 0s and policy.backoff_after(crashes) < policy.max_backoff {
+    policy.backoff_after(one_more) > policy.backoff_after(crashes)
+  }
 }
 
 // How long a copy has to stay up for its crashes to be forgotten. It's well over any backoff or

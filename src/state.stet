@@ -76,6 +76,10 @@ pub type State {
       (old self).holder() is none and @term > old @term
     }
   }
+  // A copy's crashes are only counted when it ends, and only forgotten for having stayed up.
+  claim every method except [end_run, note_uptime] {
+    every name: Name { @crashes_of(name) == (old self).crashes_of(name) }
+  }
 
 pub State is Json { is_saved = true }
 
@@ -120,6 +124,15 @@ pub fn State.begin_run(edit self, name: Name, rank: Rank) {
 }
 
 pub fn State.note_uptime(edit self, name: Name, up_for: Duration) {
+  claim every other: Name {
+    @crashes_of(other)
+      == if other == name and up_for >= @policy.probation + @policy.max_backoff * 2 {
+        0
+      } else {
+        (old self).crashes_of(other)
+      }
+  }
+
   if up_for >= @policy.forgiveness() and edit @members.get(name) is some(member) {
     member.crashes = 0
   }
@@ -128,6 +141,17 @@ pub fn State.note_uptime(edit self, name: Name, up_for: Duration) {
 // Records that a copy's worker is gone, and frees the seat if the copy had it.
 pub fn State.end_run(edit self, name: Name, ending: Ending) {
   claim @holder() == if (old self).holder() == name { none } else { (old self).holder() }
+  claim every other: Name {
+    @crashes_of(other)
+      == (old self).crashes_of(other)
+        + if other == name
+            and @members.has(name)
+            and ending is :exited(_) | :killed(_) | :promotion_failed | :vanished {
+              1
+            } else {
+              0
+            }
+  }
 
   if @holder() == name { @seat = :vacant(Departure { name, ending }) }
 
@@ -164,6 +188,7 @@ pub fn State.elect(edit self, name: Name, candidates: [Candidate]) -> Succession
   // The harm: a copy that has just crashed gets straight back in.
   claim if result is some(won) and won.winner.crashes > 0 and old @request != :force(name) {
     won.winner.up_for >= min(@policy.backoff, @policy.max_backoff)
+      and won.winner.up_for >= @policy.backoff_after(won.winner.crashes)
   }
 
   :vacant(predecessor) = copy @seat else return none

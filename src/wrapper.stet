@@ -88,6 +88,12 @@ fn run_once(
         and (Run.take_office never returned _ or last Folder.is_leader_lock_held returned false))
   }
 
+  // Every run's ending is recorded as it was, so that a crash is counted.
+  claim if succeeds {
+    any run_worker(_, _, _, _) returned outcome { outcome.ending == result }
+      and any State.end_run(_, name, how) returned _ { name == settings.name and how == result }
+  }
+
   Outcome { ending, was_promoted } = run_worker(group, settings, presence_lock, signals)
   if was_promoted { wait_for_leftovers(group, settings.name, signals) }
   group.change((edit state, _) => state.end_run(settings.name, ending))
@@ -257,6 +263,13 @@ fn Run.stand_by(edit self) -> Ending? {
       and (was.request == :force(taken.winner.name)
         or (was.mark <= position + was.policy.max_gap
           and folder.covers_what_was_read(position + was.policy.max_gap)))
+  }
+
+  // The harm: a copy that keeps crashing leads before it has stayed up for as long as that costs.
+  claim before Run.take_office(_, taken) {
+    last Folder.save(_, saved) returned _
+      and (saved.grounds is :forced(_)
+        or taken.winner.up_for >= saved.policy.backoff_after(saved.crashes_of(taken.winner.name)))
   }
 
   // The harm: a standby sits in the seat, so that nobody is ever promoted.
