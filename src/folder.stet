@@ -123,6 +123,13 @@ spec fn was_looked_at(name: Name) -> Bool {
   any Folder.look_at(_, looked) returned _ { looked == name }
 }
 
+// Whether the copy has been seen to be up, and to have stayed up for this long.
+pub spec fn was_seen_up(name: Name, time: Duration) -> Bool {
+  any Folder.look_at(_, looked) returned seen {
+    looked == name and seen.health is :up and seen.up_for >= time
+  }
+}
+
 // Whether no position that has been read is beyond this one.
 pub spec fn covers_what_was_read(mark: Int) -> Bool {
   every Folder.look_at(_, _) returned seen { (seen.position else 0) <= mark }

@@ -457,6 +457,32 @@ test "a favorite that keeps pace with a busy leader does unseat it" {
   })
 }
 
+test "probation starts again with each term, even for a favorite that has been up all along" {
+  with_group("--max-gap 10 --probation 10s", () => {
+    _ = start_copy("a", 1, 99)
+    b = start_copy("b", 2, 100)
+    _ = start_copy("c", 3, 100)
+    wait(15s)
+    b.signal(:term)
+    wait(3s)
+    report("a", 100)
+    wait(8s)
+    expect headline() == "term 2: c leads"
+    wait(5s)
+    expect promotions() == "b1 c2 a3"
+  })
+}
+
+test "a favorite that has only reached where the mark was long ago doesn't unseat the leader" {
+  with_group("--max-gap 10 --probation 10s", () => {
+    start_second_choice()
+    _ = start_copy("a", 1, 100)
+    report("b", 105)
+    wait(30s)
+    expect headline() == "term 1: b leads"
+  })
+}
+
 test "step-down hands the seat on, even from the best copy" {
   with_group("--max-gap 10", () => {
     _ = start_three(95, 97)
@@ -490,6 +516,15 @@ test "promote seats the named copy, and no favorite unseats it" {
     expect promotions() == "a1 c2"
     expect log_of(2)[0].starts_with("the operator named c (rank 3, position 95)")
     expect log_of(2)[2] == "passed over b (rank 2, position 100): the operator named another"
+  })
+}
+
+test "no favorite unseats a leader that was forced" {
+  with_group("--max-gap 10 --probation 5s", () => {
+    _ = start_three(100, 50)
+    expect run_command("promote g c --force").exit_code == 0
+    wait(20s)
+    expect headline() == "term 2: c leads" and standing("b") == "ready"
   })
 }
 

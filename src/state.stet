@@ -224,9 +224,16 @@ pub fn State.reason_to_leave(self, reign: Reign, candidates: [Candidate]) -> End
   // The harm: a healthy leader is unseated for a copy that has only just come back.
   claim if result is some(:yielded(name)) {
     any favorite in candidates {
-      favorite.name == name and favorite.rank < reign.rank and favorite.up_for >= @policy.probation
+      favorite.name == name
+        and favorite.health is :up
+        and favorite.rank < reign.rank
+        and favorite.up_for >= @policy.probation
     }
   }
+
+  // It leaves for no other reason, unless the operator has asked.
+  claim if @request is none { result is none | some(:yielded(_)) } else { result == :stepped_down }
+  claim if result is some(:yielded(_)) { @grounds is :elected }
 
   if @request is not none { return :stepped_down }
   if @grounds is not :elected { return none }  // A favorite doesn't overrule the operator.

@@ -358,6 +358,14 @@ fn Run.watch_promotion(edit self) -> Ending? {
 
 // The leader's turn at each tick is also what saves the mark as it rises.
 fn Run.lead(edit self) -> Ending? {
+  // The harm: a leader is unseated though the operator didn't ask, and no copy was seen to have
+  // stayed up through its probation.
+  claim if succeeds and result is some(ending) {
+    last Folder.load returned was
+      and (was.request is not none
+        or (ending is :yielded(favorite) and folder.was_seen_up(favorite, was.policy.probation)))
+  }
+
   :leading(office) = edit @role else panic("only called while leading")
   rank = @settings.rank
   @group.change((edit state, candidates) => {
