@@ -129,7 +129,24 @@ pub fn Election.winner(self) -> Candidate? {
     .min_by(candidate => @precedence(candidate))
 }
 
+spec fn Election.is_true_reason(self, reason: Reason, loser: Candidate, winner: Candidate) -> Bool {
+  is_level = loser.position == winner.position
+  match reason {
+    :unfit(_) => not @is_fit(loser)
+    :not_named => @names(winner.name)
+    :stepped_down => @request == :step_down(loser.name)
+    :less_caught_up => (loser.position else 0) < (winner.position else 0)
+    :worse_rank => is_level and loser.rank > winner.rank
+    :later_name => is_level and loser.rank == winner.rank and loser.name > winner.name
+  }
+}
+
 pub fn Election.reason_against(self, loser: Candidate, winner: Candidate) -> Reason {
+  // The harm: the log gives a reason that isn't so.
+  claim if @winner() == winner and @candidates.has(loser) and loser.name != winner.name {
+    @is_true_reason(result, loser, winner)
+  }
+
   if @objection(loser) is some(objection) { return :unfit(objection) }
   if @names(winner.name) { return :not_named }
   if @request == :step_down(loser.name) { return :stepped_down }

@@ -177,6 +177,11 @@ pub fn State.elect(edit self, name: Name, candidates: [Candidate]) -> Succession
     won.term == @term and @term == old @term + 1 and @holder() == name and won.winner.name == name
   }
 
+  // The log is given the election that was held.
+  claim if result is some(won) {
+    won.election == (old self).election(candidates) and won.election.winner() == won.winner
+  }
+
   // The harm: a promotion loses more work than the operator allowed.
   claim if result is some(won) and old @request != :force(name) {
     @grounds is not :forced(_)

@@ -255,6 +255,11 @@ fn Run.stand_by(edit self) -> Ending? {
       and saved.holder() == taken.winner.name
   }
 
+  // The election was among all the copies that the survey found.
+  claim before Run.take_office(_, taken) {
+    last Folder.survey returned found and taken.election.candidates == found.candidates
+  }
+
   // The harm: a promotion loses more work than the operator allowed, judged by the saved mark and
   // by every position that was read in this turn.
   claim before Run.take_office(_, taken) {
@@ -323,7 +328,11 @@ fn Run.take_office(edit self, won: Succession) {
     }
   }
 
-  claim before commands.start(_, _, _) { io.append_lines returned _ }
+  claim before commands.start(_, _, _) {
+    any wording.succession(logged, _) returned lines {
+      logged == won and any io.append_lines(_, added, _, _) returned _ { added == lines.bytes }
+    }
+  }
 
   @leader_lock.lock(leader_lock_wait)
   @group.add_to_log(wording.succession(won, Clock.now()))
