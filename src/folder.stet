@@ -102,6 +102,10 @@ pub fn Folder.add_to_log(self, lines: Str) { io.append_lines(@log_file(), lines,
 
 // Takes the copy's presence lock, which lasts until the result is closed.
 pub fn Folder.join(self, name: Name) -> io.File {
+  claim if succeeds {
+    last Folder.survey returned found and not found.state.is_running(name)
+  }
+
   _ = @look()  // Nothing is created in a folder that has no group.
   own = @copy_folder(name)
   file = own.create()

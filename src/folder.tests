@@ -1,4 +1,5 @@
 import system { FakeDisk }
+import tasks
 import unix { FakeProcess }
 import ./presence { Card }
 
@@ -69,4 +70,35 @@ test "a frozen wrapper's copy gains no uptime, and keeps its seat" {
   survey = group.look()
   expect survey.candidates[0].health == :unresponsive and survey.candidates[0].up_for == 1m
   expect survey.state.holder() == "a" and survey.state.crashes_of("a") == 0
+}
+
+test "changes that are made at the same time are all kept" {
+  group = new_group()
+  names: List<Name> = ["a", "b", "c"]
+  _ = simulate(only: [], () => {
+    tasks.map(names, name => group.change((edit state, _) => state.begin_run(name, 1)))
+  })
+
+  expect group.look().state.members.size == 3
+}
+
+test "of several wrappers that join at once under one name, just one gets it" {
+  group = new_group()
+  has_joined = simulate(only: [], () => {
+    tasks.map_index(3, _ => {
+      _lock = group.join("a") catch Problem.name_in_use(_) { return false }
+      _ = tasks.sleep(1m)
+      true
+    })
+  })
+
+  expect has_joined.count(each => each) == 1
+}
+
+test "a new wrapper doesn't hide that the last one of its name has vanished" {
+  group = new_group()
+  group.add_copy("a", "120").close()
+  _again = group.join("a")
+  state = group.load()
+  expect state.mark == 120 and state.crashes_of("a") == 1
 }

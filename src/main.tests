@@ -177,6 +177,18 @@ test "a standby that catches up while the seat is open wins it" {
   })
 }
 
+test "each vacancy gets its own settling time, even if the last winner never took the lock" {
+  with_group("--max-gap 10", () => {
+    write_file("g/log/in-the-way", "")  // So each promotion fails at once.
+    _ = start_copy("a", 1, 100)
+    _ = start_copy("b", 2, 100)
+    wait(3500ms)
+    expect headline() == "term 1: nobody leads since a failed its promotion"
+    wait(2s)
+    expect headline() == "term 2: nobody leads since b failed its promotion"
+  })
+}
+
 test "nobody is promoted from too far behind the leader's last report" {
   with_group("--max-gap 10", () => {
     [a, _, _] = start_three(100, 100)
@@ -598,6 +610,23 @@ test "whatever fails in a failover, terms rise, each is logged, and a laggard ne
       expect log_of(term).any(line => line.starts_with("chose {name} "))
       last_term = term
     }
+  })
+}
+
+test "whichever call fails in an election, a fit copy goes on to lead" {
+  set_time_limit(300s)
+  sim.set_max_delay(10ms)  // Or a wrapper may be paused for seconds, with the folder locked.
+  with_group("--max-gap 10 --settle 0s --backoff 0s", () => {
+    _ = start_copy("a", 1, 100)
+    _ = start_copy("b", 2, 95)
+    simulate(only: [:error], () => wait(300ms))
+
+    // A copy whose promotion failed has a new worker, which has to report again.
+    wait(2s)
+    report("a", 100)
+    report("b", 95)
+    wait(1s)
+    expect headline().ends_with(" leads")
   })
 }
 
