@@ -150,10 +150,18 @@ spec fn is_as_seen(candidate: Candidate) -> Bool {
     }
 }
 
+spec fn is_as_recorded(candidate: Candidate, state: State) -> Bool {
+  state.members.get(candidate.name) is some(member)
+    and candidate.rank == member.rank
+    and candidate.crashes == member.crashes
+    and (candidate.health is not :up or member.is_running)
+}
+
 // A survey decides nothing. It can only empty the seat, or have a request lapse.
 spec fn keeps_decisions(was: State, now: State) -> Bool {
   now.policy == was.policy
     and now.term == was.term
+    and (now.is_seat_watched() or not was.is_seat_watched())
     and now.grounds == was.grounds
     and (now.seat == was.seat or now.seat is :vacant(_))
     and (now.request == was.request or now.request is none)
@@ -172,11 +180,7 @@ fn Folder.survey(self, take state: State) -> Survey {
     was_looked_at(leader)
   }
 
-  claim if succeeds {
-    every candidate in result.candidates { is_as_seen(candidate) }
-  }
-
-  // Every copy that has ever run is a candidate, with the crashes that it has now.
+  // Every copy that has ever run is a candidate, and is described truly.
   claim if succeeds {
     every name, _ in result.state.members {
       any candidate in result.candidates { candidate.name == name }
@@ -185,7 +189,7 @@ fn Folder.survey(self, take state: State) -> Survey {
 
   claim if succeeds {
     every candidate in result.candidates {
-      candidate.crashes == result.state.crashes_of(candidate.name)
+      is_as_seen(candidate) and is_as_recorded(candidate, result.state)
     }
   }
 
@@ -196,12 +200,16 @@ fn Folder.survey(self, take state: State) -> Survey {
     invariant keeps_decisions(old state, state)
     invariant every candidate in candidates { is_as_seen(candidate) }
     invariant every known: Name { state.members.has(known) == members.has(known) }
+    invariant every known, was in members {
+      not _rest.has(known) or state.members.get(known) == was
+    }
+
     invariant every known, _ in members {
       _rest.has(known) or any candidate in candidates { candidate.name == known }
     }
 
     invariant every candidate in candidates {
-      not _rest.has(candidate.name) and candidate.crashes == state.crashes_of(candidate.name)
+      not _rest.has(candidate.name) and is_as_recorded(candidate, state)
     }
 
     invariant if (old state).holder() is some(leader) and (old state).is_running(leader) {

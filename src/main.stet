@@ -27,6 +27,11 @@ claim before Folder.save(_, now) inside Folder.change, Folder.init {
           and now.seat is :led(_))))
 }
 
+// Whoever has the seat is recorded as running, so its last position is read before that's freed.
+claim before Folder.save(_, now) {
+  now.is_seat_watched() or (last Folder.load returned was and not was.is_seat_watched())
+}
+
 // Keeps exactly one of several copies of a worker active. The copies share the folder DIR.
 type Action =
   | init(dir: cli.File, Init)  // make a group, or replace its settings

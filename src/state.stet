@@ -105,6 +105,9 @@ pub fn State.holder(self) -> Name? {
 
 pub fn State.is_running(self, name: Name) -> Bool { @members.get(name)?.is_running == true }
 
+// A survey only looks at the copies that are running, so it would never free any other's seat.
+pub spec fn State.is_seat_watched(self) -> Bool { @holder() is not some(name) or @is_running(name) }
+
 // A copy that has never run has never crashed.
 pub fn State.crashes_of(self, name: Name) -> Size { @members.get(name)?.crashes else 0 }
 
