@@ -175,6 +175,11 @@ fn Folder.survey(self, take state: State) -> Survey {
 
   claim if succeeds { keeps_decisions(old state, result.state) }
 
+  // A copy only loses its seat here once its presence lock has been found free.
+  claim before State.end_run(_, gone, _) {
+    any Folder.look_at(_, looked) returned seen { looked == gone and seen.health is :down }
+  }
+
   // The leader is always looked at, even if it has died, or else there's no survey.
   claim if succeeds and (old state).holder() is some(leader) and (old state).is_running(leader) {
     was_looked_at(leader)
