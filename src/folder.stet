@@ -123,7 +123,7 @@ pub fn Folder.join(self, name: Name) -> io.File {
 
 fn Folder.look_at(self, name: Name) -> Sighting { @copy_folder(name).look() }
 
-spec fn was_looked_at(name: Name) -> Bool {
+pub spec fn was_looked_at(name: Name) -> Bool {
   any Folder.look_at(_, looked) returned _ { looked == name }
 }
 
@@ -179,6 +179,8 @@ fn Folder.survey(self, take state: State) -> Survey {
   claim before State.end_run(_, gone, _) {
     any Folder.look_at(_, looked) returned seen { looked == gone and seen.health is :down }
   }
+
+  claim before State.note_uptime(_, name, up_for) { was_seen_up(name, up_for) }
 
   // The leader is always looked at, even if it has died, or else there's no survey.
   claim if succeeds and (old state).holder() is some(leader) and (old state).is_running(leader) {

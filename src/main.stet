@@ -27,7 +27,14 @@ claim before Folder.save(_, now) inside Folder.change, Folder.init {
           and now.seat is :led(_))))
 }
 
-// Whoever has the seat is recorded as running, so its last position is read before that's freed.
+// A seat is only saved as free in a turn that has read its holder's last position.
+claim before Folder.save(_, now) inside Folder.change, Folder.init {
+  if last Folder.load returned was and was.holder() is some(leader) and was.is_running(leader) {
+    now.holder() == leader or folder.was_looked_at(leader)
+  }
+}
+
+// That covers every holder, since each is recorded as running.
 claim before Folder.save(_, now) {
   now.is_seat_watched() or (last Folder.load returned was and not was.is_seat_watched())
 }

@@ -136,6 +136,8 @@ fn run_worker(
   // Both have ended before the wrapper lets go of that lock, which it does on the way out of here.
   claim have_all_ended()
   claim never uses io.File.unlock except [io.lock, io.append_lines]
+  claim never uses exec.start except [commands.start]
+  claim never uses exec.stop except [commands.stop]
   claim if succeeds and Run.take_office returned _ { result.was_promoted }
 
   leader_lock = group.open_leader_lock()
@@ -374,6 +376,8 @@ fn Run.lead(edit self) -> Ending? {
       and (was.request is not none
         or (ending is :yielded(favorite) and folder.was_seen_up(favorite, was.policy.probation)))
   }
+
+  claim before State.reason_to_leave(_, reign, _) { reign.rank == old @settings.rank }
 
   :leading(office) = edit @role else panic("only called while leading")
   rank = @settings.rank
