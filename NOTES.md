@@ -40,6 +40,8 @@
   to be running and to have reported.
 - A forced promotion that succeeds lowers the mark to that copy's position. Any copy that still
   reports more raises it again, so rewind or stop the copies that have the abandoned work.
+- If the leader's position file or card can't be read, every command and election fails until it can,
+  since the mark depends on it. A standby whose files can't be read is just passed over.
 - A report that's blank or isn't a position leaves the last good one standing.
 - Wrappers look at the group four times a second, so a power cut can lose that much of the mark's rise.
 - A term is used up even if its promotion fails, and one that fails before it's logged leaves a gap

@@ -63,22 +63,47 @@ Both get the copy's name in `$STANDBY_NAME`. They also inherit its locks, as des
 and should leave those alone.
 
 ## What's proved
-These are proved of the decisions, for whatever ranks, positions and times they're given:
-- The leader's seat goes to a copy only when it's vacant, and with the next term. No saved term is
-  lower than the one that was read just before.
-- A promotion command starts only after its term has been saved, a lock has been taken and the log
-  has been added to. That these are the right lock and the right lines is only tested.
-- Unless the operator forces it, no winner is further behind the mark than the allowed gap, and none
-  that has crashed has been up for less than the first backoff. Only a forced promotion lowers the mark.
-- An election has a winner whenever a copy is fit to lead. Unless the operator has named a copy, the
-  winner is the most caught up of those that are fit, leaving aside a leader that was asked to step down.
-- A leader steps down for a favorite only if that has a better rank and has stayed up through its
-  probation.
+The numbers are those of the rules in [NOTES.md](NOTES.md). The proofs are about one process at a
+time, for whatever it reads and whichever calls fail. A *turn* is one reading and saving of the state.
+
+1. **Never two active.** What's proved is the order that this rests on.
+   - A promotion command only starts once the wrapper has locked the leader's lock exclusively. It and
+     the worker are both given that same open file, and the presence lock.
+   - A promotion command that's still running has ended before its worker is told to stop.
+   - Both have been seen to end before the wrapper closes the leader's lock or gives up the seat.
+     After a promotion, it has also found that lock free before it gives up the seat.
+   - Another process only frees a copy's seat after its test of that copy's presence lock finds it free.
+2. **Terms.** The seat goes to a copy only when it's vacant, and with the next term, which is saved
+   before the promotion command starts. No saved term is lower than the one that was read just before.
+3. **The gap.** Unless the operator forces it, a promoted copy is within the allowed gap of the saved
+   mark, and of every position that was read for its election.
+   - A seat is only saved as free in a turn that has read its holder's position. If the holder has
+     vanished, that's read after its lock was found free.
+   - Each saved mark is at least the last one, and at least every position that was read in that turn.
+     The one exception is the save that confirms a forced promotion.
+4. **The successor.** Every copy in the saved state stands in an election, which has a winner whenever
+   one is fit. Unless the operator has named a copy, that's the most caught up of those that are fit,
+   leaving aside a leader that was asked to step down. If a standby's turn succeeds and leaves it with
+   the seat, it either starts its promotion command or declares its promotion failed.
+5. **Probation.** Unless the operator has asked, a healthy leader only steps down for a copy that was
+   seen to have stayed up through its probation, and has a better rank.
+6. **Backoff.** A run that's recorded as ending in a crash adds one to its copy's count, and only
+   staying up long enough clears that. The wait is `--backoff` after one crash, and doubles with each
+   further one, up to `--max-backoff`. Unless it's forced, a promoted copy has been up for that long.
+7. **The log.** The text for this election has been appended before the promotion command starts, and
+   the kind of reason that's chosen for each other copy is true of it.
 
 ## What's only tested
-- That two copies are never active at once. This rests on the kernel's `flock`, and is tried with
-  real processes that are killed, frozen or leave helpers behind.
-- Reading positions, measuring how long a copy has been up, and noticing that it's gone.
-- Counting and forgiving crashes, and the doubling of the backoff.
-- That a failover does happen, what the log says, and recovery from kills, power cuts and disk
-  faults, which are simulated at each step of a failover.
+- That two copies are never active at once. This also rests on the kernel's `flock`, and on the
+  runtime's killing of a process tree. It's tried with real processes that are killed, frozen or leave
+  helpers behind. It assumes that workers keep descriptors 100 and 101 open, and that nobody removes
+  the lock files. A wrapper checks for that at run time, four times a second, and then stops its worker.
+- That processes take turns at the state, that a mark which rises is saved, and that saves are durable.
+- That each path names the right file, and that the promotion command is told the right term.
+- Parsing positions, testing a lock, measuring how long a copy has been up or has led, telling that a
+  wrapper is frozen, and telling a crash from a clean exit.
+- That a failed promotion ends the run, which gives the seat back.
+- The settling time, and that a favorite has to have caught up with a recent mark.
+- The wording of the log, its numbers, and that it has a line for each copy.
+- That a failover does happen, and recovery from kills, power cuts and disk faults, which are
+  simulated at each step of a failover.
