@@ -97,7 +97,7 @@ time, for whatever it reads and whichever calls fail. A *turn* is one reading an
 - That two copies are never active at once. This also rests on the kernel's `flock`, and on the
   runtime's killing of a process tree. It's tried with real processes that are killed, frozen or leave
   helpers behind. It assumes that workers keep descriptors 100 and 101 open, and that nobody removes
-  the lock files. A wrapper checks for that at run time, four times a second, and then stops its worker.
+  the lock files. Removal is checked for at run time, four times a second, and stops the worker.
 - That processes take turns at the state, that a mark which rises is saved, and that saves are durable.
 - That each path names the right file, and that the promotion command is told the right term.
 - Parsing positions, testing a lock, measuring how long a copy has been up or has led, telling that a

@@ -17,6 +17,7 @@ wait_for status_has '^b .*ready'
 # Killing the wrapper kills everything below it.
 end KILL a || true
 wait_for grep -qx '2 b' journal
+wait_for status_has '^term 2: b leads'
 start c 2
 wait_for status_has '^c .*ready'
 
