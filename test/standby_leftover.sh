@@ -1,0 +1,26 @@
+#!/bin/sh
+# A standby's helper outlives its worker. It would hear that copy's next promotion, and then carry on
+# beside the leader after that.
+set -eu
+. "$(dirname "$0")/helpers"
+
+"$PROGRAM" init g --max-gap 1000 --settle 0s --backoff 0s --probation 1h
+start b 1
+wait_for grep -qsx '1 b' journal
+start a 1 sh -c 'echo $$ > a.worker; setsid "$0" & echo $! > a.helper; wait' "$toy_worker"
+wait_for test -s a.helper
+helper=$(cat a.helper)
+trap 'kill -KILL $helper 2> /dev/null || true; end_all' EXIT
+wait_for status_has '^a .*ready'
+
+kill_keeper a
+wait_for grep -q 'killed by signal 9' a.err
+sleep 3  # long enough for a restart
+if "$PROGRAM" promote g a; then
+  wait_for grep -qx '2 a' journal
+  end TERM a
+  wait_for grep -qx '3 b' journal
+  sleep 1
+fi
+
+check_journal
