@@ -51,9 +51,9 @@
   everyone's changes. Resume it or kill it.
 - Killing a wrapper kills its worker and all that it started. Any of those that survive keep the
   locks, and so keep the seat, unless they've closed those descriptors.
-- A stop lasts until the worker is dead, however long after the kill that is. A leader's wrapper also
-  waits for any survivor that has the leader's lock, and doesn't start the worker again meanwhile. A
-  signal during that second wait has it exit with 1, and the seat stays taken.
+- A stop lasts until the worker is dead, however long after the kill that is. No worker is started
+  again while a survivor of its last run has the copy's locks. A leader's survivor also keeps the seat,
+  and a signal meanwhile has that wrapper exit with 1.
 - A running worker isn't stopped for a full or failing disk, but nobody is promoted until the term
   and the log can be saved. A wrapper exits with 1 if it can't start its worker, can't record that
   worker's start or end, or finds that a lock file was removed.

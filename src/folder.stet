@@ -18,6 +18,9 @@ const lock_wait = 10s
 // How long a new wrapper waits for the processes of a killed one of the same name to die.
 const presence_wait = 2s
 
+// A lock can outlast an ordinary stop by a moment.
+const renewal_wait = 250ms
+
 pub type Problem =
   | no_group
   | busy
@@ -118,6 +121,18 @@ pub fn Folder.join(self, name: Name) -> io.File {
     file.lock(presence_wait) catch io.Error { reason: :busy, .. } { fail Problem.name_in_use(name) }
   })
 
+  file
+}
+
+// Swaps the presence lock of a copy that's between runs for one that no process has inherited.
+// Returns none if some process still has the old one.
+pub fn Folder.renew_presence(self, name: Name, take last_lock: io.File) -> io.File? {
+  _lock = @lock()  // No other wrapper can join under this name meanwhile.
+  own = @copy_folder(name)
+  if not is_at(last_lock, own.lock_file()) { fail Problem.lost_lock }
+  file = own.create()
+  last_lock.close()
+  file.lock(renewal_wait) catch io.Error { reason: :busy, .. } { return none }
   file
 }
 

@@ -146,6 +146,16 @@ test "a name that's in use, or a worker that's missing, is refused" {
   })
 }
 
+test "a name stays in use while its worker is being restarted" {
+  with_group("--max-gap 10", () => {
+    Exec.register("worker", Script { steps: [:sleep(200ms)], code: 1 }, ["a"])
+    a = start_copy("a", 1, 100)
+    expect run_command("run g a --promote true -- worker")
+      == refusal("a copy named a is already running")
+    expect Exec.calls.size > 1 and not a.stderr().contains("still running")
+  })
+}
+
 test "a garbled report is mentioned once, and the last good one stands" {
   with_group("--max-gap 10", () => {
     a = start_copy("a", 1, 100)

@@ -22,6 +22,8 @@ const restart_pause = 1s
 // A winner only has to wait for other copies' tests of the leader's lock, which take a moment.
 const leader_lock_wait = 2s
 
+const still_running = "something that the worker started is still running"
+
 pub data Settings {
   name: Name,
   rank: Rank,
@@ -62,13 +64,33 @@ data Outcome { ending: Ending, was_promoted: Bool }
 
 // Returns once the worker has finished, or a signal has asked the wrapper to stop.
 pub fn run(group: Folder, settings: Settings, signals: sockets.SignalQueue) {
-  presence_lock = group.join(settings.name)
+  var presence_lock = group.join(settings.name)
   loop {
     ending = run_once(group, settings, presence_lock, signals)
     say(settings.name, wording.ending(ending))
     if ending is :finished | :stopped { return }
     if signals.next(if ending.is_crash() { restart_pause } else { 0s }) is not none { return }
+    presence_lock = rejoin(group, settings.name, presence_lock, signals) else return
   }
+}
+
+// Each run gets a presence lock of its own, which can't be taken while anything from the last run
+// lives. Such a process would report for the new worker, and hear its promotion without holding the
+// leader's lock. Returns none if a signal comes first.
+fn rejoin(
+  group: Folder,
+  name: Name,
+  take last_lock: io.File,
+  signals: sockets.SignalQueue,
+) -> io.File? {
+  if group.renew_presence(name, last_lock) is some(renewed) { return renewed }
+
+  say(name, still_running)
+  while presence.is_locked(group.copy_folder(name).lock_file()) {
+    if signals.next(tick) is not none { return none }
+  }
+
+  group.join(name)
 }
 
 fn say(name: Name, message: Str) { Log.line("standby {name}: {system.unquoted_line(message)}") }
@@ -106,10 +128,7 @@ fn wait_for_leftovers(group: Folder, name: Name, signals: sockets.SignalQueue) {
   var ticks = 0
   while group.is_leader_lock_held() {
     // The lock can outlast an ordinary stop by a moment, which isn't worth a message.
-    if ticks == 1 {
-      say(name, "something that the worker started is still running")
-    }
-
+    if ticks == 1 { say(name, still_running) }
     if signals.next(tick) is not none { fail Problem.leftovers }
     ticks += 1
   }
