@@ -380,6 +380,16 @@ test "init doesn't start the terms again beside an old log" {
   })
 }
 
+test "init doesn't start the terms again once the log has been rotated" {
+  with_group("--max-gap 10", () => {
+    _ = start_three(100, 100)
+    main_host().run_function(() => io.rename("g/log", "g/log.1") catch e { panic("{e}") })
+    remove_file("g/state.json")
+    expect run_command("init g --max-gap 10").exit_code == 1
+    expect read_file("g/state.json") is none
+  })
+}
+
 test "a copy whose promotions keep failing waits longer each time" {
   with_group("--max-gap 0 --settle 0s --backoff 4s", () => {
     Exec.register("sh", Script { code: 1 })
