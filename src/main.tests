@@ -390,6 +390,29 @@ test "init doesn't start the terms again once the log has been rotated" {
   })
 }
 
+test "whichever of a group's files are lost, the terms carry on or there are no more" {
+  with_group("--max-gap 10 --settle 0s", () => {
+    a = start_copy("a", 1, 100)
+    wait(1s)
+    a.signal(:term)
+    expect a.wait_for_exit(1s) == 0
+
+    // With none of these three, the folder is no different from one whose first init was cut short.
+    kept: Str = each("state.json", "log", "copies")
+    for name in ["state.json", "log", "copies", "leader.lock"] {
+      if name != kept and each(false, true) {
+        main_host().run_function(() => io.remove_tree("g/{name}") catch e { panic("{e}") })
+      }
+    }
+
+    has_state = read_file("g/state.json") is not none
+    _ = run_command("init g --max-gap 10 --settle 0s")
+    _ = start_copy("b", 1, 100)
+    wait(1s)
+    expect promotions() == if has_state { "a1 b2" } else { "a1" }
+  })
+}
+
 test "a copy whose promotions keep failing waits longer each time" {
   with_group("--max-gap 0 --settle 0s --backoff 4s", () => {
     Exec.register("sh", Script { code: 1 })
