@@ -36,7 +36,7 @@ pub Problem is Shown {
       :no_group => "there's no group in that folder; make one with `standby init`"
       :busy => "the folder has been locked for {lock_wait}, perhaps by a frozen process"
       :damaged_state(why) => "state.json can't be read: {why}"
-      :lost_state => "that folder has a log but no state.json, and its terms would start again"
+      :lost_state => "that folder has a log or copies but no state.json, so terms would start again"
       :lost_lock => "a lock file was removed or replaced, so it no longer keeps other copies out"
       :leftovers => "the seat stays taken until what the worker left behind has ended"
       :name_in_use(name) => "a copy named {name} is already running"
@@ -76,7 +76,8 @@ pub fn Folder.init(self, policy: Policy) {
   io.make_folders(@path)
   _lock = @lock()
   var state = @load() catch Problem.no_group {
-    if io.exists(@log_file()) { fail Problem.lost_state }
+    // The log may have been rotated away, but no term is given out before a copy has joined.
+    if io.exists(@log_file()) or io.exists("{@path}/copies") { fail Problem.lost_state }
     State.new(policy)
   }
 

@@ -376,7 +376,7 @@ test "init doesn't start the terms again beside an old log" {
   with_group("--max-gap 10", () => {
     write_file("h/log", "")
     expect run_command("init h --max-gap 1")
-      == refusal("that folder has a log but no state.json, and its terms would start again")
+      == refusal("that folder has a log or copies but no state.json, so terms would start again")
   })
 }
 
