@@ -187,6 +187,26 @@ test "a standby that catches up while the seat is open wins it" {
   })
 }
 
+// Does what a frozen process or a slow save does to everyone else.
+fn hold_folder(time: Duration) {
+  lock = main_host().run_function(() => io.lock("g/") catch e { panic("{e}") })
+  wait(time)
+  _ = take lock
+}
+
+test "a wrapper that's waiting for its turn isn't taken to be frozen" {
+  with_group("--max-gap 10", () => {
+    [a, _, _] = start_three(100, 92)
+    a.signal(:term)
+    wait(600ms)
+    hold_folder(6s)
+    expect not status().contains("not responding")
+    wait(3s)
+    expect promotions() == "a1 b2"
+    expect log_of(2)[2] == "passed over c (rank 3, position 92): less caught up"
+  })
+}
+
 test "each vacancy gets its own settling time, even if the last winner never took the lock" {
   with_group("--max-gap 10", () => {
     write_file("g/log/in-the-way", "")  // So each promotion fails at once.
