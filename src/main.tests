@@ -207,6 +207,37 @@ test "a wrapper that's waiting for its turn isn't taken to be frozen" {
   })
 }
 
+type HoldUp = locked_folder | paused_machine | hung_disk
+
+fn hold_up(how: HoldUp, time: Duration) {
+  match how {
+    :locked_folder => hold_folder(time)
+    :paused_machine => {
+      main_host().pause(time)
+      wait(time)
+    }
+    :hung_disk => {
+      main_host().set_disk_fault(:stalled("g"))
+      wait(time)
+      main_host().set_disk_fault(:ok)
+    }
+  }
+}
+
+test "whatever holds the whole group up in a failover, the most caught-up standby wins" {
+  set_time_limit(120s)
+  with_group("--max-gap 10 --settle {each("0s", "2s")}", () => {
+    is_b_ahead = each(false, true)
+    [a, _, _] = if is_b_ahead { start_three(100, 92) } else { start_three(92, 100) }
+    a.signal(:kill)
+    wait(each(0s, 600ms, 1900ms))
+    hold_up(each(HoldUp.all), each(3s, 4900ms, 6s, 17s))
+    wait(4s)
+    expect promotions() == if is_b_ahead { "a1 b2" } else { "a1 c2" }
+    expect log_of(2)[2].ends_with("position 92): less caught up")
+  })
+}
+
 test "each vacancy gets its own settling time, even if the last winner never took the lock" {
   with_group("--max-gap 10", () => {
     write_file("g/log/in-the-way", "")  // So each promotion fails at once.
