@@ -49,6 +49,8 @@
 - A wrapper that's silent for five seconds is passed over. A frozen leader keeps its seat, since its
   worker may still be active, and a process that's frozen while it has the folder locked holds up
   everyone's changes. Resume it or kill it.
+- A wrapper that was itself held up for 3.5 seconds, as by a hung disk, gives the others a second to
+  be heard from before it takes the seat.
 - Killing a wrapper kills its worker and all that it started. Any of those that survive keep the
   locks, and so keep the seat, unless they've closed those descriptors.
 - A stop lasts until the worker is dead, however long after the kill that is. No worker is started

@@ -23,7 +23,7 @@ const renewal_wait = 250ms
 
 pub type Problem =
   | no_group
-  | busy
+  | busy(waited: Duration)
   | damaged_state(Text)
   | lost_state
   | lost_lock
@@ -34,7 +34,7 @@ pub Problem is Shown {
   fn text(self) -> LogLine {
     match self {
       :no_group => "there's no group in that folder; make one with `standby init`"
-      :busy => "the folder has been locked for {lock_wait}, perhaps by a frozen process"
+      :busy(waited) => "the folder has been locked for {waited}, perhaps by a frozen process"
       :damaged_state(why) => "state.json can't be read: {why}"
       :lost_state => "that folder has a log or copies but no state.json, so terms would start again"
       :lost_lock => "a lock file was removed or replaced, so it no longer keeps other copies out"
@@ -93,8 +93,12 @@ pub fn Folder.look(self) -> Survey {
 }
 
 // Takes a turn at the state: brings it up to date, lets `work` change it, and saves it durably.
-pub fn Folder.change<R: Owned, E>(self, work: fn(edit State, [Candidate]) -> R fails E) -> R {
-  _lock = @lock()
+pub fn Folder.change<R: Owned, E>(
+  self,
+  work: fn(edit State, [Candidate]) -> R fails E,
+  wait: Duration = lock_wait,
+) -> R {
+  _lock = @lock(wait)
   saved = @load()
   var survey = @survey(saved)
   answer = work(edit survey.state, survey.candidates)
@@ -265,10 +269,10 @@ fn Folder.survey(self, take state: State) -> Survey {
   Survey { state, candidates: candidates.sorted_by(candidate => candidate.name[..]) }
 }
 
-fn Folder.lock(self) -> io.Lock {
-  io.lock("{@path}/", lock_wait) catch e {
+fn Folder.lock(self, wait: Duration = lock_wait) -> io.Lock {
+  io.lock("{@path}/", wait) catch e {
     if e.reason is :missing { fail Problem.no_group }
-    if e.reason is :busy { fail Problem.busy }
+    if e.reason is :busy { fail Problem.busy(wait) }
     fail e
   }
 }

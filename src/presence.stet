@@ -13,6 +13,12 @@ import ./policy { Position }
 // A wrapper that holds its lock but publishes nothing for this long is taken to be frozen.
 const max_silence = 5s
 
+// After a hold-up this long, a card that was already a tick and a turn old may pass for frozen.
+const long_hold_up = 3.5s
+
+// Enough for every wrapper that was held up to publish again.
+const recovery = 1s
+
 // Far more than any position needs.
 const max_report_bytes = 4096
 
@@ -27,6 +33,19 @@ pub data Card {
 }
 
 Card is Json
+
+// Notices when this wrapper has been held up, as by a hung disk or a paused machine. The others may
+// have been too, so their silence means nothing until they've had time to recover.
+pub type Pulse { last_beat: Duration, steady_from: Duration }
+
+pub fn Pulse.new(now: Duration) -> Pulse { Pulse { last_beat: now, steady_from: now } }
+
+pub fn Pulse.beat(edit self, now: Duration) {
+  if now - @last_beat >= long_hold_up { @steady_from = now + recovery }
+  @last_beat = now
+}
+
+pub fn Pulse.is_steady(self) -> Bool { @last_beat >= @steady_from }
 
 // What's in the position file. It's `blank` for a moment whenever a worker rewrites it in place.
 pub type Report = at(Position) | blank | garbled

@@ -9,12 +9,16 @@ import ./commands { Locks }
 import ./election { Name, Rank, Reign }
 import ./folder { Folder, Problem }
 import ./policy { Position }
-import ./presence { Card }
+import ./presence { Card, Pulse }
 import ./state { Ending, State, Succession, Term }
 import ./wording
 
 // How often a wrapper publishes its card and looks at the group.
 const tick = 250ms
+
+// How long a tick waits for its turn at the state. No card is published meanwhile, so this has to
+// be well short of the silence that marks a wrapper as frozen.
+const turn_wait = 1s
 
 // Keeps a worker that crashes at once from spinning.
 const restart_pause = 1s
@@ -51,6 +55,7 @@ type Run {
   leader_lock: read io.File,  // only borrowed, so that a run can't close it early
   worker: exec.Child,
   started: Duration,
+  pulse: Pulse,
   role: Role = :standby,
   vacancy: Vacancy? = none,
   position: Position? = none,
@@ -167,13 +172,15 @@ fn run_worker(
   ]
   locks = Locks { presence: presence_lock, leader: leader_lock }
   worker = commands.start(settings.worker, variables, locks)
+  started = presence.uptime()
   var current = Run {
     group,
     settings,
     presence_lock,
     leader_lock,
     worker,
-    started: presence.uptime(),
+    started,
+    pulse: Pulse(started),
   }
 
   ending = current.supervise(signals) catch e {
@@ -307,6 +314,8 @@ fn Run.stand_by(edit self) -> Ending? {
     if succeeds and won is not none { @role is :promoting(..) or result == :promotion_failed }
   }
 
+  @pulse.beat(presence.uptime())
+
   // While there's a leader, a standby takes no turns, so one that freezes holds nobody up.
   if @group.is_leader_lock_held() {
     @vacancy = none
@@ -314,6 +323,7 @@ fn Run.stand_by(edit self) -> Ending? {
   }
 
   name = @settings.name
+  edit pulse = @pulse
   var vacancy = @vacancy
   var has_seat = false
   won = @group.change((edit state, candidates) => {
@@ -325,8 +335,10 @@ fn Run.stand_by(edit self) -> Ending? {
     now = presence.uptime()
     since = if vacancy is some(seen) and seen.term == state.term { seen.since } else { now }
     vacancy = Vacancy { term: state.term, since }
-    if now - since >= state.policy.settle { state.elect(name, candidates) } else { none }
-  })
+    pulse.beat(now)
+    if now - since < state.policy.settle or not pulse.is_steady() { return none }
+    state.elect(name, candidates)
+  }, turn_wait)
 
   @vacancy = vacancy
 
@@ -405,7 +417,7 @@ fn Run.lead(edit self) -> Ending? {
     now = presence.uptime()
     recent_mark = office.recent_mark(state, now)
     state.reason_to_leave(Reign { rank, led_for: now - office.since, recent_mark }, candidates)
-  })
+  }, turn_wait)
 }
 
 fn Office.recent_mark(edit self, state: State, now: Duration) -> Position {
