@@ -291,6 +291,27 @@ test "the term and the mark survive a power cut" {
   })
 }
 
+// Neither of a copy's files is synced, so only the saved mark is sure to be left.
+fn cut_power_and_lose_reports(name: Str) {
+  power_loss()
+  for file in ["position", "card.json"] { write_file("g/copies/{name}/{file}", "") }
+}
+
+test "what a worker reports during a long promotion survives a power cut" {
+  with_group("--max-gap 10", () => {
+    Exec.register("sh", Script { steps: [:sleep(20s)] }, ["a"])
+    _ = start_copy("a", 1, 100)
+    _ = start_copy("b", 2, 100)
+    wait(3s)
+    report("a", 500)
+    wait(15s)
+    cut_power_and_lose_reports("a")
+    _ = start_copy("b", 2, 100)
+    wait(10s)
+    expect promotions() == "a1" and standing("b") == "400 behind, which is over the allowed gap"
+  })
+}
+
 test "a promotion that fails or hangs passes the seat on" {
   with_group("--max-gap 10", () => {
     Exec.register("sh", each(Script { code: 1 }, Script { steps: [:sleep(1h)] }), ["a"])
