@@ -16,13 +16,15 @@ claim before Folder.save(_, now) {
     or (Folder.load never returned _ and now.term == 0)
 }
 
-// Each saved mark has taken in the one that it replaces, and every position that was read in that
-// turn, unless a forced promotion is being confirmed.
+// Each saved mark has taken in every position that was read in that turn, and the mark that it
+// replaces too, unless a forced promotion is being confirmed.
 claim before Folder.save(_, now) inside Folder.change, Folder.init {
   Folder.load never returned _
     or (last Folder.load returned was
-      and ((now.mark >= was.mark and folder.covers_what_was_read(now.mark))
-        or (was.grounds == :forced(now.mark)
+      and folder.covers_what_was_read(now.mark)
+      and (now.mark >= was.mark
+        or (was.grounds is :forced(position)
+          and now.mark >= position
           and was.seat is :promoting(_)
           and now.seat is :led(_))))
 }

@@ -1,11 +1,13 @@
 // These tests run the real main on a simulated machine. The scripts in test/ use real processes.
 import exec { Script }
 import io
+import json
 import sim
 import server/scenarios {
   CommandResult, HostProcess, check_all_or_nothing, check_concurrent, main_host, power_loss,
   read_file, remove_file, run_command, start_command, wait, write_file,
 }
+import ./state { State }
 
 with scenarios
 
@@ -309,6 +311,33 @@ test "what a worker reports during a long promotion survives a power cut" {
     _ = start_copy("b", 2, 100)
     wait(10s)
     expect promotions() == "a1" and standing("b") == "400 behind, which is over the allowed gap"
+  })
+}
+
+// Unlike `status`, this doesn't take in the latest reports.
+fn saved_state() -> State {
+  json.decode_saved<State>(read_file("g/state.json") else panic("there's a group")) catch e {
+    panic("{e}")
+  }
+}
+
+test "the saved mark keeps up with a copy's reports, through every stage of its time in the seat" {
+  sim.set_max_delay(0ms)  // This measures how late the mark is.
+  with_group("--max-gap 10", () => {
+    Exec.register("sh", Script { steps: [:sleep(2s)], code: each(0, 1) }, ["b"])
+    _ = start_copy("a", 1, 100)
+    b = start_copy("b", 2, 100)
+    wait(3s)
+    expect run_command(each("step-down g", "promote g b", "promote g b --force")).exit_code == 0
+
+    for position in 101..170 {
+      report("b", position)
+      wait(100ms)
+      if b.stderr().contains("failed its promotion") { break }
+      expect saved_state().mark >= position - 3
+    }
+
+    expect promotions() == "a1 b2"
   })
 }
 
