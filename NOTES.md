@@ -38,12 +38,13 @@
   election, that's an ordinary one, and the old leader may win it if nobody else can.
 - A request to promote a copy lapses if that copy's worker ends first. Even `--force` needs the copy
   to be running and to have reported.
-- A forced promotion that succeeds lowers the mark to that copy's position. Any copy that still
-  reports more raises it again, so rewind or stop the copies that have the abandoned work.
+- A forced promotion that succeeds lowers the mark to the furthest position that's still reported, so
+  first rewind or stop the copies that have the abandoned work.
 - If the leader's position file or card can't be read, every command and election fails until it can,
   since the mark depends on it. A standby whose files can't be read is just passed over.
 - A report that's blank or isn't a position leaves the last good one standing.
-- Wrappers look at the group four times a second, so a power cut can lose that much of the mark's rise.
+- The wrapper that has the seat saves the mark four times a second, so a power cut can lose that much
+  of its rise.
 - A term is used up even if its promotion fails, and one that fails before it's logged leaves a gap
   in the log's terms.
 - A wrapper that's silent for five seconds is passed over. A frozen leader keeps its seat, since its

@@ -159,6 +159,13 @@ pub spec fn covers_what_was_read(mark: Int) -> Bool {
   every Folder.look_at(_, _) returned seen { (seen.position else 0) <= mark }
 }
 
+// Whether each position that has been read is some candidate's.
+spec fn has_what_was_read(candidates: [Candidate]) -> Bool {
+  every Folder.look_at(_, _) returned seen {
+    any candidate in candidates { candidate.position == seen.position }
+  }
+}
+
 // Whether a candidate that's up has the position and the uptime that were read from its own folder.
 spec fn is_as_seen(candidate: Candidate) -> Bool {
   candidate.health is not :up
@@ -207,6 +214,8 @@ fn Folder.survey(self, take state: State) -> Survey {
     was_looked_at(leader)
   }
 
+  claim if succeeds { has_what_was_read(result.candidates) }
+
   // Every copy that has ever run is a candidate, and is described truly.
   claim if succeeds {
     every name, _ in result.state.members {
@@ -224,6 +233,7 @@ fn Folder.survey(self, take state: State) -> Survey {
   members = copy state.members
   for name, member in members {
     invariant covers_what_was_read(state.mark) and state.mark >= old state.mark
+    invariant has_what_was_read(candidates)
     invariant keeps_decisions(old state, state)
     invariant every candidate in candidates { is_as_seen(candidate) }
     invariant every known: Name { state.members.has(known) == members.has(known) }

@@ -219,12 +219,15 @@ pub fn State.elect(edit self, name: Name, candidates: [Candidate]) -> Succession
 }
 
 // Records that the promotion command has succeeded.
-pub fn State.confirm_promotion(edit self) {
+pub fn State.confirm_promotion(edit self, candidates: [Candidate]) {
   :promoting(name) = @seat else return
   @seat = :led(name)
 
   // The operator has given up the work that this copy lacked, so nobody is behind for lacking it.
-  if @grounds is :forced(position) { @mark = position }
+  if @grounds is :forced(position) {
+    furthest = candidates.max_by(candidate => candidate.position else 0)
+    @mark = max(position, furthest?.position else 0)
+  }
 }
 
 // Returns why a healthy leader should give up the seat, if it should.

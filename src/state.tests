@@ -9,7 +9,7 @@ fn led_by_a() -> State {
   state.begin_run("b", 1)
   state.note_position(100)
   expect state.elect("a", [standby("a", 100), standby("b", 100)])?.term == 1
-  state.confirm_promotion()
+  state.confirm_promotion([])
   state
 }
 
@@ -35,7 +35,7 @@ test "one failover after another doesn't add up to more than the allowed gap" {
   var state = led_by_a()
   state.end_run("a", :vanished)
   expect state.elect("b", [standby("b", 92), standby("c", 84)]) is not none
-  state.confirm_promotion()
+  state.confirm_promotion([])
   state.note_position(92)
   state.end_run("b", :vanished)
   expect state.elect("c", [standby("c", 84)]) is none
@@ -69,7 +69,7 @@ test "a forced promotion lowers the mark, but only once it has succeeded" {
   expect state.elect("b", [standby("b", 50)])?.grounds == :forced(50)
   has_failed = each(false, true)
   if has_failed { state.end_run("b", :promotion_failed) }
-  state.confirm_promotion()
+  state.confirm_promotion([])
   expect state.mark == if has_failed { 100 } else { 50 }
 }
 

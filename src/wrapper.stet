@@ -382,7 +382,12 @@ fn Run.take_office(edit self, won: Succession) {
 fn Run.watch_promotion(edit self) -> Ending? {
   :promoting(command, deadline) = @role else panic("only called during a promotion")
   if not Exec.has_ended(command) {
-    if presence.uptime() < deadline { return none }
+    if presence.uptime() < deadline {
+      // The worker may be active already, and a turn is what saves the mark as it rises.
+      @group.change((edit _, _) => {}, turn_wait)
+      return none
+    }
+
     say(@settings.name, "the promotion command took too long")
     return :promotion_failed
   }
@@ -413,7 +418,7 @@ fn Run.lead(edit self) -> Ending? {
   :leading(office) = edit @role else panic("only called while leading")
   rank = @settings.rank
   @group.change((edit state, candidates) => {
-    state.confirm_promotion()
+    state.confirm_promotion(candidates)
     now = presence.uptime()
     recent_mark = office.recent_mark(state, now)
     state.reason_to_leave(Reign { rank, led_for: now - office.since, recent_mark }, candidates)
