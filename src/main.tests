@@ -314,6 +314,21 @@ test "what a worker reports during a long promotion survives a power cut" {
   })
 }
 
+test "what a leader reports during a long stop survives a power cut" {
+  with_group("--max-gap 10", () => {
+    Exec.register("worker", Script { steps: [:sleep(1000h)], ignores_signals: true }, ["a"])
+    [a, _, _] = start_three(100, 100)
+    if each(false, true) { a.signal(:term) } else { _ = run_command("step-down g") }
+    wait(1s)
+    report("a", 500)
+    wait(1s)
+    cut_power_and_lose_reports("a")
+    _ = start_copy("b", 2, 100)
+    wait(10s)
+    expect promotions() == "a1" and standing("b") == "400 behind, which is over the allowed gap"
+  })
+}
+
 // Unlike `status`, this doesn't take in the latest reports.
 fn saved_state() -> State {
   json.decode_saved<State>(read_file("g/state.json") else panic("there's a group")) catch e {

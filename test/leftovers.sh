@@ -26,6 +26,11 @@ helper=$(cat b.helper)
 trap 'kill -KILL $helper 2> /dev/null || true; end_all' EXIT
 kill_keeper b
 wait_for grep -q 'still running' b.err
+
+# The work that it does meanwhile reaches the saved mark.
+is_saved_mark_over() { [ "$(grep '"mark"' g/state.json | tr -dc 0-9)" -gt "$1" ]; }
+wait_for is_saved_mark_over "$(wc -l < journal)"
+
 end KILL b || true
 sleep 1
 flock --nonblock --shared g/leader.lock true && give_up "the helper has lost the leader's lock"
