@@ -3,6 +3,7 @@ import exec
 import io
 import net
 import system
+import tasks
 import unix
 
 // The first descriptor that a command gets a lock in. It's above those that shell scripts use.
@@ -58,13 +59,25 @@ pub spec fn has_ended(child: exec.Child) -> Bool {
   any Exec.has_ended(asked) returned true { identical(asked, child) }
 }
 
-// Signals the command, kills it after `grace`, and returns once it has ended.
-pub fn stop(child: exec.Child, signal: unix.SignalKind, grace: Duration) {
+// Signals the command, kills it after `grace`, and returns once it has ended. It calls `meanwhile`
+// four times a second during the grace.
+pub fn stop(child: exec.Child, signal: unix.SignalKind, grace: Duration, meanwhile: fn()) {
   claim has_ended(child)
 
-  _ = exec.stop(child, signal, grace)
+  deadline = Clock.monotonic() + grace
+  _ = Exec.signal(child, signal, true)
+  _ = Exec.signal(child, :cont, true)  // A frozen process can't handle a signal.
+  loop {
+    left = deadline - Clock.monotonic()
+    if left <= 0s { break }
+    _ = tasks.limit_waits(min(left, 250ms), () => exec.wait_for_end(child))
+    if Exec.has_ended(child) { return }
+    meanwhile()
+  }
 
-  // That gives up a second after the kill, and a process that's stuck on a disk can take longer.
+  _ = Exec.signal(child, :kill, true)
+
+  // A process that's stuck on a disk can take any time to die.
   while not Exec.has_ended(child) { _ = exec.wait_for_end(child) }
 }
 

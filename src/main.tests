@@ -272,8 +272,9 @@ test "what a leader reports while it's being stopped outlasts its worker's resta
     _ = start_three(100, 100)
     expect run_command("step-down g").exit_code == 0
     wait(5s)
-    report("a", 111)  // Nobody looks at the group again until this worker has been killed.
-    wait(20s)
+    report("a", 111)
+    hold_folder(8s)  // Nobody looks at the group again until this worker has been killed.
+    wait(12s)
     expect promotions() == "a1" and standing("a") == "no position reported"
     expect standing("b") == "11 behind, which is over the allowed gap"
   })

@@ -100,6 +100,12 @@ fn rejoin(
 
 fn say(name: Name, message: Str) { Log.line("standby {name}: {system.unquoted_line(message)}") }
 
+// Any turn saves the mark if it has risen. The wrapper that has the seat takes one at every tick,
+// since the standbys take none.
+fn save_mark(group: Folder) {
+  group.change((edit _, _) => {}, turn_wait)
+}
+
 fn run_once(
   group: Folder,
   settings: Settings,
@@ -135,6 +141,7 @@ fn wait_for_leftovers(group: Folder, name: Name, signals: sockets.SignalQueue) {
     // The lock can outlast an ordinary stop by a moment, which isn't worth a message.
     if ticks == 1 { say(name, still_running) }
     if signals.next(tick) is not none { fail Problem.leftovers }
+    save_mark(group) catch _ {}  // If the trouble lasts, the turn that frees the seat reports it.
     ticks += 1
   }
 }
@@ -161,7 +168,7 @@ fn run_worker(
   claim have_all_ended()
   claim never uses io.File.unlock except [io.lock, io.append_lines]
   claim never uses exec.start except [commands.start]
-  claim never uses exec.stop except [commands.stop]
+  claim never uses Exec.signal except [commands.stop]
   claim if succeeds and Run.take_office returned _ { result.was_promoted }
 
   leader_lock = group.open_leader_lock()
@@ -184,12 +191,14 @@ fn run_worker(
   }
 
   ending = current.supervise(signals) catch e {
-    current.stop()
+    // If its presence lock is lost, a turn would free the seat while the worker still lives.
+    current.stop(saves_mark: false)
     fail e
   }
 
-  current.stop()
-  Outcome { ending, was_promoted: current.role is not :standby }
+  was_promoted = current.role is not :standby
+  current.stop(saves_mark: was_promoted)
+  Outcome { ending, was_promoted }
 }
 
 // Whether this promotion command has ended, or else is the one that `stop` would kill.
@@ -383,8 +392,7 @@ fn Run.watch_promotion(edit self) -> Ending? {
   :promoting(command, deadline) = @role else panic("only called during a promotion")
   if not Exec.has_ended(command) {
     if presence.uptime() < deadline {
-      // The worker may be active already, and a turn is what saves the mark as it rises.
-      @group.change((edit _, _) => {}, turn_wait)
+      save_mark(@group)  // The worker may be active already.
       return none
     }
 
@@ -431,11 +439,11 @@ fn Office.recent_mark(edit self, state: State, now: Duration) -> Position {
   state.mark
 }
 
-fn Run.stop(edit self) {
+fn Run.stop(edit self, saves_mark: Bool) {
   claim commands.has_ended(@worker)
 
   // The harm: a promotion command makes the worker active while that's being stopped.
-  claim before commands.stop(child, _, _) {
+  claim before commands.stop(child, _, _, _) {
     if old @role is :promoting(command, _) {
       identical(child, command) or commands.has_ended(command)
     }
@@ -443,6 +451,14 @@ fn Run.stop(edit self) {
 
   // This keeps the others from waiting on a copy that's about to go.
   @publish(is_stopping: true) catch e { @warn("{e}") }
-  if @role is :promoting(command, _) { commands.stop(command, :kill, 0s) }
-  commands.stop(@worker, :term, @settings.stop_timeout)
+  if @role is :promoting(command, _) {
+    commands.stop(command, :kill, 0s, () => {})
+  }
+
+  commands.stop(@worker, :term, @settings.stop_timeout, () => {
+    // No trouble may keep the worker from stopping.
+    if saves_mark {
+      save_mark(@group) catch _ {}
+    }
+  })
 }
