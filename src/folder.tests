@@ -60,6 +60,14 @@ test "an unreadable report rules a standby out, and stops the survey if it's the
   expect group.look() fails io.Error { reason: :denied, .. }
 }
 
+test "a standby that died with an unreadable report can be started again" {
+  group = new_group()
+  group.add_copy("a", "100").close()
+  Fs.denied = ["g/copies/a/position"]
+  _again = group.join("a")
+  expect group.load().crashes_of("a") == 1
+}
+
 test "a frozen wrapper's copy gains no uptime, and keeps its seat" {
   group = new_group()
   _lock = group.add_copy("a", "100")
