@@ -68,6 +68,33 @@ test "a standby that died with an unreadable report can be started again" {
   expect group.load().crashes_of("a") == 1
 }
 
+type Damage = intact | removed | garbled | denied | made_a_folder
+
+fn damage(file: Str, how: Damage) {
+  path: Path = "g/copies/a/{file}"
+  match how {
+    :intact => {}
+    :removed => io.remove(path)
+    :garbled => io.save(path, "soon")
+    :denied => Fs.denied.push("g/copies/a/{file}")
+    :made_a_folder => {
+      io.remove(path)
+      io.make_folders(path)
+    }
+  }
+}
+
+test "whatever has become of its files, a standby is running just while its lock is held" {
+  group = new_group()
+  lock = group.add_copy("a", "100")
+  for file in ["position", "card.json"] { damage(file, each(Damage.all)) }
+  expect group.look().state.is_running("a")
+
+  lock.close()
+  survey = group.look()
+  expect survey.candidates[0].health == :down and not survey.state.is_running("a")
+}
+
 test "a frozen wrapper's copy gains no uptime, and keeps its seat" {
   group = new_group()
   _lock = group.add_copy("a", "100")
