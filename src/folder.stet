@@ -61,6 +61,15 @@ pub fn Folder.open_leader_lock(self) -> io.File { io.open_to_write(@leader_lock(
 
 pub fn Folder.is_leader_lock_held(self) -> Bool { presence.is_locked(@leader_lock()) }
 
+// Whether any process holds the copy's presence lock.
+pub fn Folder.is_present(self, name: Name) -> Bool {
+  claim if succeeds {
+    last presence.is_locked returned is_held and result == is_held
+  }
+
+  presence.is_locked(@copy_folder(name).lock_file())
+}
+
 // Whether these open files still have their names. If not, another copy could lock their
 // successors.
 pub fn Folder.still_has(self, name: Name, locks: Locks) -> Bool {
@@ -205,6 +214,7 @@ fn Folder.survey(self, take state: State) -> Survey {
   // A copy only loses its seat here once its presence lock has been found free.
   claim before State.end_run(_, gone, _) {
     any Folder.look_at(_, looked) returned seen { looked == gone and seen.health is :down }
+      or any Folder.is_present(_, asked) returned false { asked == gone }
   }
 
   claim before State.note_uptime(_, name, up_for) { was_seen_up(name, up_for) }
@@ -258,7 +268,8 @@ fn Folder.survey(self, take state: State) -> Survey {
       seen = @look_at(name) catch e {
         // One standby's bad file mustn't stop an election, but the mark depends on the leader's.
         if state.holder() == name { fail e }
-        Sighting { health: :unresponsive }
+        is_present = @is_present(name) catch _ { true }
+        Sighting { health: if is_present { :unresponsive } else { :down } }
       }
 
       if seen.position is some(position) { state.note_position(position) }

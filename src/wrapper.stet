@@ -91,7 +91,7 @@ fn rejoin(
   if group.renew_presence(name, last_lock) is some(renewed) { return renewed }
 
   say(name, still_running)
-  while presence.is_locked(group.copy_folder(name).lock_file()) {
+  while group.is_present(name) {
     if signals.next(tick) is not none { return none }
   }
 
