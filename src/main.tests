@@ -95,6 +95,32 @@ test "a damaged state isn't replaced, since its terms would start again" {
   })
 }
 
+// A thorough run also damages these samples.
+test "status reads the files that a real group left behind" {
+  with_group("--max-gap 10", () => {
+    write_file(
+      "g/state.json",
+      [
+        `{"policy":{"max_gap":5,"settle":0.5,"backoff":5000,"max_backoff":300000,"probation":30000},`,
+        `"term":3,"mark":9,"seat":{"led":"a"},"grounds":{"forced":7},"request":{"step_down":"a"},`,
+        `"members":{"a":{"rank":1,"is_running":true,"crashes":2}}}`,
+      ].join("\n"),
+    )
+    write_file(
+      "g/copies/a/card.json",
+      `{"started":2631367.21,"written":2632901.009,"position":12,"is_stopping":false}`,
+    )
+    expect status() == """
+      term 3: nobody leads since a vanished
+      mark 12, allowed gap 5
+
+      COPY  RANK  POSITION  CRASHES  STANDING
+      a        1        12        3  not running
+
+      """
+  })
+}
+
 test "status shows each copy's rank and position" {
   with_group("--max-gap 10", () => {
     _ = start_copy("b", 2, 100)
