@@ -10,6 +10,25 @@
   leader steps down by having its worker stopped and started again as a standby.
 - **Who is a favorite?** Any copy with a better rank than the leader's. It has to have caught up
   too, since unseating a healthy leader isn't worth losing work for.
+- **Is it enough to rely on inherited locks?** Two copies can be active at once in two ways. A helper
+  that has closed its descriptors, as Python's `subprocess` has it do, survives unseen if the
+  `stet-exec` process above the worker is killed. And if `leader.lock` and the leader's presence lock
+  are both removed and `init` is run, a new copy can lead while the old one is still stopping. A
+  control group for each copy would close the first, and refusing to remake a lock the second.
+- **Should an old state.json be refused?** Restoring one gives terms out again. They could be checked
+  against the log, though not once that has been rotated or restored too.
+- **Should a copy ever be given up on?** None is. A favorite whose promotion always fails unseats a
+  healthy leader once per maximum backoff, for ever. If that maximum is below the promotion timeout,
+  two copies whose promotions hang can take turns for ever, ahead of a healthy one with a worse rank.
+  A limit on crashes, or breaking ties by them, would end that.
+- **Should `step-down` last?** A favorite that was asked to step down takes the seat back after its
+  probation. Only `promote` keeps it away.
+- **Should a worker have to show that it's alive?** Only wrappers do. A frozen worker keeps the seat,
+  and can win it if its promotion command succeeds. It could be made to renew its report.
+- **How is a wrong report taken back?** One that's far too high raises the mark for good, which stops
+  all failovers. Only forcing another copy's promotion lowers it. Forcing the leader itself could.
+- **May the log or a position file be a link out of the folder?** The program's limits refuse that.
+  With such a log, every promotion fails. Allowing it means letting the program edit any file.
 
 ## Rules that must always hold
 1. Two copies are never active at once, even if a wrapper is killed.
@@ -44,7 +63,7 @@
   since the mark depends on it. A standby whose files can't be read is just passed over.
 - A report that's blank or isn't a position leaves the last good one standing.
 - The wrapper that has the seat saves the mark four times a second, so a power cut can lose that much
-  of its rise.
+  of its rise. It can lose more while that wrapper is frozen or dead, or is stopping for a lost lock.
 - A term is used up even if its promotion fails, and one that fails before it's logged leaves a gap
   in the log's terms.
 - A wrapper that's silent for five seconds is passed over. A frozen leader keeps its seat, since its
@@ -60,6 +79,6 @@
 - A running worker isn't stopped for a full or failing disk, but nobody is promoted until the term
   and the log can be saved. A wrapper exits with 1 if it can't start its worker, can't record that
   worker's start or end, or finds that a lock file was removed.
-- Terms are kept in state.json. If that's damaged or lost there are no elections, and restoring an
-  old copy of it would give terms out again.
+- Terms are kept in state.json. If that's damaged or lost there are no elections, and `init` won't
+  start afresh in a folder that has `log` or `copies`.
 - All of a group's copies run as one user, on a local disk.

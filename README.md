@@ -79,8 +79,8 @@ time, for whatever it reads and whichever calls fail. A *turn* is one reading an
    mark, and of every position that was read for its election.
    - A seat is only saved as free in a turn that has read its holder's position. If the holder has
      vanished, that's read after its lock was found free.
-   - Each saved mark is at least the last one, and at least every position that was read in that turn.
-     The one exception is the save that confirms a forced promotion.
+   - Each saved mark is at least every position that was read in that turn. It's only lower than the
+     last one in the save that confirms a forced promotion.
 4. **The successor.** Every copy in the saved state stands in an election, which has a winner whenever
    one is fit. Unless the operator has named a copy, that's the most caught up of those that are fit,
    leaving aside a leader that was asked to step down. If a standby's turn succeeds and leaves it with
@@ -98,7 +98,11 @@ time, for whatever it reads and whichever calls fail. A *turn* is one reading an
   runtime's killing of a process tree. It's tried with real processes that are killed, frozen or leave
   helpers behind. It assumes that workers keep descriptors 100 and 101 open, and that nobody removes
   the lock files. Removal is checked for at run time, four times a second, and stops the worker.
+- That a worker isn't started again while anything from its last run lives. The proofs of rule 1 are
+  each about one run.
 - That processes take turns at the state, that a mark which rises is saved, and that saves are durable.
+- That `init` doesn't start the terms again after state.json is lost.
+- That a copy which has died is noticed, and that a hold-up of the whole group doesn't change who wins.
 - That each path names the right file, and that the promotion command is told the right term.
 - Parsing positions, testing a lock, measuring how long a copy has been up or has led, telling that a
   wrapper is frozen, and telling a crash from a clean exit.
