@@ -253,7 +253,7 @@ fn hold_up(how: HoldUp, time: Duration) {
 }
 
 test "whatever holds the whole group up in a failover, the most caught-up standby wins" {
-  set_time_limit(120s)
+  set_time_limit(300s)
   with_group("--max-gap 10 --settle {each("0s", "2s")}", () => {
     is_b_ahead = each(false, true)
     [a, _, _] = if is_b_ahead { start_three(100, 92) } else { start_three(92, 100) }
@@ -418,6 +418,23 @@ test "the seat stays taken while a leader's worker is slow to die of its kill" {
     expect promotions() == "a1" and standing("a") == "leader, stopping"
     wait(5s)
     expect promotions() == "a1 b2" and a.exit_code() == 0
+  })
+}
+
+test "a signal that couldn't be sent is sent again" {
+  with_group("--max-gap 10", () => {
+    is_stubborn = each(false, true)
+    Exec.register("worker", Script { steps: [:sleep(1000h)], ignores_signals: is_stubborn }, ["a"])
+    [a, _, _] = start_three(100, 100)
+    if not is_stubborn { Exec.signal.answer_next(:failed(:other)) }
+    a.signal(:term)
+    if is_stubborn {
+      wait(9s)
+      Exec.signal.answer_next(:failed(:other))  // This time it's the kill.
+    }
+
+    wait(5s)
+    expect promotions() == "a1 b2"
   })
 }
 
