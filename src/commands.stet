@@ -60,25 +60,33 @@ pub spec fn has_ended(child: exec.Child) -> Bool {
 }
 
 // Signals the command, kills it after `grace`, and returns once it has ended. It calls `meanwhile`
-// four times a second during the grace.
+// four times a second until then.
 pub fn stop(child: exec.Child, signal: unix.SignalKind, grace: Duration, meanwhile: fn()) {
   claim has_ended(child)
 
-  deadline = Clock.monotonic() + grace
-  _ = Exec.signal(child, signal, true)
-  _ = Exec.signal(child, :cont, true)  // A frozen process can't handle a signal.
+  signal_and_wait(child, signal, grace, meanwhile)
+
+  // A process that's stuck on a disk can take any time to die.
+  while not Exec.has_ended(child) { signal_and_wait(child, :kill, 1m, meanwhile) }
+}
+
+fn signal_and_wait(child: exec.Child, signal: unix.SignalKind, limit: Duration, meanwhile: fn()) {
+  deadline = Clock.monotonic() + limit
+  var is_sent = false
   loop {
+    if not is_sent {
+      is_sent = Exec.signal(child, signal, true) is :done
+
+      // A frozen process can't handle a signal.
+      if signal is not :kill { _ = Exec.signal(child, :cont, true) }
+    }
+
     left = deadline - Clock.monotonic()
-    if left <= 0s { break }
+    if left <= 0s { return }
     _ = tasks.limit_waits(min(left, 250ms), () => exec.wait_for_end(child))
     if Exec.has_ended(child) { return }
     meanwhile()
   }
-
-  _ = Exec.signal(child, :kill, true)
-
-  // A process that's stuck on a disk can take any time to die.
-  while not Exec.has_ended(child) { _ = exec.wait_for_end(child) }
 }
 
 fn share(file: io.File) -> net.Conn {
