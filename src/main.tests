@@ -95,6 +95,17 @@ test "a damaged state isn't replaced, since its terms would start again" {
   })
 }
 
+test "a state with a count that can't rise is refused as damaged" {
+  with_group("--max-gap 10", () => {
+    start_copy("a", 1, 100).signal(:kill)
+    (count, largest) = each(("term", Int.max_value()), ("crashes", 1 << 56))
+    saved = read_file("g/state.json") else panic("there's a group")
+    write_file("g/state.json", saved.replace("\"{count}\": 0", "\"{count}\": {largest}"))
+    b = start_copy("b", 1, 100)
+    expect b.wait_for_exit(5s) == 1 and b.stderr().contains("state.json can't be read")
+  })
+}
+
 // A thorough run also damages these samples.
 test "status reads the files that a real group left behind" {
   with_group("--max-gap 10", () => {
