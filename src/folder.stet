@@ -300,7 +300,12 @@ fn Folder.lock(self, wait: Duration = lock_wait) -> io.Lock {
 
 fn Folder.load(self) -> State {
   saved = io.read(@state_file()) catch io.Error { reason: :missing, .. } { fail Problem.no_group }
-  json.decode_saved<State>(saved) catch e { fail Problem.damaged_state("{e}") }
+  state = json.decode_saved<State>(saved) catch e { fail Problem.damaged_state("{e}") }
+  if state.has_full_count() {
+    fail Problem.damaged_state("a count in it is impossibly large")
+  }
+
+  state
 }
 
 fn Folder.save(self, state: State) {

@@ -111,6 +111,11 @@ pub spec fn State.is_seat_watched(self) -> Bool { @holder() is not some(name) or
 // A copy that has never run has never crashed.
 pub fn State.crashes_of(self, name: Name) -> Size { @members.get(name)?.crashes else 0 }
 
+// Whether the term or a count of crashes is too large to rise, which only damage could cause.
+pub fn State.has_full_count(self) -> Bool {
+  @term == Int.max_value() or @members.any((_, member) => Size.of(member.crashes + 1) is none)
+}
+
 pub fn State.set_policy(edit self, policy: Policy) { @policy = policy }
 
 pub fn State.note_position(edit self, position: Position) {
