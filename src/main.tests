@@ -852,3 +852,27 @@ test "two operators who ask at once act as if one came after the other" {
     ])
   })
 }
+
+const brisk = "--max-gap 5 --settle 300ms --probation 2s --backoff 1s --max-backoff 1s"
+
+test "init doesn't make a lost leader.lock again, but the operator can" {
+  with_group(brisk, () => {
+    Exec.register("worker", Script { steps: [:sleep(1000h)], ignores_signals: true }, ["a"])
+    a = start_copy("a", 1, 10)
+    wait(2s)
+    remove_file("g/leader.lock")
+    remove_file("g/copies/a/presence.lock")
+    saved = read_file("g/state.json")
+    expect run_command("init g --max-gap 9")
+      == refusal("leader.lock is missing; create it by hand once every worker has stopped")
+    expect read_file("g/leader.lock") is none and read_file("g/state.json") == saved
+
+    _ = start_copy("b", 2, 10)
+    expect a.wait_for_exit(15s) == 1 and promotions() == "a1"
+
+    write_file("g/leader.lock", "")
+    _ = start_copy("b", 2, 10)
+    wait(2s)
+    expect status().starts_with("term 2: b leads\nmark 10, allowed gap 5\n")
+  })
+}
