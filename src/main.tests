@@ -876,3 +876,21 @@ test "init doesn't make a lost leader.lock again, but the operator can" {
     expect status().starts_with("term 2: b leads\nmark 10, allowed gap 5\n")
   })
 }
+
+test "whichever locks are removed and whatever is run, nobody succeeds a worker that still lives" {
+  set_time_limit(300s)
+  with_group(brisk, () => {
+    Exec.register("worker", Script { steps: [:sleep(1000h)], ignores_signals: true }, ["a"])
+    _ = start_copy("a", 1, 10)
+    _ = start_copy("b", 2, 10)
+    wait(1s)
+    for lock in ["leader.lock", "copies/a/presence.lock"] {
+      if each(false, true) { remove_file("g/{lock}") }
+    }
+
+    _ = run_command(each("init g {brisk}", "status g", "step-down g", "promote g b --force"))
+    _ = start_copy("c", 3, 10)
+    wait(4s)  // a's worker has ten seconds to stop.
+    expect promotions() == "a1"
+  })
+}
