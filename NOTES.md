@@ -10,11 +10,9 @@
   leader steps down by having its worker stopped and started again as a standby.
 - **Who is a favorite?** Any copy with a better rank than the leader's. It has to have caught up
   too, since unseating a healthy leader isn't worth losing work for.
-- **Is it enough to rely on inherited locks?** Two copies can be active at once in two ways. A helper
+- **Is it enough to rely on inherited locks?** Two copies can be active at once. A helper
   that has closed its descriptors, as Python's `subprocess` has it do, survives unseen if the
-  `stet-exec` process above the worker is killed. And if `leader.lock` and the leader's presence lock
-  are both removed and `init` is run, a new copy can lead while the old one is still stopping. A
-  control group for each copy would close the first, and refusing to remake a lock the second.
+  `stet-exec` process above the worker is killed. A control group for each copy would close that.
 - **Should an old state.json be refused?** Restoring one gives terms out again. They could be checked
   against the log, though not once that has been rotated or restored too.
 - **Should a copy ever be given up on?** None is. A favorite whose promotion always fails unseats a

@@ -62,6 +62,10 @@ They exit with 0, with 1 if they fail or refuse, and with 2 for a wrong command 
 Both get the copy's name in `$STANDBY_NAME`. They also inherit its locks, as descriptors 100 and 101,
 and should leave those alone.
 
+## Recovering
+**`leader.lock` was removed.** Every wrapper stops its worker and exits, and `init` changes nothing
+and exits with 1. Once every worker has stopped, run `touch DIR/leader.lock` and start the copies.
+
 ## What's proved
 The numbers are those of the rules in [NOTES.md](NOTES.md). The proofs are about one process at a
 time, for whatever it reads and whichever calls fail. A *turn* is one reading and saving of the state.
@@ -96,8 +100,9 @@ time, for whatever it reads and whichever calls fail. A *turn* is one reading an
 ## What's only tested
 - That two copies are never active at once. This also rests on the kernel's `flock`, and on the
   runtime's killing of a process tree. It's tried with real processes that are killed, frozen or leave
-  helpers behind. It assumes that workers keep descriptors 100 and 101 open, and that nobody removes
-  the lock files. Removal is checked for at run time, four times a second, and stops the worker.
+  helpers behind. It assumes that workers keep descriptors 100 and 101 open, and that nobody makes a
+  new `leader.lock` while a worker lives. A wrapper checks four times a second that its lock files
+  haven't been removed, and stops its worker if they have.
 - That a worker isn't started again while anything from its last run lives. The proofs of rule 1 are
   each about one run.
 - That processes take turns at the state, that a mark which rises is saved, and that saves are durable.

@@ -27,6 +27,7 @@ pub type Problem =
   | damaged_state(Text)
   | lost_state
   | lost_lock
+  | no_leader_lock
   | leftovers
   | name_in_use(Name)
 
@@ -38,6 +39,7 @@ pub Problem is Shown {
       :damaged_state(why) => "state.json can't be read: {why}"
       :lost_state => "that folder has a log or copies but no state.json, so terms would start again"
       :lost_lock => "a lock file was removed or replaced, so it no longer keeps other copies out"
+      :no_leader_lock => "leader.lock is missing; create it by hand once every worker has stopped"
       :leftovers => "the seat stays taken until what the worker left behind has ended"
       :name_in_use(name) => "a copy named {name} is already running"
     }
@@ -56,7 +58,7 @@ fn Folder.log_file(self) -> Path { "{@path}/log" }
 
 pub fn Folder.copy_folder(self, name: Name) -> CopyFolder { CopyFolder("{@path}/copies/{name}") }
 
-// Only `init` creates this file, since a second one could be locked by a second leader.
+// This file is only created with its group, since a second one could be locked by a second leader.
 pub fn Folder.open_leader_lock(self) -> io.File { io.open_to_write(@leader_lock(), create: false) }
 
 pub fn Folder.is_leader_lock_held(self) -> Bool { presence.is_locked(@leader_lock()) }
@@ -87,11 +89,12 @@ pub fn Folder.init(self, policy: Policy) {
   var state = @load() catch Problem.no_group {
     // The log may have been rotated away, but no term is given out before a copy has joined.
     if io.exists(@log_file()) or io.exists("{@path}/copies") { fail Problem.lost_state }
+    io.open_to_write(@leader_lock()).close()
     State.new(policy)
   }
 
+  if not io.exists(@leader_lock()) { fail Problem.no_leader_lock }
   state.set_policy(policy)
-  io.open_to_write(@leader_lock()).close()
   @save(state)
 }
 

@@ -578,6 +578,7 @@ test "whichever of a group's files are lost, the terms carry on or there are no 
 
     has_state = read_file("g/state.json") is not none
     _ = run_command("init g --max-gap 10 --settle 0s")
+    write_file("g/leader.lock", "")
     _ = start_copy("b", 1, 100)
     wait(1s)
     expect promotions() == if has_state { "a1 b2" } else { "a1" }
@@ -772,7 +773,7 @@ test "a copy that's too far behind is only promoted by force, which moves the ma
   })
 }
 
-test "a leader whose lock file is removed stops its worker, and the terms carry on after init" {
+test "a leader whose lock file is removed stops its worker, and the terms carry on afterward" {
   with_group("--max-gap 10", () => {
     a = start_copy("a", 1, 100)
     wait(3s)
@@ -781,6 +782,7 @@ test "a leader whose lock file is removed stops its worker, and the terms carry 
     expect a.wait_for_exit(1s) == 1 and Exec.signals.has(:term)
     expect a.stderr().contains("a lock file was removed or replaced")
 
+    write_file("g/leader.lock", "")
     expect run_command("init g --max-gap 10").exit_code == 0
     _ = start_copy("b", 1, 100)
     wait(3s)
