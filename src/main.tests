@@ -24,6 +24,8 @@ fn with_group(settings: Str, scene: fn()) {
 
 fn status() -> Text { run_command("status g").stdout }
 
+fn state_file() -> Text { read_file("g/state.json") else panic("there's a group") }
+
 // The tests report on behalf of the workers, which only sleep.
 fn report(name: Str, position: Int) { write_file("g/copies/{name}/position", "{position}\n") }
 
@@ -99,7 +101,7 @@ test "a state with a count that can't rise is refused as damaged" {
   with_group("--max-gap 10", () => {
     start_copy("a", 1, 100).signal(:kill)
     (count, largest) = each(("term", Int.max_value()), ("crashes", 1 << 56))
-    saved = read_file("g/state.json") else panic("there's a group")
+    saved = state_file()
     write_file("g/state.json", saved.replace("\"{count}\": 0", "\"{count}\": {largest}"))
     b = start_copy("b", 1, 100)
     expect b.wait_for_exit(5s) == 1 and b.stderr().contains("state.json can't be read")
@@ -369,9 +371,7 @@ test "what a leader reports during a long stop survives a power cut" {
 
 // Unlike `status`, this doesn't take in the latest reports.
 fn saved_state() -> State {
-  json.decode_saved<State>(read_file("g/state.json") else panic("there's a group")) catch e {
-    panic("{e}")
-  }
+  json.decode_saved<State>(state_file()) catch e { panic("{e}") }
 }
 
 test "the saved mark keeps up with a copy's reports, through every stage of its time in the seat" {
@@ -894,5 +894,50 @@ test "whichever locks are removed and whatever is run, nobody succeeds a worker 
     _ = start_copy("c", 3, 10)
     wait(4s)  // a's worker has ten seconds to stop.
     expect promotions() == "a1"
+  })
+}
+
+test "a state.json that's behind the log is refused, and gives out no term" {
+  with_group(brisk, () => {
+    a = start_copy("a", 1, 10)
+    b = start_copy("b", 2, 10)
+    wait(2s)
+    yesterday = state_file()
+    _ = start_copy("c", 3, 10)
+    a.signal(:term)
+    wait(2s)
+    expect headline() == "term 2: b leads"
+    log = read_file("g/log")
+
+    write_file("g/state.json", yesterday)
+    problem = "state.json is out of date: it has term 1, but the log has reached term 2"
+    for command in ["status g", "step-down g", "promote g c", "promote g b --force"] {
+      expect run_command(command) == refusal(problem)
+    }
+
+    wait(5s)
+    expect b.stderr().ends_with("standby b: leads\nstandby b: {problem}\n")
+    b.signal(:term)
+    expect b.wait_for_exit(1s) == 0
+    _ = start_copy("a", 1, 10)
+    wait(5s)
+    expect promotions() == "a1 b2" and read_file("g/log") == log
+
+    write_file("g/state.json", state_file().replace(`"term": 1`, `"term": 2`))
+    wait(2s)
+    expect promotions() == "a1 b2 a3"
+  })
+}
+
+test "a log that's missing, empty or torn is no obstacle" {
+  with_group(brisk, () => {
+    [a, _, _] = start_three(100, 100)
+    log = read_file("g/log") else panic("a was promoted")
+    remove_file("g/log")
+    left: Text? = each(none, "", "{log}2027-01-06T06:20:55.167Z term 9")
+    if left is some(text) { write_file("g/log", text) }
+    a.signal(:term)
+    wait(2s)
+    expect headline() == "term 2: b leads" and log_of(2)[0].starts_with("chose b")
   })
 }
