@@ -941,3 +941,59 @@ test "a log that's missing, empty or torn is no obstacle" {
     expect headline() == "term 2: b leads" and log_of(2)[0].starts_with("chose b")
   })
 }
+
+// Waits, while each of these copies reports its position again whenever its worker is restarted.
+fn keep_reporting(names: [Str], position: Int, time: Duration) {
+  for _ in 0..time.ms() / 100 {
+    for name in names { report(name, position) }
+    wait(100ms)
+  }
+}
+
+test "whichever earlier term's state is restored, nobody is promoted and no worker is stopped" {
+  set_time_limit(300s)
+  with_group(brisk, () => {
+    Exec.register("sh", Script { steps: [:sleep(300ms)] })
+    _ = start_copy("a", 1, 10)
+    b = start_copy("b", 2, 10)
+    var backups = List<Text>()
+    while headline() != "term 2: b leads" {
+      if headline() == "term 1: a leads" {
+        backups.push_unique(state_file())
+        _ = run_command("step-down g")
+      }
+
+      if saved_state().term < 2 { backups.push_unique(state_file()) }
+      keep_reporting(["a"], 10, 100ms)
+    }
+
+    // The seat was vacant, then a was promoted, led, was asked to step down and did so.
+    expect backups.size >= 5
+    write_file("g/state.json", backups[each(0..backups.size)])
+    signals = Exec.signals.size
+    wait(4s)  // a's probation ends meanwhile.
+    expect Exec.signals.size == signals
+
+    started = Exec.calls.size
+    b.signal(:term)
+    _ = run_command("promote g a --force")
+    wait(3s)
+    expect promotions() == "a1 b2" and Exec.calls.size == started
+  })
+}
+
+test "a winner isn't promoted if the log gains its term while it waits for leader.lock" {
+  with_group(brisk, () => {
+    lock = main_host().run_function(() => {
+      io.lock("g/leader.lock", shared: true) catch e { panic("{e}") }
+    })
+
+    _ = start_copy("a", 1, 10)
+    wait(1500ms)
+    expect headline() == "term 1: a is being promoted"
+    write_file("g/log", "2027-01-06T06:20:55.167Z term 1: chose b\n")
+    _ = take lock
+    wait(1s)
+    expect promotions() == ""
+  })
+}
