@@ -13,8 +13,6 @@
 - **Is it enough to rely on inherited locks?** Two copies can be active at once. A helper
   that has closed its descriptors, as Python's `subprocess` has it do, survives unseen if the
   `stet-exec` process above the worker is killed. A control group for each copy would close that.
-- **Should an old state.json be refused?** Restoring one gives terms out again. They could be checked
-  against the log, though not once that has been rotated or restored too.
 - **Should a copy ever be given up on?** None is. A favorite whose promotion always fails unseats a
   healthy leader once per maximum backoff, for ever. If that maximum is below the promotion timeout,
   two copies whose promotions hang can take turns for ever, ahead of a healthy one with a worse rank.
@@ -30,7 +28,8 @@
 
 ## Rules that must always hold
 1. Two copies are never active at once, even if a wrapper is killed.
-2. Term numbers only rise, and none is given out twice, even after a power cut.
+2. Term numbers only rise, and none is given out twice, even after a power cut. Nobody is promoted
+   with a term that the log shows was already given out.
 3. A standby that's further behind than the allowed gap is never promoted unless I force it.
 4. When there's no leader and a copy is fit to lead, the most caught-up one takes over.
 5. A returning favorite doesn't unseat a healthy leader until it has stayed up through its probation.
@@ -79,4 +78,10 @@
   worker's start or end, or finds that a lock file was removed.
 - Terms are kept in state.json. If that's damaged or lost there are no elections, and `init` won't
   start afresh in a folder that has `log` or `copies`.
+- The log's last term is that of its last whole line that starts with a time and a term. A torn line
+  doesn't count, since no promotion command ran for it, and nor does a higher term further up.
+- While state.json is behind the log, `init` and `run` still work. A leader stays, whatever request or
+  favorite that state shows, and its wrapper says once what's wrong.
+- A log that the program isn't allowed to read fails every promotion, but no command. Any other
+  failure to read it also fails `status`, `step-down` and `promote`, and holds up the leader's saves.
 - All of a group's copies run as one user, on a local disk.

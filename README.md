@@ -66,6 +66,17 @@ and should leave those alone.
 **`leader.lock` was removed.** Every wrapper stops its worker and exits, and `init` changes nothing
 and exits with 1. Once every worker has stopped, run `touch DIR/leader.lock` and start the copies.
 
+**An old `state.json` was restored.** While its term is below the last term in the log, nobody is
+promoted, even by force, and `status`, `step-down` and `promote` exit with 1 and give both terms.
+Running workers carry on. To recover:
+1. Stop every wrapper.
+2. Put back the newest `state.json`. If that's gone, edit the old one: set `"term"` to the log's last
+   term, and raise `"mark"` to the furthest position that any copy has reached.
+3. Start the copies again.
+
+A log that was rotated, or restored too, can't reveal an old state, and terms would be given out
+again. In that case, set `"term"` to the highest that was ever given out before you start any copy.
+
 ## What's proved
 The numbers are those of the rules in [NOTES.md](NOTES.md). The proofs are about one process at a
 time, for whatever it reads and whichever calls fail. A *turn* is one reading and saving of the state.
@@ -79,6 +90,8 @@ time, for whatever it reads and whichever calls fail. A *turn* is one reading an
    - Another process only frees a copy's seat after its test of that copy's presence lock finds it free.
 2. **Terms.** The seat goes to a copy only when it's vacant, and with the next term, which is saved
    before the promotion command starts. No saved term is lower than the one that was read just before.
+   A promotion's term is above the one that was read as the log's last, and a leader doesn't step down
+   in a turn that found the log ahead of the state.
 3. **The gap.** Unless the operator forces it, a promoted copy is within the allowed gap of the saved
    mark, and of every position that was read for its election.
    - A seat is only saved as free in a turn that has read its holder's position. If the holder has
@@ -106,7 +119,8 @@ time, for whatever it reads and whichever calls fail. A *turn* is one reading an
 - That a worker isn't started again while anything from its last run lives. The proofs of rule 1 are
   each about one run.
 - That processes take turns at the state, that a mark which rises is saved, and that saves are durable.
-- That `init` doesn't start the terms again after state.json is lost.
+- That `init` doesn't start the terms again after state.json is lost, or make `leader.lock` again.
+- Finding the log's last term, and that a state that's behind it fails the commands and stops no standby.
 - That a copy which has died is noticed, and that a hold-up of the whole group doesn't change who wins.
 - That each path names the right file, and that the promotion command is told the right term.
 - Parsing positions, testing a lock, measuring how long a copy has been up or has led, telling that a

@@ -8,9 +8,10 @@ import io
 import json
 import ./commands { Locks }
 import ./election { Candidate, Name }
+import ./history
 import ./policy { Policy }
 import ./presence { CopyFolder, Sighting }
-import ./state { State }
+import ./state { State, Term }
 
 // The folder is only ever locked for a moment, so a longer wait means that its holder is frozen.
 const lock_wait = 10s
@@ -26,6 +27,8 @@ pub type Problem =
   | busy(waited: Duration)
   | damaged_state(Text)
   | lost_state
+  | old_state(saved: Term, logged: Term)
+  | term_in_log(Term)
   | lost_lock
   | no_leader_lock
   | leftovers
@@ -38,6 +41,9 @@ pub Problem is Shown {
       :busy(waited) => "the folder has been locked for {waited}, perhaps by a frozen process"
       :damaged_state(why) => "state.json can't be read: {why}"
       :lost_state => "that folder has a log or copies but no state.json, so terms would start again"
+      :old_state(saved, logged) =>
+        "state.json is out of date: it has term {saved}, but the log has reached term {logged}"
+      :term_in_log(term) => "the log shows that term {term} has already been given out"
       :lost_lock => "a lock file was removed or replaced, so it no longer keeps other copies out"
       :no_leader_lock => "leader.lock is missing; create it by hand once every worker has stopped"
       :leftovers => "the seat stays taken until what the worker left behind has ended"
@@ -101,7 +107,9 @@ pub fn Folder.init(self, policy: Policy) {
 // Returns how things stand, and saves nothing.
 pub fn Folder.look(self) -> Survey {
   _lock = @lock()
-  @survey(@load())
+  saved = @load()
+  @check_against_log(saved)
+  @survey(saved)
 }
 
 // Takes a turn at the state: brings it up to date, lets `work` change it, and saves it durably.
@@ -118,6 +126,27 @@ pub fn Folder.change<R: Owned, E>(
   answer
 }
 
+// Takes a turn that may change who leads. It fails if the state is behind the log.
+pub fn Folder.decide<R: Owned, E>(
+  self,
+  work: fn(edit State, [Candidate]) -> R fails E,
+  wait: Duration = lock_wait,
+) -> R {
+  @change((edit state, candidates) => {
+    @check_against_log(state)
+    work(edit state, candidates)
+  }, wait)
+}
+
+// A term is saved before it's logged, so the log is only ahead if an old state has been put back.
+fn Folder.check_against_log(self, state: State) {
+  // A log that's out of reach shows nothing. Each promotion fails on it instead.
+  logged = @last_logged_term() catch io.Error { reason: :denied, .. } { return }
+  if state.term < logged { fail Problem.old_state(state.term, logged) }
+}
+
+pub fn Folder.last_logged_term(self) -> Term { history.last_term(@log_file()) }
+
 pub fn Folder.add_to_log(self, lines: Str) { io.append_lines(@log_file(), lines, wait: lock_wait) }
 
 // Takes the copy's presence lock, which lasts until the result is closed.
@@ -126,7 +155,7 @@ pub fn Folder.join(self, name: Name) -> io.File {
     last Folder.survey returned found and not found.state.is_running(name)
   }
 
-  _ = @look()  // Nothing is created in a folder that has no group.
+  _ = @load()  // Nothing is created in a folder that has no group.
   own = @copy_folder(name)
   file = own.create()
   if presence.is_locked(own.lock_file(), presence_wait) { fail Problem.name_in_use(name) }

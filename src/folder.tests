@@ -137,3 +137,11 @@ test "a new wrapper doesn't hide that the last one of its name has vanished" {
   state = group.load()
   expect state.mark == 120 and state.crashes_of("a") == 1
 }
+
+test "a log that's out of reach doesn't hide how things stand" {
+  group = new_group()
+  group.add_to_log("a note\n")
+  Fs.denied = ["g/log"]
+  expect group.look().state.term == 0
+  expect group.last_logged_term() fails io.Error { reason: :denied, .. }
+}

@@ -110,12 +110,12 @@ fn perform(action: Action) {
     }
     :step_down(dir) => {
       leader =
-        Folder(dir.path()).change((edit now, candidates) => now.request_step_down(candidates))
+        Folder(dir.path()).decide((edit now, candidates) => now.request_step_down(candidates))
       io.write_stdout("asked {leader} to step down\n")
     }
     :promote(dir, name, options) => {
       group = Folder(dir.path())
-      group.change((edit now, candidates) => now.request_promotion(name, options.force, candidates))
+      group.decide((edit now, candidates) => now.request_promotion(name, options.force, candidates))
       io.write_stdout("asked for {name} to lead\n")
     }
   }

@@ -915,7 +915,9 @@ test "a state.json that's behind the log is refused, and gives out no term" {
       expect run_command(command) == refusal(problem)
     }
 
+    report("b", 12)
     wait(5s)
+    expect saved_state().mark == 12
     expect b.stderr().ends_with("standby b: leads\nstandby b: {problem}\n")
     b.signal(:term)
     expect b.wait_for_exit(1s) == 0

@@ -12,6 +12,7 @@ import ./policy { Position }
 import ./presence { Card, Pulse }
 import ./state { Ending, State, Succession, Term }
 import ./wording
+import ./history
 
 // How often a wrapper publishes its card and looks at the group.
 const tick = 250ms
@@ -335,7 +336,7 @@ fn Run.stand_by(edit self) -> Ending? {
   edit pulse = @pulse
   var vacancy = @vacancy
   var has_seat = false
-  won = @group.change((edit state, candidates) => {
+  won = @group.decide((edit state, candidates) => {
     if state.holder() is some(holder) {
       has_seat = holder == name
       return none
@@ -376,7 +377,15 @@ fn Run.take_office(edit self, won: Succession) {
     }
   }
 
+  // The harm: a term is given out that the log has already reached.
+  claim before commands.start(_, _, _) {
+    last history.last_term returned logged and logged < won.term
+  }
+
   @leader_lock.lock(leader_lock_wait)
+
+  // An old state may have been put back since the election, and have given this term to another.
+  if @group.last_logged_term() >= won.term { fail Problem.term_in_log(won.term) }
   @group.add_to_log(wording.succession(won, Clock.now()))
   say(@settings.name, "promoting for term {won.term}")
   variables: List<exec.EnvVar> = [
@@ -421,16 +430,25 @@ fn Run.lead(edit self) -> Ending? {
         or (ending is :yielded(favorite) and folder.was_seen_up(favorite, was.policy.probation)))
   }
 
+  // The harm: a leader stops on the word of an old state, under which nobody can succeed it.
+  claim if succeeds and result is not none {
+    last Folder.load returned was
+      and every history.last_term(_) returned logged { logged <= was.term }
+  }
+
   claim before State.reason_to_leave(_, reign, _) { reign.rank == old @settings.rank }
 
   :leading(office) = edit @role else panic("only called while leading")
   rank = @settings.rank
-  @group.change((edit state, candidates) => {
+  @group.decide((edit state, candidates) => {
     state.confirm_promotion(candidates)
     now = presence.uptime()
     recent_mark = office.recent_mark(state, now)
     state.reason_to_leave(Reign { rank, led_for: now - office.since, recent_mark }, candidates)
-  }, turn_wait)
+  }, turn_wait) catch e {
+    if e is Problem(:old_state(..)) { save_mark(@group) }  // The worker is still active.
+    fail e
+  }
 }
 
 fn Office.recent_mark(edit self, state: State, now: Duration) -> Position {
