@@ -29,8 +29,8 @@ fn state_file() -> Text { read_file("g/state.json") else panic("there's a group"
 // The tests report on behalf of the workers, which only sleep.
 fn report(name: Str, position: Int) { write_file("g/copies/{name}/position", "{position}\n") }
 
-fn start_copy(name: Str, rank: Int, position: Int) -> HostProcess {
-  process = start_command("run g {name} --rank {rank} --promote {name} -- worker {name}")
+fn start_copy(name: Str, rank: Int, position: Int, options: Str = "") -> HostProcess {
+  process = start_command("run g {name} --rank {rank} --promote {name} {options} -- worker {name}")
   wait(100ms)
   report(name, position)
   process
@@ -997,5 +997,72 @@ test "a winner isn't promoted if the log gains its term while it waits for leade
     _ = take lock
     wait(1s)
     expect promotions() == ""
+  })
+}
+
+const ready_but_suspect = "ready, but its last promotion failed"
+
+// Has the favorite a fail its promotion in term 2, between b's terms 1 and 3. Returns a and b.
+fn start_broken_favorite() -> [HostProcess; 2] {
+  b = start_copy("b", 2, 10)
+  wait(2s)
+  Exec.register_once("sh", Script { code: 1 })
+  a = start_copy("a", 1, 10)
+  keep_reporting(["a", "b"], 10, 8s)
+  expect promotions() == "b1 a2 b3"
+  [a, b]
+}
+
+test "a favorite whose promotion failed leaves the leader alone until its wrapper is started anew" {
+  with_group(brisk, () => {
+    [a, _] = start_broken_favorite()
+    wait(20s)
+    expect headline() == "term 3: b leads"
+    expect status().contains("a        1        10        0  {ready_but_suspect}\n")
+
+    a.signal(each(:term, :kill))
+    _ = start_copy("a", 1, 10)
+    wait(1500ms)
+    expect standing("a") == "ready"
+    wait(3s)
+    expect headline() == "term 4: a leads"
+  })
+}
+
+test "two copies whose promotions hang don't keep out a third that's as caught up" {
+  with_group(brisk, () => {
+    Exec.register("sh", Script { steps: [:sleep(1h)] })
+    Exec.register("sh", Script {}, ["c"])
+    for index, name in ["a", "b", "c"] {
+      _ = start_copy(name, index + 1, 10, "--promote-timeout 3s")
+    }
+
+    keep_reporting(["a", "b"], 10, 20s)
+    expect promotions() == "a1 b2 c3" and headline() == "term 3: c leads"
+    expect log_of(3)[1]
+      == "passed over a (rank 1, position 10): as caught up, but its last promotion failed"
+  })
+}
+
+test "a suspect copy wins if it's the most caught up or is named, and success clears it" {
+  with_group(brisk, () => {
+    [_, b] = start_broken_favorite()
+    _ = start_copy("c", 3, 10)
+    is_named = each(false, true)
+    if is_named {
+      expect run_command("promote g a").exit_code == 0
+    } else {
+      report("a", 12)
+      b.signal(:term)
+    }
+
+    wait(2s)
+    expect headline() == "term 4: a leads"
+    why = if is_named { "the operator named another" } else { "less caught up" }
+    expect log_of(4)[2] == "passed over c (rank 3, position 10): {why}"
+
+    expect run_command("promote g c").exit_code == 0
+    keep_reporting(["a"], 12, 3s)
+    expect headline() == "term 5: c leads" and standing("a") == "ready"
   })
 }
