@@ -1066,3 +1066,78 @@ test "a suspect copy wins if it's the most caught up or is named, and success cl
     expect headline() == "term 5: c leads" and standing("a") == "ready"
   })
 }
+
+test "whichever promotion commands are broken, each is tried once before a sound copy leads" {
+  set_time_limit(300s)
+  with_group(brisk, () => {
+    names: [Str; 3] = ["a", "b", "c"]
+    sound = each(0..3)
+    Exec.register(
+      "sh",
+      each(Script { code: 1 }, Script { steps: [:sleep(1h)] }, Script { runnable: false }),
+    )
+    Exec.register("sh", Script {}, [names[sound]])
+    for rank, name in names { _ = start_copy(name, rank, 10, "--promote-timeout 3s") }
+    keep_reporting(names, 10, 14s)
+    expect headline() == "term {sound + 1}: {names[sound]} leads"
+  })
+}
+
+// Stops further elections, and returns how a's next worker stands once it has backed off.
+fn standing_after_restart() -> Text {
+  expect run_command("init g --max-gap 5 --settle 1h --backoff 1s --max-backoff 1s").exit_code == 0
+  keep_reporting(["a"], 10, 6s)
+  standing("a")
+}
+
+test "a copy isn't suspect for a promotion that failed before its command was started" {
+  with_group(brisk, () => {
+    is_log_at_fault = each(false, true)
+    if is_log_at_fault { write_file("g/log/in-the-way", "") }
+    lock = main_host().run_function(() => {
+      io.lock("g/leader.lock", shared: true) catch e { panic("{e}") }
+    })
+
+    if is_log_at_fault { _ = take lock }
+    a = start_copy("a", 1, 10)
+    wait(1s)
+    expect standing_after_restart() == "ready" and a.stderr().contains("failed its promotion")
+  })
+}
+
+test "whenever its worker crashes, a copy is suspect just if its last command to end has failed" {
+  sim.set_max_delay(0ms)  // The crash is timed to fall before, within or after the command's tick.
+  with_group("--max-gap 5 --settle 0s --backoff 0s", () => {
+    (first_code, second_code) = (each(0, 1), each(0, 1))
+    lifetime = each(300ms, 450ms, 900ms)
+    for time in [900ms, lifetime] {
+      Exec.register_once("worker", Script { steps: [:sleep(time)], code: 3 })
+    }
+
+    for code in [first_code, second_code] {
+      Exec.register_once("sh", Script { steps: [:sleep(100ms)], code })
+    }
+
+    _ = start_copy("a", 1, 10)
+    while promotions() != "a1 a2" { keep_reporting(["a"], 10, 100ms) }
+    last_code = if lifetime == 300ms { first_code } else { second_code }
+    expect standing_after_restart() == if last_code == 0 { "ready" } else { ready_but_suspect }
+  })
+}
+
+test "a leader doesn't make way for a favorite that a suspect copy is ahead of" {
+  with_group(brisk, () => {
+    _ = start_broken_favorite()
+    _ = start_copy("f", 1, 10)
+    for step in 4..60 {
+      report("b", step * 3)
+      report("a", step * 3)
+      report("f", step * 3 - 1)
+      wait(100ms)
+    }
+
+    expect promotions() == "b1 a2 b3"
+    keep_reporting(["a", "b", "f"], 180, 2s)
+    expect promotions() == "b1 a2 b3 f4"
+  })
+}
