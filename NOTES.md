@@ -13,10 +13,6 @@
 - **Is it enough to rely on inherited locks?** Two copies can be active at once. A helper
   that has closed its descriptors, as Python's `subprocess` has it do, survives unseen if the
   `stet-exec` process above the worker is killed. A control group for each copy would close that.
-- **Should a copy ever be given up on?** None is. A favorite whose promotion always fails unseats a
-  healthy leader once per maximum backoff, for ever. If that maximum is below the promotion timeout,
-  two copies whose promotions hang can take turns for ever, ahead of a healthy one with a worse rank.
-  A limit on crashes, or breaking ties by them, would end that.
 - **Should `step-down` last?** A favorite that was asked to step down takes the seat back after its
   probation. Only `promote` keeps it away.
 - **Should a worker have to show that it's alive?** Only wrappers do. A frozen worker keeps the seat,
@@ -35,6 +31,7 @@
 5. A returning favorite doesn't unseat a healthy leader until it has stayed up through its probation.
 6. A copy that keeps crashing has to stay up longer each time before it may lead.
 7. Every promotion is in the log, with why each other copy was passed over.
+8. A suspect copy never takes the seat from a healthy leader unless I ask.
 
 ## Other rules that a user would notice
 - Ties in position and rank go to the name that sorts first.
@@ -48,6 +45,11 @@
 - Probation starts again when the favorite's worker restarts, and with each new term. The favorite
   also has to be fit to lead, and to have reached where the mark was at most one settling time ago.
   An ordinary election follows, which it loses if it hasn't finished catching up.
+- A promotion command that can't be started makes its copy suspect. A promotion that fails earlier, on
+  the log, the state or `leader.lock`, doesn't, and nor does one that's cut short by the worker's end.
+- No favorite unseats the leader while a suspect copy that's up is ahead of that favorite, since the
+  suspect one would win. Once the leader has stepped down, rule 4 decides, even for a suspect copy.
+- `step-down` counts as asking: a suspect successor comes before the leader that stepped down.
 - No favorite unseats a leader that the operator named with `promote`.
 - `step-down` and `promote` return once the request is saved. Each is refused unless there's a fit
   successor at that moment, and replaces any earlier request. If the successor isn't fit by the

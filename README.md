@@ -62,6 +62,13 @@ They exit with 0, with 1 if they fail or refuse, and with 2 for a wrong command 
 Both get the copy's name in `$STANDBY_NAME`. They also inherit its locks, as descriptors 100 and 101,
 and should leave those alone.
 
+## When a promotion fails
+A copy whose promotion command fails or times out is *suspect*, until a promotion of it succeeds or
+its wrapper is started anew. It never unseats a healthy leader as a favorite, and it loses to any fit
+copy at the same position that isn't suspect, whatever the ranks. Once it has backed off, `status`
+calls it `ready, but its last promotion failed`. It then wins if it's alone or the most caught up, and
+`promote` can name it without `--force`.
+
 ## Recovering
 **`leader.lock` was removed.** Every wrapper stops its worker and exits, and `init` changes nothing
 and exits with 1. Once every worker has stopped, run `touch DIR/leader.lock` and start the copies.
@@ -109,6 +116,9 @@ time, for whatever it reads and whichever calls fail. A *turn* is one reading an
    further one, up to `--max-backoff`. Unless it's forced, a promoted copy has been up for that long.
 7. **The log.** The text for this election has been appended before the promotion command starts, and
    the kind of reason that's chosen for each other copy is true of it.
+8. **Suspects.** Unless the operator has asked, a healthy leader only steps down for a copy that was
+   seen not to be suspect, and while no suspect copy that's up is ahead of that one. In rule 4's choice,
+   a suspect copy never beats one at the same position that isn't.
 
 ## What's only tested
 - That two copies are never active at once. This also rests on the kernel's `flock`, and on the
@@ -126,6 +136,7 @@ time, for whatever it reads and whichever calls fail. A *turn* is one reading an
 - Parsing positions, testing a lock, measuring how long a copy has been up or has led, telling that a
   wrapper is frozen, and telling a crash from a clean exit.
 - That a failed promotion ends the run, which gives the seat back.
+- What makes a copy suspect, and what clears that.
 - The settling time, and that a favorite has to have caught up with a recent mark.
 - The wording of the log, its numbers, and that it has a line for each copy.
 - That a failover does happen, and recovery from kills, power cuts and disk faults, which are

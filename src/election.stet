@@ -21,6 +21,7 @@ pub data Candidate {
   position: Position?,    // none until its worker first reports
   up_for: Duration = 0s,  // since its worker last started
   crashes: Size = 0,
+  is_suspect: Bool = false,  // whether its wrapper's last promotion command failed or timed out
 }
 
 // Why a copy may not lead, whoever else is standing.
@@ -38,6 +39,7 @@ pub type Reason =
   | not_named
   | stepped_down
   | less_caught_up
+  | suspect
   | worse_rank
   | later_name
 
@@ -89,7 +91,7 @@ pub fn Election.objection(self, candidate: Candidate) -> Objection? {
 }
 
 // The fit candidate with the lowest of these wins. No position sorts after every position.
-fn Election.precedence(self, candidate: Candidate) -> (Int, Int, Int, Text) {
+fn Election.precedence(self, candidate: Candidate) -> (Int, Int, Bool, Int, Text) {
   tier = if @names(candidate.name) {
     0
   } else if @request == :step_down(candidate.name) {
@@ -98,13 +100,14 @@ fn Election.precedence(self, candidate: Candidate) -> (Int, Int, Int, Text) {
     1
   }
 
-  (tier, -(candidate.position else -1), candidate.rank, candidate.name)
+  (tier, -(candidate.position else -1), candidate.is_suspect, candidate.rank, candidate.name)
 }
 
 spec fn is_at_least_as_good(a: Candidate, b: Candidate) -> Bool {
+  wins_tie = if a.is_suspect == b.is_suspect { a.rank <= b.rank } else { b.is_suspect }
   a.position is some(ours)
     and b.position is some(theirs)
-    and (ours > theirs or (ours == theirs and a.rank <= b.rank))
+    and (ours > theirs or (ours == theirs and wins_tie))
 }
 
 pub fn Election.winner(self) -> Candidate? {
@@ -131,13 +134,15 @@ pub fn Election.winner(self) -> Candidate? {
 
 spec fn Election.is_true_reason(self, reason: Reason, loser: Candidate, winner: Candidate) -> Bool {
   is_level = loser.position == winner.position
+  is_tied = is_level and loser.is_suspect == winner.is_suspect
   match reason {
     :unfit(_) => not @is_fit(loser)
     :not_named => @names(winner.name)
     :stepped_down => @request == :step_down(loser.name)
     :less_caught_up => (loser.position else 0) < (winner.position else 0)
-    :worse_rank => is_level and loser.rank > winner.rank
-    :later_name => is_level and loser.rank == winner.rank and loser.name > winner.name
+    :suspect => is_level and loser.is_suspect and not winner.is_suspect
+    :worse_rank => is_tied and loser.rank > winner.rank
+    :later_name => is_tied and loser.rank == winner.rank and loser.name > winner.name
   }
 }
 
@@ -151,6 +156,7 @@ pub fn Election.reason_against(self, loser: Candidate, winner: Candidate) -> Rea
   if @names(winner.name) { return :not_named }
   if @request == :step_down(loser.name) { return :stepped_down }
   if loser.position != winner.position { return :less_caught_up }
+  if loser.is_suspect != winner.is_suspect { return :suspect }
   if loser.rank != winner.rank { :worse_rank } else { :later_name }
 }
 
@@ -165,11 +171,15 @@ pub data Reign {
 
 spec fn Election.may_unseat(self, candidate: Candidate, reign: Reign) -> Bool {
   @is_fit(candidate)
+    and not candidate.is_suspect
     and candidate.rank < reign.rank
     and candidate.up_for >= @policy.probation
     and reign.led_for >= @policy.probation
     and candidate.position is some(position)
     and position >= reign.recent_mark
+    and every other in @candidates {
+      if other.is_suspect and other.health is :up { (other.position else 0) <= position }
+    }
 }
 
 // Returns a favorite that a healthy leader should step down for.
@@ -180,12 +190,18 @@ pub fn Election.challenger(self, reign: Reign) -> Candidate? {
   // Probation starts again with each term, or a favorite that had just lost an election would
   // force another at once.
   if reign.led_for < @policy.probation { return none }
+
+  // A suspect copy that's ahead of the favorite would win the election that follows.
+  suspects = @candidates.filter(candidate => candidate.is_suspect and candidate.health is :up)
+  furthest_suspect = suspects.max_by(suspect => suspect.position else 0)
   @candidates
     .filter(candidate => {
       candidate.rank < reign.rank
+        and not candidate.is_suspect
         and candidate.up_for >= @policy.probation
         and @objection(candidate) is none
-        and (candidate.position else -1) >= reign.recent_mark
+        and (candidate.position else -1)
+          >= max(reign.recent_mark, furthest_suspect?.position else 0)
     })
     .min_by(candidate => @precedence(candidate))
 }

@@ -100,3 +100,16 @@ test "the operator's choice wins if it's fit, and force waives the gap and the b
   expect Election { ..election, request: :force("d") }.winner_name() == "d"
   expect Election { ..election, request: :force(each("c", "absent")) }.winner_name() == "a"
 }
+
+test "a suspect copy loses a tie whatever its rank, and ranks still part two suspects" {
+  suspect = Candidate { ..standby("a", each(1, 2, 3), 99), is_suspect: true }
+  election = among([suspect, standby("b", 2, 99)])
+  expect election.winner_name() == "b"
+  expect election.reason_against(suspect, election.candidates[1]) == :suspect
+  expect among([suspect]).winner_name() == "a"
+  expect among([suspect, standby("b", 2, 98)]).winner_name() == "a"
+
+  other = Candidate { ..suspect, name: "c", rank: 0 }
+  expect among([suspect, other]).winner_name() == "c"
+  expect among([suspect, other]).reason_against(suspect, other) == :worse_rank
+}

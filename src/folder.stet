@@ -195,6 +195,10 @@ pub spec fn was_seen_up(name: Name, time: Duration) -> Bool {
   }
 }
 
+pub spec fn was_seen_unsuspected(name: Name) -> Bool {
+  any Folder.look_at(_, looked) returned seen { looked == name and not seen.is_suspect }
+}
+
 // Whether no position that has been read is beyond this one.
 pub spec fn covers_what_was_read(mark: Int) -> Bool {
   every Folder.look_at(_, _) returned seen { (seen.position else 0) <= mark }
@@ -207,7 +211,7 @@ spec fn has_what_was_read(candidates: [Candidate]) -> Bool {
   }
 }
 
-// Whether a candidate that's up has the position and the uptime that were read from its own folder.
+// Whether a candidate that's up is described as it was seen in its own folder.
 spec fn is_as_seen(candidate: Candidate) -> Bool {
   candidate.health is not :up
     or any Folder.look_at(_, name) returned seen {
@@ -215,6 +219,7 @@ spec fn is_as_seen(candidate: Candidate) -> Bool {
         and seen.health is :up
         and seen.position == candidate.position
         and seen.up_for == candidate.up_for
+        and seen.is_suspect == candidate.is_suspect
     }
 }
 
@@ -316,6 +321,7 @@ fn Folder.survey(self, take state: State) -> Survey {
       position: seen.position,
       up_for: seen.up_for,
       crashes: state.crashes_of(name),
+      is_suspect: seen.is_suspect,
     })
   }
 

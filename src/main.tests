@@ -1129,15 +1129,17 @@ test "a leader doesn't make way for a favorite that a suspect copy is ahead of" 
   with_group(brisk, () => {
     _ = start_broken_favorite()
     _ = start_copy("f", 1, 10)
-    for step in 4..60 {
-      report("b", step * 3)
-      report("a", step * 3)
-      report("f", step * 3 - 1)
-      wait(100ms)
+
+    // Reports are read one after another, so f has to trail by over a step to be seen to trail.
+    for position in 12..120 {
+      report("b", position)
+      report("a", position)
+      report("f", position - 2)
+      wait(50ms)
     }
 
     expect promotions() == "b1 a2 b3"
-    keep_reporting(["a", "b", "f"], 180, 2s)
+    keep_reporting(["a", "b", "f"], 120, 2s)
     expect promotions() == "b1 a2 b3 f4"
   })
 }

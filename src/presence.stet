@@ -30,6 +30,7 @@ pub data Card {
   written: time.Milliseconds,  // the uptime at which this was written
   position: Position? = none,  // the worker's last good report
   is_stopping: Bool = false,
+  is_suspect: Bool = false,
 }
 
 Card is Json
@@ -50,7 +51,12 @@ pub fn Pulse.is_steady(self) -> Bool { @last_beat >= @steady_from }
 // What's in the position file. It's `blank` for a moment whenever a worker rewrites it in place.
 pub type Report = at(Position) | blank | garbled
 
-pub data Sighting { health: Health, position: Position? = none, up_for: Duration = 0s }
+pub data Sighting {
+  health: Health,
+  position: Position? = none,
+  up_for: Duration = 0s,
+  is_suspect: Bool = false,
+}
 
 pub type CopyFolder { path: Path }
 
@@ -110,6 +116,7 @@ pub fn CopyFolder.look(self) -> Sighting {
     position: if @report() is :at(position) { position } else { card?.position },
     // A frozen wrapper can't vouch for its worker, so this only counts up to its last card.
     up_for: if card is some(last) { last.written - last.started } else { 0s },
+    is_suspect: card?.is_suspect == true,
   }
 }
 

@@ -247,6 +247,17 @@ pub fn State.reason_to_leave(self, reign: Reign, candidates: [Candidate]) -> End
     }
   }
 
+  // The harm: it makes way while a suspect copy is placed to win the seat.
+  claim if result is some(:yielded(name)) {
+    any favorite in candidates {
+      favorite.name == name and not favorite.is_suspect and every other in candidates {
+        if other.is_suspect and other.health is :up {
+          (other.position else 0) <= (favorite.position else 0)
+        }
+      }
+    }
+  }
+
   // It leaves for no other reason, unless the operator has asked.
   claim if @request is none { result is none | some(:yielded(_)) } else { result == :stepped_down }
   claim if result is some(:yielded(_)) { @grounds is :elected }

@@ -35,6 +35,7 @@ fn reason(why: Reason) -> Text {
     :not_named => "the operator named another"
     :stepped_down => "asked to step down"
     :less_caught_up => "less caught up"
+    :suspect => "as caught up, but its last promotion failed"
     :worse_rank => "as caught up, but has a worse rank"
     :later_name => "tied, and later by name"
   }
@@ -106,7 +107,8 @@ fn standing(state: State, candidate: Candidate) -> Text {
     }
   }
 
-  if state.election([]).objection(candidate) is some(why) { objection(why) } else { "ready" }
+  if state.election([]).objection(candidate) is some(why) { return objection(why) }
+  if candidate.is_suspect { "ready, but its last promotion failed" } else { "ready" }
 }
 
 pub fn status(state: State, candidates: [Candidate], is_leader_lock_held: Bool) -> Text {

@@ -5,7 +5,7 @@ import io
 import sockets
 import system
 import tasks
-import ./commands { Locks }
+import ./commands { CannotStart, Locks }
 import ./election { Name, Rank, Reign }
 import ./folder { Folder, Problem }
 import ./policy { Position }
@@ -57,6 +57,7 @@ type Run {
   worker: exec.Child,
   started: Duration,
   pulse: Pulse,
+  is_suspect: Bool,
   role: Role = :standby,
   vacancy: Vacancy? = none,
   position: Position? = none,
@@ -65,14 +66,18 @@ type Run {
   earlier_troubles: Set<Text> = Set(),
 }
 
-// How a run ended, and whether it got as far as starting the promotion command.
-data Outcome { ending: Ending, was_promoted: Bool }
+// How a run ended, whether it got as far as starting the promotion command, and whether it leaves
+// the copy suspect.
+data Outcome { ending: Ending, was_promoted: Bool, is_suspect: Bool }
 
 // Returns once the worker has finished, or a signal has asked the wrapper to stop.
 pub fn run(group: Folder, settings: Settings, signals: sockets.SignalQueue) {
   var presence_lock = group.join(settings.name)
+  var is_suspect = false  // This outlasts a worker but not its wrapper, so it isn't saved.
   loop {
-    ending = run_once(group, settings, presence_lock, signals)
+    outcome = run_once(group, settings, presence_lock, signals, is_suspect)
+    is_suspect = outcome.is_suspect
+    ending = outcome.ending
     say(settings.name, wording.ending(ending))
     if ending is :finished | :stopped { return }
     if signals.next(if ending.is_crash() { restart_pause } else { 0s }) is not none { return }
@@ -112,7 +117,8 @@ fn run_once(
   settings: Settings,
   presence_lock: io.File,
   signals: sockets.SignalQueue,
-) -> Ending {
+  is_suspect: Bool,
+) -> Outcome {
   // The seat is only given up once the worker and its promotion command have ended, and if there
   // was a promotion, once nothing that they started has the leader's lock. A copy that has
   // `vanished` is another one.
@@ -124,14 +130,16 @@ fn run_once(
 
   // Every run's ending is recorded as it was, so that a crash is counted.
   claim if succeeds {
-    any run_worker(_, _, _, _) returned outcome { outcome.ending == result }
-      and any State.end_run(_, name, how) returned _ { name == settings.name and how == result }
+    any run_worker(_, _, _, _, _) returned ran { ran == result }
+      and any State.end_run(_, name, how) returned _ {
+        name == settings.name and how == result.ending
+      }
   }
 
-  Outcome { ending, was_promoted } = run_worker(group, settings, presence_lock, signals)
-  if was_promoted { wait_for_leftovers(group, settings.name, signals) }
-  group.change((edit state, _) => state.end_run(settings.name, ending))
-  ending
+  outcome = run_worker(group, settings, presence_lock, signals, is_suspect)
+  if outcome.was_promoted { wait_for_leftovers(group, settings.name, signals) }
+  group.change((edit state, _) => state.end_run(settings.name, outcome.ending))
+  outcome
 }
 
 // A process can outlive the worker if the keeper of its tree was killed. It may still be active, so
@@ -156,6 +164,7 @@ fn run_worker(
   settings: Settings,
   presence_lock: io.File,
   signals: sockets.SignalQueue,
+  is_suspect: Bool,
 ) -> Outcome {
   // The worker and its promotion command get the same two open files, so the lock that's taken for
   // the promotion is one that the worker holds too.
@@ -189,6 +198,7 @@ fn run_worker(
     worker,
     started,
     pulse: Pulse(started),
+    is_suspect,
   }
 
   ending = current.supervise(signals) catch e {
@@ -199,7 +209,7 @@ fn run_worker(
 
   was_promoted = current.role is not :standby
   current.stop(saves_mark: was_promoted)
-  Outcome { ending, was_promoted }
+  Outcome { ending, was_promoted, is_suspect: current.is_suspect }
 }
 
 // Whether this promotion command has ended, or else is the one that `stop` would kill.
@@ -220,7 +230,10 @@ fn Run.supervise(edit self, signals: sockets.SignalQueue) -> Ending {
 
     (exit, signal) = tasks.race(() => exec.wait_for_end(@worker), () => signals.next(tick))
     if signal is not none { return :stopped }
-    if ending_of(exit) is some(ending) { return ending }
+    if ending_of(exit) is some(ending) {
+      @judge_promotion()  // Its command may have ended since the last tick.
+      return ending
+    }
 
     // A full or failing disk is no reason to stop a healthy worker, so the next tick tries again.
     @earlier_troubles = replace(edit @troubles, Set())
@@ -272,7 +285,14 @@ fn Run.relay_report(edit self) {
 }
 
 fn Run.publish(self, is_stopping: Bool = false) {
-  card = Card { started: @started, written: presence.uptime(), position: @position, is_stopping }
+  card = Card {
+    started: @started,
+    written: presence.uptime(),
+    position: @position,
+    is_stopping,
+    is_suspect: @is_suspect,
+  }
+
   @group.copy_folder(@settings.name).publish(card)
 }
 
@@ -355,6 +375,7 @@ fn Run.stand_by(edit self) -> Ending? {
   // An earlier win was saved, though the save reported a failure. The seat has to be given back.
   if has_seat { return :promotion_failed }
   @take_office(try won) catch e {
+    if e is CannotStart(_) { @is_suspect = true }
     @warn("{e}")
     return :promotion_failed
   }
@@ -406,18 +427,27 @@ fn Run.watch_promotion(edit self) -> Ending? {
     }
 
     say(@settings.name, "the promotion command took too long")
+    @is_suspect = true
     return :promotion_failed
   }
 
-  ending = ending_of(exec.wait_for_end(command)) else panic("the command has ended")
-  if ending is not :finished {
-    say(@settings.name, "the promotion command {wording.ending(ending)}")
-    return :promotion_failed
-  }
+  @judge_promotion()
+  if @is_suspect { return :promotion_failed }
 
   @role = :leading(Office { since: presence.uptime() })
   say(@settings.name, "leads")
   @lead()
+}
+
+// If a promotion command has ended, the copy is now suspect unless that succeeded.
+fn Run.judge_promotion(edit self) {
+  :promoting(command, _) = @role else return
+  if not Exec.has_ended(command) { return }
+  ending = ending_of(exec.wait_for_end(command)) else panic("the command has ended")
+  @is_suspect = ending is not :finished
+  if @is_suspect {
+    say(@settings.name, "the promotion command {wording.ending(ending)}")
+  }
 }
 
 // The leader's turn at each tick is also what saves the mark as it rises.
@@ -429,6 +459,8 @@ fn Run.lead(edit self) -> Ending? {
       and (was.request is not none
         or (ending is :yielded(favorite) and folder.was_seen_up(favorite, was.policy.probation)))
   }
+
+  claim if succeeds and result is some(:yielded(favorite)) { folder.was_seen_unsuspected(favorite) }
 
   // The harm: a leader stops on the word of an old state, under which nobody can succeed it.
   claim if succeeds and result is not none {
