@@ -1143,3 +1143,36 @@ test "a leader doesn't make way for a favorite that a suspect copy is ahead of" 
     expect promotions() == "b1 a2 b3 f4"
   })
 }
+
+// Has a lead in term 1 at position 10, while b wrongly reports a million. Returns a.
+fn start_with_wrong_report() -> HostProcess {
+  a = start_copy("a", 1, 10)
+  _ = start_copy("b", 2, 10)
+  wait(2s)
+  report("b", 1_000_000)
+  wait(1s)
+  a
+}
+
+test "forcing the leader takes a wrong report back" {
+  with_group(brisk, () => {
+    _ = start_with_wrong_report()
+    report("b", 12)
+    expect run_command("promote g a") == refusal("a already leads")
+    expect run_command("promote g a --force") == CommandResult { stdout: "the mark is now 12\n" }
+    expect log_of(1)[2..] == ["the operator lowered the mark from 1000000 to 12"]
+    wait(5s)
+    expect status().starts_with("term 1: a leads\nmark 12,") and standing("b") == "ready"
+    expect Exec.signals.is_empty() and promotions() == "a1"
+  })
+}
+
+test "forcing the leader leaves a mark that's still reported, and logs nothing" {
+  with_group(brisk, () => {
+    _ = start_with_wrong_report()
+    log = read_file("g/log")
+    expect run_command("promote g a --force")
+      == CommandResult { stdout: "the mark is now 1000000\n" }
+    expect read_file("g/log") == log
+  })
+}
