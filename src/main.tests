@@ -1176,3 +1176,41 @@ test "forcing the leader leaves a mark that's still reported, and logs nothing" 
     expect read_file("g/log") == log
   })
 }
+
+test "however a leader was chosen, forcing it sets the mark to the furthest report and no more" {
+  with_group("--max-gap 5 --settle 300ms", () => {
+    _ = start_copy("a", 1, 10)
+    _ = start_copy("b", 2, 10)
+    c = start_copy("c", 3, 10)
+    _ = run_command(each("status g", "promote g a", "promote g a --force"))
+    wait(2s)
+    report(each("a", "c"), 1_000_000)
+    wait(500ms)
+    (a_position, b_position) = each((3, 7), (30, 10))
+    report("a", a_position)
+    report("b", b_position)
+    c.signal(:kill)
+    wait(500ms)
+
+    before = state_file()
+    mark = max(a_position, b_position)
+    expect run_command("promote g a --force").stdout == "the mark is now {mark}\n"
+    wait(1s)
+    expect state_file() == before.replace("1000000", "{mark}") and promotions() == "a1"
+  })
+}
+
+test "the mark isn't lowered for a copy that's being promoted, or is stopping" {
+  with_group(brisk, () => {
+    is_promoting = each(false, true)
+    if is_promoting { Exec.register("sh", Script { steps: [:sleep(20s)] }) }
+    Exec.register("worker", Script { steps: [:sleep(1000h)], ignores_signals: true })
+    a = start_with_wrong_report()
+    report("b", 12)
+    if not is_promoting { a.signal(:term) }
+    wait(500ms)
+    why = if is_promoting { "being promoted" } else { "stopping" }
+    expect run_command("promote g a --force") == refusal("can't lower the mark for a: {why}")
+    expect saved_state().mark == 1_000_000
+  })
+}
