@@ -17,8 +17,6 @@
   probation. Only `promote` keeps it away.
 - **Should a worker have to show that it's alive?** Only wrappers do. A frozen worker keeps the seat,
   and can win it if its promotion command succeeds. It could be made to renew its report.
-- **How is a wrong report taken back?** One that's far too high raises the mark for good, which stops
-  all failovers. Only forcing another copy's promotion lowers it. Forcing the leader itself could.
 - **May the log or a position file be a link out of the folder?** The program's limits refuse that.
   With such a log, every promotion fails. Allowing it means letting the program edit any file.
 
@@ -32,6 +30,7 @@
 6. A copy that keeps crashing has to stay up longer each time before it may lead.
 7. Every promotion is in the log, with why each other copy was passed over.
 8. A suspect copy never takes the seat from a healthy leader unless I ask.
+9. The mark only falls when I use `--force`, and never below a position that's still reported.
 
 ## Other rules that a user would notice
 - Ties in position and rank go to the name that sorts first.
@@ -58,6 +57,10 @@
   to be running and to have reported.
 - A forced promotion that succeeds lowers the mark to the furthest position that's still reported, so
   first rewind or stop the copies that have the abandoned work.
+- A position is still reported if its copy is running, even frozen or stopping, and its files can be
+  read. Forcing the leader is refused if its own position is unknown.
+- A lowered mark is logged before it's saved. So it doesn't fall if the log can't be written, and if the
+  save then fails, the command exits with 1 and leaves its line in the log.
 - If the leader's position file or card can't be read, every command and election fails until it can,
   since the mark depends on it. A standby whose files can't be read is just passed over.
 - A report that's blank or isn't a position leaves the last good one standing.

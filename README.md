@@ -34,6 +34,7 @@ The log ends with lines like these:
 | `status DIR` | Shows the term, the leader and how each copy stands. |
 | `step-down DIR` | Asks the leader to make way for the best standby. |
 | `promote DIR NAME` | Asks for that copy to lead. `--force` waives the allowed gap and the backoff, and may lose work. |
+| `promote DIR LEADER --force` | For the copy that already leads, only sets the mark to the furthest position that's still reported. |
 
 They exit with 0, with 1 if they fail or refuse, and with 2 for a wrong command line.
 
@@ -70,6 +71,10 @@ calls it `ready, but its last promotion failed`. It then wins if it's alone or t
 `promote` can name it without `--force`.
 
 ## Recovering
+**A copy reported a position that was too high,** so every standby seems too far behind. Correct the
+report or stop that copy, then run `promote DIR LEADER --force`. It prints the new mark, and logs it if
+it fell. It's refused while the leader is being promoted, is stopping or isn't responding.
+
 **`leader.lock` was removed.** Every wrapper stops its worker and exits, and `init` changes nothing
 and exits with 1. Once every worker has stopped, run `touch DIR/leader.lock` and start the copies.
 
@@ -103,8 +108,6 @@ time, for whatever it reads and whichever calls fail. A *turn* is one reading an
    mark, and of every position that was read for its election.
    - A seat is only saved as free in a turn that has read its holder's position. If the holder has
      vanished, that's read after its lock was found free.
-   - Each saved mark is at least every position that was read in that turn. It's only lower than the
-     last one in the save that confirms a forced promotion.
 4. **The successor.** Every copy in the saved state stands in an election, which has a winner whenever
    one is fit. Unless the operator has named a copy, that's the most caught up of those that are fit,
    leaving aside a leader that was asked to step down. If a standby's turn succeeds and leaves it with
@@ -119,6 +122,9 @@ time, for whatever it reads and whichever calls fail. A *turn* is one reading an
 8. **Suspects.** Unless the operator has asked, a healthy leader only steps down for a copy that was
    seen not to be suspect, and while no suspect copy that's up is ahead of that one. In rule 4's choice,
    a suspect copy never beats one at the same position that isn't.
+9. **The mark.** Each saved mark is at least every position that was read in that turn. It's only lower
+   than the last one in the save that confirms a forced promotion, or in `promote --force` itself. That
+   sets it to the furthest of the copies' positions, only while the named copy leads and is up.
 
 ## What's only tested
 - That two copies are never active at once. This also rests on the kernel's `flock`, and on the
@@ -138,6 +144,6 @@ time, for whatever it reads and whichever calls fail. A *turn* is one reading an
 - That a failed promotion ends the run, which gives the seat back.
 - What makes a copy suspect, and what clears that.
 - The settling time, and that a favorite has to have caught up with a recent mark.
-- The wording of the log, its numbers, and that it has a line for each copy.
+- The wording of the log, its numbers, and that it has a line for each copy and for a lowered mark.
 - That a failover does happen, and recovery from kills, power cuts and disk faults, which are
   simulated at each step of a failover.

@@ -24,6 +24,11 @@ pub data Candidate {
   is_suspect: Bool = false,  // whether its wrapper's last promotion command failed or timed out
 }
 
+// Returns 0 if none of them has reported.
+pub fn furthest_position(candidates: [Candidate]) -> Position {
+  candidates.max_by(candidate => candidate.position else 0)?.position else 0
+}
+
 // Why a copy may not lead, whoever else is standing.
 pub type Objection =
   | stopping
@@ -193,15 +198,14 @@ pub fn Election.challenger(self, reign: Reign) -> Candidate? {
 
   // A suspect copy that's ahead of the favorite would win the election that follows.
   suspects = @candidates.filter(candidate => candidate.is_suspect and candidate.health is :up)
-  furthest_suspect = suspects.max_by(suspect => suspect.position else 0)
+  target = max(reign.recent_mark, furthest_position(suspects))
   @candidates
     .filter(candidate => {
       candidate.rank < reign.rank
         and not candidate.is_suspect
         and candidate.up_for >= @policy.probation
         and @objection(candidate) is none
-        and (candidate.position else -1)
-          >= max(reign.recent_mark, furthest_suspect?.position else 0)
+        and (candidate.position else -1) >= target
     })
     .min_by(candidate => @precedence(candidate))
 }

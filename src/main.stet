@@ -6,7 +6,7 @@ import system
 import ./election { Name, Rank }
 import ./folder { Folder }
 import ./policy { Policy, Position }
-import ./state { Refusal }
+import ./state { Refusal, State }
 import ./wording
 import ./wrapper
 
@@ -17,12 +17,13 @@ claim before Folder.save(_, now) {
 }
 
 // Each saved mark has taken in every position that was read in that turn, and the mark that it
-// replaces too, unless a forced promotion is being confirmed.
+// replaces too, unless the leader has been forced, or a forced promotion is being confirmed.
 claim before Folder.save(_, now) inside Folder.change, Folder.init {
   Folder.load never returned _
     or (last Folder.load returned was
       and folder.covers_what_was_read(now.mark)
       and (now.mark >= was.mark
+        or State.lower_mark returned _
         or (was.grounds is :forced(position)
           and now.mark >= position
           and was.seat is :promoting(_)
@@ -98,7 +99,29 @@ fn run_copy(group: Folder, name: Name, worker: Words, options: Run) {
   sockets.receive_signals([:term, :int, :hup], signals => wrapper.run(group, settings, signals))
 }
 
+// Returns what to tell the operator.
+fn promote(group: Folder, name: Name, is_forced: Bool) -> Text {
+  group.decide((edit now, candidates) => {
+    if not is_forced or now.holder() != name {
+      now.request_promotion(name, is_forced, candidates)
+      return "asked for {name} to lead\n"
+    }
+
+    old_mark = now.mark
+    now.lower_mark(name, candidates)
+
+    // This is logged within the turn, so that it can't come after a later term's lines.
+    if now.mark < old_mark {
+      group.add_to_log(wording.lowered_mark(now.term, old_mark, now.mark, Clock.now()))
+    }
+
+    "the mark is now {now.mark}\n"
+  })
+}
+
 fn perform(action: Action) {
+  claim before State.lower_mark(_, _, _) { action is :promote(_, _, options) and options.force }
+
   match action {
     :init(dir, options) => Folder(dir.path()).init(options.policy())
     :run(dir, name, worker, options) => run_copy(Folder(dir.path()), name, worker, options)
@@ -113,11 +136,8 @@ fn perform(action: Action) {
         Folder(dir.path()).decide((edit now, candidates) => now.request_step_down(candidates))
       io.write_stdout("asked {leader} to step down\n")
     }
-    :promote(dir, name, options) => {
-      group = Folder(dir.path())
-      group.decide((edit now, candidates) => now.request_promotion(name, options.force, candidates))
-      io.write_stdout("asked for {name} to lead\n")
-    }
+    :promote(dir, name, options) =>
+      io.write_stdout(promote(Folder(dir.path()), name, options.force))
   }
 }
 

@@ -50,6 +50,8 @@ pub type Refusal =
   | unknown_copy(Name)
   | already_leads(Name)
   | unfit(Name, Objection)
+  | still_promoting(Name)
+  | unfit_leader(Name, Objection)
 
 pub type State {
   pub readonly policy: Policy,
@@ -63,7 +65,7 @@ pub type State {
   pub readonly request: Request?,
 }
   claim every method { @term >= old @term }
-  claim every method {
+  claim every method except [lower_mark] {
     @mark >= old @mark or (old @grounds is :forced(_) and old @seat is :promoting(_))
   }
   // Nothing is forced unless the operator asks.
@@ -230,9 +232,33 @@ pub fn State.confirm_promotion(edit self, candidates: [Candidate]) {
 
   // The operator has given up the work that this copy lacked, so nobody is behind for lacking it.
   if @grounds is :forced(position) {
-    furthest = candidates.max_by(candidate => candidate.position else 0)
-    @mark = max(position, furthest?.position else 0)
+    @mark = max(position, election.furthest_position(candidates))
   }
+}
+
+// Takes back the reports that no copy makes any longer, for an operator who has forced the leader.
+pub fn State.lower_mark(edit self, leader: Name, candidates: [Candidate]) {
+  claim identical(self, State { ..old self, mark: @mark })
+  claim if fails { @mark == old @mark }
+  claim if succeeds {
+    @seat == :led(leader)
+      and any candidate in candidates { candidate.name == leader and candidate.health is :up }
+  }
+
+  claim if succeeds {
+    any candidate in candidates { candidate.position == @mark }
+  }
+
+  // The harm: work that a copy still has stops counting.
+  claim if succeeds {
+    every candidate in candidates { (candidate.position else 0) <= @mark }
+  }
+
+  if @seat != :led(leader) { fail Refusal.still_promoting(leader) }
+  own = candidates.first_where(each => each.name == leader) else fail Refusal.unknown_copy(leader)
+  forced = Election { ..@election(candidates), request: :force(leader) }
+  if forced.objection(own) is some(why) { fail Refusal.unfit_leader(leader, why) }
+  @mark = election.furthest_position(candidates)
 }
 
 // Returns why a healthy leader should give up the seat, if it should.

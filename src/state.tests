@@ -81,3 +81,13 @@ test "a forced request lapses if its copy's worker ends first" {
   state.begin_run("b", 1)
   expect state.elect("b", [standby("b", 0)]) is none
 }
+
+test "lowering the mark keeps a waiting request, and needs a leader that responds" {
+  var state = led_by_a()
+  state.request_promotion("b", true, [standby("b", 50)])
+  frozen = Candidate { ..standby("a", 40), health: :unresponsive }
+  expect state.lower_mark("a", [frozen]) fails Refusal.unfit_leader("a", :unresponsive)
+
+  state.lower_mark("a", [standby("a", 40), Candidate { ..frozen, name: "b", position: 50 }])
+  expect state.mark == 50 and state.request == :force("b")
+}

@@ -2,7 +2,8 @@
 import time
 import unicode
 import ./election { Candidate, Objection, Reason }
-import ./state { Ending, Refusal, State, Succession }
+import ./policy { Position }
+import ./state { Ending, Refusal, State, Succession, Term }
 
 pub fn ending(how: Ending) -> Text {
   match how {
@@ -47,6 +48,8 @@ pub fn refusal(why: Refusal) -> Text {
     :no_successor => "no other copy is fit to lead"
     :unknown_copy(name) => "there's no copy named {name}"
     :already_leads(name) => "{name} already leads"
+    :still_promoting(name) => "can't lower the mark for {name}: being promoted"
+    :unfit_leader(name, cause) => "can't lower the mark for {name}: {objection(cause)}"
     :unfit(name, cause) => {
       hint = if cause is :too_far_behind(_) | :backing_off(..) {
         " (--force overrides that)"
@@ -64,9 +67,16 @@ fn particulars(candidate: Candidate) -> Text {
   "rank {candidate.rank}, position {position}"
 }
 
+// history.stet reads this back.
+fn log_prefix(term: Term, now: Moment) -> Text { "{time.format_ms(now)} term {term}:" }
+
+pub fn lowered_mark(term: Term, from: Position, to: Position, now: Moment) -> Text {
+  "{log_prefix(term, now)} the operator lowered the mark from {from} to {to}\n"
+}
+
 // Returns a line for the winner, and one for each other copy.
 pub fn succession(won: Succession, now: Moment) -> Text {
-  prefix = "{time.format_ms(now)} term {won.term}:"
+  prefix = log_prefix(won.term, now)
   vacancy: Text = match won.predecessor {
     some(last) => "after {last.name} {ending(last.ending)}"
     none => "as the first leader"
