@@ -1,24 +1,9 @@
 # Notes
 
 ## Open questions about the spec
-- **Behind what?** The spec doesn't say what the allowed gap is measured from. Among the survivors
-  alone, the best one is never behind, so it's measured from the *mark*: the furthest position that
-  any copy has reported, even one that has since died. If every survivor is too far behind, nobody
-  leads until one catches up or the operator forces a promotion.
-- **Is the promotion command the service?** It's taken to be a short command that tells a running
-  worker to become active, as `pg_ctl promote` does. The spec has no command for the way back, so a
-  leader steps down by having its worker stopped and started again as a standby.
-- **Who is a favorite?** Any copy with a better rank than the leader's. It has to have caught up
-  too, since unseating a healthy leader isn't worth losing work for.
-- **Is it enough to rely on inherited locks?** Two copies can be active at once. A helper
-  that has closed its descriptors, as Python's `subprocess` has it do, survives unseen if the
-  `stet-exec` process above the worker is killed. A control group for each copy would close that.
-- **Should `step-down` last?** A favorite that was asked to step down takes the seat back after its
-  probation. Only `promote` keeps it away.
-- **Should a worker have to show that it's alive?** Only wrappers do. A frozen worker keeps the seat,
-  and can win it if its promotion command succeeds. It could be made to renew its report.
-- **May the log or a position file be a link out of the folder?** The program's limits refuse that.
-  With such a log, every promotion fails. Allowing it means letting the program edit any file.
+- **May a suspect copy win a seat that was given up for another favorite?** Rules 4 and 8 disagree if it
+  gets ahead of that favorite, or the favorite dies, between the leader's stepping down and the election.
+  Rule 4 prevails, so it wins if it's then the most caught up. Passing it over could lose work.
 
 ## Rules that must always hold
 1. Two copies are never active at once, even if a wrapper is killed.
@@ -33,7 +18,13 @@
 9. The mark only falls when I use `--force`, and never below a position that's still reported.
 
 ## Other rules that a user would notice
-- Ties in position and rank go to the name that sorts first.
+- The gap is measured from the mark even if the copy that reported it has died. If every survivor is
+  too far behind, nobody leads until one catches up or the operator forces a promotion.
+- A favorite is any copy with a better rank than the leader's. One that was asked to step down may take
+  the seat back after its probation.
+- Only wrappers have to show that they're alive. A frozen worker keeps the seat, and can win it if its
+  promotion command succeeds.
+- Ties in position, suspicion and rank go to the name that sorts first.
 - A name is up to 255 letters, digits, dashes or underscores. A copy that has ever run stays in the
   status report and the log's reasons.
 - A crash is an exit other than 0 or a signal that the wrapper didn't send, a promotion command that

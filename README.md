@@ -5,6 +5,13 @@ under its own wrapper, and the wrappers agree through file locks in a shared fol
 coordinator. When the leader exits or steps down, the most caught-up standby takes over with a new
 term number.
 
+## Before you start
+- **Helpers have to keep descriptors 100 and 101 open.** Those are the copy's locks. A helper that
+  closes them, as Python's `subprocess` has it do by default, survives unseen if the `stet-exec` process
+  above the worker is killed, and can then be active beside the next leader.
+- **Nothing in the group's folder may be a link out of it.** The program won't follow one. With such a
+  log every promotion fails, and such a position file can't be read.
+
 ## Try it
 Build it with `stet build -o tmp/standby`. Then, from this folder:
 
@@ -58,7 +65,7 @@ They exit with 0, with 1 if they fail or refuse, and with 2 for a wrong command 
   rename it, as [examples/worker.sh](examples/worker.sh) does, so that a kill can't lose a report.
 - **Become active when the promotion command says so.** That runs in `sh`, with the term in `$1` and
   `$STANDBY_TERM`, and the worker's process id in `$STANDBY_WORKER_PID`. It has to exit with 0, and
-  anything that it leaves running is killed.
+  anything that it leaves running is killed. It's a short command like `pg_ctl promote`, not the service.
 
 Both get the copy's name in `$STANDBY_NAME`. They also inherit its locks, as descriptors 100 and 101,
 and should leave those alone.
