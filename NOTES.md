@@ -1,9 +1,10 @@
 # Notes
 
 ## Open questions about the spec
-- **May a suspect copy win a seat that was given up for another favorite?** Rules 4 and 8 disagree if it
-  gets ahead of that favorite, or the favorite dies, between the leader's stepping down and the election.
-  Rule 4 prevails, so it wins if it's then the most caught up. Passing it over could lose work.
+- **Should an unhealthy leader get one more check once another copy is fit?** A check that fails
+  everywhere mustn't cost the leader, but copies are checked at different moments. A standby that's
+  slower to see the fault, or quicker to see it end, is fit while the leader is unhealthy. The leader
+  is then stopped at once, since waiting would keep a dead one in the seat for longer.
 
 ## Rules that must always hold
 1. Two copies are never active at once, even if a wrapper is killed.
@@ -11,24 +12,40 @@
    with a term that the log shows was already given out.
 3. A standby that's further behind than the allowed gap is never promoted unless I force it.
 4. When there's no leader and a copy is fit to lead, the most caught-up one takes over.
-5. A returning favorite doesn't unseat a healthy leader until it has stayed up through its probation.
+5. A returning favorite doesn't unseat a healthy leader until it has stayed up through its probation,
+   and has passed every check in that time.
 6. A copy that keeps crashing has to stay up longer each time before it may lead.
 7. Every promotion is in the log, with why each other copy was passed over.
-8. A suspect copy never takes the seat from a healthy leader unless I ask.
+8. A suspect copy never takes the seat from a healthy leader unless I ask. Once a leader has stepped
+   down, rule 4 decides, even for a suspect copy.
 9. The mark only falls when I use `--force`, and never below a position that's still reported.
+10. Unless I force it, a copy with a check is only promoted if its present worker's latest finished
+    check passed.
+11. A leader is only stopped for its checks while it's unhealthy and another copy is fit to lead.
+12. An unhealthy leader's worker is dead before its successor's promotion command starts.
 
 ## Other rules that a user would notice
 - The gap is measured from the mark even if the copy that reported it has died. If every survivor is
   too far behind, nobody leads until one catches up or the operator forces a promotion.
 - A favorite is any copy with a better rank than the leader's. One that was asked to step down may take
   the seat back after its probation.
-- Only wrappers have to show that they're alive. A frozen worker keeps the seat, and can win it if its
-  promotion command succeeds.
+- Without `--check`, only a copy's wrapper has to show that it's alive. Its frozen worker keeps the
+  seat, and can win it if its promotion command succeeds.
+- A check has finished when its wrapper sees it end. One that's found to have exited with 0 only after
+  its time was up, as when the wrapper was frozen, doesn't count, since it may or may not have been late.
+- A check doesn't get the copy's locks. One that won't die is waited for a quarter of a second, and left.
+- A failure is in the grace if it ends before the grace does.
+- A promotion doesn't clear a worker's failures, or cut short the pause between its checks. That pause
+  follows a check that didn't count, too.
+- An unhealthy leader that finds a request from the operator steps down on request, which isn't a crash.
+- If a line about a leader's health can't be logged, it's tried again while it's still true and that
+  leader stays. A spell that's over before the leader can look at the other copies isn't logged.
 - Ties in position, suspicion and rank go to the name that sorts first.
 - A name is up to 255 letters, digits, dashes or underscores. A copy that has ever run stays in the
   status report and the log's reasons.
 - A crash is an exit other than 0 or a signal that the wrapper didn't send, a promotion command that
-  fails or times out, or a wrapper that's killed or fails. A power cut counts as one for each copy.
+  fails or times out, a stop for failed checks, or a wrapper that's killed or fails. A power cut counts
+  as one for each copy.
 - A crashed worker is started again after a second, and replays while it backs off. A copy that's
   backing off isn't promoted even if it's the only one.
 - A copy's crashes are forgotten once it has stayed up for the probation plus twice the maximum backoff.
@@ -38,7 +55,7 @@
 - A promotion command that can't be started makes its copy suspect. A promotion that fails earlier, on
   the log, the state or `leader.lock`, doesn't, and nor does one that's cut short by the worker's end.
 - No favorite unseats the leader while a suspect copy that's up is ahead of that favorite, since the
-  suspect one would win. Once the leader has stepped down, rule 4 decides, even for a suspect copy.
+  suspect one would win. That holds even if it's failing its check, which may pass by the election.
 - `step-down` counts as asking: a suspect successor comes before the leader that stepped down.
 - No favorite unseats a leader that the operator named with `promote`.
 - `step-down` and `promote` return once the request is saved. Each is refused unless there's a fit
@@ -76,8 +93,9 @@
   start afresh in a folder that has `log` or `copies`.
 - The log's last term is that of its last whole line that starts with a time and a term. A torn line
   doesn't count, since no promotion command ran for it, and nor does a higher term further up.
-- While state.json is behind the log, `init` and `run` still work. A leader stays, whatever request or
-  favorite that state shows, and its wrapper says once what's wrong.
+- While state.json is behind the log, `init` and `run` still work. A leader stays, even an unhealthy
+  one, whatever request or favorite that state shows, and its wrapper says once what's wrong. An
+  unhealthy standby is still started again.
 - A log that the program isn't allowed to read fails every promotion, but no command. Any other
   failure to read it also fails `status`, `step-down` and `promote`, and holds up the leader's saves.
 - All of a group's copies run as one user, on a local disk.
