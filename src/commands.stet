@@ -40,7 +40,17 @@ pub fn start(words: [Text], take variables: List<exec.EnvVar>, locks: Locks) -> 
     first_extra_fd: first_lock_descriptor,
   }
 
-  match exec.start(exec.any_program(program, words[1..]), options) {
+  launch(program, words[1..], options)
+}
+
+// A check gets no locks, or one that wouldn't die could hold up a failover.
+pub fn start_check(command: Str, take variables: List<exec.EnvVar>) -> exec.Child {
+  options = exec.Start { output: :discard, error: :inherit, settings: variables, group: :tree(0s) }
+  launch("sh", ["-c", command], options)
+}
+
+fn launch(program: Text, arguments: [Text], options: exec.Start) -> exec.Child {
+  match exec.start(exec.any_program(program, arguments), options) {
     :started(child) => child
     :not_runnable => fail CannotStart { program, why: "it isn't a program" }
     :failed(cause) => fail CannotStart { program, why: "{cause}" }

@@ -3,6 +3,7 @@ import cli
 import io
 import sockets
 import system
+import ./checks { FailureLimit, Interval, Plan }
 import ./election { Name, Rank }
 import ./folder { Folder }
 import ./policy { Policy, Position }
@@ -64,7 +65,17 @@ data Run {
   rank: Rank = 100,  // the operator's preference, in which lower is better
   promote_timeout: Wait = 30s,  // how long that command may take
   stop_timeout: Wait = 10s,  // how long the worker has between SIGTERM and SIGKILL
+  check: Text?,  // the shell command that exits with 0 if the worker is really working
+  check_every: Interval?,  // the pause between checks (default: 2s)
+  check_timeout: Interval?,  // how long a check may take (default: 5s)
+  check_failures: FailureLimit?,  // how many failures in a row make it unhealthy (default: 3)
+  check_grace: Wait?,  // how long after a worker's start failures aren't counted (default: 30s)
 }
+  where check is not none
+      or (check_every is none
+        and check_timeout is none
+        and check_failures is none
+        and check_grace is none), "the --check-* options need --check"
 
 data Promote {
   force: Bool,  // even if it's backing off, or so far behind that work will be lost
@@ -74,7 +85,7 @@ type Words = List<Text> where it.size > 0
 type Wait = Duration where it >= 0s, "can't be negative"
 
 Action is cli.Cli
-Run is cli.Cli { promote as "--promote COMMAND" }
+Run is cli.Cli { promote as "--promote COMMAND", check as "--check COMMAND" }
 
 fn Init.policy(self) -> Policy {
   Policy {
@@ -86,6 +97,16 @@ fn Init.policy(self) -> Policy {
   }
 }
 
+fn Run.check_plan(self) -> Plan? {
+  Plan {
+    command: try @check,
+    pause: @check_every else 2s,
+    timeout: @check_timeout else 5s,
+    failure_limit: @check_failures else 3,
+    grace: @check_grace else 30s,
+  }
+}
+
 fn run_copy(group: Folder, name: Name, worker: Words, options: Run) {
   settings = wrapper.Settings {
     name,
@@ -94,6 +115,7 @@ fn run_copy(group: Folder, name: Name, worker: Words, options: Run) {
     promote: options.promote,
     promote_timeout: options.promote_timeout,
     stop_timeout: options.stop_timeout,
+    check: options.check_plan(),
   }
 
   sockets.receive_signals([:term, :int, :hup], signals => wrapper.run(group, settings, signals))

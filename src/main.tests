@@ -46,7 +46,9 @@ fn headline() -> Text { status().lines()[0] }
 
 // Every promotion command that has been started, as in "a1 b2" for a's term 1 and b's term 2.
 fn promotions() -> Text {
-  Exec.calls.filter(words => words[0] == "sh").map(words => words[2] + words[4]).join(" ")
+  Exec.calls
+    .filter_map(words => if words is ["sh", _, name, _, term] { name + term } else { none })
+    .join(" ")
 }
 
 // Returns the log's lines for one term, without their times and the term.
@@ -1212,5 +1214,111 @@ test "the mark isn't lowered for a copy that's being promoted, or is stopping" {
     why = if is_promoting { "being promoted" } else { "stopping" }
     expect run_command("promote g a --force") == refusal("can't lower the mark for a: {why}")
     expect saved_state().mark == 1_000_000
+  })
+}
+
+const passes = Script {}
+const is_sick = Script { code: 1 }
+const hangs = Script { steps: [:sleep(10m)], ignores_signals: true }
+
+// Says what the copy's check does from now on.
+fn set_check(name: Str, script: Script) { Exec.register("sh", script, ["check-{name}"]) }
+
+// Says what its next few checks do, with a + for each pass and a - for each failure.
+fn queue_checks(name: Str, marks: Str) {
+  for mark in marks.bytes {
+    Exec.register_once("sh", if mark == '+' { passes } else { is_sick }, ["check-{name}"])
+  }
+}
+
+fn start_checked(name: Str, rank: Int, options: Str = "") -> HostProcess {
+  start_copy(
+    name,
+    rank,
+    10,
+    "--check check-{name} --check-every 200ms --check-timeout 1s {options}",
+  )
+}
+
+fn checks_started(name: Str) -> Int { Exec.calls.count(words => words.has("check-{name}")) }
+
+test "a check's options need a check, and only the grace may be zero" {
+  with_group(brisk, () => {
+    options: Str = each(
+      "--check true --check-failures 0",
+      "--check true --check-failures -1",
+      "--check true --check-timeout 0s",
+      "--check true --check-timeout -1s",
+      "--check true --check-every 0s",
+      "--check true --check-every -1s",
+      "--check true --check-grace -1s",
+      "--check-every 1s",
+      "--check-timeout 5s",
+      "--check-failures 3",
+      "--check-grace 0s",
+    )
+    expect run_command("run g a --promote a {options} -- worker").exit_code == 2
+    expect Exec.calls.is_empty()
+  })
+}
+
+test "the first check starts with the worker, and by default has five seconds and a pause of two" {
+  with_group("--max-gap 5 --settle 1h", () => {
+    set_check("a", hangs)
+    a = start_copy("a", 1, 10, "--check check-a")
+    expect checks_started("a") == 1
+    wait(4800ms)
+    expect not a.stderr().contains("failing")
+    wait(2s)
+    expect checks_started("a") == 1 and a.stderr().contains("failing")
+    wait(400ms)
+    expect checks_started("a") == 2
+  })
+}
+
+test "the wrapper says once when checks begin to fail, and once when they pass again" {
+  with_group("--max-gap 5 --settle 1h", () => {
+    a = start_checked("a", 1, "--check-failures 1000 --check-grace 0s")
+    (script, why) = each(
+      (is_sick, "it exited with code 1"),
+      (Script { steps: [:sleep(1100ms)] }, "it took too long"),
+      (Script { runnable: false }, "can't run sh: it isn't a program"),
+    )
+    set_check("a", script)
+    wait(3s)
+    set_check("a", passes)
+    wait(2s)
+    expect a.stderr().lines()[1..]
+      == ["standby a: failing its check: {why}", "standby a: passing its check again"]
+  })
+}
+
+test "checks are timed truly while the wrapper waits for its turn" {
+  with_group(brisk, () => {
+    a = start_checked("a", 1)
+    wait(2s)
+    is_late = each(false, true)
+    set_check("a", Script { steps: [:sleep(if is_late { 1100ms } else { 900ms })] })
+    hold_folder(8s)
+    expect a.stderr().count("its check") == if is_late { 1 } else { 0 }
+  })
+}
+
+test "a check that's under way is killed for a promotion or a stop, and none runs during those" {
+  with_group("--max-gap 5 --settle 500ms", () => {
+    Exec.register("worker", Script { steps: [:sleep(1000h)], ignores_signals: true })
+    Exec.register("sh", Script { steps: [:sleep(2s)] }, ["a"])
+    queue_checks("a", "+")
+    set_check("a", Script { steps: [:sleep(950ms), :stderr("survived\n")], code: 1 })
+    a = start_checked("a", 1)
+    wait(2500ms)
+    expect headline() == "term 1: a is being promoted" and checks_started("a") == 2
+
+    while checks_started("a") == 2 { wait(100ms) }
+    expect headline() == "term 1: a leads"
+    a.signal(:term)
+    expect a.wait_for_exit(11s) == 0 and checks_started("a") == 3
+    expect Exec.signals[..3] == [:kill, :kill, :term]
+    expect not a.stderr().contains("survived") and not a.stderr().contains("its check")
   })
 }

@@ -5,6 +5,8 @@ import io
 import sockets
 import system
 import tasks
+import ./checker { Board, Checks }
+import ./checks { Plan }
 import ./commands { CannotStart, Locks }
 import ./election { Name, Rank, Reign }
 import ./folder { Folder, Problem }
@@ -36,10 +38,19 @@ pub data Settings {
   promote: Text,
   promote_timeout: Duration,
   stop_timeout: Duration,
+  check: Plan?,
 }
 
 // A role only moves forward. The way back to being a standby is a new run of the worker.
 type Role = standby | promoting(command: exec.Child, deadline: Duration) | leading(Office)
+
+fn Role.checked_as(self) -> checker.Role? {
+  match self {
+    :standby => :standby
+    :promoting(..) => none
+    :leading(_) => :leader
+  }
+}
 
 // When this copy began to lead, and the mark as it last sampled that.
 data Office { since: Duration, sample: Sample? = none }
@@ -177,8 +188,8 @@ fn run_worker(
   // Both have ended before the wrapper lets go of that lock, which it does on the way out of here.
   claim have_all_ended()
   claim never uses io.File.unlock except [io.lock, io.append_lines]
-  claim never uses exec.start except [commands.start]
-  claim never uses Exec.signal except [commands.stop]
+  claim never uses exec.start except [commands.start, commands.start_check]
+  claim never uses Exec.signal except [commands.stop, checker.run_check]
   claim if succeeds and Run.take_office returned _ { result.was_promoted }
 
   leader_lock = group.open_leader_lock()
@@ -201,7 +212,7 @@ fn run_worker(
     is_suspect,
   }
 
-  ending = current.supervise(signals) catch e {
+  ending = current.supervise_and_check(signals) catch e {
     // If its presence lock is lost, a turn would free the seat while the worker still lives.
     current.stop(saves_mark: false)
     fail e
@@ -217,6 +228,24 @@ spec fn Run.accounts_for(self, child: exec.Child) -> Bool {
   commands.has_ended(child) or (@role is :promoting(command, _) and identical(command, child))
 }
 
+// Any check has been killed by the time that this returns, so none runs while the worker is
+// stopped.
+fn Run.supervise_and_check(edit self, signals: sockets.SignalQueue) -> Ending {
+  with Checks = Board(has_check: @settings.check is not none) {
+    plan = copy @settings.check else return @supervise(signals)
+    name = copy @settings.name
+    started = @started
+    variables: List<exec.EnvVar> = [
+      exec.any_env("STANDBY_NAME", name),
+      exec.any_env("STANDBY_WORKER_PID", "{Exec.pid(@worker)}"),
+    ]
+    tasks.cancel_when(
+      () => @supervise(signals),
+      () => checker.keep_checking(plan, variables, started, message => say(name, message)),
+    )
+  }
+}
+
 fn Run.supervise(edit self, signals: sockets.SignalQueue) -> Ending {
   claim identical(@worker, old @worker)
   claim after commands.start(_, _, _) returned child { @accounts_for(child) }
@@ -228,6 +257,7 @@ fn Run.supervise(edit self, signals: sockets.SignalQueue) -> Ending {
     invariant identical(@worker, old @worker)
     invariant after commands.start(_, _, _) returned child { @accounts_for(child) }
 
+    Checks.set_role(@role.checked_as())
     (exit, signal) = tasks.race(() => exec.wait_for_end(@worker), () => signals.next(tick))
     if signal is not none { return :stopped }
     if ending_of(exit) is some(ending) {
@@ -367,6 +397,9 @@ fn Run.stand_by(edit self) -> Ending? {
     vacancy = Vacancy { term: state.term, since }
     pulse.beat(now)
     if now - since < state.policy.settle or not pulse.is_steady() { return none }
+    if state.election(candidates).winner()?.name != name { return none }
+
+    _ = checker.halt()
     state.elect(name, candidates)
   }, turn_wait)
 
