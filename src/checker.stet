@@ -22,7 +22,7 @@ pub type Board {
   is_busy: Bool = false,
 }
 
-pub fn Board.new(has_check: Bool) -> Board { Board { latest: Results(has_check) } }
+pub fn Board.new(latest: Results) -> Board { Board { latest } }
 
 pub fn Board.results(self) -> Results { @latest }
 fn Board.role(self) -> Role? { @checked_as }
@@ -52,6 +52,8 @@ pub fn halt() -> Results {
   _ = changed.wait_until(() => not Checks.is_under_way())
   Checks.results()
 }
+
+pub fn wait_for_change(known: Results) { _ = changed.wait_until(() => Checks.results() != known) }
 
 // Checks the worker that started at this uptime, until the task is canceled.
 pub fn keep_checking(plan: Plan, variables: [exec.EnvVar], started: Duration, say: fn(Str)) {

@@ -24,6 +24,8 @@ pub type Verdict =
 
 pub fn Verdict.is_failure(self) -> Bool { self is :never_passed | :failing }
 
+pub fn Verdict.allows_promotion(self) -> Bool { self is :unchecked | :passing(_) }
+
 pub type Results {
   pub readonly verdict: Verdict,
   failures: Int = 0,  // in a row, leaving out those in the grace

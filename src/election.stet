@@ -1,4 +1,5 @@
 // Who should lead, and why each of the others shouldn't. Nothing here reads a file or a clock.
+import ./checks { Verdict }
 import ./policy { Policy, Position }
 
 pub type Name = Text where is_name(it), "has to be 1 to 255 letters, digits, dashes or underscores"
@@ -22,6 +23,7 @@ pub data Candidate {
   up_for: Duration = 0s,  // since its worker last started
   crashes: Size = 0,
   is_suspect: Bool = false,  // whether its wrapper's last promotion command failed or timed out
+  verdict: Verdict = :unchecked,
 }
 
 // Returns 0 if none of them has reported.
@@ -35,6 +37,8 @@ pub type Objection =
   | unresponsive
   | down
   | no_position
+  | no_check_passed
+  | failing_check
   | too_far_behind(Position)
   | backing_off(crashes: Size, remaining: Duration)
 
@@ -48,7 +52,8 @@ pub type Reason =
   | worse_rank
   | later_name
 
-// What the operator has asked of the next election. `force` waives the allowed gap and the backoff.
+// What the operator has asked of the next election. `force` waives the check, the allowed gap and
+// the backoff.
 pub type Request = step_down(Name) | promote(Name) | force(Name)
 
 pub data Election {
@@ -70,7 +75,8 @@ pub spec fn Election.is_fit(self, candidate: Candidate) -> Bool {
   candidate.health is :up
     and candidate.position is some(position)
     and (@request == :force(candidate.name)
-      or (@mark - position <= @policy.max_gap
+      or (candidate.verdict is :unchecked | :passing(_)
+        and @mark - position <= @policy.max_gap
         and candidate.up_for >= @policy.backoff_after(candidate.crashes)))
 }
 
@@ -86,6 +92,12 @@ pub fn Election.objection(self, candidate: Candidate) -> Objection? {
 
   position = candidate.position else return :no_position
   if @request == :force(candidate.name) { return none }
+  match candidate.verdict {
+    :unchecked | :passing(_) => {}
+    :awaited | :never_passed => return :no_check_passed
+    :failing => return :failing_check
+  }
+
   if @mark - position > @policy.max_gap { return :too_far_behind(@mark - position) }
   backoff = @policy.backoff_after(candidate.crashes)
   if candidate.up_for < backoff {

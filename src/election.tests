@@ -113,3 +113,15 @@ test "a suspect copy loses a tie whatever its rank, and ranks still part two sus
   expect among([suspect, other]).winner_name() == "c"
   expect among([suspect, other]).reason_against(suspect, other) == :worse_rank
 }
+
+test "a check's objections come after a missing position, and before the gap and the backoff" {
+  (verdict, why) = each(
+    (Verdict.awaited, Objection.no_check_passed),
+    (:never_passed, :no_check_passed),
+    (:failing, :failing_check),
+  )
+  sick = Candidate { ..standby("a", 1, 0), crashes: 9, verdict }
+  expect among([]).objection(sick) == why
+  expect among([]).objection(Candidate { ..sick, position: none }) == :no_position
+  expect Election { ..among([sick]), request: :force("a") }.winner_name() == "a"
+}

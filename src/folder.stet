@@ -220,6 +220,7 @@ spec fn is_as_seen(candidate: Candidate) -> Bool {
         and seen.position == candidate.position
         and seen.up_for == candidate.up_for
         and seen.is_suspect == candidate.is_suspect
+        and seen.verdict == candidate.verdict
     }
 }
 
@@ -322,6 +323,7 @@ fn Folder.survey(self, take state: State) -> Survey {
       up_for: seen.up_for,
       crashes: state.crashes_of(name),
       is_suspect: seen.is_suspect,
+      verdict: seen.verdict,
     })
   }
 

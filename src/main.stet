@@ -78,7 +78,8 @@ data Run {
         and check_grace is none), "the --check-* options need --check"
 
 data Promote {
-  force: Bool,  // even if it's backing off, or so far behind that work will be lost
+  // even if it's failing its check, backing off, or so far behind that work will be lost
+  force: Bool,
 }
 
 type Words = List<Text> where it.size > 0

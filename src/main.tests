@@ -1322,3 +1322,92 @@ test "a check that's under way is killed for a promotion or a stop, and none run
     expect not a.stderr().contains("survived") and not a.stderr().contains("its check")
   })
 }
+
+const checked_group = "--max-gap 5 --settle 300ms --probation 2s --backoff 1s"
+
+// Starts a with a check, and waits until it leads.
+fn start_checked_leader(options: Str = "") -> HostProcess {
+  a = start_checked("a", 1, options)
+  wait(1500ms)
+  expect headline() == "term 1: a leads"
+  a
+}
+
+test "a copy that's failing its check is only promoted by force, but its position counts" {
+  with_group(checked_group, () => {
+    a = start_checked_leader()
+    _ = start_checked("b", 2, "--check-failures 1000")
+    _ = start_checked("c", 3)
+    report("b", 12)
+    set_check("b", is_sick)
+    wait(500ms)
+    expect standing("b") == "failing its check" and standing("c") == "ready"
+    expect run_command("promote g b")
+      == refusal("b can't lead: failing its check (--force overrides that)")
+
+    a.signal(:term)
+    wait(2s)
+    expect status().starts_with("term 2: c leads\nmark 12,")
+    expect log_of(2)[2] == "passed over b (rank 2, position 12): failing its check"
+
+    expect run_command("promote g b --force").exit_code == 0
+    keep_reporting(["c"], 12, 5s)
+    expect headline() == "term 3: b leads" and standing("b") == "leader, failing its check"
+  })
+}
+
+test "a hanging check leaves its copy unfit, and doesn't hold up its wrapper" {
+  with_group(checked_group, () => {
+    set_check("b", hangs)
+    b = start_copy("b", 2, 10, "--check check-b --check-timeout 1m")
+    wait(7s)
+    expect standing("b") == "no check passed yet" and promotions() == ""
+    expect run_command("promote g b")
+      == refusal("b can't lead: no check passed yet (--force overrides that)")
+
+    if each(false, true) { Exec.signal.answer_next(:done) }  // The check's kill has no effect.
+    b.signal(:term)
+    expect b.wait_for_exit(500ms) == 0
+  })
+}
+
+test "a forced leader is only said to be failing once a check has failed" {
+  with_group(checked_group, () => {
+    has_failed = each(false, true)
+    set_check("a", if has_failed { is_sick } else { hangs })
+    _ = start_copy("a", 1, 10, "--check check-a --check-timeout 1m")
+    expect run_command("promote g a --force").exit_code == 0
+    wait(2s)
+    expect standing("a") == if has_failed { "leader, failing its check" } else { "leader" }
+  })
+}
+
+test "a new worker isn't promoted on the last one's pass" {
+  with_group("--max-gap 5 --settle 1s --backoff 0s", () => {
+    Exec.register_once("worker", Script { steps: [:sleep(500ms)], code: 3 })
+    queue_checks("a", "+")
+    set_check("a", hangs)
+    _ = start_copy("a", 1, 10, "--check check-a --check-timeout 1m")
+    keep_reporting(["a"], 10, 5s)
+    expect standing("a") == "no check passed yet" and promotions() == ""
+  })
+}
+
+test "a copy isn't promoted if its check fails while it waits for its turn" {
+  with_group("--max-gap 5 --settle 1s", () => {
+    a = start_checked("a", 1, "--check-failures 1000")
+    wait(500ms)
+    lock = main_host().run_function(() => io.lock("g/") catch e { panic("{e}") })
+    wait(500ms)
+    set_check("a", is_sick)
+    while not a.stderr().contains("failing its check") { wait(10ms) }
+    expect read_file("g/copies/a/card.json")?.contains("passing") == true
+    _ = take lock
+    wait(2s)
+    expect headline() == "term 0: nobody has led yet"
+
+    set_check("a", passes)
+    wait(1s)
+    expect promotions() == "a1"
+  })
+}

@@ -7,6 +7,7 @@ import io
 import json { Json }
 import time
 import unix
+import ./checks { Verdict }
 import ./election { Health }
 import ./policy { Position }
 
@@ -31,6 +32,7 @@ pub data Card {
   position: Position? = none,  // the worker's last good report
   is_stopping: Bool = false,
   is_suspect: Bool = false,
+  verdict: Verdict = :unchecked,
 }
 
 Card is Json
@@ -56,6 +58,7 @@ pub data Sighting {
   position: Position? = none,
   up_for: Duration = 0s,
   is_suspect: Bool = false,
+  verdict: Verdict = :unchecked,
 }
 
 pub type CopyFolder { path: Path }
@@ -117,6 +120,7 @@ pub fn CopyFolder.look(self) -> Sighting {
     // A frozen wrapper can't vouch for its worker, so this only counts up to its last card.
     up_for: if card is some(last) { last.written - last.started } else { 0s },
     is_suspect: card?.is_suspect == true,
+    verdict: card?.verdict else :unchecked,
   }
 }
 

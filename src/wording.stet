@@ -24,6 +24,8 @@ fn objection(why: Objection) -> Text {
     :unresponsive => "not responding"
     :down => "not running"
     :no_position => "no position reported"
+    :no_check_passed => "no check passed yet"
+    :failing_check => "failing its check"
     :too_far_behind(gap) => "{gap} behind, which is over the allowed gap"
     :backing_off(crashes, remaining) =>
       "backing off for {remaining.round_up(1s)} more, after {crashes.with_noun("crash", "crashes")}"
@@ -51,7 +53,7 @@ pub fn refusal(why: Refusal) -> Text {
     :still_promoting(name) => "can't lower the mark for {name}: being promoted"
     :unfit_leader(name, cause) => "can't lower the mark for {name}: {objection(cause)}"
     :unfit(name, cause) => {
-      hint = if cause is :too_far_behind(_) | :backing_off(..) {
+      hint = if cause is :no_check_passed | :failing_check | :too_far_behind(_) | :backing_off(..) {
         " (--force overrides that)"
       } else {
         ""
@@ -113,7 +115,11 @@ fn standing(state: State, candidate: Candidate) -> Text {
     return match candidate.health {
       :stopping => "leader, stopping"
       :unresponsive => "leader, not responding"
-      :up | :down => "leader"
+      :up | :down => if candidate.verdict.is_failure() {
+        "leader, failing its check"
+      } else {
+        "leader"
+      }
     }
   }
 

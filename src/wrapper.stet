@@ -6,7 +6,7 @@ import sockets
 import system
 import tasks
 import ./checker { Board, Checks }
-import ./checks { Plan }
+import ./checks { Plan, Results }
 import ./commands { CannotStart, Locks }
 import ./election { Name, Rank, Reign }
 import ./folder { Folder, Problem }
@@ -69,6 +69,7 @@ type Run {
   started: Duration,
   pulse: Pulse,
   is_suspect: Bool,
+  results: Results,  // as they stood at the start of this tick
   role: Role = :standby,
   vacancy: Vacancy? = none,
   position: Position? = none,
@@ -210,6 +211,7 @@ fn run_worker(
     started,
     pulse: Pulse(started),
     is_suspect,
+    results: Results(has_check: settings.check is not none),
   }
 
   ending = current.supervise_and_check(signals) catch e {
@@ -231,7 +233,7 @@ spec fn Run.accounts_for(self, child: exec.Child) -> Bool {
 // Any check has been killed by the time that this returns, so none runs while the worker is
 // stopped.
 fn Run.supervise_and_check(edit self, signals: sockets.SignalQueue) -> Ending {
-  with Checks = Board(has_check: @settings.check is not none) {
+  with Checks = Board(@results) {
     plan = copy @settings.check else return @supervise(signals)
     name = copy @settings.name
     started = @started
@@ -258,7 +260,12 @@ fn Run.supervise(edit self, signals: sockets.SignalQueue) -> Ending {
     invariant after commands.start(_, _, _) returned child { @accounts_for(child) }
 
     Checks.set_role(@role.checked_as())
-    (exit, signal) = tasks.race(() => exec.wait_for_end(@worker), () => signals.next(tick))
+    (exit, signal, _) = tasks.race(
+      () => exec.wait_for_end(@worker),
+      () => signals.next(tick),
+      () => checker.wait_for_change(@results),
+    )
+
     if signal is not none { return :stopped }
     if ending_of(exit) is some(ending) {
       @judge_promotion()  // Its command may have ended since the last tick.
@@ -268,6 +275,7 @@ fn Run.supervise(edit self, signals: sockets.SignalQueue) -> Ending {
     // A full or failing disk is no reason to stop a healthy worker, so the next tick tries again.
     @earlier_troubles = replace(edit @troubles, Set())
     if @has_lost_locks() { fail Problem.lost_lock }
+    @results = Checks.results()
     @relay_report() catch e { @warn("{e}") }
     outcome = @play_role() catch e {
       @warn("{e}")
@@ -321,6 +329,7 @@ fn Run.publish(self, is_stopping: Bool = false) {
     position: @position,
     is_stopping,
     is_suspect: @is_suspect,
+    verdict: @results.verdict,
   }
 
   @group.copy_folder(@settings.name).publish(card)
@@ -399,7 +408,9 @@ fn Run.stand_by(edit self) -> Ending? {
     if now - since < state.policy.settle or not pulse.is_steady() { return none }
     if state.election(candidates).winner()?.name != name { return none }
 
-    _ = checker.halt()
+    // Its card may be out of date, if it had to wait for this turn or couldn't be written.
+    verdict = checker.halt().verdict
+    if not verdict.allows_promotion() and state.request != :force(name) { return none }
     state.elect(name, candidates)
   }, turn_wait)
 
