@@ -13,6 +13,8 @@ pub data Plan {
   grace: Duration,  // the age at which failures start to count, unless a check passes first
 }
 
+type Age = time.Milliseconds where it >= 0s
+
 // How a worker's latest finished check went.
 pub type Verdict =
   | unchecked     // Its copy has no check.
@@ -20,7 +22,7 @@ pub type Verdict =
   | never_passed  // It failed, as did all before it.
   | failing       // It failed, but an earlier one passed.
   // It passed, as have all from the one that ended at this age.
-  | passing(since: time.Milliseconds)
+  | passing(since: Age)
 
 pub fn Verdict.is_failure(self) -> Bool { self is :never_passed | :failing }
 
@@ -39,7 +41,7 @@ pub fn Results.new(has_check: Bool) -> Results {
 
 pub fn Results.is_unhealthy(self) -> Bool { @unhealthy_since is not none }
 
-pub fn Results.note_pass(edit self, age: Duration) {
+pub fn Results.note_pass(edit self, age: Age) {
   claim @verdict == if old @verdict is :passing(_) { old @verdict } else { :passing(age) }
   claim @failures == 0 and not @is_unhealthy()
 

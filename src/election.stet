@@ -26,6 +26,15 @@ pub data Candidate {
   verdict: Verdict = :unchecked,
 }
 
+// How much of a probation it has served. With a check, only its latest run of passes counts.
+fn Candidate.steady_for(self) -> Duration {
+  match @verdict {
+    :unchecked => @up_for
+    :passing(since) => @up_for - since
+    :awaited | :never_passed | :failing => 0s
+  }
+}
+
 // Returns 0 if none of them has reported.
 pub fn furthest_position(candidates: [Candidate]) -> Position {
   candidates.max_by(candidate => candidate.position else 0)?.position else 0
@@ -191,6 +200,7 @@ spec fn Election.may_unseat(self, candidate: Candidate, reign: Reign) -> Bool {
     and not candidate.is_suspect
     and candidate.rank < reign.rank
     and candidate.up_for >= @policy.probation
+    and (candidate.verdict is not :passing(since) or candidate.up_for - since >= @policy.probation)
     and reign.led_for >= @policy.probation
     and candidate.position is some(position)
     and position >= reign.recent_mark
@@ -215,7 +225,7 @@ pub fn Election.challenger(self, reign: Reign) -> Candidate? {
     .filter(candidate => {
       candidate.rank < reign.rank
         and not candidate.is_suspect
-        and candidate.up_for >= @policy.probation
+        and candidate.steady_for() >= @policy.probation
         and @objection(candidate) is none
         and (candidate.position else -1) >= target
     })

@@ -125,3 +125,10 @@ test "a check's objections come after a missing position, and before the gap and
   expect among([]).objection(Candidate { ..sick, position: none }) == :no_position
   expect Election { ..among([sick]), request: :force("a") }.winner_name() == "a"
 }
+
+test "a favorite with a check has to have been passing for all of the probation" {
+  favorite = Candidate { ..standby("a", 1, 100), up_for: 1m }
+  expect unseats(Candidate { ..favorite, verdict: :passing(30s) })
+  verdict: Verdict = each(:passing(30.001s), :awaited, :never_passed, :failing)
+  expect not unseats(Candidate { ..favorite, verdict })
+}

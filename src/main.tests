@@ -1411,3 +1411,18 @@ test "a copy isn't promoted if its check fails while it waits for its turn" {
     expect promotions() == "a1"
   })
 }
+
+test "a favorite's probation starts again at the first pass after any failure" {
+  with_group(checked_group, () => {
+    _ = start_checked("b", 2)
+    wait(1s)
+    queue_checks("a", "+-".repeat(16))
+    _ = start_checked("a", 1)
+    while checks_started("a") < 32 { wait(50ms) }
+    wait(2s)
+    expect headline() == "term 1: b leads" and not Exec.signals.has(:term)
+    expect saved_state().crashes_of("a") == 0
+    wait(2s)
+    expect headline() == "term 2: a leads"
+  })
+}
