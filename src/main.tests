@@ -1426,3 +1426,47 @@ test "a favorite's probation starts again at the first pass after any failure" {
     expect headline() == "term 2: a leads"
   })
 }
+
+fn workers_started(name: Str) -> Int { Exec.calls.count(words => words == ["worker", name]) }
+
+test "a standby that never passes is started again once its grace is over, as a crash" {
+  with_group(checked_group, () => {
+    _ = start_checked_leader()
+    set_check("b", is_sick)
+    b = start_checked("b", 2, "--check-grace 3s")
+    wait(2s)
+    expect saved_state().crashes_of("b") == 0 and standing("b") == "no check passed yet"
+    expect run_command("step-down g") == refusal("no other copy is fit to lead")
+
+    wait(5s)
+    expect workers_started("b") == 2 and saved_state().crashes_of("b") == 1
+    expect headline() == "term 1: a leads" and b.stderr().contains("b: failed its checks\n")
+
+    set_check("b", passes)
+    keep_reporting(["b"], 10, 500ms)
+    expect standing("b") == "ready"
+  })
+}
+
+test "a standby is stopped at its third failure in a row, however soon it would pass again" {
+  with_group("--max-gap 5 --settle 1h", () => {
+    failures = each(2, 3)
+    queue_checks("a", "+" + "-".repeat(failures))
+    _ = start_copy("a", 1, 10, "--check check-a --check-every 50ms")
+    if each(false, true) { hold_folder(2s) }
+    wait(2s)
+    expect workers_started("a") == if failures == 3 { 2 } else { 1 }
+  })
+}
+
+test "by default, failures count after thirty seconds" {
+  sim.set_max_delay(0ms)  // Checks end at 30, 32 and 34 seconds.
+  with_group("--max-gap 5", () => {
+    set_check("a", is_sick)
+    _ = start_copy("a", 1, 10, "--check check-a")
+    wait(33s)
+    expect Exec.signals.is_empty()
+    wait(2s)
+    expect saved_state().crashes_of("a") == 1
+  })
+}

@@ -16,11 +16,12 @@ pub type Ending =
   | vanished          // The wrapper ended without saying why.
   | stepped_down      // It was stopped because the operator asked for another leader.
   | yielded(Name)     // It was stopped to make way for this favorite.
+  | failed_checks     // It was stopped for being unhealthy.
 
 pub fn Ending.is_crash(self) -> Bool {
   match self {
     :finished | :stopped | :stepped_down | :yielded(_) => false
-    :exited(_) | :killed(_) | :promotion_failed | :vanished => true
+    :exited(_) | :killed(_) | :promotion_failed | :vanished | :failed_checks => true
   }
 }
 
@@ -156,7 +157,7 @@ pub fn State.end_run(edit self, name: Name, ending: Ending) {
       == (old self).crashes_of(other)
         + if other == name
             and @members.has(name)
-            and ending is :exited(_) | :killed(_) | :promotion_failed | :vanished {
+            and ending is :exited(_) | :killed(_) | :promotion_failed | :vanished | :failed_checks {
               1
             } else {
               0

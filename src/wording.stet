@@ -15,6 +15,7 @@ pub fn ending(how: Ending) -> Text {
     :vanished => "vanished"
     :stepped_down => "stepped down on request"
     :yielded(favorite) => "stepped down for {favorite}"
+    :failed_checks => "failed its checks"
   }
 }
 

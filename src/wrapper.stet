@@ -383,6 +383,7 @@ fn Run.stand_by(edit self) -> Ending? {
     if succeeds and won is not none { @role is :promoting(..) or result == :promotion_failed }
   }
 
+  if @results.is_unhealthy() { return :failed_checks }
   @pulse.beat(presence.uptime())
 
   // While there's a leader, a standby takes no turns, so one that freezes holds nobody up.
