@@ -188,11 +188,18 @@ pub fn Election.reason_against(self, loser: Candidate, winner: Candidate) -> Rea
 
 // What a leader knows of its own time in office.
 pub data Reign {
+  name: Name,
   rank: Rank,
   led_for: Duration,
   // Where the mark was, at most one settling time ago. A standby that has got this far can be
   // expected to finish replaying before the election, even if the leader is never idle.
   recent_mark: Position,
+  is_unhealthy: Bool = false,
+}
+
+// The leader is left out by name, since its own card may still show a pass.
+pub fn Election.has_successor(self, leader: Name) -> Bool {
+  @candidates.any(other => other.name != leader and @objection(other) is none)
 }
 
 spec fn Election.may_unseat(self, candidate: Candidate, reign: Reign) -> Bool {

@@ -61,7 +61,7 @@ test "a copy that has crashed is passed over until it has stayed up through its 
   expect among([Candidate { ..shaky, up_for: 10s }, standby("b", 2, 95)]).winner_name() == "a"
 }
 
-const long_reign = Reign { rank: 2, led_for: 1h, recent_mark: 98 }
+const long_reign = Reign { name: "leader", rank: 2, led_for: 1h, recent_mark: 98 }
 
 fn unseats(candidate: Candidate, reign: Reign = long_reign) -> Bool {
   among([candidate]).challenger(reign) is not none

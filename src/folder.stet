@@ -147,7 +147,9 @@ fn Folder.check_against_log(self, state: State) {
 
 pub fn Folder.last_logged_term(self) -> Term { history.last_term(@log_file()) }
 
-pub fn Folder.add_to_log(self, lines: Str) { io.append_lines(@log_file(), lines, wait: lock_wait) }
+pub fn Folder.add_to_log(self, lines: Str, wait: Duration = lock_wait) {
+  io.append_lines(@log_file(), lines, wait: wait)
+}
 
 // Takes the copy's presence lock, which lasts until the result is closed.
 pub fn Folder.join(self, name: Name) -> io.File {

@@ -1470,3 +1470,163 @@ test "by default, failures count after thirty seconds" {
     expect saved_state().crashes_of("a") == 1
   })
 }
+
+const unhealthy_line = "a is unhealthy, but no other copy is fit to lead"
+const recovered_line = "a is healthy again"
+
+test "a leader whose checks time out is replaced, and comes back after its probation" {
+  with_group(checked_group, () => {
+    _ = start_checked_leader()
+    _ = start_checked("b", 2)
+    for _ in 0..3 { Exec.register_once("sh", hangs, ["check-a"]) }
+    wait(3s)
+    expect standing("a") == "leader, failing its check"
+    keep_reporting(["a"], 10, 2s)
+    expect log_of(2)[0] == "chose b (rank 2, position 10) after a failed its checks; the mark is 10"
+    expect workers_started("a") == 2 and saved_state().crashes_of("a") == 1
+    keep_reporting(["a"], 10, 4s)
+    expect headline() == "term 3: a leads" and log_of(1).size == 1
+  })
+}
+
+test "a leader that never fails three checks in a row stays" {
+  with_group(checked_group, () => {
+    _ = start_checked_leader()
+    _ = start_checked("b", 2)
+    log = read_file("g/log")
+    queue_checks("a", "--+--")
+    wait(5s)
+    expect headline() == "term 1: a leads" and read_file("g/log") == log
+    expect workers_started("a") == 1 and saved_state().crashes_of("a") == 0
+  })
+}
+
+test "an unhealthy leader stays until another copy is fit, and each spell is logged once" {
+  with_group(checked_group, () => {
+    _ = start_checked_leader()
+    report("a", 20)
+    _ = start_checked("b", 2)
+    set_check("a", is_sick)
+    wait(3s)
+    expect workers_started("a") == 1 and standing("a") == "leader, failing its check"
+    expect log_of(1)[1..] == [unhealthy_line]
+
+    set_check("a", passes)
+    wait(1s)
+    expect log_of(1)[1..] == [unhealthy_line, recovered_line] and standing("a") == "leader"
+
+    set_check("a", is_sick)
+    wait(2s)
+    report("b", 20)
+    wait(2s)
+    expect log_of(1)[1..] == [unhealthy_line, recovered_line, unhealthy_line]
+    expect headline() == "term 2: b leads" and log_of(2)[0].contains("after a failed its checks")
+  })
+}
+
+test "a copy with no check takes over from an unhealthy leader, however that was chosen" {
+  with_group(checked_group, () => {
+    set_check("b", is_sick)
+    _ = start_checked("a", 1)
+    expect run_command(each("status g", "promote g a", "promote g a --force")).exit_code == 0
+    _ = start_copy("b", 2, 10)
+    wait(2s)
+    expect standing("b") == "ready"
+    set_check("a", is_sick)
+    wait(3s)
+    expect promotions() == "a1 b2" and checks_started("b") == 0
+  })
+}
+
+test "a suspect favorite takes over from an unhealthy leader, but not from one with fewer failures" {
+  with_group(brisk, () => {
+    Exec.register_once("sh", is_sick, ["a"])
+    _ = start_copy("a", 1, 10)
+    _ = start_checked("b", 2, "--check-failures 25")
+    keep_reporting(["a"], 10, 4s)
+    set_check("b", is_sick)
+    wait(4s)
+    expect promotions() == "a1 b2" and standing("a") == ready_but_suspect
+    wait(3s)
+    expect promotions() == "a1 b2 a3"
+  })
+}
+
+test "a check that fails everywhere doesn't cost the leader" {
+  with_group(checked_group, () => {
+    _ = start_checked_leader()
+    for name in ["b", "c"] { _ = start_checked(name, 2, "--check-grace 0s") }
+    script = each(is_sick, hangs)
+    for name in ["a", "b", "c"] { set_check(name, script) }
+    wait(10s)
+    expect headline() == "term 1: a leads" and log_of(1)[1..] == [unhealthy_line]
+    expect workers_started("a") == 1 and workers_started("b") > 1
+  })
+}
+
+test "nobody succeeds an unhealthy leader until its stubborn worker has been killed" {
+  with_group(checked_group, () => {
+    Exec.register("worker", Script { steps: [:sleep(1000h)], ignores_signals: true }, ["a"])
+    _ = start_checked_leader()
+    _ = start_checked("b", 2)
+    set_check("a", is_sick)
+    wait(10s)
+    expect promotions() == "a1" and standing("a") == "leader, stopping"
+    wait(2s)
+    expect promotions() == "a1 b2"
+  })
+}
+
+test "a leader that passes while it waits for its turn stays, and a spell after that is a new one" {
+  with_group(checked_group, () => {
+    _ = start_checked_leader()
+    _ = start_copy("b", 2, 0)
+    set_check("a", is_sick)
+    wait(2s)
+    lock = main_host().run_function(() => io.lock("g/") catch e { panic("{e}") })
+    wait(300ms)
+    has_relapsed = each(false, true)
+    if has_relapsed {
+      queue_checks("a", "+")
+      wait(2s)
+    } else {
+      set_check("a", passes)
+      wait(400ms)
+      report("b", 10)
+    }
+
+    _ = take lock
+    wait(1s)
+    expect log_of(1)[1..3] == [unhealthy_line, recovered_line] and workers_started("a") == 1
+    expect log_of(1)[3..].join("\n") == if has_relapsed { unhealthy_line } else { "" }
+  })
+}
+
+test "an unhealthy leader that can't log carries on, and logs once it can" {
+  with_group(checked_group, () => {
+    _ = start_checked_leader()
+    lock = main_host().run_function(() => io.lock("g/log") catch e { panic("{e}") })
+    set_check("a", is_sick)
+    wait(2s)
+    report("a", 20)
+    wait(6s)
+    expect saved_state().mark == 20 and standing("a") == "leader, failing its check"
+    _ = take lock
+    wait(2s)
+    expect log_of(1)[1..] == [unhealthy_line]
+  })
+}
+
+test "under a state.json that's behind the log, an unhealthy leader stays and logs no old term" {
+  with_group(checked_group, () => {
+    _ = start_checked("a", 1)
+    _ = start_copy("b", 2, each(0, 10))
+    yesterday = state_file()
+    wait(2s)
+    log = read_file("g/log")
+    write_file("g/state.json", yesterday)
+    set_check("a", is_sick)
+    wait(3s)
+    expect Exec.signals.is_empty() and read_file("g/log") == log
+  })
+}

@@ -262,7 +262,7 @@ pub fn State.lower_mark(edit self, leader: Name, candidates: [Candidate]) {
   @mark = election.furthest_position(candidates)
 }
 
-// Returns why a healthy leader should give up the seat, if it should.
+// Returns why the leader should give up the seat, if it should.
 pub fn State.reason_to_leave(self, reign: Reign, candidates: [Candidate]) -> Ending? {
   // The harm: a healthy leader is unseated for a copy that has only just come back.
   claim if result is some(:yielded(name)) {
@@ -285,11 +285,28 @@ pub fn State.reason_to_leave(self, reign: Reign, candidates: [Candidate]) -> End
     }
   }
 
-  // It leaves for no other reason, unless the operator has asked.
-  claim if @request is none { result is none | some(:yielded(_)) } else { result == :stepped_down }
+  // It leaves for no other reason, unless the operator has asked or it's unhealthy.
+  claim if @request is not none {
+    result == :stepped_down
+  } else if reign.is_unhealthy {
+    result is none | some(:failed_checks)
+  } else {
+    result is none | some(:yielded(_))
+  }
+
+  claim if @request is none and reign.is_unhealthy {
+    (result == :failed_checks) == any other in candidates {
+      other.name != reign.name and @election(candidates).is_fit(other)
+    }
+  }
+
   claim if result is some(:yielded(_)) { @grounds is :elected }
 
   if @request is not none { return :stepped_down }
+  if reign.is_unhealthy {
+    return if @election(candidates).has_successor(reign.name) { :failed_checks } else { none }
+  }
+
   if @grounds is not :elected { return none }  // A favorite doesn't overrule the operator.
   favorite = try @election(candidates).challenger(reign)
   :yielded(favorite.name)

@@ -1,7 +1,7 @@
 // The text of the log, of the status report, and of what a wrapper says.
 import time
 import unicode
-import ./election { Candidate, Objection, Reason }
+import ./election { Candidate, Name, Objection, Reason }
 import ./policy { Position }
 import ./state { Ending, Refusal, State, Succession, Term }
 
@@ -75,6 +75,14 @@ fn log_prefix(term: Term, now: Moment) -> Text { "{time.format_ms(now)} term {te
 
 pub fn lowered_mark(term: Term, from: Position, to: Position, now: Moment) -> Text {
   "{log_prefix(term, now)} the operator lowered the mark from {from} to {to}\n"
+}
+
+pub fn unhealthy_leader(term: Term, name: Name, now: Moment) -> Text {
+  "{log_prefix(term, now)} {name} is unhealthy, but no other copy is fit to lead\n"
+}
+
+pub fn recovered_leader(term: Term, name: Name, now: Moment) -> Text {
+  "{log_prefix(term, now)} {name} is healthy again\n"
 }
 
 // Returns a line for the winner, and one for each other copy.

@@ -52,8 +52,13 @@ fn Role.checked_as(self) -> checker.Role? {
   }
 }
 
-// When this copy began to lead, and the mark as it last sampled that.
-data Office { since: Duration, sample: Sample? = none }
+data Office {
+  since: Duration,         // when this copy began to lead
+  sample: Sample? = none,  // the mark as it last sampled that
+  // the start of the unhealthy spell that the log shows it to be in
+  logged_spell: Duration? = none,
+}
+
 data Sample { mark: Position, taken: Duration }
 
 // When this copy first saw the seat vacant after that term.
@@ -497,9 +502,21 @@ fn Run.judge_promotion(edit self) {
 
 // The leader's turn at each tick is also what saves the mark as it rises.
 fn Run.lead(edit self) -> Ending? {
-  // The harm: a leader is unseated though the operator didn't ask, and no copy was seen to have
+  // The harm: a leader is stopped for its checks though it has recovered, or though no other copy
+  // was seen to be working.
+  claim if succeeds and result == :failed_checks {
+    last checker.halt returned results
+      and results.is_unhealthy()
+      and any Folder.look_at(_, other) returned seen {
+        other != old @settings.name
+          and seen.health is :up
+          and seen.verdict is :unchecked | :passing(_)
+      }
+  }
+
+  // The harm: it's otherwise unseated though the operator didn't ask, and no copy was seen to have
   // stayed up through its probation.
-  claim if succeeds and result is some(ending) {
+  claim if succeeds and result is some(ending) and ending is not :failed_checks {
     last Folder.load returned was
       and (was.request is not none
         or (ending is :yielded(favorite) and folder.was_seen_up(favorite, was.policy.probation)))
@@ -516,15 +533,44 @@ fn Run.lead(edit self) -> Ending? {
   claim before State.reason_to_leave(_, reign, _) { reign.rank == old @settings.rank }
 
   :leading(office) = edit @role else panic("only called while leading")
-  rank = @settings.rank
-  @group.decide((edit state, candidates) => {
+  settings = @settings
+  (ending, term, spell) = @group.decide((edit state, candidates) => {
     state.confirm_promotion(candidates)
     now = presence.uptime()
     recent_mark = office.recent_mark(state, now)
-    state.reason_to_leave(Reign { rank, led_for: now - office.since, recent_mark }, candidates)
+    results = Checks.results()
+    reign = Reign {
+      name: settings.name,
+      rank: settings.rank,
+      led_for: now - office.since,
+      recent_mark,
+      is_unhealthy: results.is_unhealthy(),
+    }
+
+    (state.reason_to_leave(reign, candidates), state.term, results.unhealthy_since)
   }, turn_wait) catch e {
     if e is Problem(:old_state(..)) { save_mark(@group) }  // The worker is still active.
     fail e
+  }
+
+  // A check may have passed while the turn was being saved.
+  if ending == :failed_checks and not checker.halt().is_unhealthy() { return none }
+  if ending is none { office.log_health(@group, term, settings.name, spell) }
+  ending
+}
+
+// This is outside the turn, so that a log that can't be written doesn't keep the mark from being
+// saved. No later term can be logged first, since this copy has the leader's lock.
+fn Office.log_health(edit self, group: Folder, term: Term, name: Name, spell: Duration?) {
+  if @logged_spell == spell { return }
+  if @logged_spell is not none {
+    group.add_to_log(wording.recovered_leader(term, name, Clock.now()), turn_wait)
+    @logged_spell = none
+  }
+
+  if spell is not none {
+    group.add_to_log(wording.unhealthy_leader(term, name, Clock.now()), turn_wait)
+    @logged_spell = spell
   }
 }
 
