@@ -64,9 +64,16 @@ spec fn is_passed_on(file: io.File, options: exec.Start) -> Bool {
   }
 }
 
+// Checks don't use this, since a claim can't look back at calls that another task makes too.
+pub fn is_over(child: exec.Child) -> Bool {
+  claim last Exec.has_ended(asked) returned answer and identical(asked, child) and result == answer
+
+  Exec.has_ended(child)
+}
+
 // Whether the command, and all that it started, has been seen to end.
 pub spec fn has_ended(child: exec.Child) -> Bool {
-  any Exec.has_ended(asked) returned true { identical(asked, child) }
+  any is_over(asked) returned true { identical(asked, child) }
 }
 
 // Signals the command, kills it after `grace`, and returns once it has ended. It calls `meanwhile`
@@ -77,7 +84,7 @@ pub fn stop(child: exec.Child, signal: unix.SignalKind, grace: Duration, meanwhi
   signal_and_wait(child, signal, grace, meanwhile)
 
   // A process that's stuck on a disk can take any time to die.
-  while not Exec.has_ended(child) { signal_and_wait(child, :kill, 1m, meanwhile) }
+  while not is_over(child) { signal_and_wait(child, :kill, 1m, meanwhile) }
 }
 
 fn signal_and_wait(child: exec.Child, signal: unix.SignalKind, limit: Duration, meanwhile: fn()) {
@@ -94,7 +101,7 @@ fn signal_and_wait(child: exec.Child, signal: unix.SignalKind, limit: Duration, 
     left = deadline - Clock.monotonic()
     if left <= 0s { return }
     _ = tasks.limit_waits(min(left, 250ms), () => exec.wait_for_end(child))
-    if Exec.has_ended(child) { return }
+    if is_over(child) { return }
     meanwhile()
   }
 }

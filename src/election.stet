@@ -26,12 +26,12 @@ pub data Candidate {
   verdict: Verdict = :unchecked,
 }
 
-// How much of a probation it has served. With a check, only its latest run of passes counts.
-fn Candidate.steady_for(self) -> Duration {
+// With a check, only its latest run of passes counts.
+fn Candidate.has_served(self, probation: Duration) -> Bool {
   match @verdict {
-    :unchecked => @up_for
-    :passing(since) => @up_for - since
-    :awaited | :never_passed | :failing => 0s
+    :unchecked => @up_for >= probation
+    :passing(since) => @up_for - since >= probation
+    :awaited | :never_passed | :failing => false
   }
 }
 
@@ -207,7 +207,8 @@ spec fn Election.may_unseat(self, candidate: Candidate, reign: Reign) -> Bool {
     and not candidate.is_suspect
     and candidate.rank < reign.rank
     and candidate.up_for >= @policy.probation
-    and (candidate.verdict is not :passing(since) or candidate.up_for - since >= @policy.probation)
+    and (candidate.verdict is :unchecked
+      or (candidate.verdict is :passing(since) and candidate.up_for - since >= @policy.probation))
     and reign.led_for >= @policy.probation
     and candidate.position is some(position)
     and position >= reign.recent_mark
@@ -232,7 +233,7 @@ pub fn Election.challenger(self, reign: Reign) -> Candidate? {
     .filter(candidate => {
       candidate.rank < reign.rank
         and not candidate.is_suspect
-        and candidate.steady_for() >= @policy.probation
+        and candidate.has_served(@policy.probation)
         and @objection(candidate) is none
         and (candidate.position else -1) >= target
     })

@@ -197,6 +197,15 @@ pub spec fn was_seen_up(name: Name, time: Duration) -> Bool {
   }
 }
 
+// Whether the copy has been seen to have no check, or to have passed every one for this long.
+pub spec fn was_seen_passing(name: Name, time: Duration) -> Bool {
+  any Folder.look_at(_, looked) returned seen {
+    looked == name
+      and (seen.verdict is :unchecked
+        or (seen.verdict is :passing(since) and seen.up_for - since >= time))
+  }
+}
+
 pub spec fn was_seen_unsuspected(name: Name) -> Bool {
   any Folder.look_at(_, looked) returned seen { looked == name and not seen.is_suspect }
 }

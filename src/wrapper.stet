@@ -238,6 +238,11 @@ spec fn Run.accounts_for(self, child: exec.Child) -> Bool {
 // Any check has been killed by the time that this returns, so none runs while the worker is
 // stopped.
 fn Run.supervise_and_check(edit self, signals: sockets.SignalQueue) -> Ending {
+  claim identical(@worker, old @worker)
+  claim after commands.start(_, _, _) returned child { @accounts_for(child) }
+  claim if Run.take_office returned _ { @role is not :standby }
+  claim before State.end_run(_, _, how) { how is :vanished }
+
   with Checks = Board(@results) {
     plan = copy @settings.check else return @supervise(signals)
     name = copy @settings.name
@@ -256,6 +261,7 @@ fn Run.supervise_and_check(edit self, signals: sockets.SignalQueue) -> Ending {
 fn Run.supervise(edit self, signals: sockets.SignalQueue) -> Ending {
   claim identical(@worker, old @worker)
   claim after commands.start(_, _, _) returned child { @accounts_for(child) }
+  claim if Run.take_office returned _ { @role is not :standby }
 
   @publish()
   @group.change((edit state, _) => state.begin_run(@settings.name, @settings.rank))
@@ -263,6 +269,7 @@ fn Run.supervise(edit self, signals: sockets.SignalQueue) -> Ending {
   loop {
     invariant identical(@worker, old @worker)
     invariant after commands.start(_, _, _) returned child { @accounts_for(child) }
+    invariant if Run.take_office returned _ { @role is not :standby }
 
     Checks.set_role(@role.checked_as())
     (exit, signal, _) = tasks.race(
@@ -379,6 +386,13 @@ fn Run.stand_by(edit self) -> Ending? {
         or taken.winner.up_for >= saved.policy.backoff_after(saved.crashes_of(taken.winner.name)))
   }
 
+  // The harm: a worker that isn't working is promoted, judged by this wrapper's own results.
+  claim before Run.take_office(_, taken) {
+    last Folder.load returned was
+      and last checker.halt returned results
+      and (was.request == :force(taken.winner.name) or results.verdict is :unchecked | :passing(_))
+  }
+
   // The harm: a standby sits in the seat, so that nobody is ever promoted.
   claim every Folder.survey(_, _) returned found {
     if succeeds and found.state.holder() == @settings.name { result == :promotion_failed }
@@ -470,7 +484,7 @@ fn Run.take_office(edit self, won: Succession) {
 
 fn Run.watch_promotion(edit self) -> Ending? {
   :promoting(command, deadline) = @role else panic("only called during a promotion")
-  if not Exec.has_ended(command) {
+  if not commands.is_over(command) {
     if presence.uptime() < deadline {
       save_mark(@group)  // The worker may be active already.
       return none
@@ -492,7 +506,7 @@ fn Run.watch_promotion(edit self) -> Ending? {
 // If a promotion command has ended, the copy is now suspect unless that succeeded.
 fn Run.judge_promotion(edit self) {
   :promoting(command, _) = @role else return
-  if not Exec.has_ended(command) { return }
+  if not commands.is_over(command) { return }
   ending = ending_of(exec.wait_for_end(command)) else panic("the command has ended")
   @is_suspect = ending is not :finished
   if @is_suspect {
@@ -523,6 +537,9 @@ fn Run.lead(edit self) -> Ending? {
   }
 
   claim if succeeds and result is some(:yielded(favorite)) { folder.was_seen_unsuspected(favorite) }
+  claim if succeeds and result is some(:yielded(favorite)) {
+    last Folder.load returned was and folder.was_seen_passing(favorite, was.policy.probation)
+  }
 
   // The harm: a leader stops on the word of an old state, under which nobody can succeed it.
   claim if succeeds and result is not none {
