@@ -33,7 +33,8 @@
   seat, and can win it if its promotion command succeeds.
 - A check has finished when its wrapper sees it end. One that's found to have exited with 0 only after
   its time was up, as when the wrapper was frozen, doesn't count, since it may or may not have been late.
-- A check doesn't get the copy's locks. One that won't die is waited for a quarter of a second, and left.
+- A check doesn't get the copy's locks. One that won't die of its kill is left after a quarter of a
+  second, or after a second if that's for a stop.
 - A failure is in the grace if it ends before the grace does.
 - A promotion doesn't clear a worker's failures, or cut short the pause between its checks. That pause
   follows a check that didn't count, too.

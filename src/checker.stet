@@ -57,10 +57,13 @@ pub fn wait_for_change(known: Results) { _ = changed.wait_until(() => Checks.res
 
 // Checks the worker that started at this uptime, until the task is canceled.
 pub fn keep_checking(plan: Plan, variables: [exec.EnvVar], started: Duration, say: fn(Str)) {
+  // Checks that have outlasted their kill. Dropping one would block the whole wrapper for a second.
+  var dying = List<exec.Child>()
   while changed.wait_for_item(() => Checks.begin()) is :ok(role) {
+    dying.retain(check => not Exec.has_ended(check))
     var results = Checks.results()
     earlier = results.verdict
-    match run_check(plan, variables + [exec.any_env("STANDBY_ROLE", role.name)]) {
+    match run_check(plan, variables + [exec.any_env("STANDBY_ROLE", role.name)], edit dying) {
       :passed => {
         results.note_pass(presence.uptime() - started)
         if earlier is :never_passed { say("passing its check") }
@@ -80,7 +83,11 @@ pub fn keep_checking(plan: Plan, variables: [exec.EnvVar], started: Duration, sa
 
 type Outcome = passed | failed(Text) | not_counted
 
-fn run_check(plan: Plan, take variables: List<exec.EnvVar>) -> Outcome {
+fn run_check(
+  plan: Plan,
+  take variables: List<exec.EnvVar>,
+  edit dying: List<exec.Child>,
+) -> Outcome {
   deadline = Clock.monotonic() + plan.timeout
   check = commands.start_check(plan.command, variables) catch e {
     return if tasks.is_canceled() { :not_counted } else { :failed("{e}") }
@@ -95,6 +102,7 @@ fn run_check(plan: Plan, take variables: List<exec.EnvVar>) -> Outcome {
   is_overdue = Clock.monotonic() >= deadline
   if not has_ended { _ = Exec.signal(check, :kill, true) }
   exit = tasks.uncanceled(kill_wait, () => exec.wait_for_end(check))
+  if exit is :timed_out { dying.push(check) }
   match exit {
     // If this process was held up until after the deadline, it can't tell whether the check was
     // late.

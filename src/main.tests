@@ -1630,3 +1630,16 @@ test "under a state.json that's behind the log, an unhealthy leader stays and lo
     expect Exec.signals.is_empty() and read_file("g/log") == log
   })
 }
+
+test "checks go on beside one that won't die, whose late end counts for nothing" {
+  with_group("--max-gap 5 --settle 1h", () => {
+    Exec.register_once("sh", Script { steps: [:sleep(3s)], code: 1 }, ["check-a"])
+    Exec.signal.answer_next(:done)
+    a = start_checked("a", 1)
+    wait(2s)
+    expect standing("a") == "ready"
+    wait(2s)
+    expect a.stderr().lines()[1..]
+      == ["standby a: failing its check: it took too long", "standby a: passing its check"]
+  })
+}
