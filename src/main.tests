@@ -1643,3 +1643,21 @@ test "checks go on beside one that won't die, whose late end counts for nothing"
       == ["standby a: failing its check: it took too long", "standby a: passing its check"]
   })
 }
+
+test "whatever fails as an unhealthy leader is replaced, a copy that never passed never leads" {
+  set_time_limit(300s)
+  with_group("--max-gap 5 --settle 0s --backoff 1s", () => {
+    _ = start_checked_leader("--check-failures 1")
+    set_check("b", is_sick)
+    _ = start_checked("b", 2)
+    _ = start_checked("c", 3)
+    set_check("a", is_sick)
+    simulate(() => wait(600ms))
+
+    power_loss()
+    _ = start_checked("b", 2)
+    _ = start_checked("d", 4)
+    wait(1s)
+    expect headline().ends_with("d leads") and not promotions().contains("b")
+  })
+}
