@@ -40,7 +40,7 @@ The log ends with lines like these:
 | `run DIR NAME --promote COMMAND -- WORKER...` | Runs one copy, until its worker exits with 0 or the wrapper gets SIGTERM, SIGINT or SIGHUP. A worker that crashes is started again. |
 | `status DIR` | Shows the term, the leader and how each copy stands. |
 | `step-down DIR` | Asks the leader to make way for the best standby. |
-| `promote DIR NAME` | Asks for that copy to lead. `--force` waives the allowed gap and the backoff, and may lose work. |
+| `promote DIR NAME` | Asks for that copy to lead. `--force` waives the check, the allowed gap and the backoff, and may lose work. |
 | `promote DIR LEADER --force` | For the copy that already leads, only sets the mark to the furthest position that's still reported. |
 
 They exit with 0, with 1 if they fail or refuse, and with 2 for a wrong command line.
@@ -57,6 +57,11 @@ They exit with 0, with 1 if they fail or refuse, and with 2 for a wrong command 
 | `--rank` | 100 | Breaks ties between equally caught-up copies, and marks a favorite. Lower is better. |
 | `--promote-timeout` | 30s | How long the promotion command may take. |
 | `--stop-timeout` | 10s | How long the worker has between SIGTERM and SIGKILL. |
+| `--check` | none | A command that exits with 0 if the worker is really working. The four below need it. |
+| `--check-every` | 2s | The pause between one check's end and the next one's start. |
+| `--check-timeout` | 5s | How long a check may take. |
+| `--check-failures` | 3 | How many failures in a row make the worker *unhealthy*. |
+| `--check-grace` | 30s | How long after a worker's start failures aren't counted, unless it passes first. Of these four, only this may be zero. |
 
 ## What a worker has to do
 - **Start as a standby,** and stay in the foreground. A leader steps down by being restarted.
@@ -69,6 +74,33 @@ They exit with 0, with 1 if they fail or refuse, and with 2 for a wrong command 
 
 Both get the copy's name in `$STANDBY_NAME`. They also inherit its locks, as descriptors 100 and 101,
 and should leave those alone.
+
+## Health checks
+Without `--check`, a frozen worker can keep the seat, or win it. This check catches the example worker
+freezing, by seeing whether it writes its position again within a second:
+```sh
+check='touch $STANDBY_NAME.asked; sleep 1
+  test group/copies/$STANDBY_NAME/position -nt $STANDBY_NAME.asked'
+standby run group a --promote "$promote" --check "$check" -- worker.sh
+```
+A check runs in `sh`, with `$STANDBY_NAME`, `$STANDBY_WORKER_PID` and `$STANDBY_ROLE`, which is `standby`
+or `leader`. Its standard output is dropped, and whatever it leaves running is killed. None runs during
+its copy's promotion or stop. The wrapper says when checks begin to fail, and when they pass again.
+
+- **A copy is only fit to lead if its latest check passed.** Otherwise it has `no check passed yet`, or
+  is `failing its check`. A favorite has to keep passing for all of its probation.
+- **An unhealthy standby** is stopped and started again. That's a crash, but doesn't make it suspect.
+- **So is an unhealthy leader,** even one that you named, as soon as another copy is fit. Until then
+  it keeps the seat, and the log says so. If it passes first, it stays.
+
+**How long a freeze can go unnoticed.** A check that's under way may still pass, and each one after
+that can take a pause and a timeout to fail. So a frozen standby can look `ready` for `every + 2 × timeout`,
+and a frozen leader can keep the seat for `timeout + failures × (every + timeout)`. With the defaults
+that's 12 and 26 seconds, or about 4 and 10 with the check above, which always takes one. Stopping the
+worker and the settling time come after that. A worker that has never passed gets its grace as well.
+
+Copies with and without checks can share a group. But restart any wrapper from a build before `--check`
+first, since it can't see other copies' checks, or read the state after a leader has failed its own.
 
 ## When a promotion fails
 A copy whose promotion command fails or times out is *suspect*, until a promotion of it succeeds or
@@ -120,7 +152,8 @@ time, for whatever it reads and whichever calls fail. A *turn* is one reading an
    leaving aside a leader that was asked to step down. If a standby's turn succeeds and leaves it with
    the seat, it either starts its promotion command or declares its promotion failed.
 5. **Probation.** Unless the operator has asked, a healthy leader only steps down for a copy that was
-   seen to have stayed up through its probation, and has a better rank.
+   seen to have stayed up through its probation, and has a better rank. If that copy has a check, it was
+   also seen to have been passing for that long.
 6. **Backoff.** A run that's recorded as ending in a crash adds one to its copy's count, and only
    staying up long enough clears that. The wait is `--backoff` after one crash, and doubles with each
    further one, up to `--max-backoff`. Unless it's forced, a promoted copy has been up for that long.
@@ -132,6 +165,14 @@ time, for whatever it reads and whichever calls fail. A *turn* is one reading an
 9. **The mark.** Each saved mark is at least every position that was read in that turn. It's only lower
    than the last one in the save that confirms a forced promotion, or in `promote --force` itself. That
    sets it to the furthest of the copies' positions, only while the named copy leads and is up.
+10. **Checks.** Unless the operator forces it, a wrapper only promotes its worker if it has halted its
+    checks, and their results then show a pass, or that there's no check.
+    - A recorded failure ends a run of passes. It counts unless it's in the grace and before any pass,
+      and makes the worker unhealthy just when the count reaches the limit. A recorded pass clears both.
+11. **An unhealthy leader.** A leader only leaves for its checks if its results are unhealthy once its
+    checks are halted, and another copy was seen to be up, and passing or unchecked. With no request from
+    the operator, the rule that it asks tells it to leave just when another copy is fit.
+12. **Its worker's end** is covered by rule 1's proofs, which hold however a run ends.
 
 ## What's only tested
 - That two copies are never active at once. This also rests on the kernel's `flock`, and on the
@@ -150,6 +191,9 @@ time, for whatever it reads and whichever calls fail. A *turn* is one reading an
   wrapper is frozen, and telling a crash from a clean exit.
 - That a failed promotion ends the run, which gives the seat back.
 - What makes a copy suspect, and what clears that.
+- Running checks: their timing, their variables, telling a pass from a failure, and killing them.
+- That each result is recorded and shown to the other copies, and that a new worker starts with none.
+- That an unhealthy standby is started again, and the log's lines on a leader's health.
 - The settling time, and that a favorite has to have caught up with a recent mark.
 - The wording of the log, its numbers, and that it has a line for each copy and for a lowered mark.
 - That a failover does happen, and recovery from kills, power cuts and disk faults, which are
