@@ -1,10 +1,9 @@
 # Notes
 
 ## Open questions about the spec
-- **Should an unhealthy leader get one more check once another copy is fit?** A check that fails
-  everywhere mustn't cost the leader, but copies are checked at different moments. A standby that's
-  slower to see the fault, or quicker to see it end, is fit while the leader is unhealthy. The leader
-  is then stopped at once, since waiting would keep a dead one in the seat for longer.
+- **Should a leader that's kept a second time in one spell get another check?** Its one more check can
+  fail just as the other copy stops being fit, as when a shared fault comes back. The leader then stays,
+  but has had its check, so it's stopped as soon as a copy is fit again.
 
 ## Rules that must always hold
 1. Two copies are never active at once, even if a wrapper is killed.
@@ -22,7 +21,11 @@
 10. Unless I force it, a copy with a check is only promoted if its present worker's latest finished
     check passed.
 11. A leader is only stopped for its checks while it's unhealthy and another copy is fit to lead.
+    If it's been kept in that spell because no other copy was fit, a check that started while one was
+    fit has to have failed too.
 12. An unhealthy leader's worker is dead before its successor's promotion command starts.
+13. Forgetting a copy never stops or restarts another copy's worker.
+14. A `forget` that's refused removes nothing and logs nothing.
 
 ## Other rules that a user would notice
 - The gap is measured from the mark even if the copy that reported it has died. If every survivor is
@@ -39,11 +42,23 @@
 - A promotion doesn't clear a worker's failures, or cut short the pause between its checks. That pause
   follows a check that didn't count, too.
 - An unhealthy leader that finds a request from the operator steps down on request, which isn't a crash.
+- A leader looks at the other copies four times a second. A check started while another copy was fit if
+  the looks just before and after its start both found one. No favorite unseats a leader that's waiting
+  for that check, but the operator can.
 - If a line about a leader's health can't be logged, it's tried again while it's still true and that
   leader stays. A spell that's over before the leader can look at the other copies isn't logged.
 - Ties in position, suspicion and rank go to the name that sorts first.
 - A name is up to 255 letters, digits, dashes or underscores. A copy that has ever run stays in the
-  status report and the log's reasons.
+  status report and the log's reasons until it's forgotten.
+- For `forget`, a copy is running while its wrapper or anything with its locks lives, even frozen or
+  between workers. If its folder was deleted by hand, that can only be seen of the last leader.
+- A name whose worker never started isn't in the group, so `forget` refuses it and leaves its folder.
+- Forgetting a copy doesn't lower the mark, which takes in its last report if it vanished. A request
+  that it step down is forgotten with it.
+- `forget` waits for a new term's election to be logged. After ten seconds it gives up, and exits with 1.
+- `forget` logs first, so nothing is forgotten if the log can't be written. If it fails or is killed after
+  that, its line stays, and it can be run again while the copy still has a row. It may leave the copy's
+  files in `copies/.forgotten-*`, which nothing reads, to be deleted by hand.
 - A crash is an exit other than 0 or a signal that the wrapper didn't send, a promotion command that
   fails or times out, a stop for failed checks, or a wrapper that's killed or fails. A power cut counts
   as one for each copy.
@@ -94,9 +109,9 @@
   start afresh in a folder that has `log` or `copies`.
 - The log's last term is that of its last whole line that starts with a time and a term. A torn line
   doesn't count, since no promotion command ran for it, and nor does a higher term further up.
-- While state.json is behind the log, `init` and `run` still work. A leader stays, even an unhealthy
-  one, whatever request or favorite that state shows, and its wrapper says once what's wrong. An
-  unhealthy standby is still started again.
-- A log that the program isn't allowed to read fails every promotion, but no command. Any other
-  failure to read it also fails `status`, `step-down` and `promote`, and holds up the leader's saves.
+- While state.json is behind the log, `init` and `run` still work, and `forget` doesn't. A leader stays,
+  even an unhealthy one, whatever request or favorite that state shows, and its wrapper says once what's
+  wrong. An unhealthy standby is still started again.
+- A log that the program isn't allowed to read fails every promotion, but no command except `forget`. Any
+  other failure to read it also fails `status`, `step-down` and `promote`, and holds up the leader's saves.
 - All of a group's copies run as one user, on a local disk.
