@@ -63,6 +63,7 @@ pub fn keep_checking(plan: Plan, variables: [exec.EnvVar], started: Duration, sa
     dying.retain(check => not Exec.has_ended(check))
     var results = Checks.results()
     earlier = results.verdict
+    began = presence.uptime() - started
     match run_check(plan, variables + [exec.any_env("STANDBY_ROLE", role.name)], edit dying) {
       :passed => {
         results.note_pass(presence.uptime() - started)
@@ -70,7 +71,7 @@ pub fn keep_checking(plan: Plan, variables: [exec.EnvVar], started: Duration, sa
         if earlier is :failing { say("passing its check again") }
       }
       :failed(why) => {
-        results.note_failure(presence.uptime() - started, plan)
+        results.note_failure(began, presence.uptime() - started, plan)
         if not earlier.is_failure() { say("failing its check: {why}") }
       }
       :not_counted => {}

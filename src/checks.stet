@@ -33,6 +33,7 @@ pub type Results {
   failures: Int = 0,  // in a row, leaving out those in the grace
   // The age at which the worker became unhealthy, if it is. This tells one spell from the next.
   pub readonly unhealthy_since: Duration? = none,
+  failure_began: Duration? = none,  // the age at which the latest check to fail was started
 }
 
 pub fn Results.new(has_check: Bool) -> Results {
@@ -50,8 +51,9 @@ pub fn Results.note_pass(edit self, age: Age) {
   @unhealthy_since = none
 }
 
-pub fn Results.note_failure(edit self, age: Duration, plan: Plan) {
+pub fn Results.note_failure(edit self, began: Duration, age: Duration, plan: Plan) {
   claim @verdict is :never_passed | :failing
+  claim @failure_began == began
   claim @failures
     == old @failures
       + if age >= plan.grace or old @verdict is :passing(_) | :failing { 1 } else { 0 }
@@ -61,8 +63,51 @@ pub fn Results.note_failure(edit self, age: Duration, plan: Plan) {
 
   has_passed = @verdict is :passing(_) | :failing
   @verdict = if has_passed { :failing } else { :never_passed }
+  @failure_began = began
   if not has_passed and age < plan.grace { return }
 
   @failures += 1
   if @failures >= plan.failure_limit and not @is_unhealthy() { @unhealthy_since = age }
 }
+
+// The ages of the first and the last of a run of looks that each found another copy fit.
+data Stretch { first: Duration, last: Duration }
+
+// The one more check that an unhealthy leader gets if it's kept because no other copy is fit.
+pub type Reprieve {
+  // Whether it still has to fail a check that started while another copy was fit.
+  pub readonly is_owed: Bool = false,
+  spell: Duration? = none,      // the start of the unhealthy spell in which it was kept
+  current: Stretch? = none,     // none unless the latest look found another copy fit
+  earlier: List<Stretch> = [],  // A slow check can outlast the stretch that it started in.
+}
+
+pub fn Reprieve.new() -> Reprieve { Reprieve {} }
+
+// Records one of the leader's looks at the other copies.
+pub fn Reprieve.note_look(edit self, age: Duration, has_successor: Bool, results: Results) {
+  if not results.is_unhealthy() or @spell != results.unhealthy_since {
+    is_kept = results.is_unhealthy() and not has_successor
+    self = Reprieve {
+      is_owed: is_kept,
+      spell: if is_kept { results.unhealthy_since } else { none },
+    }
+
+    return
+  }
+
+  if has_successor {
+    @current = Stretch { first: @current?.first else age, last: age }
+  } else if @current.take() is some(ended) {
+    @earlier.push(ended)
+  }
+
+  began = results.failure_began else panic("an unhealthy worker has failed a check")
+  if @current?.has(began) == true or @earlier.any(stretch => stretch.has(began)) {
+    @is_owed = false
+  }
+
+  @earlier.retain(stretch => stretch.last >= began)
+}
+
+fn Stretch.has(self, age: Duration) -> Bool { @first <= age <= @last }

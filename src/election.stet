@@ -195,6 +195,7 @@ pub data Reign {
   // expected to finish replaying before the election, even if the leader is never idle.
   recent_mark: Position,
   is_unhealthy: Bool = false,
+  is_owed_check: Bool = false,  // whether it gets one more before it's stopped for being unhealthy
 }
 
 // The leader is left out by name, since its own card may still show a pass.

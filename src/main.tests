@@ -1661,3 +1661,95 @@ test "whatever fails as an unhealthy leader is replaced, a copy that never passe
     expect headline().ends_with("d leads") and not promotions().contains("b")
   })
 }
+
+const patient_group = "--max-gap 5 --settle 300ms --probation 1h --backoff 1m"
+
+// Fails b's checks and then a's, and returns once a has been kept. Its next check is 4 seconds off.
+fn start_shared_fault() {
+  _ = start_copy("a", 1, 10, "--check check-a --check-every 4s --check-failures 1")
+  _ = start_checked("b", 2, "--check-failures 1000")
+  wait(1500ms)
+  expect headline() == "term 1: a leads" and standing("b") == "ready"
+  set_check("b", is_sick)
+  wait(1s)
+  set_check("a", is_sick)
+  while not log_of(1).has(unhealthy_line) { wait(50ms) }
+}
+
+test "a leader that was kept gets one more check, after the usual pause" {
+  with_group(patient_group, () => {
+    start_shared_fault()
+    has_recovered = each(true, false)
+    if has_recovered { set_check("a", passes) }
+    set_check("b", passes)
+    wait(2s)
+    expect standing("b") == "ready" and headline() == "term 1: a leads"
+    wait(1500ms)
+    expect checks_started("a") == 2 and Exec.signals.is_empty()
+
+    wait(2s)
+    if has_recovered {
+      expect headline() == "term 1: a leads" and log_of(1)[2..] == [unhealthy_line, recovered_line]
+      expect workers_started("a") == 1 and saved_state().crashes_of("a") == 0
+    } else {
+      expect headline() == "term 2: b leads" and log_of(2)[0].contains("after a failed its checks")
+    }
+  })
+}
+
+const fails_slowly = Script { steps: [:sleep(3s)], code: 1 }
+
+test "a check that started while no other copy was fit isn't the one more" {
+  with_group(patient_group, () => {
+    start_shared_fault()
+    set_check("a", fails_slowly)
+    queue_checks("b", each("", "+++++"))  // b may be fit for a while in the pause.
+    wait(5s)
+    set_check("b", passes)
+    wait(8s)
+    expect checks_started("a") == 4 and Exec.signals.is_empty()
+    wait(3s)
+    expect headline() == "term 2: b leads"
+  })
+}
+
+test "the one more check counts even if the other copy is unfit for a while after its start" {
+  with_group(patient_group, () => {
+    start_shared_fault()
+    set_check("a", fails_slowly)
+    set_check("b", passes)
+    wait(5s)
+    set_check("b", is_sick)
+    wait(each(1s, 3s))
+    expect Exec.signals.is_empty()
+    set_check("b", passes)
+    wait(2500ms)
+    expect headline() == "term 2: b leads"
+  })
+}
+
+test "the operator needn't wait for a leader's one more check, but a favorite does" {
+  with_group("--max-gap 5 --settle 300ms --probation 0s", () => {
+    start_shared_fault()
+    _ = start_copy("c", 0, 10)
+    wait(1s)
+    expect Exec.signals.is_empty() and run_command("step-down g").exit_code == 0
+    wait(1500ms)
+    expect headline() == "term 2: c leads" and saved_state().crashes_of("a") == 0
+  })
+}
+
+test "a kept leader that couldn't log doesn't say that no other copy is fit once one is" {
+  with_group(patient_group, () => {
+    _ = start_copy("a", 1, 10, "--check check-a --check-every 6s --check-failures 1")
+    wait(2s)
+    lock = main_host().run_function(() => io.lock("g/log") catch e { panic("{e}") })
+    set_check("a", is_sick)
+    wait(5s)
+    _ = start_copy("b", 2, 10)
+    wait(2s)
+    _ = take lock
+    wait(1s)
+    expect standing("a") == "leader, failing its check" and log_of(1).size == 1
+  })
+}

@@ -294,7 +294,8 @@ pub fn State.reason_to_leave(self, reign: Reign, candidates: [Candidate]) -> End
     result is none | some(:yielded(_))
   }
 
-  claim if @request is none and reign.is_unhealthy {
+  claim if reign.is_owed_check { result != :failed_checks }
+  claim if @request is none and reign.is_unhealthy and not reign.is_owed_check {
     (result == :failed_checks) == any other in candidates {
       other.name != reign.name and @election(candidates).is_fit(other)
     }
@@ -304,6 +305,7 @@ pub fn State.reason_to_leave(self, reign: Reign, candidates: [Candidate]) -> End
 
   if @request is not none { return :stepped_down }
   if reign.is_unhealthy {
+    if reign.is_owed_check { return none }
     return if @election(candidates).has_successor(reign.name) { :failed_checks } else { none }
   }
 

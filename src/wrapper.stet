@@ -6,7 +6,7 @@ import sockets
 import system
 import tasks
 import ./checker { Board, Checks }
-import ./checks { Plan, Results }
+import ./checks { Plan, Reprieve, Results }
 import ./commands { CannotStart, Locks }
 import ./election { Name, Rank, Reign }
 import ./folder { Folder, Problem }
@@ -57,6 +57,7 @@ data Office {
   sample: Sample? = none,  // the mark as it last sampled that
   // the start of the unhealthy spell that the log shows it to be in
   logged_spell: Duration? = none,
+  reprieve: Reprieve,
 }
 
 data Sample { mark: Position, taken: Duration }
@@ -498,7 +499,7 @@ fn Run.watch_promotion(edit self) -> Ending? {
   @judge_promotion()
   if @is_suspect { return :promotion_failed }
 
-  @role = :leading(Office { since: presence.uptime() })
+  @role = :leading(Office { since: presence.uptime(), reprieve: Reprieve() })
   say(@settings.name, "leads")
   @lead()
 }
@@ -551,20 +552,24 @@ fn Run.lead(edit self) -> Ending? {
 
   :leading(office) = edit @role else panic("only called while leading")
   settings = @settings
-  (ending, term, spell) = @group.decide((edit state, candidates) => {
+  started = @started
+  (ending, term, spell, has_successor) = @group.decide((edit state, candidates) => {
     state.confirm_promotion(candidates)
     now = presence.uptime()
     recent_mark = office.recent_mark(state, now)
     results = Checks.results()
+    is_other_fit = state.election(candidates).has_successor(settings.name)
+    office.reprieve.note_look(now - started, is_other_fit, results)
     reign = Reign {
       name: settings.name,
       rank: settings.rank,
       led_for: now - office.since,
       recent_mark,
       is_unhealthy: results.is_unhealthy(),
+      is_owed_check: office.reprieve.is_owed,
     }
 
-    (state.reason_to_leave(reign, candidates), state.term, results.unhealthy_since)
+    (state.reason_to_leave(reign, candidates), state.term, results.unhealthy_since, is_other_fit)
   }, turn_wait) catch e {
     if e is Problem(:old_state(..)) { save_mark(@group) }  // The worker is still active.
     fail e
@@ -572,20 +577,30 @@ fn Run.lead(edit self) -> Ending? {
 
   // A check may have passed while the turn was being saved.
   if ending == :failed_checks and not checker.halt().is_unhealthy() { return none }
-  if ending is none { office.log_health(@group, term, settings.name, spell) }
+  if ending is none {
+    office.log_health(@group, term, settings.name, spell, has_successor)
+  }
+
   ending
 }
 
 // This is outside the turn, so that a log that can't be written doesn't keep the mark from being
 // saved. No later term can be logged first, since this copy has the leader's lock.
-fn Office.log_health(edit self, group: Folder, term: Term, name: Name, spell: Duration?) {
+fn Office.log_health(
+  edit self,
+  group: Folder,
+  term: Term,
+  name: Name,
+  spell: Duration?,
+  has_successor: Bool,
+) {
   if @logged_spell == spell { return }
   if @logged_spell is not none {
     group.add_to_log(wording.recovered_leader(term, name, Clock.now()), turn_wait)
     @logged_spell = none
   }
 
-  if spell is not none {
+  if spell is not none and not has_successor {
     group.add_to_log(wording.unhealthy_leader(term, name, Clock.now()), turn_wait)
     @logged_spell = spell
   }
