@@ -11,7 +11,8 @@ import ./election { Candidate, Name }
 import ./history
 import ./policy { Policy }
 import ./presence { CopyFolder, Sighting }
-import ./state { State, Term }
+import ./state { Refusal, State, Term }
+import ./wording
 
 // The folder is only ever locked for a moment, so a longer wait means that its holder is frozen.
 const lock_wait = 10s
@@ -21,6 +22,10 @@ const presence_wait = 2s
 
 // A lock can outlast an ordinary stop by a moment.
 const renewal_wait = 250ms
+
+// How long `forget` waits for the log. It has the folder locked, so this is well short of
+// lock_wait.
+const log_wait = 2s
 
 pub type Problem =
   | no_group
@@ -184,6 +189,27 @@ pub fn Folder.renew_presence(self, name: Name, take last_lock: io.File) -> io.Fi
   file
 }
 
+// Takes a retired copy out of the group, and removes its folder.
+pub fn Folder.forget(self, name: Name) {
+  own = @copy_folder(name)
+  _ = presence.is_locked(own.lock_file(), renewal_wait)  // It may have only just stopped.
+  aside: Path = "{@path}/copies/.forgotten-{Random.below(Int.max_value())}"
+  @decide((edit state, _) => {
+    if @is_present(name) { fail Refusal.still_running(name) }
+    surveyed = copy state
+    state.forget(name)
+
+    // A vanished copy's last report has to be in the saved mark before its folder goes. The copy
+    // itself is only saved as forgotten after that, so a command that's cut short can be run again.
+    @save(surveyed)
+    @add_to_log(wording.forgotten_copy(state.term, name, Clock.now()), log_wait)
+    own.move_to(aside)
+  })
+
+  // This can take any time, and a wrapper that couldn't get a turn meanwhile would exit.
+  io.remove_tree(aside)
+}
+
 fn Folder.look_at(self, name: Name) -> Sighting { @copy_folder(name).look() }
 
 pub spec fn was_looked_at(name: Name) -> Bool {
@@ -275,7 +301,7 @@ fn Folder.survey(self, take state: State) -> Survey {
 
   claim if succeeds { has_what_was_read(result.candidates) }
 
-  // Every copy that has ever run is a candidate, and is described truly.
+  // Every copy in the group is a candidate, and is described truly.
   claim if succeeds {
     every name, _ in result.state.members {
       any candidate in result.candidates { candidate.name == name }

@@ -50,6 +50,7 @@ type Action =
   | status(dir: cli.File)  // show who leads, and how each copy stands
   | step_down(dir: cli.File)  // have the leader make way for the best standby
   | promote(dir: cli.File, name: Name, Promote)  // have this copy lead
+  | forget(dir: cli.File, name: Name)  // take a retired copy out of the group
 
 data Init {
   max_gap: Position,  // how far behind a standby may be, and still be promoted automatically
@@ -161,6 +162,10 @@ fn perform(action: Action) {
     }
     :promote(dir, name, options) =>
       io.write_stdout(promote(Folder(dir.path()), name, options.force))
+    :forget(dir, name) => {
+      Folder(dir.path()).forget(name)
+      io.write_stdout("forgot {name}\n")
+    }
   }
 }
 

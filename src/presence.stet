@@ -75,6 +75,11 @@ pub fn CopyFolder.create(self) -> io.File {
   io.open_to_write(@lock_file())
 }
 
+// Does nothing if the folder has been deleted by hand.
+pub fn CopyFolder.move_to(self, place: Path) {
+  if io.exists(@path) { io.rename(@path, place) }
+}
+
 // Removes the last worker's report, which says nothing about the next one. Returns the file's
 // absolute path, since a worker may change its folder.
 pub fn CopyFolder.prepare_position_file(self) -> Text {

@@ -49,6 +49,7 @@ pub type Refusal =
   | no_leader
   | no_successor
   | unknown_copy(Name)
+  | still_running(Name)
   | already_leads(Name)
   | unfit(Name, Objection)
   | still_promoting(Name)
@@ -79,8 +80,9 @@ pub type State {
       (old self).holder() is none and @term > old @term
     }
   }
-  // A copy's crashes are only counted when it ends, and only forgotten for having stayed up.
-  claim every method except [end_run, note_uptime] {
+  // A copy's crashes are only counted when it ends, and only forgotten for having stayed up, or
+  // along with the copy.
+  claim every method except [end_run, note_uptime, forget] {
     every name: Name { @crashes_of(name) == (old self).crashes_of(name) }
   }
 
@@ -172,6 +174,26 @@ pub fn State.end_run(edit self, name: Name, ending: Ending) {
     member.is_running = false
     if ending.is_crash() { member.crashes += 1 }
   }
+}
+
+// Takes a retired copy out of the group. A vacant seat still says how that copy left it.
+pub fn State.forget(edit self, name: Name) {
+  claim fails == ((old self).is_running(name) or not (old @members).has(name))
+  claim if fails { identical(self, old self) }
+  claim identical(self, State { ..old self, members: @members, request: @request })
+  claim if succeeds {
+    every other: Name {
+      @members.get(other) == if other == name { none } else { (old @members).get(other) }
+    }
+  }
+
+  // The harm: the leader is given a reason to leave, or a request about another copy is lost.
+  claim @request == old @request or (@request is none and old @request == :step_down(name))
+
+  if @is_running(name) { fail Refusal.still_running(name) }
+  if not @members.has(name) { fail Refusal.unknown_copy(name) }
+  @members.retain((other, _) => other != name)
+  if @request == :step_down(name) { @request = none }  // It would count against a new copy.
 }
 
 pub fn State.election(self, candidates: [Candidate]) -> Election {

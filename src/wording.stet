@@ -50,6 +50,7 @@ pub fn refusal(why: Refusal) -> Text {
     :no_leader => "nobody leads"
     :no_successor => "no other copy is fit to lead"
     :unknown_copy(name) => "there's no copy named {name}"
+    :still_running(name) => "{name} is still running"
     :already_leads(name) => "{name} already leads"
     :still_promoting(name) => "can't lower the mark for {name}: being promoted"
     :unfit_leader(name, cause) => "can't lower the mark for {name}: {objection(cause)}"
@@ -75,6 +76,10 @@ fn log_prefix(term: Term, now: Moment) -> Text { "{time.format_ms(now)} term {te
 
 pub fn lowered_mark(term: Term, from: Position, to: Position, now: Moment) -> Text {
   "{log_prefix(term, now)} the operator lowered the mark from {from} to {to}\n"
+}
+
+pub fn forgotten_copy(term: Term, name: Name, now: Moment) -> Text {
+  "{log_prefix(term, now)} the operator forgot {name}\n"
 }
 
 pub fn unhealthy_leader(term: Term, name: Name, now: Moment) -> Text {
