@@ -6,6 +6,7 @@
 //   copies/      a folder for each copy (see presence.stet)
 import io
 import json
+import tasks
 import ./commands { Locks }
 import ./election { Candidate, Name }
 import ./history
@@ -34,6 +35,7 @@ pub type Problem =
   | lost_state
   | old_state(saved: Term, logged: Term)
   | term_in_log(Term)
+  | unlogged_election
   | lost_lock
   | no_leader_lock
   | leftovers
@@ -49,6 +51,7 @@ pub Problem is Shown {
       :old_state(saved, logged) =>
         "state.json is out of date: it has term {saved}, but the log has reached term {logged}"
       :term_in_log(term) => "the log shows that term {term} has already been given out"
+      :unlogged_election => "a promotion is under way that isn't in the log; try again once it ends"
       :lost_lock => "a lock file was removed or replaced, so it no longer keeps other copies out"
       :no_leader_lock => "leader.lock is missing; create it by hand once every worker has stopped"
       :leftovers => "the seat stays taken until what the worker left behind has ended"
@@ -191,23 +194,37 @@ pub fn Folder.renew_presence(self, name: Name, take last_lock: io.File) -> io.Fi
 
 // Takes a retired copy out of the group, and removes its folder.
 pub fn Folder.forget(self, name: Name) {
-  own = @copy_folder(name)
-  _ = presence.is_locked(own.lock_file(), renewal_wait)  // It may have only just stopped.
+  _ = presence.is_locked(@copy_folder(name).lock_file(), renewal_wait)  // It may have just stopped.
   aside: Path = "{@path}/copies/.forgotten-{Random.below(Int.max_value())}"
+  deadline = Clock.monotonic() + lock_wait
+  while not @take_out(name, aside) {
+    if Clock.monotonic() >= deadline or tasks.sleep(100ms) is not :woke {
+      fail Problem.unlogged_election
+    }
+  }
+
+  // This is outside the turn since it can take any time, and a wrapper that's kept waiting exits.
+  io.remove_tree(aside)
+}
+
+// Forgets the copy, and moves its folder aside. Returns false if that has to wait.
+fn Folder.take_out(self, name: Name, aside: Path) -> Bool {
   @decide((edit state, _) => {
     if @is_present(name) { fail Refusal.still_running(name) }
-    surveyed = copy state
-    state.forget(name)
+    var without = copy state
+    without.forget(name)
+
+    // A winner that finds its term in the log before its own lines gives up, and stops its worker.
+    if state.seat is :promoting(_) and @last_logged_term() < state.term { return false }
 
     // A vanished copy's last report has to be in the saved mark before its folder goes. The copy
     // itself is only saved as forgotten after that, so a command that's cut short can be run again.
-    @save(surveyed)
+    @save(state)
     @add_to_log(wording.forgotten_copy(state.term, name, Clock.now()), log_wait)
-    own.move_to(aside)
+    @copy_folder(name).move_to(aside)
+    state = without
+    true
   })
-
-  // This can take any time, and a wrapper that couldn't get a turn meanwhile would exit.
-  io.remove_tree(aside)
 }
 
 fn Folder.look_at(self, name: Name) -> Sighting { @copy_folder(name).look() }

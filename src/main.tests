@@ -1907,3 +1907,37 @@ test "two operators who forget at once act as if one came after the other" {
     ])
   })
 }
+
+test "forgetting a copy between an election and its line in the log doesn't fail that promotion" {
+  with_group(patient_group, () => {
+    stop_copy(start_copy("c", 3, 10))
+    lock = main_host().run_function(() => {
+      io.lock("g/leader.lock", shared: true) catch e { panic("{e}") }
+    })
+
+    Exec.register("sh", Script { steps: [:sleep(5s)] })
+    a = start_copy("a", 1, 10)
+    wait(1s)
+    expect headline() == "term 1: a is being promoted"
+    command = start_command("forget g c")
+    wait(500ms)
+    _ = take lock
+    expect command.wait_for_exit(1s) == 0
+    wait(6s)
+    expect headline() == "term 1: a leads" and not a.stderr().contains("failed")
+    expect log_of(1)[1..] == ["passed over c (rank 3): not running", "the operator forgot c"]
+  })
+}
+
+test "forget gives up on a winner that's frozen before it has logged its election" {
+  with_group(patient_group, () => {
+    stop_copy(start_copy("c", 3, 10))
+    _lock = main_host().run_function(() => io.lock("g/log") catch e { panic("{e}") })
+    a = start_copy("a", 1, 10)
+    wait(1s)
+    a.signal(:stop)
+    expect run_command("forget g c")
+      == refusal("a promotion is under way that isn't in the log; try again once it ends")
+    expect folders() == "a c" and standing("c") == "not running"
+  })
+}
