@@ -167,17 +167,16 @@ pub fn Folder.join(self, name: Name) -> io.File {
 
   _ = @load()  // Nothing is created in a folder that has no group.
   own = @copy_folder(name)
-  file = own.create()
   if presence.is_locked(own.lock_file(), presence_wait) { fail Problem.name_in_use(name) }
 
   // The lock is taken after a survey has found it free. Otherwise this wrapper would hide that an
   // earlier one had vanished, and be taken for it.
   @change((edit state, _) => {
     if state.is_running(name) { fail Problem.name_in_use(name) }
+    file = own.create()  // This is within the turn, so that `forget` can't remove it unlocked.
     file.lock(presence_wait) catch io.Error { reason: :busy, .. } { fail Problem.name_in_use(name) }
+    file
   })
-
-  file
 }
 
 // Swaps the presence lock of a copy that's between runs for one that no process has inherited.

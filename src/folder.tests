@@ -145,3 +145,25 @@ test "a log that's out of reach doesn't hide how things stand" {
   expect group.look().state.term == 0
   expect group.last_logged_term() fails io.Error { reason: :denied, .. }
 }
+
+test "a copy that joins as its name is forgotten keeps its folder, or gets a new one" {
+  group = new_group()
+  group.add_copy("a", "100").close()
+  var turn: io.Lock? = group.lock()
+  (_, lock, was_forgotten) = simulate(only: [], () => {
+    tasks.all(
+      () => {
+        _ = tasks.sleep(100ms)  // By now both of the others are waiting for a turn.
+        _ = turn.take()
+      },
+      () => group.join("a"),
+      () => {
+        group.forget("a") catch Refusal.still_running(_) { return false }
+        true
+      },
+    )
+  })
+
+  expect is_at(lock, group.copy_folder("a").lock_file())
+  expect group.load().crashes_of("a") == if was_forgotten { 0 } else { 1 }
+}
