@@ -209,7 +209,7 @@ pub fn Folder.forget(self, name: Name) {
 // Forgets the copy, and moves its folder aside. Returns false if that has to wait.
 fn Folder.take_out(self, name: Name, aside: Path) -> Bool {
   @decide((edit state, _) => {
-    if @is_present(name) { fail Refusal.still_running(name) }
+    if @holds_a_lock(name, state) { fail Refusal.still_running(name) }
     var without = copy state
     without.forget(name)
 
@@ -224,6 +224,12 @@ fn Folder.take_out(self, name: Name, aside: Path) -> Bool {
     state = without
     true
   })
+}
+
+// If the last leader's folder has been deleted, only the leader's lock shows that it still lives.
+fn Folder.holds_a_lock(self, name: Name, state: State) -> Bool {
+  was_last_leader = state.seat is :vacant(some(last)) and last.name == name
+  @is_present(name) or (was_last_leader and @is_leader_lock_held())
 }
 
 fn Folder.look_at(self, name: Name) -> Sighting { @copy_folder(name).look() }

@@ -1849,6 +1849,22 @@ test "the last leader can be forgotten without its folder, and how it left is st
   })
 }
 
+test "a leader that's being stopped for its deleted folder is still running" {
+  with_group(patient_group, () => {
+    Exec.register("worker", Script { steps: [:sleep(1000h)], ignores_signals: true }, ["a"])
+    a = start_with_retired_copy()
+    delete_by_hand("g/copies/a")
+    wait(1s)
+    log = read_file("g/log")
+    expect run_command("forget g a") == refusal("a is still running")
+    expect read_file("g/log") == log
+
+    forget("c")  // The leader's lock says nothing about any other copy.
+    expect a.wait_for_exit(15s) == 1
+    forget("a")
+  })
+}
+
 test "a request to step down doesn't count against a new copy of that name" {
   with_group("--max-gap 10", () => {
     [a, _, _] = start_three(100, 100)
