@@ -17,6 +17,9 @@ wait_for status_has '^b .*ready'
 timeout 10 "$PROGRAM" promote g a --force | grep -q '^the mark is now'
 timeout 10 "$PROGRAM" step-down g
 wait_for status_has '^term 2: b leads'
+end TERM a
+timeout 10 "$PROGRAM" forget g a
+tail -n 1 g/log | grep -q 'term 2: the operator forgot a$'
 
 flock g cp yesterday g/state.json
 timeout 10 "$PROGRAM" status g 2>&1 | grep -q 'state.json .* term 1, .* term 2$'
