@@ -86,6 +86,23 @@ pub fn Reprieve.new() -> Reprieve { Reprieve {} }
 
 // Records one of the leader's looks at the other copies.
 pub fn Reprieve.note_look(edit self, age: Duration, has_successor: Bool, results: Results) {
+  // A check comes to be owed when the leader is first kept in a spell, and at no other time.
+  spec is_known_spell = results.is_unhealthy() and (old @spell) == results.unhealthy_since
+  claim if is_known_spell {
+    @spell == old @spell and (old @is_owed or not @is_owed)
+  } else {
+    @is_owed == (results.is_unhealthy() and not has_successor)
+      and @spell == if @is_owed { results.unhealthy_since } else { none }
+  }
+
+  // The harm: a leader that was kept is stopped for a check that began before any copy was fit.
+  claim if is_known_spell and old @is_owed and not @is_owed {
+    results.failure_began is some(began)
+      and ((has_successor and began == age)
+        or (old @current is some(stretch) and stretch.first <= began)
+        or any stretch in old @earlier { stretch.first <= began <= stretch.last })
+  }
+
   if not results.is_unhealthy() or @spell != results.unhealthy_since {
     is_kept = results.is_unhealthy() and not has_successor
     self = Reprieve {

@@ -163,6 +163,9 @@ fn run_once(
 // A process can outlive the worker if the keeper of its tree was killed. It may still be active, so
 // the seat stays taken, and its reports count, until it lets go of the leader's lock.
 fn wait_for_leftovers(group: Folder, name: Name, signals: sockets.SignalQueue) {
+  claim before State.end_run(_, _, how) { how is :vanished }
+  claim if succeeds { last Folder.is_leader_lock_held returned false }
+
   var ticks = 0
   while group.is_leader_lock_held() {
     // The lock can outlast an ordinary stop by a moment, which isn't worth a message.
@@ -527,6 +530,11 @@ fn Run.lead(edit self) -> Ending? {
           and seen.health is :up
           and seen.verdict is :unchecked | :passing(_)
       }
+  }
+
+  // The harm: it's stopped for its checks while it's still owed one more.
+  claim if succeeds and result == :failed_checks {
+    Reprieve.note_look returned _ and @role is :leading(held) and not held.reprieve.is_owed
   }
 
   // The harm: it's otherwise unseated though the operator didn't ask, and no copy was seen to have
