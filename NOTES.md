@@ -51,7 +51,9 @@
 - A name is up to 255 letters, digits, dashes or underscores. A copy that has ever run stays in the
   status report and the log's reasons until it's forgotten.
 - For `forget`, a copy is running while its wrapper or anything with its locks lives, even frozen or
-  between workers. If its folder was deleted by hand, that can only be seen of the last leader.
+  between workers. If its folder was deleted by hand, that can only be seen of the last leader. A wrapper
+  that has waited out a survivor of its last run has no lock for up to a quarter of a second. If it's
+  forgotten just then, it carries on as a new copy.
 - A name whose worker never started isn't in the group, so `forget` refuses it and leaves its folder.
 - Forgetting a copy doesn't lower the mark, which takes in its last report if it vanished. A request
   that it step down is forgotten with it.

@@ -42,6 +42,7 @@ The log ends with lines like these:
 | `step-down DIR` | Asks the leader to make way for the best standby. |
 | `promote DIR NAME` | Asks for that copy to lead. `--force` waives the check, the allowed gap and the backoff, and may lose work. |
 | `promote DIR LEADER --force` | For the copy that already leads, only sets the mark to the furthest position that's still reported. |
+| `forget DIR NAME` | Takes a retired copy out of the group, and removes its folder with all that's in it. It's refused while that copy is running. A copy that's run under that name later is a new one. |
 
 They exit with 0, with 1 if they fail or refuse, and with 2 for a wrong command line.
 
@@ -92,12 +93,17 @@ its copy's promotion or stop. The wrapper says when checks begin to fail, and wh
 - **An unhealthy standby** is stopped and started again. That's a crash, but doesn't make it suspect.
 - **So is an unhealthy leader,** even one that you named, as soon as another copy is fit. Until then
   it keeps the seat, and the log says so. If it passes first, it stays.
+- **A leader that was kept gets one more check,** after the usual pause. In that spell, it's only
+  stopped for its checks once one that started while another copy was fit has failed too.
+- **A fault that all the copies share can still cost a failover.** A leader that turns unhealthy beside
+  a fit copy is stopped at once, even if that copy just hasn't seen the fault yet.
 
 **How long a freeze can go unnoticed.** A check that's under way may still pass, and each one after
 that can take a pause and a timeout to fail. So a frozen standby can look `ready` for `every + 2 × timeout`,
 and a frozen leader can keep the seat for `timeout + failures × (every + timeout)`. With the defaults
 that's 12 and 26 seconds, or about 4 and 10 with the check above, which always takes one. Stopping the
 worker and the settling time come after that. A worker that has never passed gets its grace as well.
+A leader that was kept can stay for about `every + 2 × timeout` after another copy becomes fit.
 
 Copies with and without checks can share a group. But restart any wrapper from a build before `--check`
 first, since it can't see other copies' checks, or read the state after a leader has failed its own.
@@ -118,8 +124,8 @@ it fell. It's refused while the leader is being promoted, is stopping or isn't r
 and exits with 1. Once every worker has stopped, run `touch DIR/leader.lock` and start the copies.
 
 **An old `state.json` was restored.** While its term is below the last term in the log, nobody is
-promoted, even by force, and `status`, `step-down` and `promote` exit with 1 and give both terms.
-Running workers carry on. To recover:
+promoted, even by force, and `status`, `step-down`, `promote` and `forget` exit with 1 and give both
+terms. Running workers carry on. To recover:
 1. Stop every wrapper.
 2. Put back the newest `state.json`. If that's gone, edit the old one: set `"term"` to the log's last
    term, and raise `"mark"` to the furthest position that any copy has reached.
@@ -155,8 +161,9 @@ time, for whatever it reads and whichever calls fail. A *turn* is one reading an
    seen to have stayed up through its probation, and has a better rank. If that copy has a check, it was
    also seen to have been passing for that long.
 6. **Backoff.** A run that's recorded as ending in a crash adds one to its copy's count, and only
-   staying up long enough clears that. The wait is `--backoff` after one crash, and doubles with each
-   further one, up to `--max-backoff`. Unless it's forced, a promoted copy has been up for that long.
+   staying up long enough, or being forgotten, clears that. The wait is `--backoff` after one crash, and
+   doubles with each further one, up to `--max-backoff`. Unless it's forced, a promoted copy has been up
+   for that long.
 7. **The log.** The text for this election has been appended before the promotion command starts, and
    the kind of reason that's chosen for each other copy is true of it.
 8. **Suspects.** Unless the operator has asked, a healthy leader only steps down for a copy that was
@@ -171,8 +178,19 @@ time, for whatever it reads and whichever calls fail. A *turn* is one reading an
       and makes the worker unhealthy just when the count reaches the limit. A recorded pass clears both.
 11. **An unhealthy leader.** A leader only leaves for its checks if its results are unhealthy once its
     checks are halted, and another copy was seen to be up, and passing or unchecked. With no request from
-    the operator, the rule that it asks tells it to leave just when another copy is fit.
+    the operator, the rule that it asks tells it to leave just when another copy is fit and it isn't
+    owed one more check.
+    - It never leaves for its checks while it's recorded as owed one. That record is made by the first
+      look in each unhealthy spell that's said to have found no other copy fit, and by no other.
 12. **Its worker's end** is covered by rule 1's proofs, which hold however a run ends.
+13. **Forgetting leaves the others alone.** What's proved is what this rests on.
+    - `forget` starts and signals no process. It only moves the named copy's folder aside after finding
+      its presence lock free, and saving a mark that's at least every position that was read.
+    - It saves the seat, the term and the settings as its turn found them, and makes no request. Taking a
+      copy out of the state changes no other copy's record.
+    - During a promotion, it only logs once it has read that the log has reached that term.
+14. **A refused `forget`** has logged nothing, and moved or removed no folder. Until its line is in the
+    log, it only saves what any turn would.
 
 ## What's only tested
 - That two copies are never active at once. This also rests on the kernel's `flock`, and on the
@@ -194,6 +212,10 @@ time, for whatever it reads and whichever calls fail. A *turn* is one reading an
 - Running checks: their timing, their variables, telling a pass from a failure, and killing them.
 - That each result is recorded and shown to the other copies, and that a new worker starts with none.
 - That an unhealthy standby is started again, and the log's lines on a leader's health.
+- That a leader's looks at the other copies are recorded truly, and telling from them that a failed
+  check was its one more.
+- That `forget` does take a stopped copy out, removes just its folder and can be run again if it's cut
+  short, and that the other workers carry on through it.
 - The settling time, and that a favorite has to have caught up with a recent mark.
 - The wording of the log, its numbers, and that it has a line for each copy and for a lowered mark.
 - That a failover does happen, and recovery from kills, power cuts and disk faults, which are
