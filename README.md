@@ -135,64 +135,73 @@ A log that was rotated, or restored too, can't reveal an old state, and terms wo
 again. In that case, set `"term"` to the highest that was ever given out before you start any copy.
 
 ## What's proved
-The numbers are those of the rules in [NOTES.md](NOTES.md). The proofs are about one process at a
-time, for whatever it reads and whichever calls fail. A *turn* is one reading and saving of the state.
+The numbers are those of the rules in [NOTES.md](NOTES.md). A *turn* is one reading and saving of the
+group's state. The proofs are about one process at a time, for whatever it reads and whichever calls
+fail. They share three gaps, which are only tested:
+- **Your commands.** The proofs go by the settings and requests that are saved, and by the options that a
+  wrapper holds. That those are what you typed isn't proved, nor that only `--force` saves a forced request.
+- **The winner's worker.** The proofs say which copy wins. That the worker which is then promoted is that
+  copy's isn't proved.
+- **Who's up.** A copy that's counted as up was seen to be up. That none is wrongly counted out isn't proved.
 
-1. **Never two active.** What's proved is the order that this rests on.
-   - A promotion command only starts once the wrapper has locked the leader's lock exclusively. It and
-     the worker are both given that same open file, and the presence lock.
-   - A promotion command that's still running has ended before its worker is told to stop.
-   - Both have been seen to end before the wrapper closes the leader's lock or gives up the seat.
-     After a promotion, it has also found that lock free before it gives up the seat.
-   - Another process only frees a copy's seat after its test of that copy's presence lock finds it free.
-2. **Terms.** The seat goes to a copy only when it's vacant, and with the next term, which is saved
-   before the promotion command starts. No saved term is lower than the one that was read just before.
-   A promotion's term is above the one that was read as the log's last, and a leader doesn't step down
-   in a turn that found the log ahead of the state.
-3. **The gap.** Unless the operator forces it, a promoted copy is within the allowed gap of the saved
-   mark, and of every position that was read for its election.
-   - A seat is only saved as free in a turn that has read its holder's position. If the holder has
-     vanished, that's read after its lock was found free.
-4. **The successor.** Every copy in the saved state stands in an election, which has a winner whenever
-   one is fit. Unless the operator has named a copy, that's the most caught up of those that are fit,
-   leaving aside a leader that was asked to step down. If a standby's turn succeeds and leaves it with
-   the seat, it either starts its promotion command or declares its promotion failed.
-5. **Probation.** Unless the operator has asked, a healthy leader only steps down for a copy that was
-   seen to have stayed up through its probation, and has a better rank. If that copy has a check, it was
-   also seen to have been passing for that long.
-6. **Backoff.** A run that's recorded as ending in a crash adds one to its copy's count, and only
-   staying up long enough, or being forgotten, clears that. The wait is `--backoff` after one crash, and
-   doubles with each further one, up to `--max-backoff`. Unless it's forced, a promoted copy has been up
-   for that long.
-7. **The log.** The text for this election has been appended before the promotion command starts, and
-   the kind of reason that's chosen for each other copy is true of it.
-8. **Suspects.** Unless the operator has asked, a healthy leader only steps down for a copy that was
-   seen not to be suspect, and while no suspect copy that's up is ahead of that one. In rule 4's choice,
-   a suspect copy never beats one at the same position that isn't.
-9. **The mark.** Each saved mark is at least every position that was read in that turn. It's only lower
-   than the last one in the save that confirms a forced promotion, or in `promote --force` itself. That
-   sets it to the furthest of the copies' positions, only while the named copy leads and is up.
-10. **Checks.** Unless the operator forces it, a wrapper only promotes its worker if it has halted its
-    checks, and their results then show a pass, or that there's no check.
-    - A recorded failure ends a run of passes. It counts unless it's in the grace and before any pass,
-      and makes the worker unhealthy just when the count reaches the limit. A recorded pass clears both.
-11. **An unhealthy leader.** A leader only leaves for its checks if its results are unhealthy once its
-    checks are halted, and another copy was seen to be up, and passing or unchecked. With no request from
-    the operator, the rule that it asks tells it to leave just when another copy is fit and it isn't
-    owed one more check.
-    - It never leaves for its checks while it's recorded as owed one. That record is made by the first
-      look in each unhealthy spell that's said to have found no other copy fit, and by no other.
-12. **Its worker's end** is covered by rule 1's proofs, which hold however a run ends.
-13. **Forgetting leaves the others alone.** What's proved is what this rests on.
-    - `forget` starts and signals no process. It only moves the named copy's folder aside after finding
-      its presence lock free, and saving a mark that's at least every position that was read.
-    - It saves the seat, the term and the settings as its turn found them, and makes no request. Taking a
-      copy out of the state changes no other copy's record.
-    - During a promotion, it only logs once it has read that the log has reached that term.
+1. **Never two active.** Only the order of steps that this rests on is proved.
+   - A promotion command only starts once its wrapper has locked `leader.lock` exclusively. That command
+     and the worker both inherit that lock, and their copy's presence lock.
+   - A promotion command has ended before its worker is told to stop.
+   - A wrapper only lets go of `leader.lock`, or gives up the seat, once it has seen both of them end.
+     After a promotion, it also keeps the seat until it finds that lock free.
+   - Another process only frees a copy's seat after finding that copy's presence lock free.
+2. **Terms.** A copy only gets the seat when it's vacant, and with the next term. That term is saved
+   before the promotion command starts, and is above the last term that was found in the log. No save
+   lowers the term that it read. A leader doesn't step down in a turn that finds the log ahead of the state.
+3. **The gap.** Unless you force it, the winner is within the allowed gap of the saved mark, and of every
+   position that was read for its election. A seat is only freed in a turn that has read its holder's
+   position. If the holder has vanished, that's read after its lock was found free.
+4. **The successor.** Every copy in the group stands in an election, and there's a winner whenever one is
+   fit. Unless you named a copy, it's the most caught up of those that are fit. A leader that you asked to
+   step down comes last. A standby whose turn succeeds and gives it the seat either starts its promotion
+   command or declares the promotion failed.
+5. **Probation.** Unless you ask, a healthy leader only steps down for a copy that has a better rank and
+   was seen to have stayed up through its probation. If that copy has a check, it was also seen to have
+   been passing for that long.
+6. **Backoff.** Each recorded crash adds one to its copy's count. Only staying up long enough, or being
+   forgotten, clears that. The wait is `--backoff` after one crash, and doubles with each further one, up
+   to `--max-backoff`. Unless you force it, the winner has been up for that long.
+7. **The log.** An election's lines are added to the log before the promotion command starts. The reason
+   that's chosen for a fit copy's loss, such as `less caught up`, is true. A copy that's passed over as
+   unfit is unfit, but which cause is given, such as `not running`, is only tested.
+8. **Suspects.** Unless you ask, a healthy leader only steps down for a copy that was seen not to be
+   suspect, and only while no suspect copy that's up is ahead of that one. In an election that you haven't
+   steered, a suspect copy never beats a fit one at the same position that isn't suspect.
+9. **The mark.** Each saved mark is at least every position that was read in that turn. It only falls when
+   a forced promotion is confirmed, or when you force the leader itself. Forcing the leader sets it to the
+   furthest of the copies' positions, and only works while that leader is up.
+10. **Checks.** Unless you force it, a wrapper only promotes its worker if its latest recorded check
+    passed, or it has no check. A recorded failure ends a run of passes. It counts toward
+    `--check-failures`, unless it's in the grace and before any pass, and the worker is unhealthy once the
+    count reaches that limit. A recorded pass clears the count, and makes the worker healthy.
+11. **An unhealthy leader.** A leader is only stopped for its checks while its recorded results are
+    unhealthy, and another copy was seen to be up and to be passing or have no check.
+    - If you've asked for nothing, an unhealthy leader is told to leave exactly when another copy is fit
+      and the leader isn't owed one more check.
+    - It comes to be owed that check when it first records, in an unhealthy spell, that no other copy is
+      fit, and at no other time. It's never stopped for its checks while it's owed one. Telling which
+      failed check was the one more is only tested.
+12. **An unhealthy leader's worker ends first.** Rule 1's proofs cover this, since they hold however a
+    worker's run ends.
+13. **Forgetting leaves the others alone.** Only what this rests on is proved.
+    - `forget` starts no process, and signals none.
+    - It only moves the copy's folder away after finding its presence lock free, and saving a mark that's
+      at least every position that was read.
+    - It leaves the seat, the term and the settings as its turn found them, and makes no request. Taking
+      a copy out of the state changes no other copy's record.
+    - During a promotion, it only logs once the log has reached that promotion's term.
 14. **A refused `forget`** has logged nothing, and moved or removed no folder. Until its line is in the
-    log, it only saves what any turn would.
+    log, it only saves what any turn would. A disk error isn't a refusal: that also exits with 1, but may
+    come after the line was logged or the folder was moved.
 
 ## What's only tested
+Besides the gaps above:
 - That two copies are never active at once. This also rests on the kernel's `flock`, and on the
   runtime's killing of a process tree. It's tried with real processes that are killed, frozen or leave
   helpers behind. It assumes that workers keep descriptors 100 and 101 open, and that nobody makes a
@@ -212,8 +221,7 @@ time, for whatever it reads and whichever calls fail. A *turn* is one reading an
 - Running checks: their timing, their variables, telling a pass from a failure, and killing them.
 - That each result is recorded and shown to the other copies, and that a new worker starts with none.
 - That an unhealthy standby is started again, and the log's lines on a leader's health.
-- That a leader's looks at the other copies are recorded truly, and telling from them that a failed
-  check was its one more.
+- That a leader truly records whether another copy is fit.
 - That `forget` does take a stopped copy out, removes just its folder and can be run again if it's cut
   short, and that the other workers carry on through it.
 - The settling time, and that a favorite has to have caught up with a recent mark.
