@@ -39,14 +39,18 @@ give_up() {
   exit 1
 }
 
-# wait_for TEST...: waits up to about a minute for the test to pass.
-wait_for() {
-  for _ in $(seq 600); do
+# within SECONDS TEST...: waits up to about that long for the test to pass.
+within() {
+  tenths=$(($1 * 10))
+  shift
+  for _ in $(seq $tenths); do
     if "$@"; then return; fi
     sleep 0.1
   done
   give_up "still not true: $*"
 }
+
+wait_for() { within 60 "$@"; }
 
 status_has() { "$PROGRAM" status g | grep -q -- "$1"; }
 

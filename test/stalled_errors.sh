@@ -1,0 +1,58 @@
+#!/bin/sh
+# A copy's standard error is a full pipe, whose reader is still there but never reads.
+set -eu
+. "$(dirname "$0")/helpers"
+
+top=$PWD
+idle='echo 10 > "$STANDBY_POSITION_FILE"; exec sleep 600'
+
+# start_piped NAME RANK OPTION...: starts a wrapper whose standard error is the pipe NAME.pipe.
+start_piped() {
+  name=$1 rank=$2
+  shift 2
+  mkfifo "$name.pipe"
+  "$PROGRAM" run g "$name" --rank "$rank" "$@" -- sh -c "$idle" 2<> "$name.pipe" &
+  echo $! > "$name.pid"
+}
+
+stall() { dd if=/dev/zero of="$1.pipe" bs=1 oflag=nonblock 2> /dev/null || true; }
+
+new_group() {
+  end_all
+  mkdir "$top/$1"
+  cd "$top/$1"
+  "$PROGRAM" init g --max-gap 5 --settle 1s --probation 10s --backoff 1s --max-backoff 1s
+}
+
+new_group leader
+start_piped a 1 --promote true --check 'test ! -e a.sick' --check-every 200ms
+wait_for status_has '^term 1: a leads'
+start b 2 sh -c "$idle"
+wait_for status_has '^b .*ready'
+stall a
+touch a.sick
+within 10 status_has '^term 2: b leads'
+grep -q 'term 2: chose b .* after a failed its checks' g/log
+began=$(date +%s)
+end TERM a
+[ $(($(date +%s) - began)) -le 10 ] || give_up "a's wrapper was slow to exit"
+
+# Only a promotion command that writes to the pipe is held up.
+for promote in 'echo promoting >&2' true; do
+  new_group "${promote%% *}"
+  start a 1 sh -c "$idle"
+  wait_for status_has '^term 1: a leads'
+  start_piped b 2 --promote "$promote" --promote-timeout 2s
+  start c 3 sh -c "$idle"
+  wait_for status_has '^b .*ready'
+  wait_for status_has '^c .*ready'
+  stall b
+  end TERM a
+  wait_for grep -q 'term 2: chose b' g/log
+  if [ "$promote" = true ]; then
+    within 10 status_has '^term 2: b leads'
+  else
+    within 10 status_has '^term 3: c leads'
+    grep -q 'term 3: chose c .* after b failed its promotion' g/log
+  fi
+done
