@@ -1,8 +1,10 @@
 // The command line. README.md says what each command does.
 import cli
+import exec
 import io
 import sockets
 import system
+import unix
 import ./checks { FailureLimit, Interval, Plan }
 import ./election { Name, Rank }
 import ./folder { Folder }
@@ -109,7 +111,11 @@ fn Run.check_plan(self) -> Plan? {
   }
 }
 
-fn run_copy(group: Folder, name: Name, worker: Words, options: Run) {
+// A wrapper mustn't be held up by a reader that has stalled, so this list leaves out Log, Stderr,
+// Console and Stdout, which all wait for one.
+fn run_copy(group: Folder, name: Name, worker: Words, options: Run)
+    uses files, programs, tasks, Clock, Timer, Process, Random, Signals.open_queue,
+      Signals.received, Signals.release, exec.any_env, exec.any_program, system.any_setting {
   settings = wrapper.Settings {
     name,
     rank: options.rank,
