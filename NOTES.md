@@ -26,6 +26,7 @@
 12. An unhealthy leader's worker is dead before its successor's promotion command starts.
 13. Forgetting a copy never stops or restarts another copy's worker.
 14. A `forget` that's refused removes nothing and logs nothing.
+15. A failover never waits for anyone to read a wrapper's own messages.
 
 ## Other rules that a user would notice
 - The gap is measured from the mark even if the copy that reported it has died. If every survivor is

@@ -11,6 +11,9 @@ term number.
   above the worker is killed, and can then be active beside the next leader.
 - **Nothing in the group's folder may be a link out of it.** The program won't follow one. With such a
   log every promotion fails, and such a position file can't be read.
+- **A wrapper drops its own messages while its standard error is full,** as when a log collector has
+  stalled, and carries on. The group's log loses nothing. A worker, a check or a promotion command that
+  writes there still waits for the reader, so it can fail its check or time out.
 
 ## Try it
 Build it with `stet build -o tmp/standby`. Then, from this folder:
@@ -199,6 +202,8 @@ fail. They share three gaps, which are only tested:
 14. **A refused `forget`** has logged nothing, and moved or removed no folder. Until its line is in the
     log, it only saves what any turn would. A disk error isn't a refusal: that also exits with 1, but may
     come after the line was logged or the folder was moved.
+15. **Unread messages.** The compiler checks that a wrapper uses none of the calls that print and wait for
+    a reader. That the write which it uses instead never waits is only tested, with a full pipe.
 
 ## What's only tested
 Besides the gaps above:

@@ -8,6 +8,7 @@ import unix
 import ./checks { FailureLimit, Interval, Plan }
 import ./election { Name, Rank }
 import ./folder { Folder }
+import ./messages { ErrorStream, Messages }
 import ./policy { Policy, Position }
 import ./state { Refusal, State }
 import ./wording
@@ -113,9 +114,10 @@ fn Run.check_plan(self) -> Plan? {
 
 // A wrapper mustn't be held up by a reader that has stalled, so this list leaves out Log, Stderr,
 // Console and Stdout, which all wait for one.
-fn run_copy(group: Folder, name: Name, worker: Words, options: Run)
+fn run_copy(group: Folder, name: Name, worker: Words, options: Run) -> u8
     uses files, programs, tasks, Clock, Timer, Process, Random, Signals.open_queue,
-      Signals.received, Signals.release, exec.any_env, exec.any_program, system.any_setting {
+      Signals.received, Signals.release, exec.any_env, exec.any_program, system.any_setting,
+      Log.implement, ErrorStream {
   settings = wrapper.Settings {
     name,
     rank: options.rank,
@@ -126,8 +128,19 @@ fn run_copy(group: Folder, name: Name, worker: Words, options: Run)
     check: options.check_plan(),
   }
 
-  sockets.receive_signals([:term, :int, :hup], signals => wrapper.run(group, settings, signals))
+  with Log = Messages {} {
+    sockets.receive_signals(
+      [:term, :int, :hup],
+      signals => wrapper.run(group, settings, signals),
+    ) catch e {
+      return fail_with("{e}")
+    }
+  }
+
+  0
 }
+
+fn fail_with(message: Str) -> u8 { io.report(1, "standby: {system.unquoted_line(message)}") }
 
 // Returns what to tell the operator.
 fn promote(group: Folder, name: Name, is_forced: Bool) -> Text {
@@ -149,12 +162,12 @@ fn promote(group: Folder, name: Name, is_forced: Bool) -> Text {
   })
 }
 
-fn perform(action: Action) {
+fn perform(action: Action) -> u8 {
   claim before State.lower_mark(_, _, _) { action is :promote(_, _, options) and options.force }
 
   match action {
     :init(dir, options) => Folder(dir.path()).init(options.policy())
-    :run(dir, name, worker, options) => run_copy(Folder(dir.path()), name, worker, options)
+    :run(dir, name, worker, options) => return run_copy(Folder(dir.path()), name, worker, options)
     :status(dir) => {
       group = Folder(dir.path())
       is_locked = group.is_leader_lock_held()
@@ -173,14 +186,14 @@ fn perform(action: Action) {
       io.write_stdout("forgot {name}\n")
     }
   }
+
+  0
 }
 
 fn main() -> u8 {
   action = cli.read<Action>("standby") catch e { return cli.report(e) }
   perform(action) catch e {
     message: Text = if e is Refusal(why) { wording.refusal(why) } else { "{e}" }
-    return io.report(1, "standby: {system.unquoted_line(message)}")
+    fail_with(message)
   }
-
-  0
 }

@@ -9,7 +9,15 @@ import server/scenarios {
 }
 import ./state { State }
 
+// The simulated standard error always has room. test/stalled_errors.sh fills a real one.
+data RoomyStream {}
+
+RoomyStream is ErrorStream {
+  fn offer(self, bytes: [u8]) { _ = Stderr.write(bytes) }
+}
+
 with scenarios
+with ErrorStream = RoomyStream {}
 
 // Runs a scene on a machine that has a group in the folder g.
 fn with_group(settings: Str, scene: fn()) {

@@ -56,3 +56,26 @@ for promote in 'echo promoting >&2' true; do
     grep -q 'term 3: chose c .* after b failed its promotion' g/log
   fi
 done
+
+# A command's output waits for the reader, and the wrapper's messages start again once there's room.
+new_group drained
+start_piped a 1 --check 'test ! -e a.sick' --check-every 200ms \
+  --promote 'until [ -e stalled ]; do sleep 0.1; done; echo held up >&2'
+wait_for grep -qs 'term 1: chose a' g/log
+stall a
+touch stalled
+sleep 1
+status_has '^term 1: a is being promoted'
+cat a.pipe > a.err &
+reader=$!
+wait_for grep -aq 'held up' a.err
+touch a.sick
+wait_for grep -aq 'standby a: failing its check' a.err
+kill $reader
+
+# Nor does the message of a wrapper that fails keep it from exiting.
+stall a
+rm g/leader.lock
+within 10 sh -c '! grep -qs "^State:.[^Z]" /proc/$0/status' "$(cat a.pid)"
+wait "$(cat a.pid)" && give_up "a's wrapper exited with 0, though its lock was removed"
+rm a.pid
