@@ -1,0 +1,45 @@
+#!/bin/sh
+# A start script runs a service without exec, and the service needs 70 seconds to save.
+set -eu
+. "$(dirname "$0")/../test/helpers"
+
+cat > service << 'END'
+trap 'echo TERM >> signals; is_stopping=1' TERM
+is_stopping=
+echo 10 > "$STANDBY_POSITION_FILE"
+until [ $is_stopping ]; do sleep 0.1; done
+sleep 70
+touch saved
+END
+echo 'sh ../service; echo "the script went on"' > start.sh
+
+# try TIMEOUT SECONDS SAVED: stops the leader, which should take that long, and save or not.
+try() {
+  mkdir "$1"
+  cd "$1"
+  trap end_all EXIT
+  "$PROGRAM" init g --max-gap 5 --settle 1s --probation 10s --backoff 1s --max-backoff 1s
+  "$PROGRAM" run g a --rank 1 --promote true --stop-timeout "$1" -- sh ../start.sh 2> a.err &
+  echo $! > a.pid
+  wait_for status_has '^term 1: a leads'
+  "$PROGRAM" run g b --rank 2 --promote '[ -e saved ] && echo saved > found || echo lost > found' \
+    -- sh -c 'echo 10 > "$STANDBY_POSITION_FILE"; exec sleep 600' 2> b.err &
+  echo $! > b.pid
+  wait_for status_has '^b .*ready'
+
+  began=$(date +%s)
+  end TERM a
+  took=$(($(date +%s) - began))
+  [ $took -ge "$2" ] && [ $took -le $(($2 + 3)) ] || give_up "$1: the stop took $took seconds"
+  [ "$(cat signals)" = TERM ] || give_up "$1: the service got $(wc -l < signals) signals"
+  wait_for status_has '^term 2: b leads'
+  [ "$(cat found)" = "$3" ] || give_up "$1: the work was $(cat found)"
+}
+
+try 5m 70 saved &
+patient=$!
+try 65s 65 lost &
+hasty=$!
+code=0
+for pid in $patient $hasty; do wait "$pid" || code=1; done
+exit $code
