@@ -1,0 +1,60 @@
+#!/bin/sh
+# However a worker starts its service, and whatever it's stopped for, the service gets one SIGTERM and
+# more than a minute of its timeout.
+set -eu
+. "$(dirname "$0")/../test/helpers"
+
+cat > service << 'END'
+trap 'echo TERM >> signals; is_stopping=1' TERM
+is_stopping=
+echo 10 > "$STANDBY_POSITION_FILE"
+until [ $is_stopping ]; do sleep 0.1; done
+sleep 65
+touch saved
+END
+
+try() {
+  shape=$1 cause=$2
+  mkdir "$shape-$cause"
+  cd "$shape-$cause"
+  trap end_all EXIT
+  case $shape in
+    direct) worker='exec sh ../service' ;;
+    pipeline) worker='sh ../service 2> /dev/null | cat' ;;
+    session) worker='setsid sh ../service & wait' ;;
+    orphan) worker='(setsid sh ../service &); exec sleep 600' ;;
+  esac
+
+  "$PROGRAM" init g --max-gap 5 --settle 0s --probation 1s
+  "$PROGRAM" run g a --rank 2 --promote true --stop-timeout 2m \
+    --check 'test ! -e sick' --check-failures 1 -- sh -c "$worker" 2> a.err &
+  echo $! > a.pid
+  wait_for status_has '^term 1: a leads'
+  idle='echo 10 > "$STANDBY_POSITION_FILE"; exec sleep 600'
+  start b 3 sh -c "$idle"
+  wait_for status_has '^b .*ready'
+
+  case $cause in
+    signal) signal TERM a ;;
+    request) "$PROGRAM" step-down g > /dev/null ;;
+    checks) touch sick ;;
+    favorite) start c 1 sh -c "$idle" ;;
+    lock) rm g/copies/a/presence.lock ;;
+  esac
+
+  within 80 grep -q 'term 2: chose' g/log
+  [ -e saved ] || give_up "$shape, $cause: the service was killed"
+  [ "$(cat signals)" = TERM ] || give_up "$shape, $cause: it got $(wc -l < signals) signals"
+}
+
+tries=
+for shape in direct pipeline session orphan; do
+  for cause in signal request checks favorite lock; do
+    try $shape $cause &
+    tries="$tries $!"
+  done
+done
+
+code=0
+for pid in $tries; do wait "$pid" || code=1; done
+exit $code
