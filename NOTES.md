@@ -27,6 +27,7 @@
 13. Forgetting a copy never stops or restarts another copy's worker.
 14. A `forget` that's refused removes nothing and logs nothing.
 15. A failover never waits for anyone to read a wrapper's own messages.
+16. A stop kills none of a worker's processes before `--stop-timeout` is over.
 
 ## Other rules that a user would notice
 - The gap is measured from the mark even if the copy that reported it has died. If every survivor is
@@ -102,6 +103,8 @@
   be heard from before it takes the seat.
 - Killing a wrapper kills its worker and all that it started. Any of those that survive keep the
   locks, and so keep the seat, unless they've closed those descriptors.
+- With a `--stop-timeout` of over a minute, it's the wrapper that kills what a worker leaves when it ends by
+  itself. While that wrapper is frozen, those processes can live for up to that timeout, and keep the locks.
 - A stop lasts until the worker is dead, however long after the kill that is. No worker is started
   again while a survivor of its last run has the copy's locks. A leader's survivor also keeps the seat,
   and a signal meanwhile has that wrapper exit with 1.

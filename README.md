@@ -60,7 +60,7 @@ They exit with 0, with 1 if they fail or refuse, and with 2 for a wrong command 
 |-|-|-|
 | `--rank` | 100 | Breaks ties between equally caught-up copies, and marks a favorite. Lower is better. |
 | `--promote-timeout` | 30s | How long the promotion command may take. |
-| `--stop-timeout` | 10s | How long the worker has between SIGTERM and SIGKILL. |
+| `--stop-timeout` | 10s | How long all of the worker's processes have between their one SIGTERM and SIGKILL. A stop ends as soon as they all have. |
 | `--check` | none | A command that exits with 0 if the worker is really working. The four below need it. |
 | `--check-every` | 2s | The pause between one check's end and the next one's start. |
 | `--check-timeout` | 5s | How long a check may take. |
@@ -68,7 +68,8 @@ They exit with 0, with 1 if they fail or refuse, and with 2 for a wrong command 
 | `--check-grace` | 30s | How long after a worker's start failures aren't counted, unless it passes first. Of these four, only this may be zero. |
 
 ## What a worker has to do
-- **Start as a standby,** and stay in the foreground. A leader steps down by being restarted.
+- **Start as a standby,** and stay in the foreground. A leader steps down by being restarted. If a worker
+  ends by itself, whatever it leaves running is killed at once.
 - **Write its position,** a whole number that counts the work it has replayed or done, to the file
   `$STANDBY_POSITION_FILE`, as leader too. It can't be elected until it has. Write a new file and
   rename it, as [examples/worker.sh](examples/worker.sh) does, so that a kill can't lose a report.
@@ -204,6 +205,8 @@ fail. They share three gaps, which are only tested:
     come after the line was logged or the folder was moved.
 15. **Unread messages.** The compiler checks that a wrapper uses none of the calls that print and wait for
     a reader. That the write which it uses instead never waits is only tested, with a full pipe.
+16. **A stop's timeout** is only tested. The scripts in slow/ try timeouts of over a minute on real
+    processes, and `stet test --scripts` doesn't run those, so run each in an empty folder with `PROGRAM` set.
 
 ## What's only tested
 Besides the gaps above:

@@ -9,6 +9,9 @@ import unix
 // The first descriptor that a command gets a lock in. It's above those that shell scripts use.
 const first_lock_descriptor = 100
 
+// After a SIGTERM, the runtime always lets a command's other processes outlive its first this long.
+const runtime_grace = 60s
+
 pub data CannotStart { program: Text, why: Text }
 
 pub CannotStart is Shown {
@@ -20,10 +23,23 @@ pub CannotStart is Shown {
 // the lock was taken after those had started.
 pub data Locks { presence: read io.File, leader: read io.File }
 
-// Whatever the command starts is killed when it exits, or when the wrapper does.
-pub fn start(words: [Text], take variables: List<exec.EnvVar>, locks: Locks) -> exec.Child {
+// How long a command's other processes have to be allowed to outlive its first, for a stop to give
+// them all of this timeout. The runtime allows that time even if there's no stop.
+fn linger_for(stop_timeout: Duration) -> Duration {
+  if stop_timeout > runtime_grace { stop_timeout } else { 0s }
+}
+
+// Whatever the command starts is killed when it exits, or when the wrapper does. One that's given a
+// `stop_timeout` needs `kill_leftovers` for that, until it's stopped.
+pub fn start(
+  words: [Text],
+  take variables: List<exec.EnvVar>,
+  locks: Locks,
+  stop_timeout: Duration = 0s,
+) -> exec.Child {
   claim before exec.start(_, options) {
-    options.group is :tree(_)
+    options.group is :tree(linger)
+      and max(linger, runtime_grace) >= stop_timeout
       and is_passed_on(locks.presence, options)
       and is_passed_on(locks.leader, options)
   }
@@ -35,12 +51,37 @@ pub fn start(words: [Text], take variables: List<exec.EnvVar>, locks: Locks) -> 
     output: :inherit,
     error: :inherit,
     settings: variables,
-    group: :tree(0s),
+    group: :tree(linger_for(stop_timeout)),
     extra_fds: [presence.id(), leader.id()],
     first_extra_fd: first_lock_descriptor,
   }
 
   launch(program, words[1..], options)
+}
+
+// Kills what the command leaves if its first process ends, and returns once the task is canceled.
+pub fn kill_leftovers(child: exec.ChildId, stop_timeout: Duration) {
+  var is_needed = linger_for(stop_timeout) > 0s  // Otherwise the runtime does it.
+  loop {
+    if is_needed and wait_for_first_process(child) {
+      is_needed = Exec.signal(child, :kill, true) is not :done
+    }
+
+    if tasks.sleep(if is_needed { 250ms } else { forever }) is not :woke { return }
+  }
+}
+
+// Returns false if it wasn't seen to end.
+fn wait_for_first_process(child: exec.ChildId) -> Bool {
+  pid = Exec.pid(child)
+  if pid <= 0 { return false }
+  start_time = match Machine.process(pid) {
+    :ok(process) => process.start_time else return false
+    :failed(:missing) => 0  // It has ended or is hidden, and the wait tells which.
+    :failed(_) => return false
+  }
+
+  ProcessControl.wait_for_exit(pid, start_time) is :exited
 }
 
 // A check gets no locks, or one that wouldn't die could hold up a failover.

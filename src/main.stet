@@ -117,7 +117,7 @@ fn Run.check_plan(self) -> Plan? {
 fn run_copy(group: Folder, name: Name, worker: Words, options: Run) -> u8
     uses files, programs, tasks, Clock, Timer, Process, Random, Signals.open_queue,
       Signals.received, Signals.release, exec.any_env, exec.any_program, system.any_setting,
-      Log.implement, ErrorStream {
+      Log.implement, ErrorStream, Machine.process, ProcessControl.wait_for_exit {
   settings = wrapper.Settings {
     name,
     rank: options.rank,

@@ -1965,3 +1965,18 @@ test "forget gives up on a winner that's frozen before it has logged its electio
     expect folders() == "a c" and standing("c") == "not running"
   })
 }
+
+test "whatever its timeout, a stop sends one SIGTERM and kills nothing until that's over" {
+  with_group(patient_group, () => {
+    Exec.register("worker", Script { steps: [:sleep(1000h)], ignores_signals: true })
+    timeout = each(2s, 60s, 61s, 5m)
+    a = start_copy("a", 1, 10, "--stop-timeout {timeout}")
+    wait(2s)
+    expect headline() == "term 1: a leads"
+    expect Exec.start_settings[0].group is :tree(linger) and max(linger, 60s) >= timeout
+    a.signal(:term)
+    wait(timeout - 100ms)
+    expect Exec.signals == [:term, :cont]
+    expect a.wait_for_exit(1s) == 0 and Exec.signals == [:term, :cont, :kill]
+  })
+}

@@ -177,7 +177,7 @@ fn wait_for_leftovers(group: Folder, name: Name, signals: sockets.SignalQueue) {
 }
 
 spec fn have_all_ended() -> Bool {
-  after commands.start(_, _, _) returned child { commands.has_ended(child) }
+  after commands.start(_, _, _, _) returned child { commands.has_ended(child) }
 }
 
 fn run_worker(
@@ -189,7 +189,7 @@ fn run_worker(
 ) -> Outcome {
   // The worker and its promotion command get the same two open files, so the lock that's taken for
   // the promotion is one that the worker holds too.
-  claim before commands.start(_, _, locks) {
+  claim before commands.start(_, _, locks, _) {
     identical(locks.presence, presence_lock)
       and Folder.open_leader_lock returned _
       and every Folder.open_leader_lock(_) returned opened { identical(locks.leader, opened) }
@@ -199,7 +199,7 @@ fn run_worker(
   claim have_all_ended()
   claim never uses io.File.unlock except [io.lock, io.append_lines]
   claim never uses exec.start except [commands.start, commands.start_check]
-  claim never uses Exec.signal except [commands.stop, checker.run_check]
+  claim never uses Exec.signal except [commands.stop, commands.kill_leftovers, checker.run_check]
   claim if succeeds and Run.take_office returned _ { result.was_promoted }
 
   leader_lock = group.open_leader_lock()
@@ -209,7 +209,7 @@ fn run_worker(
     exec.any_env("STANDBY_POSITION_FILE", position_file),
   ]
   locks = Locks { presence: presence_lock, leader: leader_lock }
-  worker = commands.start(settings.worker, variables, locks)
+  worker = commands.start(settings.worker, variables, locks, settings.stop_timeout)
   started = presence.uptime()
   var current = Run {
     group,
@@ -223,7 +223,12 @@ fn run_worker(
     results: Results(has_check: settings.check is not none),
   }
 
-  ending = current.supervise_and_check(signals) catch e {
+  // This task is over before the stop, in which the worker's other processes get their time.
+  worker_id = current.worker.id()
+  ending = tasks.cancel_when(
+    () => current.supervise_and_check(signals),
+    () => commands.kill_leftovers(worker_id, settings.stop_timeout),
+  ) catch e {
     // If its presence lock is lost, a turn would free the seat while the worker still lives.
     current.stop(saves_mark: false)
     fail e
@@ -243,7 +248,7 @@ spec fn Run.accounts_for(self, child: exec.Child) -> Bool {
 // stopped.
 fn Run.supervise_and_check(edit self, signals: sockets.SignalQueue) -> Ending {
   claim identical(@worker, old @worker)
-  claim after commands.start(_, _, _) returned child { @accounts_for(child) }
+  claim after commands.start(_, _, _, _) returned child { @accounts_for(child) }
   claim if Run.take_office returned _ { @role is not :standby }
   claim before State.end_run(_, _, how) { how is :vanished }
 
@@ -264,7 +269,7 @@ fn Run.supervise_and_check(edit self, signals: sockets.SignalQueue) -> Ending {
 
 fn Run.supervise(edit self, signals: sockets.SignalQueue) -> Ending {
   claim identical(@worker, old @worker)
-  claim after commands.start(_, _, _) returned child { @accounts_for(child) }
+  claim after commands.start(_, _, _, _) returned child { @accounts_for(child) }
   claim if Run.take_office returned _ { @role is not :standby }
 
   @publish()
@@ -272,7 +277,7 @@ fn Run.supervise(edit self, signals: sockets.SignalQueue) -> Ending {
   say(@settings.name, "started as a standby")
   loop {
     invariant identical(@worker, old @worker)
-    invariant after commands.start(_, _, _) returned child { @accounts_for(child) }
+    invariant after commands.start(_, _, _, _) returned child { @accounts_for(child) }
     invariant if Run.take_office returned _ { @role is not :standby }
 
     Checks.set_role(@role.checked_as())
@@ -454,20 +459,20 @@ fn Run.stand_by(edit self) -> Ending? {
 fn Run.take_office(edit self, won: Succession) {
   // The promotion command only starts once this copy alone holds the leader's lock, and the log has
   // been written.
-  claim before commands.start(_, _, locks) {
+  claim before commands.start(_, _, locks, _) {
     any io.File.lock(file, _, is_shared) returned _ {
       identical(file, locks.leader) and not is_shared
     }
   }
 
-  claim before commands.start(_, _, _) {
+  claim before commands.start(_, _, _, _) {
     any wording.succession(logged, _) returned lines {
       logged == won and any io.append_lines(_, added, _, _) returned _ { added == lines.bytes }
     }
   }
 
   // The harm: a term is given out that the log has already reached.
-  claim before commands.start(_, _, _) {
+  claim before commands.start(_, _, _, _) {
     last history.last_term returned logged and logged < won.term
   }
 

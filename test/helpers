@@ -27,7 +27,7 @@ kill_keeper() { kill -KILL "$(cut -d ' ' -f 4 "/proc/$(cat "$1.worker")/stat")";
 
 end_all() {
   for file in *.pid; do
-    [ ! -e "$file" ] || end KILL "${file%.pid}" || true
+    [ ! -e "$file" ] || end KILL "${file%.pid}" 2> /dev/null || true
   done
 }
 trap end_all EXIT

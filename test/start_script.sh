@@ -1,0 +1,72 @@
+#!/bin/sh
+# A start script runs a service without exec. However long the stop timeout is, the service is only
+# waited for in a stop, and only until it has ended.
+set -eu
+. "$(dirname "$0")/helpers"
+
+cat > service << 'END'
+trap 'echo TERM >> signals; sleep 1; touch saved; exit 0' TERM
+echo $$ >> services
+while :; do echo 10 > "$STANDBY_POSITION_FILE"; sleep 0.1; done
+END
+cat > start.sh << 'END'
+echo $$ > script
+setsid sh ../service &
+until [ -e quit ]; do sleep 0.1; done
+exit 3
+END
+
+is_service_gone() { [ ! -e "/proc/$(head -n 1 services)" ]; }
+
+try() {
+  timeout=$1 how=$2
+  mkdir "$timeout-$how"
+  cd "$timeout-$how"
+  trap end_all EXIT
+  "$PROGRAM" init g --max-gap 5 --settle 1s --probation 1h --backoff 1h --max-backoff 1h
+  "$PROGRAM" run g a --rank 1 --promote true --stop-timeout "$timeout" -- sh ../start.sh 2> a.err &
+  echo $! > a.pid
+  wait_for status_has '^term 1: a leads'
+  start b 2 sh -c 'echo 10 > "$STANDBY_POSITION_FILE"; exec sleep 600'
+  wait_for status_has '^b .*ready'
+
+  case $how in
+    stopped) signal TERM a; ending='was stopped' ;;
+    killed) kill -KILL "$(cat script)"; ending='was killed by signal 9' ;;
+    exited) touch quit; ending='crashed with exit code 3' ;;
+    vanished) end KILL a || true; ending=vanished ;;
+  esac
+
+  within 5 status_has '^term 2: b leads'
+  grep -q "term 2: chose b .* after a $ending" g/log || give_up "$timeout, $how: the wrong ending"
+  is_service_gone || give_up "$timeout, $how: the service outlived its term"
+  if [ "$how" = stopped ]; then
+    wait "$(cat a.pid)"
+    rm a.pid
+    [ -e saved ] && [ "$(cat signals)" = TERM ] || give_up "$timeout: the service was cut short"
+  else
+    [ ! -e signals ] || give_up "$timeout, $how: the service wasn't killed at once"
+  fi
+}
+
+# A script that has ended before its wrapper can look at it.
+try_brief() {
+  mkdir brief
+  cd brief
+  "$PROGRAM" init g --max-gap 5
+  timeout -s KILL 10 "$PROGRAM" run g a --promote true --stop-timeout 5m -- sh -c 'sleep 600 &' 2> a.err \
+    || give_up "a brief script's leftover was waited for"
+}
+
+try_brief &
+tries=$!
+for timeout in 10s 5m; do
+  for how in stopped killed exited vanished; do
+    try $timeout $how &
+    tries="$tries $!"
+  done
+done
+
+code=0
+for pid in $tries; do wait "$pid" || code=1; done
+exit $code
