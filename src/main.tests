@@ -1980,3 +1980,34 @@ test "whatever its timeout, a stop sends one SIGTERM and kills nothing until tha
     expect a.wait_for_exit(1s) == 0 and Exec.signals == [:term, :cont, :kill]
   })
 }
+
+const steady_group = "--max-gap 5 --settle 1s --probation 10s --backoff 1s --max-backoff 1s"
+
+// Puts a state.json back as the operator would, while holding the folder's lock.
+fn restore(backup: Str) {
+  _lock = main_host().run_function(() => io.lock("g/") catch e { panic("{e}") })
+  write_file("g/state.json", backup)
+}
+
+test "standbys that started after a backup of the present term are back once it's restored" {
+  with_group(steady_group, () => {
+    a = start_copy("a", 1, 10)
+    stop_copy(start_copy("c", 3, 10))
+    wait(2s)
+    backup = state_file()
+    _ = start_copy("b", 2, 10)
+    _ = start_copy("c", 3, 10)
+    wait(1s)
+    started = Exec.calls.size
+
+    restore(backup)
+    wait(2s)
+    expect headline() == "term 1: a leads" and standing("b") == "ready" and standing("c") == "ready"
+    expect Exec.calls.size == started
+
+    stop_copy(a)
+    wait(2s)
+    expect headline() == "term 2: b leads"
+    expect log_of(2)[2] == "passed over c (rank 3, position 10): as caught up, but has a worse rank"
+  })
+}
