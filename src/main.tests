@@ -2011,3 +2011,72 @@ test "standbys that started after a backup of the present term are back once it'
     expect log_of(2)[2] == "passed over c (rank 3, position 10): as caught up, but has a worse rank"
   })
 }
+
+// Each copy's row in the status report, without its count of crashes.
+fn rows() -> List<Text> {
+  status().lines()[4..].map(row => {
+    words = row.words().list()
+    (words[..3] + words[4..]).join(" ")
+  })
+}
+
+// Takes term 1 through this many steps, and returns each state that was saved on the way. Nobody is
+// elected after a, since the seat stays open for an hour.
+fn live_through_a_term(steps: Int) -> List<Text> {
+  Exec.register("sh", Script { steps: [:sleep(500ms)] })
+  Exec.register("worker", Script { steps: [:sleep(1000h)], ignores_signals: true }, ["c"])
+  _ = start_copy("a", 1, 10)
+  while saved_state().term == 0 { wait(100ms) }
+  expect run_command("init g {steady_group.replace("--settle 1s", "--settle 1h")}").exit_code == 0
+
+  var backups = [state_file()] + List<Text>()
+  var copies = Map<Text, HostProcess>()
+  for step in 0..steps {
+    match step {
+      0 => wait(1s)  // a comes to lead.
+      1 => copies["b"] = start_copy("b", 5, 10)
+      2 => stop_copy(copies["b"])
+      3 => _ = start_copy("b", 2, 10)
+      4 => copies["c"] = start_copy("c", 3, 10)
+      5 => copies["c"].signal(:term)  // This stop takes ten seconds.
+      else => expect run_command("step-down g").exit_code == 0
+    }
+
+    keep_reporting(["a"], 10, 500ms)
+    backups.push_unique(state_file())
+  }
+
+  backups
+}
+
+test "whichever state of the present term is restored, the running copies stand as they did" {
+  set_time_limit(300s)
+  with_group(steady_group, () => {
+    backups = live_through_a_term(each(4..8))
+    (standings, started, signals) = (rows(), Exec.calls.size, Exec.signals.size)
+    restore(backups[each(0..backups.size)])
+    wait(2s)
+    expect rows() == standings and Exec.calls.size == started and Exec.signals.size == signals
+  })
+}
+
+test "whenever a restore comes in a failover, the most caught-up standby wins" {
+  set_time_limit(300s)
+  with_group(steady_group, () => {
+    a = start_copy("a", 1, 10)
+    _ = start_copy("c", 3, 9)
+    wait(2s)
+    backup = state_file()
+    wait(each(0ms, 125ms))  // Either of the standbys may be the first to take a turn.
+    _ = start_copy("b", 2, 10)
+    stop_copy(a)
+
+    wait(each(0s, 500ms, 900ms))
+    lock = main_host().run_function(() => io.lock("g/") catch e { panic("{e}") })
+    write_file("g/state.json", backup)
+    wait(each(0s, 700ms))
+    _ = take lock
+    wait(3s)
+    expect promotions() == "a1 b2"
+  })
+}
