@@ -115,6 +115,10 @@
   start afresh in a folder that has `log` or `copies`.
 - The log's last term is that of its last whole line that starts with a time and a term. A torn line
   doesn't count, since no promotion command ran for it, and nor does a higher term further up.
+- Each wrapper puts its own copy back in a state.json that's restored from the present term, so a frozen
+  one only does once it's resumed, and one that's between workers as the next starts. An election waits
+  for any copy that's up and isn't back yet. If that state has a copy in the seat that has since left it,
+  the log says that it `vanished`. That's only a crash if it's no longer running.
 - While state.json is behind the log, `init` and `run` still work, and `forget` doesn't. A leader stays,
   even an unhealthy one, whatever request or favorite that state shows, and its wrapper says once what's
   wrong. An unhealthy standby is still started again.

@@ -135,6 +135,16 @@ terms. Running workers carry on. To recover:
    term, and raise `"mark"` to the furthest position that any copy has reached.
 3. Start the copies again.
 
+**A `state.json` from the present term was restored.** Every running copy is back in `status` within two
+seconds, with the same worker. But the old mark, counts of crashes, settings and request come back too,
+unnoticed, as do copies that have been forgotten since. Under a mark that's too low, a copy that's further
+behind than the allowed gap can be promoted, and an old request is carried out. To restore safely:
+1. Stop every wrapper.
+2. In the backup, raise `"mark"` to the furthest position that any copy has reached, remove any
+   `"request"`, and correct any `"crashes"` that matter to you.
+3. Put it back with `flock DIR cp BACKUP DIR/state.json`, and run `init` with the settings that you want.
+4. Start the copies again.
+
 A log that was rotated, or restored too, can't reveal an old state, and terms would be given out
 again. In that case, set `"term"` to the highest that was ever given out before you start any copy.
 
@@ -153,7 +163,9 @@ fail. They share three gaps, which are only tested:
      and the worker both inherit that lock, and their copy's presence lock.
    - A promotion command has ended before its worker is told to stop.
    - A wrapper only lets go of `leader.lock`, or gives up the seat, once it has seen both of them end.
-     After a promotion, it also keeps the seat until it finds that lock free.
+     After a promotion, it also keeps the seat until it finds that lock free. The exception is a seat
+     that a restored state shows it in, which it only frees if its worker was never promoted and it has
+     found that lock free.
    - Another process only frees a copy's seat after finding that copy's presence lock free.
 2. **Terms.** A copy only gets the seat when it's vacant, and with the next term. That term is saved
    before the promotion command starts, and is above the last term that was found in the log. No save
@@ -220,6 +232,7 @@ Besides the gaps above:
 - That processes take turns at the state, that a mark which rises is saved, and that saves are durable.
 - That `init` doesn't start the terms again after state.json is lost, or make `leader.lock` again.
 - Finding the log's last term, and that a state that's behind it fails the commands and stops no standby.
+- That running copies are put back in a restored state, and that an election waits for them.
 - That a copy which has died is noticed, and that a hold-up of the whole group doesn't change who wins.
 - That each path names the right file, and that the promotion command is told the right term.
 - Parsing positions, testing a lock, measuring how long a copy has been up or has led, telling that a

@@ -8,7 +8,7 @@ import io
 import json
 import tasks
 import ./commands { Locks }
-import ./election { Candidate, Name }
+import ./election { Candidate, Name, Rank }
 import ./history
 import ./policy { Policy }
 import ./presence { CopyFolder, Sighting }
@@ -176,6 +176,24 @@ pub fn Folder.join(self, name: Name) -> io.File {
     file = own.create()  // This is within the turn, so that `forget` can't remove it unlocked.
     file.lock(presence_wait) catch io.Error { reason: :busy, .. } { fail Problem.name_in_use(name) }
     file
+  })
+}
+
+// Whether a state from the present term has been put back that lacks this running copy. This takes
+// no turn, so it may find the file half written. A state that stays unreadable fails every turn.
+pub fn Folder.has_lost(self, name: Name, rank: Rank) -> Bool {
+  state = @load() catch _ { return false }
+  if state.is_running_with(name, rank) { return false }
+  @check_against_log(state) catch Problem.old_state(..) { return false }
+  true
+}
+
+// Whether a copy is up that this state lacks, and so is about to put itself in it.
+pub fn Folder.is_anyone_missing(self, state: State) -> Bool {
+  io.list_names("{@path}/copies").any(entry => {
+    name = Name.of(entry) else return false
+    rank = @copy_folder(name).rank_if_up() catch _ { none }  // A bad file mustn't stop an election.
+    rank is some(known) and not state.is_running_with(name, known)
   })
 }
 

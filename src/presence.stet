@@ -8,7 +8,7 @@ import json { Json }
 import time
 import unix
 import ./checks { Verdict }
-import ./election { Health }
+import ./election { Health, Rank }
 import ./policy { Position }
 
 // A wrapper that holds its lock but publishes nothing for this long is taken to be frozen.
@@ -33,6 +33,7 @@ pub data Card {
   is_stopping: Bool = false,
   is_suspect: Bool = false,
   verdict: Verdict = :unchecked,
+  rank: Rank? = none,  // none from an older build, which doesn't notice a restored state
 }
 
 Card is Json
@@ -127,6 +128,12 @@ pub fn CopyFolder.look(self) -> Sighting {
     is_suspect: card?.is_suspect == true,
     verdict: card?.verdict else :unchecked,
   }
+}
+
+// Returns the rank on the copy's card, if it's up.
+pub fn CopyFolder.rank_if_up(self) -> Rank? {
+  card = try @card()
+  if health_of(card, uptime()) is :up and is_locked(@lock_file()) { card.rank } else { none }
 }
 
 // Returns none if the card is missing, or was torn by a power cut.

@@ -110,6 +110,10 @@ pub fn State.holder(self) -> Name? {
 
 pub fn State.is_running(self, name: Name) -> Bool { @members.get(name)?.is_running == true }
 
+pub fn State.is_running_with(self, name: Name, rank: Rank) -> Bool {
+  @members.get(name) is some(member) and member.is_running and member.rank == rank
+}
+
 // A survey only looks at the copies that are running, so it would never free any other's seat.
 pub spec fn State.is_seat_watched(self) -> Bool { @holder() is not some(name) or @is_running(name) }
 
@@ -129,8 +133,9 @@ pub fn State.note_position(edit self, position: Position) {
   @mark = max(@mark, position)
 }
 
-// Records that a copy's worker is starting, as a standby.
+// Records that a copy's worker is running, as a standby.
 pub fn State.begin_run(edit self, name: Name, rank: Rank) {
+  claim @is_running_with(name, rank)
   claim @crashes_of(name) == (old self).crashes_of(name)
 
   @members[name] = Member { rank, is_running: true, crashes: @crashes_of(name) }
@@ -174,6 +179,14 @@ pub fn State.end_run(edit self, name: Name, ending: Ending) {
     member.is_running = false
     if ending.is_crash() { member.crashes += 1 }
   }
+}
+
+// Frees a seat that a restored state shows a standby in. How it really left isn't known.
+pub fn State.give_back_seat(edit self, name: Name) {
+  claim identical(self, State { ..old self, seat: @seat })
+  claim @holder() == if (old self).holder() == name { none } else { (old self).holder() }
+
+  if @holder() == name { @seat = :vacant(Departure { name, ending: :vanished }) }
 }
 
 // Takes a retired copy out of the group. A vacant seat still says how that copy left it.

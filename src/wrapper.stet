@@ -78,6 +78,7 @@ type Run {
   results: Results,  // as they stood at the start of this tick
   role: Role = :standby,
   vacancy: Vacancy? = none,
+  won_term: Term? = none,  // the last term that it won, whether or not that was saved
   position: Position? = none,
   // What went wrong in this tick and the one before, so that a lasting problem is reported once.
   troubles: Set<Text> = Set(),
@@ -230,12 +231,12 @@ fn run_worker(
     () => commands.kill_leftovers(worker_id, settings.stop_timeout),
   ) catch e {
     // If its presence lock is lost, a turn would free the seat while the worker still lives.
-    current.stop(saves_mark: false)
+    current.stop(takes_turns: false)
     fail e
   }
 
   was_promoted = current.role is not :standby
-  current.stop(saves_mark: was_promoted)
+  current.stop(takes_turns: true)
   Outcome { ending, was_promoted, is_suspect: current.is_suspect }
 }
 
@@ -272,6 +273,13 @@ fn Run.supervise(edit self, signals: sockets.SignalQueue) -> Ending {
   claim after commands.start(_, _, _, _) returned child { @accounts_for(child) }
   claim if Run.take_office returned _ { @role is not :standby }
 
+  // The harm: a seat is freed while its worker may be active.
+  claim before State.give_back_seat(_, name) {
+    name == old @settings.name
+      and Run.take_office never returned _
+      and last Folder.is_leader_lock_held returned false
+  }
+
   @publish()
   @group.change((edit state, _) => state.begin_run(@settings.name, @settings.rank))
   say(@settings.name, "started as a standby")
@@ -298,6 +306,10 @@ fn Run.supervise(edit self, signals: sockets.SignalQueue) -> Ending {
     if @has_lost_locks() { fail Problem.lost_lock }
     @results = Checks.results()
     @relay_report() catch e { @warn("{e}") }
+    if @role is :standby {
+      @stay_in_group() catch e { @warn("{e}") }
+    }
+
     outcome = @play_role() catch e {
       @warn("{e}")
       continue
@@ -351,9 +363,18 @@ fn Run.publish(self, is_stopping: Bool = false) {
     is_stopping,
     is_suspect: @is_suspect,
     verdict: @results.verdict,
+    rank: @settings.rank,
   }
 
   @group.copy_folder(@settings.name).publish(card)
+}
+
+// Puts a standby back in a restored state. Any state from a leader's own term has that leader.
+fn Run.stay_in_group(self) {
+  (name, rank) = (@settings.name, @settings.rank)
+  if @group.has_lost(name, rank) and @group.still_has(name, @locks()) {
+    @group.decide((edit state, _) => state.begin_run(name, rank), turn_wait)
+  }
 }
 
 // This and the three below return an ending if the worker has to be stopped.
@@ -403,8 +424,10 @@ fn Run.stand_by(edit self) -> Ending? {
   }
 
   // The harm: a standby sits in the seat, so that nobody is ever promoted.
-  claim every Folder.survey(_, _) returned found {
-    if succeeds and found.state.holder() == @settings.name { result == :promotion_failed }
+  claim after Folder.survey(_, _) returned found {
+    if succeeds and found.state.holder() == @settings.name {
+      result == :promotion_failed or any Folder.save(_, saved) returned _ { saved.holder() is none }
+    }
   }
 
   claim every State.elect(_, _, _) returned won {
@@ -422,11 +445,13 @@ fn Run.stand_by(edit self) -> Ending? {
 
   name = @settings.name
   edit pulse = @pulse
+  edit won_term = @won_term
   var vacancy = @vacancy
   var has_seat = false
   won = @group.decide((edit state, candidates) => {
     if state.holder() is some(holder) {
-      has_seat = holder == name
+      has_seat = holder == name and won_term == state.term
+      if not has_seat { state.give_back_seat(name) }
       return none
     }
 
@@ -436,11 +461,14 @@ fn Run.stand_by(edit self) -> Ending? {
     pulse.beat(now)
     if now - since < state.policy.settle or not pulse.is_steady() { return none }
     if state.election(candidates).winner()?.name != name { return none }
+    if @group.is_anyone_missing(state) { return none }
 
     // Its card may be out of date, if it had to wait for this turn or couldn't be written.
     verdict = checker.halt().verdict
     if not verdict.allows_promotion() and state.request != :force(name) { return none }
-    state.elect(name, candidates)
+    succession = state.elect(name, candidates)
+    won_term = succession?.term
+    succession
   }, turn_wait)
 
   @vacancy = vacancy
@@ -625,7 +653,7 @@ fn Office.recent_mark(edit self, state: State, now: Duration) -> Position {
   state.mark
 }
 
-fn Run.stop(edit self, saves_mark: Bool) {
+fn Run.stop(edit self, takes_turns: Bool) {
   claim commands.has_ended(@worker)
 
   // The harm: a promotion command makes the worker active while that's being stopped.
@@ -642,9 +670,9 @@ fn Run.stop(edit self, saves_mark: Bool) {
   }
 
   commands.stop(@worker, :term, @settings.stop_timeout, () => {
+    if not takes_turns { return }
+
     // No trouble may keep the worker from stopping.
-    if saves_mark {
-      save_mark(@group) catch _ {}
-    }
+    (if @role is :standby { @stay_in_group() } else { save_mark(@group) }) catch _ {}
   })
 }
