@@ -2080,3 +2080,39 @@ test "whenever a restore comes in a failover, the most caught-up standby wins" {
     expect promotions() == "a1 b2"
   })
 }
+
+fn freeze(wrapper: HostProcess, time: Duration) {
+  wrapper.signal(:stop)
+  wait(time)
+  wrapper.signal(:cont)
+}
+
+test "a favorite that wasn't responding starts its probation again, but not after a short pause" {
+  with_group(steady_group, () => {
+    _ = start_copy("b", 2, 10)
+    wait(2s)
+    a = start_copy("a", 1, 10)
+    wait(2s)
+    is_long = each(true, false)
+    freeze(a, if is_long { 12s } else { 2s })
+    wait(if is_long { 9500ms } else { 5500ms })
+    expect headline() == "term 1: b leads" and workers_started("b") == 1
+    wait(3s)
+    expect log_of(2)[0].starts_with("chose a (rank 1, position 10) after b stepped down for a")
+  })
+}
+
+test "a leader isn't stopped for a check that its favorite passed before it was frozen" {
+  with_group(steady_group, () => {
+    _ = start_copy("b", 2, 10)
+    wait(2s)
+    set_check("a", Script { steps: [:sleep(1s)] })
+    a = start_copy("a", 1, 10, "--check check-a")
+    wait(1500ms)
+    expect standing("a") == "ready"
+    set_check("a", Script { steps: [:sleep(1s)], code: 1 })
+    freeze(a, 12s)
+    wait(5s)
+    expect headline() == "term 1: b leads" and workers_started("b") == 1
+  })
+}
