@@ -2116,3 +2116,47 @@ test "a leader isn't stopped for a check that its favorite passed before it was 
     expect headline() == "term 1: b leads" and workers_started("b") == 1
   })
 }
+
+type Silence = frozen_wrapper | paused_machine | hung_disk | full_disk
+
+fn silence(wrapper: HostProcess, how: Silence, time: Duration) {
+  match how {
+    :frozen_wrapper => freeze(wrapper, time)
+    :paused_machine => hold_up(:paused_machine, time)
+    :hung_disk => hold_up(:hung_disk, time)
+    :full_disk => {
+      main_host().set_disk_fault(:full)
+      wait(time)
+      main_host().set_disk_fault(:ok)
+    }
+  }
+}
+
+test "whatever silences a favorite, it has to respond through a whole probation, but only once" {
+  set_time_limit(300s)
+  with_group(steady_group, () => {
+    _ = start_copy("b", 2, 10)
+    wait(1500ms)
+    a = start_copy("a", 1, 10, each("", "--check check-a --check-timeout 1m"))
+    (earlier, time) = each((1s, 4s), (1s, 5500ms), (9s, 5500ms), (1s, 12s))
+    wait(earlier)
+    silence(a, each(Silence.all), time)
+
+    wait(if time > 5s { 9500ms } else { 9400ms - earlier - time })
+    expect not Exec.signals.has(:term)
+    wait(1500ms)
+    expect Exec.signals.has(:term)
+  })
+}
+
+test "a copy's backoff goes on while it's frozen" {
+  with_group("--max-gap 5 --settle 1h --backoff 10s", () => {
+    start_copy("a", 1, 10).signal(:kill)
+    a = start_copy("a", 1, 10)
+    freeze(a, 8s)
+    wait(1s)
+    expect standing("a").starts_with("backing off")
+    wait(1500ms)
+    expect standing("a") == "ready"
+  })
+}
