@@ -12,7 +12,7 @@
 3. A standby that's further behind than the allowed gap is never promoted unless I force it.
 4. When there's no leader and a copy is fit to lead, the most caught-up one takes over.
 5. A returning favorite doesn't unseat a healthy leader until it has stayed up through its probation,
-   and has passed every check in that time.
+   and has kept responding and passed every check in that time.
 6. A copy that keeps crashing has to stay up longer each time before it may lead.
 7. Every promotion is in the log, with why each other copy was passed over.
 8. A suspect copy never takes the seat from a healthy leader unless I ask. Once a leader has stepped
@@ -69,9 +69,11 @@
 - A crashed worker is started again after a second, and replays while it backs off. A copy that's
   backing off isn't promoted even if it's the only one.
 - A copy's crashes are forgotten once it has stayed up for the probation plus twice the maximum backoff.
-- Probation starts again when the favorite's worker restarts, and with each new term. The favorite
-  also has to be fit to lead, and to have reached where the mark was at most one settling time ago.
-  An ordinary election follows, which it loses if it hasn't finished catching up.
+- Probation starts again when the favorite's worker restarts, with each new term, and when its wrapper
+  responds after being silent for over five seconds, whatever the cause and whether or not anyone saw.
+  Backoff goes on through a silence. The favorite also has to be fit to lead, and to have reached where
+  the mark was at most one settling time ago. An ordinary election follows, which it loses if it hasn't
+  finished catching up.
 - A promotion command that can't be started makes its copy suspect. A promotion that fails earlier, on
   the log, the state or `leader.lock`, doesn't, and nor does one that's cut short by the worker's end.
 - No favorite unseats the leader while a suspect copy that's up is ahead of that favorite, since the

@@ -53,7 +53,7 @@ They exit with 0, with 1 if they fail or refuse, and with 2 for a wrong command 
 |-|-|-|
 | `--max-gap` | required | How far a standby may be behind the *mark*, the furthest position that any copy has reported. |
 | `--settle` | 2s | How long the standbys get to catch up before an election. |
-| `--probation` | 30s | How long a copy with a better rank has to stay up before it unseats a healthy leader. |
+| `--probation` | 30s | How long a copy with a better rank has to stay up before it unseats a healthy leader. It starts again after that copy has been `not responding`. |
 | `--backoff`, `--max-backoff` | 5s, 5m | How long a copy has to stay up after a crash before it may lead. Each crash doubles that, up to the maximum. |
 
 | Option of `run` | Default | Meaning |
@@ -178,8 +178,9 @@ fail. They share three gaps, which are only tested:
    step down comes last. A standby whose turn succeeds and gives it the seat either starts its promotion
    command or declares the promotion failed.
 5. **Probation.** Unless you ask, a healthy leader only steps down for a copy that has a better rank and
-   was seen to have stayed up through its probation. If that copy has a check, it was also seen to have
-   been passing for that long.
+   was seen to have stayed up through its probation, with no silence on record in that time. If that copy
+   has a check, it was also seen to have been passing for that long. That a wrapper records each of its
+   silences is only tested.
 6. **Backoff.** Each recorded crash adds one to its copy's count. Only staying up long enough, or being
    forgotten, clears that. The wait is `--backoff` after one crash, and doubles with each further one, up
    to `--max-backoff`. Unless you force it, the winner has been up for that long.

@@ -19,15 +19,17 @@ pub data Candidate {
   name: Name,
   rank: Rank,
   health: Health,
-  position: Position?,    // none until its worker first reports
-  up_for: Duration = 0s,  // since its worker last started
+  position: Position?,          // none until its worker first reports
+  up_for: Duration = 0s,        // since its worker last started
+  silent_until: Duration = 0s,  // how long it had been up when it last stopped being unresponsive
   crashes: Size = 0,
   is_suspect: Bool = false,  // whether its wrapper's last promotion command failed or timed out
   verdict: Verdict = :unchecked,
 }
 
-// With a check, only its latest run of passes counts.
+// Only the time since its last silence counts, and with a check, only its latest run of passes.
 fn Candidate.has_served(self, probation: Duration) -> Bool {
+  if @up_for - @silent_until < probation { return false }
   match @verdict {
     :unchecked => @up_for >= probation
     :passing(since) => @up_for - since >= probation
@@ -208,6 +210,7 @@ spec fn Election.may_unseat(self, candidate: Candidate, reign: Reign) -> Bool {
     and not candidate.is_suspect
     and candidate.rank < reign.rank
     and candidate.up_for >= @policy.probation
+    and candidate.up_for - candidate.silent_until >= @policy.probation
     and (candidate.verdict is :unchecked
       or (candidate.verdict is :passing(since) and candidate.up_for - since >= @policy.probation))
     and reign.led_for >= @policy.probation

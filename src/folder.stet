@@ -314,6 +314,13 @@ pub spec fn was_seen_up(name: Name, time: Duration) -> Bool {
   }
 }
 
+// Whether the copy has been seen to have gone this long without a silence.
+pub spec fn was_seen_responding(name: Name, time: Duration) -> Bool {
+  any Folder.look_at(_, looked) returned seen {
+    looked == name and seen.up_for - seen.silent_until >= time
+  }
+}
+
 // Whether the copy has been seen to have no check, or to have passed every one for this long.
 pub spec fn was_seen_passing(name: Name, time: Duration) -> Bool {
   any Folder.look_at(_, looked) returned seen {
@@ -347,6 +354,7 @@ spec fn is_as_seen(candidate: Candidate) -> Bool {
         and seen.health is :up
         and seen.position == candidate.position
         and seen.up_for == candidate.up_for
+        and seen.silent_until == candidate.silent_until
         and seen.is_suspect == candidate.is_suspect
         and seen.verdict == candidate.verdict
     }
@@ -449,6 +457,7 @@ fn Folder.survey(self, take state: State) -> Survey {
       health: seen.health,
       position: seen.position,
       up_for: seen.up_for,
+      silent_until: seen.silent_until,
       crashes: state.crashes_of(name),
       is_suspect: seen.is_suspect,
       verdict: seen.verdict,

@@ -2138,11 +2138,14 @@ test "whatever silences a favorite, it has to respond through a whole probation,
     _ = start_copy("b", 2, 10)
     wait(1500ms)
     a = start_copy("a", 1, 10, each("", "--check check-a --check-timeout 1m"))
+    started = Clock.monotonic()
     (earlier, time) = each((1s, 4s), (1s, 5500ms), (9s, 5500ms), (1s, 12s))
     wait(earlier)
     silence(a, each(Silence.all), time)
 
-    wait(if time > 5s { 9500ms } else { 9400ms - earlier - time })
+    // A call that's stalled on the simulated disk can take another second to return.
+    while standing("a") == "not responding" { wait(50ms) }
+    wait(if time > 5s { 9500ms } else { started + 9400ms - Clock.monotonic() })
     expect not Exec.signals.has(:term)
     wait(1500ms)
     expect Exec.signals.has(:term)

@@ -33,6 +33,7 @@ pub data Card {
   is_stopping: Bool = false,
   is_suspect: Bool = false,
   verdict: Verdict = :unchecked,
+  silent_until: time.Milliseconds = 0s,  // the worker's age when the wrapper's last silence ended
   rank: Rank? = none,  // none from an older build, which doesn't notice a restored state
 }
 
@@ -51,6 +52,24 @@ pub fn Pulse.beat(edit self, now: Duration) {
 
 pub fn Pulse.is_steady(self) -> Bool { @last_beat >= @steady_from }
 
+// Notices when this wrapper's cards have stopped for long enough that it was taken to be frozen.
+pub type Streak { last_card: Duration, pub readonly since: Duration }
+
+pub fn Streak.new(now: Duration) -> Streak { Streak { last_card: now, since: now } }
+
+pub fn Streak.note_time(edit self, now: Duration) {
+  if is_silent(@last_card, now) { @since = now }
+}
+
+// The others only saw this card from `now`, which is well after it was `written` if the disk is
+// slow.
+pub fn Streak.note_card(edit self, written: Duration, now: Duration) {
+  @note_time(now)
+  @last_card = written
+}
+
+fn is_silent(last_card: Duration, now: Duration) -> Bool { now - last_card > max_silence }
+
 // What's in the position file. It's `blank` for a moment whenever a worker rewrites it in place.
 pub type Report = at(Position) | blank | garbled
 
@@ -58,6 +77,7 @@ pub data Sighting {
   health: Health,
   position: Position? = none,
   up_for: Duration = 0s,
+  silent_until: Duration = 0s,
   is_suspect: Bool = false,
   verdict: Verdict = :unchecked,
 }
@@ -125,6 +145,7 @@ pub fn CopyFolder.look(self) -> Sighting {
     position: if @report() is :at(position) { position } else { card?.position },
     // A frozen wrapper can't vouch for its worker, so this only counts up to its last card.
     up_for: if card is some(last) { last.written - last.started } else { 0s },
+    silent_until: card?.silent_until else 0s,
     is_suspect: card?.is_suspect == true,
     verdict: card?.verdict else :unchecked,
   }
@@ -145,7 +166,7 @@ fn CopyFolder.card(self) -> Card? {
 fn health_of(published: Card?, now: Duration) -> Health {
   card = published else return :unresponsive
   if card.is_stopping { return :stopping }
-  if now - card.written > max_silence { :unresponsive } else { :up }
+  if is_silent(card.written, now) { :unresponsive } else { :up }
 }
 
 // Whether someone holds the file's lock for all of `wait`. The test takes a shared lock, so two
@@ -167,4 +188,14 @@ test "a wrapper is unresponsive after five seconds of silence" {
   expect health_of(Card { started: 0s, written: 10s }, 15s) == :up
   expect health_of(Card { started: 0s, written: 10s }, 15.1s) == :unresponsive
   expect health_of(none, 15s) == :unresponsive
+}
+
+test "a streak starts again after any silence that the others could have seen" {
+  var streak = Streak(0s)
+  streak.note_card(3s, 5s)
+  expect streak.since == 0s
+  streak.note_card(6s, 8.1s)  // The last card was over five seconds old before this one showed.
+  expect streak.since == 8.1s
+  streak.note_time(11.1s)
+  expect streak.since == 11.1s
 }

@@ -306,6 +306,7 @@ pub fn State.reason_to_leave(self, reign: Reign, candidates: [Candidate]) -> End
         and favorite.health is :up
         and favorite.rank < reign.rank
         and favorite.up_for >= @policy.probation
+        and favorite.up_for - favorite.silent_until >= @policy.probation
     }
   }
 

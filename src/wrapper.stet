@@ -11,7 +11,7 @@ import ./commands { CannotStart, Locks }
 import ./election { Name, Rank, Reign }
 import ./folder { Folder, Problem }
 import ./policy { Position }
-import ./presence { Card, Pulse }
+import ./presence { Card, Pulse, Streak }
 import ./state { Ending, State, Succession, Term }
 import ./wording
 import ./history
@@ -74,6 +74,7 @@ type Run {
   worker: exec.Child,
   started: Duration,
   pulse: Pulse,
+  streak: Streak,
   is_suspect: Bool,
   results: Results,  // as they stood at the start of this tick
   role: Role = :standby,
@@ -220,6 +221,7 @@ fn run_worker(
     worker,
     started,
     pulse: Pulse(started),
+    streak: Streak(started),
     is_suspect,
     results: Results(has_check: settings.check is not none),
   }
@@ -355,18 +357,22 @@ fn Run.relay_report(edit self) {
   @publish()
 }
 
-fn Run.publish(self, is_stopping: Bool = false) {
+fn Run.publish(edit self, is_stopping: Bool = false) {
+  written = presence.uptime()
+  @streak.note_time(written)
   card = Card {
     started: @started,
-    written: presence.uptime(),
+    written,
     position: @position,
     is_stopping,
     is_suspect: @is_suspect,
     verdict: @results.verdict,
+    silent_until: @streak.since - @started,
     rank: @settings.rank,
   }
 
   @group.copy_folder(@settings.name).publish(card)
+  @streak.note_card(written, presence.uptime())
 }
 
 // Puts a standby back in a restored state. Any state from a leader's own term has that leader.
@@ -581,6 +587,10 @@ fn Run.lead(edit self) -> Ending? {
   claim if succeeds and result is some(:yielded(favorite)) { folder.was_seen_unsuspected(favorite) }
   claim if succeeds and result is some(:yielded(favorite)) {
     last Folder.load returned was and folder.was_seen_passing(favorite, was.policy.probation)
+  }
+
+  claim if succeeds and result is some(:yielded(favorite)) {
+    last Folder.load returned was and folder.was_seen_responding(favorite, was.policy.probation)
   }
 
   // The harm: a leader stops on the word of an old state, under which nobody can succeed it.
