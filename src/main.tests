@@ -4,8 +4,8 @@ import io
 import json
 import sim
 import server/scenarios {
-  CommandResult, HostProcess, check_all_or_nothing, check_concurrent, main_host, power_loss,
-  read_file, remove_file, run_command, start_command, wait, write_file,
+  CommandResult, HostProcess, becomes_true, check_all_or_nothing, check_concurrent, main_host,
+  power_loss, read_file, remove_file, run_command, start_command, wait, write_file,
 }
 import ./state { State }
 
@@ -2161,5 +2161,58 @@ test "a copy's backoff goes on while it's frozen" {
     expect standing("a").starts_with("backing off")
     wait(1500ms)
     expect standing("a") == "ready"
+  })
+}
+
+const ready_but_tried = "ready, but has had its try as favorite"
+
+// Waits until b's worker is next started, and has that one report this position.
+fn restart_leader_at(position: Int) {
+  started = workers_started("b")
+  expect becomes_true(15s, () => workers_started("b") > started)
+  report("b", position)
+}
+
+test "a favorite that misses the leader's last write gets one try, until its wrapper starts anew" {
+  with_group(steady_group, () => {
+    _ = start_copy("b", 2, 10)
+    wait(2s)
+    a = start_copy("a", 1, 10)
+    restart_leader_at(11)
+    wait(2s)
+    expect log_of(2)[1] == "passed over a (rank 1, position 10): less caught up"
+    report("a", 11)
+    wait(25s)
+    expect headline() == "term 2: b leads" and standing("a") == ready_but_tried
+
+    stop_copy(a)
+    _ = start_copy("a", 1, 11)
+    expect standing("a") == "ready"
+    restart_leader_at(12)
+    wait(2s)
+    expect headline() == "term 3: b leads"
+    expect log_of(3)[0].starts_with("chose b (rank 2, position 12) after b stepped down for a")
+  })
+}
+
+test "a favorite whose worker dies in its promotion gets one try, until a promotion succeeds" {
+  with_group(steady_group, () => {
+    _ = start_copy("b", 2, 10)
+    wait(2s)
+    Exec.register_once("worker", Script { steps: [:sleep(13s)], code: 3 }, ["a"])
+    Exec.register_once("sh", Script { steps: [:sleep(5s)] }, ["a"])
+    _ = start_copy("a", 1, 10)
+    keep_reporting(["a", "b"], 10, 16s)
+    expect promotions() == "b1 a2 b3"
+    wait(25s)
+    expect headline() == "term 3: b leads" and standing("a") == ready_but_tried
+
+    expect run_command("promote g a").exit_code == 0
+    keep_reporting(["b"], 10, 3s)
+    expect headline() == "term 4: a leads" and run_command("step-down g").exit_code == 0
+    keep_reporting(["a"], 10, 3s)
+    expect headline() == "term 5: b leads" and standing("a") == "ready"
+    wait(12s)
+    expect headline() == "term 6: a leads"
   })
 }
