@@ -2216,3 +2216,65 @@ test "a favorite whose worker dies in its promotion gets one try, until a promot
     expect headline() == "term 6: a leads"
   })
 }
+
+// What keeps a favorite out once the leader has begun to stop for it.
+type Mishap = falls_behind | fails_its_check | freezes | is_restarted | has_its_state_restored
+
+test "whatever keeps a favorite out, and however the leader's stop ends, that only happens once" {
+  set_time_limit(300s)
+  with_group(brisk, () => {
+    Exec.register_once("worker", Script { steps: [:sleep(1000h)], ignores_signals: true }, ["b"])
+    b = start_copy("b", 2, 10, "--stop-timeout 1s")
+    wait(1s)
+    a = start_checked("a", 1, "--check-failures 10")
+    backup = state_file()
+    expect becomes_true(5s, () => Exec.signals.has(:term))
+
+    mishap = each(Mishap.all)
+    position = if mishap is :falls_behind | :has_its_state_restored { 11 } else { 10 }
+    report("b", position)
+    match mishap {
+      :falls_behind => {}
+      :fails_its_check => queue_checks("a", "-".repeat(9))
+      :freezes => a.signal(:stop)
+      :is_restarted => queue_checks("a", "-".repeat(10))
+      :has_its_state_restored => restore(backup)
+    }
+
+    if each(false, true) {
+      b.signal(:kill)
+      _ = start_copy("b", 2, position)
+    }
+
+    keep_reporting(["b"], position, if mishap is :freezes { 6s } else { 3s })
+    a.signal(:cont)
+    keep_reporting(["a"], position, 8s)
+    expect headline() == "term 2: b leads" and workers_started("b") == 2
+    expect standing("a") == ready_but_tried
+  })
+}
+
+test "a favorite that has had its try stands in elections, and leaves another favorite its own" {
+  with_group(brisk, () => {
+    b = start_copy("b", 3, 10)
+    wait(1s)
+    _ = start_copy("a", 1, 10)
+    restart_leader_at(11)
+    wait(1s)
+    _ = start_copy("c", 2, 11)
+    is_leader_stopped = each(true, false)
+    if is_leader_stopped {
+      report("a", 11)
+      stop_copy(b)
+      wait(1s)
+      expect headline() == "term 3: a leads"
+    } else {
+      expect standing("a") == ready_but_tried and standing("c") == "ready"
+      wait(4s)
+      expect log_of(3)[0].starts_with("chose c (rank 2, position 11) after b stepped down for c")
+      report("a", 11)
+      wait(5s)
+      expect headline() == "term 3: c leads"
+    }
+  })
+}
