@@ -1,9 +1,7 @@
 # Notes
 
 ## Open questions about the spec
-- **Should a leader that's kept a second time in one spell get another check?** Its one more check can
-  fail just as the other copy stops being fit, as when a shared fault comes back. The leader then stays,
-  but has had its check, so it's stopped as soon as a copy is fit again.
+None.
 
 ## Rules that must always hold
 1. Two copies are never active at once, even if a wrapper is killed.
@@ -12,7 +10,7 @@
 3. A standby that's further behind than the allowed gap is never promoted unless I force it.
 4. When there's no leader and a copy is fit to lead, the most caught-up one takes over.
 5. A returning favorite doesn't unseat a healthy leader until it has stayed up through its probation,
-   and has kept responding and passed every check in that time.
+   and has kept responding and passed every check in that time. Nor does one that has used its try.
 6. A copy that keeps crashing has to stay up longer each time before it may lead.
 7. Every promotion is in the log, with why each other copy was passed over.
 8. A suspect copy never takes the seat from a healthy leader unless I ask. Once a leader has stepped
@@ -76,6 +74,9 @@
   finished catching up.
 - A promotion command that can't be started makes its copy suspect. A promotion that fails earlier, on
   the log, the state or `leader.lock`, doesn't, and nor does one that's cut short by the worker's end.
+- A favorite's try is used as the leader begins to stop for it, whoever wins next. A leader that can't
+  record that stays. A promotion only gives the try back if its worker is still running when the wrapper
+  sees the command succeed. Restoring state.json neither uses a try nor gives one back.
 - No favorite unseats the leader while a suspect copy that's up is ahead of that favorite, since the
   suspect one would win. That holds even if it's failing its check, which may pass by the election.
 - `step-down` counts as asking: a suspect successor comes before the leader that stepped down.

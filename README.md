@@ -98,7 +98,8 @@ its copy's promotion or stop. The wrapper says when checks begin to fail, and wh
 - **So is an unhealthy leader,** even one that you named, as soon as another copy is fit. Until then
   it keeps the seat, and the log says so. If it passes first, it stays.
 - **A leader that was kept gets one more check,** after the usual pause. In that spell, it's only
-  stopped for its checks once one that started while another copy was fit has failed too.
+  stopped for its checks once one that started while another copy was fit has failed too. It gets
+  only one in a spell, even if it's kept again.
 - **A fault that all the copies share can still cost a failover.** A leader that turns unhealthy beside
   a fit copy is stopped at once, even if that copy just hasn't seen the fault yet.
 
@@ -118,6 +119,13 @@ its wrapper is started anew. It never unseats a healthy leader as a favorite, an
 copy at the same position that isn't suspect, whatever the ranks. Once it has backed off, `status`
 calls it `ready, but its last promotion failed`. It then wins if it's alone or the most caught up, and
 `promote` can name it without `--force`.
+
+## When a favorite doesn't get in
+A favorite gets one try. Once a leader has stepped down for it, it unseats no leader again until a
+promotion of it succeeds or its wrapper is started anew. Neither time nor a restart of its worker clears
+that. Meanwhile `status` calls it `ready, but has had its try as favorite`, where it would say `ready`.
+It isn't suspect for that: it stands in elections as before, and `promote` can name it. Each favorite has
+its own try. A leader's wrapper from a build before this rule doesn't follow it, so restart those.
 
 ## Recovering
 **A copy reported a position that was too high,** so every standby seems too far behind. Correct the
@@ -180,7 +188,9 @@ fail. They share three gaps, which are only tested:
 5. **Probation.** Unless you ask, a healthy leader only steps down for a copy that has a better rank and
    was seen to have stayed up through its probation, with no silence on record in that time. If that copy
    has a check, it was also seen to have been passing for that long. That a wrapper records each of its
-   silences is only tested.
+   silences is only tested. The copy was also seen not to have had its try, and the call that records
+   the try has succeeded before the leader stops. That the record is read back, and what clears it, is
+   only tested.
 6. **Backoff.** Each recorded crash adds one to its copy's count. Only staying up long enough, or being
    forgotten, clears that. The wait is `--backoff` after one crash, and doubles with each further one, up
    to `--max-backoff`. Unless you force it, the winner has been up for that long.

@@ -23,7 +23,8 @@ pub data Candidate {
   up_for: Duration = 0s,        // since its worker last started
   silent_until: Duration = 0s,  // how long it had been up when it last stopped being unresponsive
   crashes: Size = 0,
-  is_suspect: Bool = false,  // whether its wrapper's last promotion command failed or timed out
+  is_suspect: Bool = false,   // whether its wrapper's last promotion command failed or timed out
+  has_had_try: Bool = false,  // whether a leader has stepped down for it in vain
   verdict: Verdict = :unchecked,
 }
 
@@ -208,6 +209,7 @@ pub fn Election.has_successor(self, leader: Name) -> Bool {
 spec fn Election.may_unseat(self, candidate: Candidate, reign: Reign) -> Bool {
   @is_fit(candidate)
     and not candidate.is_suspect
+    and not candidate.has_had_try
     and candidate.rank < reign.rank
     and candidate.up_for >= @policy.probation
     and candidate.up_for - candidate.silent_until >= @policy.probation
@@ -237,6 +239,7 @@ pub fn Election.challenger(self, reign: Reign) -> Candidate? {
     .filter(candidate => {
       candidate.rank < reign.rank
         and not candidate.is_suspect
+        and not candidate.has_had_try
         and candidate.has_served(@policy.probation)
         and @objection(candidate) is none
         and (candidate.position else -1) >= target

@@ -80,6 +80,7 @@ test "nobody unseats the leader without a better rank, or while it's lagging or 
   expect not unseats(Candidate { ..favorite, rank: 2 })
   expect not unseats(Candidate { ..favorite, position: 97 })
   expect not unseats(Candidate { ..favorite, crashes: 5 })
+  expect not unseats(Candidate { ..favorite, has_had_try: true })
   expect not unseats(Candidate { ..favorite, health: :unresponsive })
 }
 

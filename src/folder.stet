@@ -334,6 +334,10 @@ pub spec fn was_seen_unsuspected(name: Name) -> Bool {
   any Folder.look_at(_, looked) returned seen { looked == name and not seen.is_suspect }
 }
 
+pub spec fn was_seen_untried(name: Name) -> Bool {
+  any Folder.look_at(_, looked) returned seen { looked == name and not seen.has_had_try }
+}
+
 // Whether no position that has been read is beyond this one.
 pub spec fn covers_what_was_read(mark: Int) -> Bool {
   every Folder.look_at(_, _) returned seen { (seen.position else 0) <= mark }
@@ -356,6 +360,7 @@ spec fn is_as_seen(candidate: Candidate) -> Bool {
         and seen.up_for == candidate.up_for
         and seen.silent_until == candidate.silent_until
         and seen.is_suspect == candidate.is_suspect
+        and seen.has_had_try == candidate.has_had_try
         and seen.verdict == candidate.verdict
     }
 }
@@ -460,6 +465,7 @@ fn Folder.survey(self, take state: State) -> Survey {
       silent_until: seen.silent_until,
       crashes: state.crashes_of(name),
       is_suspect: seen.is_suspect,
+      has_had_try: seen.has_had_try,
       verdict: seen.verdict,
     })
   }

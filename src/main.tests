@@ -2231,7 +2231,7 @@ test "whatever keeps a favorite out, and however the leader's stop ends, that on
     expect becomes_true(5s, () => Exec.signals.has(:term))
 
     mishap = each(Mishap.all)
-    position = if mishap is :falls_behind | :has_its_state_restored { 11 } else { 10 }
+    position = if mishap is :falls_behind | :has_its_state_restored { 20 } else { 10 }
     report("b", position)
     match mishap {
       :falls_behind => {}

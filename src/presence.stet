@@ -3,6 +3,7 @@
 //   presence.lock  locked for as long as its wrapper, or anything that the wrapper started, lives
 //   position       written by its worker
 //   card.json      written by its wrapper, several times a second
+//   tried          made by a leader that steps down for it, and removed by its own wrapper
 import io
 import json { Json }
 import time
@@ -79,6 +80,7 @@ pub data Sighting {
   up_for: Duration = 0s,
   silent_until: Duration = 0s,
   is_suspect: Bool = false,
+  has_had_try: Bool = false,
   verdict: Verdict = :unchecked,
 }
 
@@ -89,6 +91,7 @@ pub fn CopyFolder.new(path: Path) -> CopyFolder { CopyFolder { path } }
 pub fn CopyFolder.lock_file(self) -> Path { "{@path}/presence.lock" }
 fn CopyFolder.position_file(self) -> Path { "{@path}/position" }
 fn CopyFolder.card_file(self) -> Path { "{@path}/card.json" }
+fn CopyFolder.try_file(self) -> Path { "{@path}/tried" }
 
 // Returns the presence file, not yet locked.
 pub fn CopyFolder.create(self) -> io.File {
@@ -112,6 +115,12 @@ pub fn CopyFolder.prepare_position_file(self) -> Text {
 pub fn CopyFolder.publish(self, card: Card) {
   io.save(@card_file(), json.encode(card), durable: false)
 }
+
+// A favorite's try lasts no longer than its wrapper, so this isn't synced either. It's kept out of
+// the state, so that a restore neither uses one up nor gives one back.
+pub fn CopyFolder.use_try(self) { io.save(@try_file(), "", durable: false) }
+
+pub fn CopyFolder.renew_try(self) { io.remove(@try_file(), durable: false) }
 
 pub fn CopyFolder.report(self) -> Report {
   bytes = io.read(@position_file(), max_report_bytes) catch e {
@@ -147,6 +156,7 @@ pub fn CopyFolder.look(self) -> Sighting {
     up_for: if card is some(last) { last.written - last.started } else { 0s },
     silent_until: card?.silent_until else 0s,
     is_suspect: card?.is_suspect == true,
+    has_had_try: io.exists(@try_file()),
     verdict: card?.verdict else :unchecked,
   }
 }

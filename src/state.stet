@@ -299,12 +299,14 @@ pub fn State.lower_mark(edit self, leader: Name, candidates: [Candidate]) {
 
 // Returns why the leader should give up the seat, if it should.
 pub fn State.reason_to_leave(self, reign: Reign, candidates: [Candidate]) -> Ending? {
-  // The harm: a healthy leader is unseated for a copy that has only just come back.
+  // The harm: a healthy leader is unseated for a copy that has only just come back, or has had
+  // its try.
   claim if result is some(:yielded(name)) {
     any favorite in candidates {
       favorite.name == name
         and favorite.health is :up
         and favorite.rank < reign.rank
+        and not favorite.has_had_try
         and favorite.up_for >= @policy.probation
         and favorite.up_for - favorite.silent_until >= @policy.probation
     }

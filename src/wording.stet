@@ -138,7 +138,8 @@ fn standing(state: State, candidate: Candidate) -> Text {
   }
 
   if state.election([]).objection(candidate) is some(why) { return objection(why) }
-  if candidate.is_suspect { "ready, but its last promotion failed" } else { "ready" }
+  if candidate.is_suspect { return "ready, but its last promotion failed" }
+  if candidate.has_had_try { "ready, but has had its try as favorite" } else { "ready" }
 }
 
 pub fn status(state: State, candidates: [Candidate], is_leader_lock_held: Bool) -> Text {

@@ -11,7 +11,7 @@ import ./commands { CannotStart, Locks }
 import ./election { Name, Rank, Reign }
 import ./folder { Folder, Problem }
 import ./policy { Position }
-import ./presence { Card, Pulse, Streak }
+import ./presence { Card, CopyFolder, Pulse, Streak }
 import ./state { Ending, State, Succession, Term }
 import ./wording
 import ./history
@@ -93,6 +93,7 @@ data Outcome { ending: Ending, was_promoted: Bool, is_suspect: Bool }
 // Returns once the worker has finished, or a signal has asked the wrapper to stop.
 pub fn run(group: Folder, settings: Settings, signals: sockets.SignalQueue) {
   var presence_lock = group.join(settings.name)
+  group.copy_folder(settings.name).renew_try()
   var is_suspect = false  // This outlasts a worker but not its wrapper, so it isn't saved.
   loop {
     outcome = run_once(group, settings, presence_lock, signals, is_suspect)
@@ -593,6 +594,12 @@ fn Run.lead(edit self) -> Ending? {
     last Folder.load returned was and folder.was_seen_responding(favorite, was.policy.probation)
   }
 
+  // The harm: it steps down for one favorite again and again.
+  claim if succeeds and result is some(:yielded(favorite)) {
+    folder.was_seen_untried(favorite)
+      and any CopyFolder.use_try(marked) returned _ { marked == (old @group).copy_folder(favorite) }
+  }
+
   // The harm: a leader stops on the word of an old state, under which nobody can succeed it.
   claim if succeeds and result is not none {
     last Folder.load returned was
@@ -600,6 +607,9 @@ fn Run.lead(edit self) -> Ending? {
   }
 
   claim before State.reason_to_leave(_, reign, _) { reign.rank == old @settings.rank }
+
+  // Its promotion has succeeded. This is done at every tick, so that a failure doesn't last.
+  @group.copy_folder(@settings.name).renew_try() catch e { @warn("{e}") }
 
   :leading(office) = edit @role else panic("only called while leading")
   settings = @settings
@@ -628,6 +638,7 @@ fn Run.lead(edit self) -> Ending? {
 
   // A check may have passed while the turn was being saved.
   if ending == :failed_checks and not checker.halt().is_unhealthy() { return none }
+  if ending is some(:yielded(favorite)) { @group.copy_folder(favorite).use_try() }
   if ending is none {
     office.log_health(@group, term, settings.name, spell, has_successor)
   }
