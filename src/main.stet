@@ -14,10 +14,11 @@ import ./state { Refusal, State }
 import ./wording
 import ./wrapper
 
-// No saved term is lower than the one that it replaces.
-claim before Folder.save(_, now) {
+// No saved term is lower than the one that it replaces. Only `init`, which takes no survey, may
+// find none.
+claim before Folder.save(_, now) inside Folder.change, Folder.init {
   (last Folder.load returned was and now.term >= was.term)
-    or (Folder.load never returned _ and now.term == 0)
+    or (Folder.load never returned _ and Folder.survey never called and now.term == 0)
 }
 
 // Each saved mark has taken in every position that was read in that turn, and the mark that it
@@ -42,7 +43,7 @@ claim before Folder.save(_, now) inside Folder.change, Folder.init {
 }
 
 // That covers every holder, since each is recorded as running.
-claim before Folder.save(_, now) {
+claim before Folder.save(_, now) inside Folder.change, Folder.init {
   now.is_seat_watched() or (last Folder.load returned was and not was.is_seat_watched())
 }
 
