@@ -69,7 +69,8 @@ They exit with 0, with 1 if they fail or refuse, and with 2 for a wrong command 
 
 ## What a worker has to do
 - **Start as a standby,** and stay in the foreground. A leader steps down by being restarted. If a worker
-  ends by itself, whatever it leaves running is killed at once.
+  ends by itself, whatever it leaves running is killed at once. With a `--stop-timeout` of over a
+  minute, that has to wait if its wrapper is frozen.
 - **Write its position,** a whole number that counts the work it has replayed or done, to the file
   `$STANDBY_POSITION_FILE`, as leader too. It can't be elected until it has. Write a new file and
   rename it, as [examples/worker.sh](examples/worker.sh) does, so that a kill can't lose a report.
@@ -144,9 +145,10 @@ terms. Running workers carry on. To recover:
 3. Start the copies again.
 
 **A `state.json` from the present term was restored.** Every running copy is back in `status` within two
-seconds, with the same worker. But the old mark, counts of crashes, settings and request come back too,
-unnoticed, as do copies that have been forgotten since. Under a mark that's too low, a copy that's further
-behind than the allowed gap can be promoted, and an old request is carried out. To restore safely:
+seconds, with the same worker, unless its wrapper is frozen. But the old mark, counts of crashes, settings
+and request come back too, unnoticed, as do copies that have been forgotten since. A copy that was running
+then and isn't now gets a crash. Under a mark that's too low, a copy that's further behind than the
+allowed gap can be promoted, and an old request is carried out. To restore safely:
 1. Stop every wrapper.
 2. In the backup, raise `"mark"` to the furthest position that any copy has reached, remove any
    `"request"`, and correct any `"crashes"` that matter to you.
@@ -226,8 +228,8 @@ fail. They share three gaps, which are only tested:
 14. **A refused `forget`** has logged nothing, and moved or removed no folder. Until its line is in the
     log, it only saves what any turn would. A disk error isn't a refusal: that also exits with 1, but may
     come after the line was logged or the folder was moved.
-15. **Unread messages.** The compiler checks that a wrapper uses none of the calls that print and wait for
-    a reader. That the write which it uses instead never waits is only tested, with a full pipe.
+15. **Unread messages.** The compiler checks that a wrapper uses none of the usual ways to print, which
+    wait for a reader. That the write which it uses instead never waits is only tested, with a full pipe.
 16. **A stop's timeout** is only tested. The scripts in slow/ try timeouts of over a minute on real
     processes, and `stet test --scripts` doesn't run those, so run each in an empty folder with `PROGRAM` set.
 

@@ -458,7 +458,7 @@ fn Run.stand_by(edit self) -> Ending? {
   won = @group.decide((edit state, candidates) => {
     if state.holder() is some(holder) {
       has_seat = holder == name and won_term == state.term
-      if not has_seat { state.give_back_seat(name) }
+      if not has_seat { state.give_back_seat(name) }  // A restored state may still show it there.
       return none
     }
 
