@@ -39,7 +39,7 @@ pub fn start(
 ) -> exec.Child {
   claim before exec.start(_, options) {
     options.group is :tree(linger)
-      and max(linger, runtime_grace) >= stop_timeout
+      and linger >= stop_timeout
       and is_passed_on(locks.presence, options)
       and is_passed_on(locks.leader, options)
   }

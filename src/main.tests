@@ -1973,11 +1973,36 @@ test "whatever its timeout, a stop sends one SIGTERM and kills nothing until tha
     a = start_copy("a", 1, 10, "--stop-timeout {timeout}")
     wait(2s)
     expect headline() == "term 1: a leads"
-    expect Exec.start_settings[0].group is :tree(linger) and max(linger, 60s) >= timeout
+    expect Exec.start_settings[0].group is :tree(linger) and linger >= timeout
     a.signal(:term)
     wait(timeout - 100ms)
     expect Exec.signals == [:term, :cont]
     expect a.wait_for_exit(1s) == 0 and Exec.signals == [:term, :cont, :kill]
+  })
+}
+
+test "a worker's end is a crash just if it comes before its wrapper's signal" {
+  sim.set_max_delay(0ms)  // The two come within one tick.
+  with_group(patient_group, () => {
+    Exec.register("worker", Script { steps: [:sleep(3s)], code: 3, ignores_signals: true })
+    a = start_copy("a", 1, 10)
+    wait(2400ms)
+    expect headline() == "term 1: a leads"
+
+    // If the folder stays locked, the wrapper is waiting for a turn through both.
+    var lock: io.Lock? = main_host().run_function(() => io.lock("g/") catch e { panic("{e}") })
+    is_waiting = each(false, true)
+    if not is_waiting { _ = lock.take() }
+    is_signal_first = each(false, true)
+    wait(if is_signal_first { 480ms } else { 520ms })
+    a.signal(each(:term, :int, :hup))
+    wait(100ms)
+    _ = lock.take()
+
+    expect a.wait_for_exit(1s) == 0 and workers_started("a") == 1
+    ending = if is_signal_first { "was stopped" } else { "crashed with exit code 3" }
+    expect headline() == "term 1: nobody leads since a {ending}"
+    expect saved_state().crashes_of("a") == if is_signal_first { 0 } else { 1 }
   })
 }
 
