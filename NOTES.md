@@ -25,7 +25,8 @@ None.
 13. Forgetting a copy never stops or restarts another copy's worker.
 14. A `forget` that's refused removes nothing and logs nothing.
 15. A failover never waits for anyone to read a wrapper's own messages.
-16. A stop kills none of a worker's processes before `--stop-timeout` is over.
+16. A stop kills none of a worker's processes before `--stop-timeout` is over, unless the wrapper is killed
+    too. That holds from the moment that a wrapper is signaled, whatever then ends the first of them.
 
 ## Other rules that a user would notice
 - The gap is measured from the mark even if the copy that reported it has died. If every survivor is
@@ -61,7 +62,7 @@ None.
 - `forget` logs first, so nothing is forgotten if the log can't be written. If it fails or is killed after
   that, its line stays, and it can be run again while the copy still has a row. It may leave the copy's
   files in `copies/.forgotten-*`, which nothing reads, to be deleted by hand.
-- A crash is an exit other than 0 or a signal that the wrapper didn't send, a promotion command that
+- A crash is an exit other than 0 or a death by a signal, outside a stop. So is a promotion command that
   fails or times out, a stop for failed checks, or a wrapper that's killed or fails. A power cut counts
   as one for each copy.
 - A crashed worker is started again after a second, and replays while it backs off. A copy that's
@@ -106,8 +107,9 @@ None.
   be heard from before it takes the seat.
 - Killing a wrapper kills its worker and all that it started. Any of those that survive keep the
   locks, and so keep the seat, unless they've closed those descriptors.
-- With a `--stop-timeout` of over a minute, it's the wrapper that kills what a worker leaves when it ends by
-  itself. While that wrapper is frozen, those processes can live for up to that timeout, and keep the locks.
+- A wrapper that finds both a signal and its worker's end, as when it's resumed after a freeze, can't tell
+  which came first, and takes it as a stop. A signal doesn't change the cause of a stop that has already
+  begun, so one for failed checks is still a crash.
 - A stop lasts until the worker is dead, however long after the kill that is. No worker is started
   again while a survivor of its last run has the copy's locks. A leader's survivor also keeps the seat,
   and a signal meanwhile has that wrapper exit with 1.

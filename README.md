@@ -69,8 +69,8 @@ They exit with 0, with 1 if they fail or refuse, and with 2 for a wrong command 
 
 ## What a worker has to do
 - **Start as a standby,** and stay in the foreground. A leader steps down by being restarted. If a worker
-  ends by itself, whatever it leaves running is killed at once. With a `--stop-timeout` of over a
-  minute, that has to wait if its wrapper is frozen.
+  ends by itself, whatever it leaves running is killed at once. If its wrapper is frozen, that can take
+  up to `--stop-timeout`, however short or long. A leader keeps the seat meanwhile, so nobody is promoted.
 - **Write its position,** a whole number that counts the work it has replayed or done, to the file
   `$STANDBY_POSITION_FILE`, as leader too. It can't be elected until it has. Write a new file and
   rename it, as [examples/worker.sh](examples/worker.sh) does, so that a kill can't lose a report.
@@ -80,6 +80,24 @@ They exit with 0, with 1 if they fail or refuse, and with 2 for a wrong command 
 
 Both get the copy's name in `$STANDBY_NAME`. They also inherit its locks, as descriptors 100 and 101,
 and should leave those alone.
+
+## Stopping a copy
+Send its wrapper SIGTERM, SIGINT or SIGHUP. From then on it's a stop and not a crash, and all of the
+worker's processes get the whole `--stop-timeout`, even if the first of them dies of someone else's
+signal. The wrapper sends them one SIGTERM at most, besides any that you send, and exits as soon as they
+have all ended.
+
+**Signaling the worker first can lose a save.** A worker whose first process, such as a start script, ends
+before its wrapper has been signaled has ended by itself, and the rest are killed at once.
+
+**Under a service manager,** make the wrapper the main process, with `exec` if a script starts it. Have
+the manager signal the wrapper alone, or at least first, and wait for longer than `--stop-timeout` before
+it kills anything, since killing a wrapper kills its worker at once. With systemd and the default timeout:
+```ini
+[Service]
+KillMode=mixed
+TimeoutStopSec=30s
+```
 
 ## Health checks
 Without `--check`, a frozen worker can keep the seat, or win it. This check catches the example worker
@@ -230,8 +248,9 @@ fail. They share three gaps, which are only tested:
     come after the line was logged or the folder was moved.
 15. **Unread messages.** The compiler checks that a wrapper uses none of the usual ways to print, which
     wait for a reader. That the write which it uses instead never waits is only tested, with a full pipe.
-16. **A stop's timeout** is only tested. The scripts in slow/ try timeouts of over a minute on real
-    processes, and `stet test --scripts` doesn't run those, so run each in an empty folder with `PROGRAM` set.
+16. **A stop's timeout** is only tested, as is telling whether a signal came before the worker's end. The
+    scripts in slow/ try stops of over a minute on real processes, and `stet test --scripts` doesn't run
+    those, so run each in an empty folder with `PROGRAM` set.
 
 ## What's only tested
 Besides the gaps above:

@@ -9,8 +9,8 @@ import unix
 // The first descriptor that a command gets a lock in. It's above those that shell scripts use.
 const first_lock_descriptor = 100
 
-// After a SIGTERM, the runtime always lets a command's other processes outlive its first this long.
-const runtime_grace = 60s
+// How soon a call about a worker is made again if it fails.
+const retry_pause = 250ms
 
 pub data CannotStart { program: Text, why: Text }
 
@@ -23,14 +23,8 @@ pub CannotStart is Shown {
 // the lock was taken after those had started.
 pub data Locks { presence: read io.File, leader: read io.File }
 
-// How long a command's other processes have to be allowed to outlive its first, for a stop to give
-// them all of this timeout. The runtime allows that time even if there's no stop.
-fn linger_for(stop_timeout: Duration) -> Duration {
-  if stop_timeout > runtime_grace { stop_timeout } else { 0s }
-}
-
-// Whatever the command starts is killed when it exits, or when the wrapper does. One that's given a
-// `stop_timeout` needs `kill_leftovers` for that, until it's stopped.
+// Whatever the command starts is killed when the wrapper ends, or `stop_timeout` after the
+// command's first process does. That may die of someone else's signal just before a stop.
 pub fn start(
   words: [Text],
   take variables: List<exec.EnvVar>,
@@ -51,7 +45,7 @@ pub fn start(
     output: :inherit,
     error: :inherit,
     settings: variables,
-    group: :tree(linger_for(stop_timeout)),
+    group: :tree(stop_timeout),
     extra_fds: [presence.id(), leader.id()],
     first_extra_fd: first_lock_descriptor,
   }
@@ -59,20 +53,24 @@ pub fn start(
   launch(program, words[1..], options)
 }
 
-// Kills what the command leaves if its first process ends, and returns once the task is canceled.
-pub fn kill_leftovers(child: exec.ChildId, stop_timeout: Duration) {
-  var is_needed = linger_for(stop_timeout) > 0s  // Otherwise the runtime does it.
-  loop {
-    if is_needed and wait_for_first_process(child) {
-      is_needed = Exec.signal(child, :kill, true) is not :done
-    }
-
-    if tasks.sleep(if is_needed { 250ms } else { forever }) is not :woke { return }
+// Kills what a command has left, unless the task is canceled before that succeeds.
+pub fn kill_leftovers(child: exec.ChildId) {
+  while Exec.signal(child, :kill, true) is not :done {
+    if tasks.sleep(retry_pause) is not :woke { return }
   }
 }
 
-// Returns false if it wasn't seen to end.
-fn wait_for_first_process(child: exec.ChildId) -> Bool {
+// Returns false if the task is canceled before that has ended.
+pub fn wait_for_first_process(child: exec.ChildId) -> Bool {
+  while not try_to_wait(child) {
+    if tasks.sleep(retry_pause) is not :woke { return false }
+  }
+
+  true
+}
+
+// Returns false if the command's first process wasn't seen to end.
+fn try_to_wait(child: exec.ChildId) -> Bool {
   pid = Exec.pid(child)
   if pid <= 0 { return false }
   start_time = match Machine.process(pid) {

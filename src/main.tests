@@ -3,6 +3,7 @@ import exec { Script }
 import io
 import json
 import sim
+import unix
 import server/scenarios {
   CommandResult, HostProcess, becomes_true, check_all_or_nothing, check_concurrent, main_host,
   power_loss, read_file, remove_file, run_command, start_command, wait, write_file,
@@ -1984,7 +1985,12 @@ test "whatever its timeout, a stop sends one SIGTERM and kills nothing until tha
 test "a worker's end is a crash just if it comes before its wrapper's signal" {
   sim.set_max_delay(0ms)  // The two come within one tick.
   with_group(patient_group, () => {
-    Exec.register("worker", Script { steps: [:sleep(3s)], code: 3, ignores_signals: true })
+    Exec.register("worker", Script { steps: [:sleep(2990ms)], code: 3, ignores_signals: true })
+
+    // A simulated process isn't seen to end until it's reaped. So the wrapper's tries to watch this
+    // one fail for three seconds, and the next is told that it has ended.
+    for _ in 0..12 { Machine.process.answer_next(:failed(:other)) }
+    ProcessControl.wait_for_exit.answer_next(:exited)
     a = start_copy("a", 1, 10)
     wait(2400ms)
     expect headline() == "term 1: a leads"
@@ -1994,7 +2000,7 @@ test "a worker's end is a crash just if it comes before its wrapper's signal" {
     is_waiting = each(false, true)
     if not is_waiting { _ = lock.take() }
     is_signal_first = each(false, true)
-    wait(if is_signal_first { 480ms } else { 520ms })
+    wait(if is_signal_first { 470ms } else { 520ms })
     a.signal(each(:term, :int, :hup))
     wait(100ms)
     _ = lock.take()

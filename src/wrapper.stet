@@ -10,6 +10,7 @@ import ./checks { Plan, Reprieve, Results }
 import ./commands { CannotStart, Locks }
 import ./election { Name, Rank, Reign }
 import ./folder { Folder, Problem }
+import ./lookout { Lookout, Watch }
 import ./policy { Position }
 import ./presence { Card, CopyFolder, Pulse, Streak }
 import ./state { Ending, State, Succession, Term }
@@ -227,12 +228,7 @@ fn run_worker(
     results: Results(has_check: settings.check is not none),
   }
 
-  // This task is over before the stop, in which the worker's other processes get their time.
-  worker_id = current.worker.id()
-  ending = tasks.cancel_when(
-    () => current.supervise_and_check(signals),
-    () => commands.kill_leftovers(worker_id, settings.stop_timeout),
-  ) catch e {
+  ending = current.wait_for_ending(signals) catch e {
     // If its presence lock is lost, a turn would free the seat while the worker still lives.
     current.stop(takes_turns: false)
     fail e
@@ -248,16 +244,33 @@ spec fn Run.accounts_for(self, child: exec.Child) -> Bool {
   commands.has_ended(child) or (@role is :promoting(command, _) and identical(command, child))
 }
 
+// The lookout's task is over before the stop, in which the worker's other processes get their time.
+fn Run.wait_for_ending(edit self, signals: sockets.SignalQueue) -> Ending {
+  claim identical(@worker, old @worker)
+  claim after commands.start(_, _, _, _) returned child { @accounts_for(child) }
+  claim if Run.take_office returned _ { @role is not :standby }
+  claim before State.end_run(_, _, how) { how is :vanished }
+
+  worker_id = @worker.id()
+  with Lookout = Watch() {
+    ending =
+      tasks.cancel_when(() => @supervise_and_check(), () => lookout.keep_watch(worker_id, signals))
+
+    // Whoever signaled the wrapper may have ended the worker, a check or the promotion command too.
+    if lookout.is_stop(signals) { :stopped } else { ending }
+  }
+}
+
 // Any check has been killed by the time that this returns, so none runs while the worker is
 // stopped.
-fn Run.supervise_and_check(edit self, signals: sockets.SignalQueue) -> Ending {
+fn Run.supervise_and_check(edit self) -> Ending {
   claim identical(@worker, old @worker)
   claim after commands.start(_, _, _, _) returned child { @accounts_for(child) }
   claim if Run.take_office returned _ { @role is not :standby }
   claim before State.end_run(_, _, how) { how is :vanished }
 
   with Checks = Board(@results) {
-    plan = copy @settings.check else return @supervise(signals)
+    plan = copy @settings.check else return @supervise()
     name = copy @settings.name
     started = @started
     variables: List<exec.EnvVar> = [
@@ -265,13 +278,13 @@ fn Run.supervise_and_check(edit self, signals: sockets.SignalQueue) -> Ending {
       exec.any_env("STANDBY_WORKER_PID", "{Exec.pid(@worker)}"),
     ]
     tasks.cancel_when(
-      () => @supervise(signals),
+      () => @supervise(),
       () => checker.keep_checking(plan, variables, started, message => say(name, message)),
     )
   }
 }
 
-fn Run.supervise(edit self, signals: sockets.SignalQueue) -> Ending {
+fn Run.supervise(edit self) -> Ending {
   claim identical(@worker, old @worker)
   claim after commands.start(_, _, _, _) returned child { @accounts_for(child) }
   claim if Run.take_office returned _ { @role is not :standby }
@@ -292,13 +305,13 @@ fn Run.supervise(edit self, signals: sockets.SignalQueue) -> Ending {
     invariant if Run.take_office returned _ { @role is not :standby }
 
     Checks.set_role(@role.checked_as())
-    (exit, signal, _) = tasks.race(
+    (exit, is_stop, _) = tasks.race(
       () => exec.wait_for_end(@worker),
-      () => signals.next(tick),
+      () => lookout.wait_for_stop(tick),
       () => checker.wait_for_change(@results),
     )
 
-    if signal is not none { return :stopped }
+    if is_stop { return :stopped }
     if ending_of(exit) is some(ending) {
       @judge_promotion()  // Its command may have ended since the last tick.
       return ending

@@ -14,6 +14,8 @@ start() {
 
 signal() { kill "-$1" "$(cat "$2.pid")"; }
 
+is_frozen() { ! grep -h '^State:' /proc/"$(cat "$1.pid")"/task/*/status | grep -qv stopped; }
+
 # end SIGNAL NAME: ends a wrapper, and returns its exit code.
 end() {
   pid=$(cat "$2.pid")

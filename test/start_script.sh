@@ -18,6 +18,15 @@ END
 
 is_service_gone() { [ ! -e "/proc/$(head -n 1 services)" ]; }
 
+# Kills the script while its wrapper is frozen, which leaves the service running for now.
+crash_unseen() {
+  flock g kill -STOP "$(cat a.pid)"
+  wait_for is_frozen a
+  kill -KILL "$(cat script)"
+  sleep 3
+  status_has '^term 1: a leads' || give_up "$timeout, $how: a lost the seat while its service lived"
+}
+
 try() {
   timeout=$1 how=$2
   mkdir "$timeout-$how"
@@ -35,6 +44,8 @@ try() {
     killed) kill -KILL "$(cat script)"; ending='was killed by signal 9' ;;
     exited) touch quit; ending='crashed with exit code 3' ;;
     vanished) end KILL a || true; ending=vanished ;;
+    resumed) crash_unseen; signal CONT a; ending='was killed by signal 9' ;;
+    never-resumed) crash_unseen; end KILL a || true; ending=vanished ;;
   esac
 
   within 5 status_has '^term 2: b leads'
@@ -61,7 +72,7 @@ try_brief() {
 try_brief &
 tries=$!
 for timeout in 10s 5m; do
-  for how in stopped killed exited vanished; do
+  for how in stopped killed exited vanished resumed never-resumed; do
     try $timeout $how &
     tries="$tries $!"
   done

@@ -15,7 +15,6 @@ touch saved
 END
 
 is_service_gone() { [ ! -e "/proc/$(head -n 1 services)" ]; }
-is_frozen() { ! grep -h '^State:' /proc/"$(cat a.pid)"/task/*/status | grep -qv stopped; }
 
 # begin FOLDER TIMEOUT DOING: starts a, and has its wrapper doing that.
 begin() {
@@ -38,7 +37,7 @@ begin() {
   case $3 in
     promoting | checking) wait_for test -s command ;;
     waiting) flock g sh -c 'touch locked; sleep 2' & wait_for test -e locked; sleep 0.3 ;;
-    frozen) flock g kill -STOP "$(cat a.pid)"; wait_for is_frozen ;;
+    frozen) flock g kill -STOP "$(cat a.pid)"; wait_for is_frozen a ;;
   esac
 
   processes=$(cat script command 2> /dev/null || true)
