@@ -1,5 +1,6 @@
 // These tests run the real main on a simulated machine. The scripts in test/ use real processes.
 import exec { Script }
+import file_details
 import io
 import json
 import sim
@@ -2307,5 +2308,83 @@ test "a favorite that has had its try stands in elections, and leaves another fa
       wait(5s)
       expect headline() == "term 3: c leads"
     }
+  })
+}
+
+type SecondName = link | snapshot
+
+// Does what `ln -s TARGET NAME` or `cp -al TARGET NAME` does in copies/.
+fn add_name(how: SecondName, target: Str, name: Str) {
+  main_host().run_function(() => link_or_snapshot(how, target, name) catch e { panic("{e}") })
+}
+
+fn link_or_snapshot(how: SecondName, target: Str, name: Str) {
+  if how is :link {
+    return file_details.make_symlink_below(io.Folder.open_to_edit("g/copies"), name, target)
+  }
+
+  io.make_folders("g/copies/{name}")
+  for file in io.list_names("g/copies/{target}") {
+    file_details.make_hard_link("g/copies/{target}/{file}", "g/copies/{name}/{file}")
+  }
+}
+
+// The names that have a row in the status report, as in "a b".
+fn listed() -> Text {
+  status().lines()[4..].map(row => copy row.cut(' ').0).join(" ")
+}
+
+test "a link to the leader's folder doesn't keep it from being succeeded" {
+  with_group(steady_group, () => {
+    _ = start_three(100, 100)
+    add_name(:link, "a", "primary")
+    expect run_command("step-down g").exit_code == 0
+    wait(2s)
+    expect headline() == "term 2: b leads" and listed() == "a b c"
+    expect log_of(2)[0].contains("after a stepped down on request")
+    expect read_file("g/log") is some(log) and not log.contains("primary")
+  })
+}
+
+test "a link to a standby's folder, or a snapshot of it, holds up no failover" {
+  with_group(steady_group, () => {
+    [a, _, _] = start_three(100, 100)
+    add_name(each(SecondName.all), "b", "replica")
+    stop_copy(a)
+    wait(2s)
+    expect headline() == "term 2: b leads"
+    expect log_of(2)[2..]
+      == ["passed over c (rank 3, position 100): as caught up, but has a worse rank"]
+  })
+}
+
+test "a copy whose own folder is a link takes over" {
+  with_group(steady_group, () => {
+    a = start_copy("a", 1, 10)
+    wait(2s)
+    main_host().run_function(() => io.make_folders("g/copies/disk2") catch e { panic("{e}") })
+    add_name(:link, "disk2", "b")
+    _ = start_command("run g b --rank 2 --promote b -- worker b")
+    wait(100ms)
+    report("disk2", 10)
+    stop_copy(a)
+    wait(2s)
+    expect headline() == "term 2: b leads" and listed() == "a b"
+  })
+}
+
+test "beside a link, an election still waits for a copy that a restored state lacks" {
+  with_group(steady_group, () => {
+    a = start_copy("a", 1, 10)
+    _ = start_copy("c", 3, 9)
+    wait(2s)
+    backup = state_file()
+    _ = start_copy("b", 2, 10)
+    add_name(:link, "c", "replica")
+    restore(backup)
+    stop_copy(a)
+    wait(2s)
+    expect headline() == "term 2: b leads" and workers_started("b") == 1
+    expect log_of(2)[2..] == ["passed over c (rank 3, position 9): less caught up"]
   })
 }
