@@ -2,6 +2,7 @@ import system { FakeDisk }
 import tasks
 import unix { FakeProcess }
 import ./presence { Card }
+import ./second_names { SecondName }
 
 with Fs, Disk, FileInfo, FileControl = FakeDisk.new(), Process = FakeProcess.new()
 
@@ -166,4 +167,35 @@ test "a copy that joins as its name is forgotten keeps its folder, or gets a new
 
   expect is_at(lock, group.copy_folder("a").lock_file())
   expect group.load().crashes_of("a") == if was_forgotten { 0 } else { 1 }
+}
+
+type Record = absent | stopped | with_another_rank | running
+
+fn Folder.record(self, name: Name, how: Record) {
+  @change((edit state, _) => {
+    if how is not :absent {
+      state.begin_run(name, if how is :running { 1 } else { 2 })
+    }
+
+    if how is :stopped { state.end_run(name, :stopped) }
+  })
+}
+
+test "whatever other names a copy has, it's missing just if it's up and the state lacks it" {
+  group = new_group()
+  _lock = group.join("b")
+  card = Card { started: 0s, written: presence.uptime(), rank: 1 }
+  group.copy_folder("b").publish(card)
+  other: Name = each("a", "c")
+  each(SecondName.all).make("b", other)
+  group.record(other, each(:absent, :stopped))
+
+  record = each(Record.all)
+  group.record("b", record)
+  expect group.is_anyone_missing(group.load()) == (record is not :running)
+
+  // A snapshot still shows it as up.
+  group.record("b", :running)
+  group.copy_folder("b").publish(Card { ..card, is_stopping: true })
+  expect not group.is_anyone_missing(group.load())
 }

@@ -1,6 +1,5 @@
 // These tests run the real main on a simulated machine. The scripts in test/ use real processes.
 import exec { Script }
-import file_details
 import io
 import json
 import sim
@@ -9,6 +8,7 @@ import server/scenarios {
   CommandResult, HostProcess, becomes_true, check_all_or_nothing, check_concurrent, main_host,
   power_loss, read_file, remove_file, run_command, start_command, wait, write_file,
 }
+import ./second_names { SecondName }
 import ./state { State }
 
 // The simulated standard error always has room. test/stalled_errors.sh fills a real one.
@@ -2311,22 +2311,8 @@ test "a favorite that has had its try stands in elections, and leaves another fa
   })
 }
 
-type SecondName = link | snapshot
-
-// Does what `ln -s TARGET NAME` or `cp -al TARGET NAME` does in copies/.
 fn add_name(how: SecondName, target: Str, name: Str) {
-  main_host().run_function(() => link_or_snapshot(how, target, name) catch e { panic("{e}") })
-}
-
-fn link_or_snapshot(how: SecondName, target: Str, name: Str) {
-  if how is :link {
-    return file_details.make_symlink_below(io.Folder.open_to_edit("g/copies"), name, target)
-  }
-
-  io.make_folders("g/copies/{name}")
-  for file in io.list_names("g/copies/{target}") {
-    file_details.make_hard_link("g/copies/{target}/{file}", "g/copies/{name}/{file}")
-  }
+  main_host().run_function(() => how.make(target, name) catch e { panic("{e}") })
 }
 
 // The names that have a row in the status report, as in "a b".
@@ -2386,5 +2372,63 @@ test "beside a link, an election still waits for a copy that a restored state la
     wait(2s)
     expect headline() == "term 2: b leads" and workers_started("b") == 1
     expect log_of(2)[2..] == ["passed over c (rank 3, position 9): less caught up"]
+  })
+}
+
+// Whose name a link or a snapshot is given. A retired copy is running in the backup.
+type Namesake = nobody | retired_copy | restored_copy
+
+test "whatever other name a copy's folder has, the best standby takes over as soon as ever" {
+  set_time_limit(300s)
+  with_group(steady_group, () => {
+    a = start_copy("a", 1, 10)
+    _ = start_copy("b", 2, 10)
+    _ = start_copy("c", 3, 9)
+    wait(2s)
+    namesake = each(Namesake.all)
+    var backup = ""
+    if namesake is not :nobody {
+      retired = start_copy("x", 0, 10)
+      backup = state_file()
+      stop_copy(retired)
+      delete_by_hand("g/copies/x")
+    }
+
+    add_name(each(SecondName.all), each("a", "b", "c"), "x")
+    if namesake is :restored_copy { restore(backup) }
+    if each(false, true) { stop_copy(a) } else { expect run_command("step-down g").exit_code == 0 }
+    wait(2s)
+    expect promotions() == "a1 b2"
+    if namesake is :nobody {
+      expect listed() == "a b c" and log_of(2).size == 3
+    } else {
+      expect standing("x") == "not running"
+    }
+  })
+}
+
+test "a second name holds up no failover while its copy is stopping, or is back with another rank" {
+  with_group(steady_group, () => {
+    is_stubborn = each(false, true)
+    Exec.register("worker", Script { steps: [:sleep(1000h)], ignores_signals: is_stubborn }, ["c"])
+    [a, _, c] = start_three(100, 100)
+    add_name(each(SecondName.all), "c", "spare")
+    c.signal(:term)
+    wait(100ms)
+    if not is_stubborn { _ = start_copy("c", 4, 100) }
+    stop_copy(a)
+    wait(2s)
+    expect promotions() == "a1 b2"
+  })
+}
+
+test "a leader whose folder is replaced by another copy's is succeeded" {
+  with_group(steady_group, () => {
+    [a, _, _] = start_three(100, 100)
+    a.signal(:kill)
+    delete_by_hand("g/copies/a")
+    add_name(each(SecondName.all), each("b", "c"), "a")
+    wait(2s)
+    expect promotions() == "a1 b2" and standing("a") == "not running"
   })
 }
