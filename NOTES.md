@@ -8,7 +8,8 @@ None.
 2. Term numbers only rise, and none is given out twice, even after a power cut. Nobody is promoted
    with a term that the log shows was already given out.
 3. A standby that's further behind than the allowed gap is never promoted unless I force it.
-4. When there's no leader and a copy is fit to lead, the most caught-up one takes over.
+4. When there's no leader and a copy is fit to lead, the most caught-up one takes over, whatever other
+   names the copies' folders have.
 5. A returning favorite doesn't unseat a healthy leader until it has stayed up through its probation,
    and has kept responding and passed every check in that time. Nor does one that has used its try.
 6. A copy that keeps crashing has to stay up longer each time before it may lead.
@@ -124,6 +125,8 @@ None.
   one only does once it's resumed, and one that's between workers as the next starts. An election waits
   for any copy that's up and isn't back yet. If that state has a copy in the seat that has since left it,
   the log says that it `vanished`. That's only a crash if it's no longer running.
+- If a copy's name comes to lead to another copy's folder, or a snapshot of it, that copy has vanished, as if
+  its folder had been deleted. That's only seen if the other's wrapper is from a build whose cards have a name.
 - While state.json is behind the log, `init` and `run` still work, and `forget` doesn't. A leader stays,
   even an unhealthy one, whatever request or favorite that state shows, and its wrapper says once what's
   wrong. An unhealthy standby is still started again.

@@ -10,7 +10,9 @@ term number.
   closes them, as Python's `subprocess` has it do by default, survives unseen if the `stet-exec` process
   above the worker is killed, and can then be active beside the next leader.
 - **Nothing in the group's folder may be a link out of it.** The program won't follow one. With such a
-  log every promotion fails, and such a position file can't be read.
+  log every promotion fails, and such a position file can't be read. A second name for a copy's folder
+  within `copies`, such as a link or a `cp -al` snapshot, is fine and isn't a copy. But restart any wrapper
+  from an earlier build first, since it may wait for that name instead of taking over.
 - **A wrapper drops its own messages while its standard error is full,** as when a log collector has
   stalled, and carries on. The group's log loses nothing. A worker, a check or a promotion command that
   writes there still waits for the reader, so it can fail its check or time out.
@@ -194,13 +196,14 @@ fail. They share three gaps, which are only tested:
      After a promotion, it also keeps the seat until it finds that lock free. The exception is a seat
      that a restored state shows it in, which it only frees if its worker was never promoted and it has
      found that lock free.
-   - Another process only frees a copy's seat after finding that copy's presence lock free.
+   - Another process only frees a copy's seat after finding that copy's presence lock free, or finding
+     another copy's card and lock under its name.
 2. **Terms.** A copy only gets the seat when it's vacant, and with the next term. That term is saved
    before the promotion command starts, and is above the last term that was found in the log. No save
    lowers the term that it read. A leader doesn't step down in a turn that finds the log ahead of the state.
 3. **The gap.** Unless you force it, the winner is within the allowed gap of the saved mark, and of every
    position that was read for its election. A seat is only freed in a turn that has read its holder's
-   position. If the holder has vanished, that's read after its lock was found free.
+   position. If the holder's lock is found free, its position is read after that.
 4. **The successor.** Every copy in the group stands in an election, and there's a winner whenever one is
    fit. Unless you named a copy, it's the most caught up of those that are fit. A leader that you asked to
    step down comes last. A standby whose turn succeeds and gives it the seat either starts its promotion
@@ -264,7 +267,8 @@ Besides the gaps above:
 - That processes take turns at the state, that a mark which rises is saved, and that saves are durable.
 - That `init` doesn't start the terms again after state.json is lost, or make `leader.lock` again.
 - Finding the log's last term, and that a state that's behind it fails the commands and stops no standby.
-- That running copies are put back in a restored state, and that an election waits for them.
+- That running copies are put back in a restored state, and that an election waits for them, but not for
+  a second name of a copy's folder.
 - That a copy which has died is noticed, and that a hold-up of the whole group doesn't change who wins.
 - That each path names the right file, and that the promotion command is told the right term.
 - Parsing positions, testing a lock, measuring how long a copy has been up or has led, telling that a

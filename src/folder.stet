@@ -192,9 +192,27 @@ pub fn Folder.has_lost(self, name: Name, rank: Rank) -> Bool {
 pub fn Folder.is_anyone_missing(self, state: State) -> Bool {
   io.list_names("{@path}/copies").any(entry => {
     name = Name.of(entry) else return false
-    rank = @copy_folder(name).rank_if_up() catch _ { none }  // A bad file mustn't stop an election.
-    rank is some(known) and not state.is_running_with(name, known)
+    @is_missing(name, state) catch _ { false }  // A bad file mustn't stop an election.
   })
+}
+
+// A link to a copy's folder, or a snapshot of it, looks up too, but will never be in the state.
+fn Folder.is_missing(self, name: Name, state: State) -> Bool {
+  card = @copy_folder(name).card_if_up() else return false
+  rank = card.rank else return false
+  if state.is_running_with(name, rank) { return false }
+  if card.name is some(owner) { return owner == name }
+
+  // An older build's card has no name, so it's taken for a known copy's if it's beside that one's
+  // lock. Of two known copies, it's taken for the one that's running.
+  is_known = state.members.has(name)
+  not state.members.any((other, member) => {
+    other != name and (member.is_running or not is_known) and @have_one_lock(name, other)
+  })
+}
+
+fn Folder.have_one_lock(self, name: Name, other: Name) -> Bool {
+  io.is_same_file(@copy_folder(name).lock_file(), @copy_folder(other).lock_file()) catch _ { false }
 }
 
 // Swaps the presence lock of a copy that's between runs for one that no process has inherited.
@@ -301,7 +319,26 @@ fn Folder.holds_a_lock(self, name: Name, state: State) -> Bool {
   @is_present(name) or (was_last_leader and @is_leader_lock_held())
 }
 
-fn Folder.look_at(self, name: Name) -> Sighting { @copy_folder(name).look() }
+// A copy whose name now leads to another copy's files is down, as if its folder had been deleted.
+fn Folder.look_at(self, name: Name) -> Sighting {
+  claim if succeeds {
+    last CopyFolder.look returned seen
+      and (result == seen
+        or (result == Sighting { ..seen, health: :down }
+          and seen.owner is some(owner)
+          and owner != name
+          and last Folder.have_one_lock(_, one, other) returned true
+          and one == name
+          and other == owner))
+  }
+
+  seen = @copy_folder(name).look()
+  if seen.owner is some(owner) and owner != name and @have_one_lock(name, owner) {
+    return Sighting { ..seen, health: :down }
+  }
+
+  seen
+}
 
 pub spec fn was_looked_at(name: Name) -> Bool {
   any Folder.look_at(_, looked) returned _ { looked == name }
@@ -390,7 +427,7 @@ fn Folder.survey(self, take state: State) -> Survey {
 
   claim if succeeds { keeps_decisions(old state, result.state) }
 
-  // A copy only loses its seat here once its presence lock has been found free.
+  // A copy only loses its seat here once its presence lock has been found free, or to be another's.
   claim before State.end_run(_, gone, _) {
     any Folder.look_at(_, looked) returned seen { looked == gone and seen.health is :down }
       or any Folder.is_present(_, asked) returned false { asked == gone }

@@ -184,7 +184,9 @@ fn Folder.record(self, name: Name, how: Record) {
 test "whatever other names a copy has, it's missing just if it's up and the state lacks it" {
   group = new_group()
   _lock = group.join("b")
-  card = Card { started: 0s, written: presence.uptime(), rank: 1 }
+  is_from_older_build = each(false, true)
+  name: Name? = if is_from_older_build { none } else { "b" }
+  card = Card { started: 0s, written: presence.uptime(), rank: 1, name }
   group.copy_folder("b").publish(card)
   other: Name = each("a", "c")
   each(SecondName.all).make("b", other)

@@ -9,7 +9,7 @@ import json { Json }
 import time
 import unix
 import ./checks { Verdict }
-import ./election { Health, Rank }
+import ./election { Health, Name, Rank }
 import ./policy { Position }
 
 // A wrapper that holds its lock but publishes nothing for this long is taken to be frozen.
@@ -36,6 +36,8 @@ pub data Card {
   verdict: Verdict = :unchecked,
   silent_until: time.Milliseconds = 0s,  // the worker's age when the wrapper's last silence ended
   rank: Rank? = none,  // none from an older build, which doesn't notice a restored state
+  // whose card this is, whatever name it's reached by. None from an older build.
+  name: Name? = none,
 }
 
 Card is Json
@@ -76,6 +78,7 @@ pub type Report = at(Position) | blank | garbled
 
 pub data Sighting {
   health: Health,
+  owner: Name? = none,  // the name on its card
   position: Position? = none,
   up_for: Duration = 0s,
   silent_until: Duration = 0s,
@@ -151,6 +154,7 @@ pub fn CopyFolder.look(self) -> Sighting {
   card = @card()
   Sighting {
     health: if is_present { health_of(card, uptime()) } else { :down },
+    owner: card?.name,
     position: if @report() is :at(position) { position } else { card?.position },
     // A frozen wrapper can't vouch for its worker, so this only counts up to its last card.
     up_for: if card is some(last) { last.written - last.started } else { 0s },
@@ -161,10 +165,9 @@ pub fn CopyFolder.look(self) -> Sighting {
   }
 }
 
-// Returns the rank on the copy's card, if it's up.
-pub fn CopyFolder.rank_if_up(self) -> Rank? {
+pub fn CopyFolder.card_if_up(self) -> Card? {
   card = try @card()
-  if health_of(card, uptime()) is :up and is_locked(@lock_file()) { card.rank } else { none }
+  if health_of(card, uptime()) is :up and is_locked(@lock_file()) { card } else { none }
 }
 
 // Returns none if the card is missing, or was torn by a power cut.

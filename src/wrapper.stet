@@ -383,6 +383,7 @@ fn Run.publish(edit self, is_stopping: Bool = false) {
     verdict: @results.verdict,
     silent_until: @streak.since - @started,
     rank: @settings.rank,
+    name: @settings.name,
   }
 
   @group.copy_folder(@settings.name).publish(card)
