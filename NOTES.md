@@ -92,8 +92,9 @@ None.
   first rewind or stop the copies that have the abandoned work.
 - A position is still reported if its copy is running, even frozen or stopping, and its files can be
   read. Forcing the leader is refused if its own position is unknown.
-- A lowered mark is logged before it's saved. So it doesn't fall if the log can't be written, and if the
-  save then fails, the command exits with 1 and leaves its line in the log.
+- Forcing the leader logs a lowered mark before it's saved. So it doesn't fall if the log can't be written,
+  and if the save then fails, the command exits with 1 and leaves its line in the log. A forced promotion
+  lowers the mark with no such line.
 - If the leader's position file or card can't be read, every command and election fails until it can,
   since the mark depends on it. A standby whose files can't be read is just passed over.
 - A report that's blank or isn't a position leaves the last good one standing.
