@@ -21,12 +21,27 @@ RoomyStream is ErrorStream {
 with scenarios
 with ErrorStream = RoomyStream {}
 
+const idle_worker = Script { steps: [:sleep(1000h)] }
+
+// This one carries on after SIGTERM, so its stop takes the whole timeout.
+const stubborn_worker = Script { ..idle_worker, ignores_signals: true }
+
+// Does something to the machine's files, as the operator or another program would.
+fn by_hand<R>(action: fn() -> R fails io.Error) -> R {
+  main_host().run_function(() => action() catch e { panic("{e}") })
+}
+
+// The lock is held until the result is dropped. The group's folder is "g/".
+fn take_lock(path: Path, is_shared: Bool = false) -> io.Lock {
+  by_hand(() => io.lock(path, shared: is_shared))
+}
+
 // Runs a scene on a machine that has a group in the folder g.
 fn with_group(settings: Str, scene: fn()) {
   scenarios.run(main, autostart: false, () => {
     expect run_command("init g {settings}") == CommandResult {}
     Exec.only_scripts = true
-    Exec.register("worker", Script { steps: [:sleep(1000h)] })
+    Exec.register("worker", idle_worker)
     Exec.register("sh", Script {})
     scene()
   })
@@ -242,7 +257,7 @@ test "a standby that catches up while the seat is open wins it" {
 
 // Does what a frozen process or a slow save does to everyone else.
 fn hold_folder(time: Duration) {
-  lock = main_host().run_function(() => io.lock("g/") catch e { panic("{e}") })
+  lock = take_lock("g/")
   wait(time)
   _ = take lock
 }
@@ -319,7 +334,7 @@ test "nobody is promoted from too far behind the leader's last report" {
 
 test "what a leader reports while it's being stopped outlasts its worker's restart" {
   with_group("--max-gap 10", () => {
-    Exec.register("worker", Script { steps: [:sleep(1000h)], ignores_signals: true }, ["a"])
+    Exec.register("worker", stubborn_worker, ["a"])
     _ = start_three(100, 100)
     expect run_command("step-down g").exit_code == 0
     wait(5s)
@@ -368,7 +383,7 @@ test "what a worker reports during a long promotion survives a power cut" {
 
 test "what a leader reports during a long stop survives a power cut" {
   with_group("--max-gap 10", () => {
-    Exec.register("worker", Script { steps: [:sleep(1000h)], ignores_signals: true }, ["a"])
+    Exec.register("worker", stubborn_worker, ["a"])
     [a, _, _] = start_three(100, 100)
     if each(false, true) { a.signal(:term) } else { _ = run_command("step-down g") }
     wait(1s)
@@ -419,7 +434,7 @@ test "a promotion that fails or hangs passes the seat on" {
 
 test "the seat stays empty until a stubborn leader's worker has been killed" {
   with_group("--max-gap 10", () => {
-    Exec.register("worker", Script { steps: [:sleep(1000h)], ignores_signals: true }, ["a"])
+    Exec.register("worker", stubborn_worker, ["a"])
     [a, _, _] = start_three(100, 100)
     a.signal(:term)
     wait(9s)
@@ -447,7 +462,7 @@ test "the seat stays taken while a leader's worker is slow to die of its kill" {
 test "a signal that couldn't be sent is sent again" {
   with_group("--max-gap 10", () => {
     is_stubborn = each(false, true)
-    Exec.register("worker", Script { steps: [:sleep(1000h)], ignores_signals: is_stubborn }, ["a"])
+    if is_stubborn { Exec.register("worker", stubborn_worker, ["a"]) }
     [a, _, _] = start_three(100, 100)
     if not is_stubborn { Exec.signal.answer_next(:failed(:other)) }
     a.signal(:term)
@@ -463,7 +478,7 @@ test "a signal that couldn't be sent is sent again" {
 
 test "a promotion command is killed before its worker is stopped" {
   with_group("--max-gap 10", () => {
-    Exec.register("worker", Script { steps: [:sleep(1000h)], ignores_signals: true })
+    Exec.register("worker", stubborn_worker)
     Exec.register("sh", Script { steps: [:sleep(5s), :stderr("made active\n")] })
     a = start_copy("a", 1, 100)
     wait(3s)
@@ -479,9 +494,7 @@ test "a promotion command is killed before its worker is stopped" {
 test "nobody is promoted while anyone else has any lock on leader.lock" {
   with_group("--max-gap 10", () => {
     is_shared = each(false, true)
-    _lock = main_host().run_function(() => {
-      io.lock("g/leader.lock", shared: is_shared) catch e { panic("{e}") }
-    })
+    _lock = take_lock("g/leader.lock", is_shared)
 
     _ = start_copy("a", 1, 100)
     wait(10s)
@@ -566,7 +579,7 @@ test "init doesn't start the terms again beside an old log" {
 test "init doesn't start the terms again once the log has been rotated" {
   with_group("--max-gap 10", () => {
     _ = start_three(100, 100)
-    main_host().run_function(() => io.rename("g/log", "g/log.1") catch e { panic("{e}") })
+    by_hand(() => io.rename("g/log", "g/log.1"))
     remove_file("g/state.json")
     expect run_command("init g --max-gap 10").exit_code == 1
     expect read_file("g/state.json") is none
@@ -583,9 +596,7 @@ test "whichever of a group's files are lost, the terms carry on or there are no 
     // With none of these three, the folder is no different from one whose first init was cut short.
     kept: Str = each("state.json", "log", "copies")
     for name in ["state.json", "log", "copies", "leader.lock"] {
-      if name != kept and each(false, true) {
-        main_host().run_function(() => io.remove_tree("g/{name}") catch e { panic("{e}") })
-      }
+      if name != kept and each(false, true) { delete_by_hand("g/{name}") }
     }
 
     has_state = read_file("g/state.json") is not none
@@ -790,7 +801,7 @@ test "a leader whose lock file is removed stops its worker, and the terms carry 
     a = start_copy("a", 1, 100)
     wait(3s)
     lock: Path = each("g/leader.lock", "g/copies/a/presence.lock")
-    main_host().run_function(() => io.remove(lock) catch e { panic("{e}") })
+    by_hand(() => io.remove(lock))
     expect a.wait_for_exit(1s) == 1 and Exec.signals.has(:term)
     expect a.stderr().contains("a lock file was removed or replaced")
 
@@ -871,7 +882,7 @@ const brisk = "--max-gap 5 --settle 300ms --probation 2s --backoff 1s --max-back
 
 test "init doesn't make a lost leader.lock again, but the operator can" {
   with_group(brisk, () => {
-    Exec.register("worker", Script { steps: [:sleep(1000h)], ignores_signals: true }, ["a"])
+    Exec.register("worker", stubborn_worker, ["a"])
     a = start_copy("a", 1, 10)
     wait(2s)
     remove_file("g/leader.lock")
@@ -894,7 +905,7 @@ test "init doesn't make a lost leader.lock again, but the operator can" {
 test "whichever locks are removed and whatever is run, nobody succeeds a worker that still lives" {
   set_time_limit(300s)
   with_group(brisk, () => {
-    Exec.register("worker", Script { steps: [:sleep(1000h)], ignores_signals: true }, ["a"])
+    Exec.register("worker", stubborn_worker, ["a"])
     _ = start_copy("a", 1, 10)
     _ = start_copy("b", 2, 10)
     wait(1s)
@@ -998,9 +1009,7 @@ test "whichever earlier term's state is restored, nobody is promoted and no work
 
 test "a winner isn't promoted if the log gains its term while it waits for leader.lock" {
   with_group(brisk, () => {
-    lock = main_host().run_function(() => {
-      io.lock("g/leader.lock", shared: true) catch e { panic("{e}") }
-    })
+    lock = take_lock("g/leader.lock", is_shared: true)
 
     _ = start_copy("a", 1, 10)
     wait(1500ms)
@@ -1106,9 +1115,7 @@ test "a copy isn't suspect for a promotion that failed before its command was st
   with_group(brisk, () => {
     is_log_at_fault = each(false, true)
     if is_log_at_fault { write_file("g/log/in-the-way", "") }
-    lock = main_host().run_function(() => {
-      io.lock("g/leader.lock", shared: true) catch e { panic("{e}") }
-    })
+    lock = take_lock("g/leader.lock", is_shared: true)
 
     if is_log_at_fault { _ = take lock }
     a = start_copy("a", 1, 10)
@@ -1216,7 +1223,7 @@ test "the mark isn't lowered for a copy that's being promoted, or is stopping" {
   with_group(brisk, () => {
     is_promoting = each(false, true)
     if is_promoting { Exec.register("sh", Script { steps: [:sleep(20s)] }) }
-    Exec.register("worker", Script { steps: [:sleep(1000h)], ignores_signals: true })
+    Exec.register("worker", stubborn_worker)
     a = start_with_wrong_report()
     report("b", 12)
     if not is_promoting { a.signal(:term) }
@@ -1316,7 +1323,7 @@ test "checks are timed truly while the wrapper waits for its turn" {
 
 test "a check that's under way is killed for a promotion or a stop, and none runs during those" {
   with_group("--max-gap 5 --settle 500ms", () => {
-    Exec.register("worker", Script { steps: [:sleep(1000h)], ignores_signals: true })
+    Exec.register("worker", stubborn_worker)
     Exec.register("sh", Script { steps: [:sleep(2s)] }, ["a"])
     queue_checks("a", "+")
     set_check("a", Script { steps: [:sleep(950ms), :stderr("survived\n")], code: 1 })
@@ -1407,7 +1414,7 @@ test "a copy isn't promoted if its check fails while it waits for its turn" {
   with_group("--max-gap 5 --settle 1s", () => {
     a = start_checked("a", 1, "--check-failures 1000")
     wait(500ms)
-    lock = main_host().run_function(() => io.lock("g/") catch e { panic("{e}") })
+    lock = take_lock("g/")
     wait(500ms)
     set_check("a", is_sick)
     while not a.stderr().contains("failing its check") { wait(10ms) }
@@ -1576,7 +1583,7 @@ test "a check that fails everywhere doesn't cost the leader" {
 
 test "nobody succeeds an unhealthy leader until its stubborn worker has been killed" {
   with_group(checked_group, () => {
-    Exec.register("worker", Script { steps: [:sleep(1000h)], ignores_signals: true }, ["a"])
+    Exec.register("worker", stubborn_worker, ["a"])
     _ = start_checked_leader()
     _ = start_checked("b", 2)
     set_check("a", is_sick)
@@ -1593,7 +1600,7 @@ test "a leader that passes while it waits for its turn stays, and a spell after 
     _ = start_copy("b", 2, 0)
     set_check("a", is_sick)
     wait(2s)
-    lock = main_host().run_function(() => io.lock("g/") catch e { panic("{e}") })
+    lock = take_lock("g/")
     wait(300ms)
     has_relapsed = each(false, true)
     if has_relapsed {
@@ -1615,7 +1622,7 @@ test "a leader that passes while it waits for its turn stays, and a spell after 
 test "an unhealthy leader that can't log carries on, and logs once it can" {
   with_group(checked_group, () => {
     _ = start_checked_leader()
-    lock = main_host().run_function(() => io.lock("g/log") catch e { panic("{e}") })
+    lock = take_lock("g/log")
     set_check("a", is_sick)
     wait(2s)
     report("a", 20)
@@ -1753,7 +1760,7 @@ test "a kept leader that couldn't log doesn't say that no other copy is fit once
   with_group(patient_group, () => {
     _ = start_copy("a", 1, 10, "--check check-a --check-every 6s --check-failures 1")
     wait(2s)
-    lock = main_host().run_function(() => io.lock("g/log") catch e { panic("{e}") })
+    lock = take_lock("g/log")
     set_check("a", is_sick)
     wait(5s)
     _ = start_copy("b", 2, 10)
@@ -1784,13 +1791,9 @@ fn forget(name: Str) {
 }
 
 // The names in copies/, as in "a b".
-fn folders() -> Text {
-  main_host().run_function(() => io.list_names("g/copies").join(" ") catch e { panic("{e}") })
-}
+fn folders() -> Text { by_hand(() => io.list_names("g/copies").join(" ")) }
 
-fn delete_by_hand(path: Path) {
-  main_host().run_function(() => io.remove_tree(path) catch e { panic("{e}") })
-}
+fn delete_by_hand(path: Path) { by_hand(() => io.remove_tree(path)) }
 
 test "a forgotten copy has no folder, row or reason, and the others carry on" {
   with_group(patient_group, () => {
@@ -1861,7 +1864,7 @@ test "the last leader can be forgotten without its folder, and how it left is st
 
 test "a leader that's being stopped for its deleted folder is still running" {
   with_group(patient_group, () => {
-    Exec.register("worker", Script { steps: [:sleep(1000h)], ignores_signals: true }, ["a"])
+    Exec.register("worker", stubborn_worker, ["a"])
     a = start_with_retired_copy()
     delete_by_hand("g/copies/a")
     wait(1s)
@@ -1896,7 +1899,7 @@ test "nothing is forgotten under a state.json that's behind the log, or if the l
       expect run_command("forget g c")
         == refusal("state.json is out of date: it has term 0, but the log has reached term 1")
     } else {
-      _lock = main_host().run_function(() => io.lock("g/log") catch e { panic("{e}") })
+      _lock = take_lock("g/log")
       expect run_command("forget g c").exit_code == 1
     }
 
@@ -1937,9 +1940,7 @@ test "two operators who forget at once act as if one came after the other" {
 test "forgetting a copy between an election and its line in the log doesn't fail that promotion" {
   with_group(patient_group, () => {
     stop_copy(start_copy("c", 3, 10))
-    lock = main_host().run_function(() => {
-      io.lock("g/leader.lock", shared: true) catch e { panic("{e}") }
-    })
+    lock = take_lock("g/leader.lock", is_shared: true)
 
     Exec.register("sh", Script { steps: [:sleep(5s)] })
     a = start_copy("a", 1, 10)
@@ -1958,7 +1959,7 @@ test "forgetting a copy between an election and its line in the log doesn't fail
 test "forget gives up on a winner that's frozen before it has logged its election" {
   with_group(patient_group, () => {
     stop_copy(start_copy("c", 3, 10))
-    _lock = main_host().run_function(() => io.lock("g/log") catch e { panic("{e}") })
+    _lock = take_lock("g/log")
     a = start_copy("a", 1, 10)
     wait(1s)
     a.signal(:stop)
@@ -1970,7 +1971,7 @@ test "forget gives up on a winner that's frozen before it has logged its electio
 
 test "whatever its timeout, a stop sends one SIGTERM and kills nothing until that's over" {
   with_group(patient_group, () => {
-    Exec.register("worker", Script { steps: [:sleep(1000h)], ignores_signals: true })
+    Exec.register("worker", stubborn_worker)
     timeout = each(2s, 60s, 61s, 5m)
     a = start_copy("a", 1, 10, "--stop-timeout {timeout}")
     wait(2s)
@@ -1997,7 +1998,7 @@ test "a worker's end is a crash just if it comes before its wrapper's signal" {
     expect headline() == "term 1: a leads"
 
     // If the folder stays locked, the wrapper is waiting for a turn through both.
-    var lock: io.Lock? = main_host().run_function(() => io.lock("g/") catch e { panic("{e}") })
+    var lock: io.Lock? = take_lock("g/")
     is_waiting = each(false, true)
     if not is_waiting { _ = lock.take() }
     is_signal_first = each(false, true)
@@ -2017,7 +2018,7 @@ const steady_group = "--max-gap 5 --settle 1s --probation 10s --backoff 1s --max
 
 // Puts a state.json back as the operator would, while holding the folder's lock.
 fn restore(backup: Str) {
-  _lock = main_host().run_function(() => io.lock("g/") catch e { panic("{e}") })
+  _lock = take_lock("g/")
   write_file("g/state.json", backup)
 }
 
@@ -2056,7 +2057,7 @@ fn rows() -> List<Text> {
 // elected after a, since the seat stays open for an hour.
 fn live_through_a_term(steps: Int) -> List<Text> {
   Exec.register("sh", Script { steps: [:sleep(500ms)] })
-  Exec.register("worker", Script { steps: [:sleep(1000h)], ignores_signals: true }, ["c"])
+  Exec.register("worker", stubborn_worker, ["c"])
   _ = start_copy("a", 1, 10)
   while saved_state().term == 0 { wait(100ms) }
   expect run_command("init g {steady_group.replace("--settle 1s", "--settle 1h")}").exit_code == 0
@@ -2104,7 +2105,7 @@ test "whenever a restore comes in a failover, the most caught-up standby wins" {
     stop_copy(a)
 
     wait(each(0s, 500ms, 900ms))
-    lock = main_host().run_function(() => io.lock("g/") catch e { panic("{e}") })
+    lock = take_lock("g/")
     write_file("g/state.json", backup)
     wait(each(0s, 700ms))
     _ = take lock
@@ -2255,7 +2256,7 @@ type Mishap = falls_behind | fails_its_check | freezes | is_restarted | has_its_
 test "whatever keeps a favorite out, and however the leader's stop ends, that only happens once" {
   set_time_limit(300s)
   with_group(brisk, () => {
-    Exec.register_once("worker", Script { steps: [:sleep(1000h)], ignores_signals: true }, ["b"])
+    Exec.register_once("worker", stubborn_worker, ["b"])
     b = start_copy("b", 2, 10, "--stop-timeout 1s")
     wait(1s)
     a = start_checked("a", 1, "--check-failures 10")
@@ -2311,9 +2312,7 @@ test "a favorite that has had its try stands in elections, and leaves another fa
   })
 }
 
-fn add_name(how: SecondName, target: Str, name: Str) {
-  main_host().run_function(() => how.make(target, name) catch e { panic("{e}") })
-}
+fn add_name(how: SecondName, target: Str, name: Str) { by_hand(() => how.make(target, name)) }
 
 // The names that have a row in the status report, as in "a b".
 fn listed() -> Text {
@@ -2348,7 +2347,7 @@ test "a copy whose own folder is a link takes over" {
   with_group(steady_group, () => {
     a = start_copy("a", 1, 10)
     wait(2s)
-    main_host().run_function(() => io.make_folders("g/copies/disk2") catch e { panic("{e}") })
+    by_hand(() => io.make_folders("g/copies/disk2"))
     add_name(:link, "disk2", "b")
     _ = start_command("run g b --rank 2 --promote b -- worker b")
     wait(100ms)
@@ -2410,7 +2409,7 @@ test "whatever other name a copy's folder has, the best standby takes over as so
 test "a second name holds up no failover while its copy is stopping, or is back with another rank" {
   with_group(steady_group, () => {
     is_stubborn = each(false, true)
-    Exec.register("worker", Script { steps: [:sleep(1000h)], ignores_signals: is_stubborn }, ["c"])
+    if is_stubborn { Exec.register("worker", stubborn_worker, ["c"]) }
     [a, _, c] = start_three(100, 100)
     add_name(each(SecondName.all), "c", "spare")
     c.signal(:term)
