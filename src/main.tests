@@ -90,6 +90,37 @@ fn start_three(b_position: Int, c_position: Int) -> [HostProcess; 3] {
   copies
 }
 
+type HoldUp =
+  | frozen_wrapper(HostProcess)
+  | locked_folder  // This is what a frozen process or a slow save does to everyone else.
+  | paused_machine
+  | hung_disk
+  | full_disk
+
+// Returns once that time has passed, and the hold-up is over.
+fn hold_up(how: HoldUp, time: Duration) {
+  match how {
+    :frozen_wrapper(wrapper) => {
+      wrapper.signal(:stop)
+      wait(time)
+      wrapper.signal(:cont)
+    }
+    :locked_folder => {
+      _lock = take_lock("g/")
+      wait(time)
+    }
+    :paused_machine => {
+      main_host().pause(time)
+      wait(time)
+    }
+    :hung_disk | :full_disk => {
+      main_host().set_disk_fault(if how is :full_disk { :full } else { :stalled("g") })
+      wait(time)
+      main_host().set_disk_fault(:ok)
+    }
+  }
+}
+
 fn refusal(message: Str) -> CommandResult {
   CommandResult { exit_code: 1, stderr: "standby: {message}\n" }
 }
@@ -255,41 +286,17 @@ test "a standby that catches up while the seat is open wins it" {
   })
 }
 
-// Does what a frozen process or a slow save does to everyone else.
-fn hold_folder(time: Duration) {
-  lock = take_lock("g/")
-  wait(time)
-  _ = take lock
-}
-
 test "a wrapper that's waiting for its turn isn't taken to be frozen" {
   with_group("--max-gap 10", () => {
     [a, _, _] = start_three(100, 92)
     a.signal(:term)
     wait(600ms)
-    hold_folder(6s)
+    hold_up(:locked_folder, 6s)
     expect not status().contains("not responding")
     wait(3s)
     expect promotions() == "a1 b2"
     expect log_of(2)[2] == "passed over c (rank 3, position 92): less caught up"
   })
-}
-
-type HoldUp = locked_folder | paused_machine | hung_disk
-
-fn hold_up(how: HoldUp, time: Duration) {
-  match how {
-    :locked_folder => hold_folder(time)
-    :paused_machine => {
-      main_host().pause(time)
-      wait(time)
-    }
-    :hung_disk => {
-      main_host().set_disk_fault(:stalled("g"))
-      wait(time)
-      main_host().set_disk_fault(:ok)
-    }
-  }
 }
 
 test "whatever holds the whole group up in a failover, the most caught-up standby wins" {
@@ -299,7 +306,7 @@ test "whatever holds the whole group up in a failover, the most caught-up standb
     [a, _, _] = if is_b_ahead { start_three(100, 92) } else { start_three(92, 100) }
     a.signal(:kill)
     wait(each(0s, 600ms, 1900ms))
-    hold_up(each(HoldUp.all), each(3s, 4900ms, 6s, 17s))
+    hold_up(each(:locked_folder, :paused_machine, :hung_disk), each(3s, 4900ms, 6s, 17s))
     wait(4s)
     expect promotions() == if is_b_ahead { "a1 b2" } else { "a1 c2" }
     expect log_of(2)[2].ends_with("position 92): less caught up")
@@ -339,7 +346,9 @@ test "what a leader reports while it's being stopped outlasts its worker's resta
     expect run_command("step-down g").exit_code == 0
     wait(5s)
     report("a", 111)
-    hold_folder(8s)  // Nobody looks at the group again until this worker has been killed.
+
+    // Nobody looks at the group again until this worker has been killed.
+    hold_up(:locked_folder, 8s)
     wait(12s)
     expect promotions() == "a1" and standing("a") == "no position reported"
     expect standing("b") == "11 behind, which is over the allowed gap"
@@ -506,9 +515,7 @@ test "nobody is promoted while anyone else has any lock on leader.lock" {
 test "a leader carries on through a full disk" {
   with_group("--max-gap 10", () => {
     _ = start_three(100, 100)
-    main_host().set_disk_fault(:full)
-    wait(10s)
-    main_host().set_disk_fault(:ok)
+    hold_up(:full_disk, 10s)
     wait(5s)
     expect headline() == "term 1: a leads" and Exec.signals.is_empty()
   })
@@ -1316,7 +1323,7 @@ test "checks are timed truly while the wrapper waits for its turn" {
     wait(2s)
     is_late = each(false, true)
     set_check("a", Script { steps: [:sleep(if is_late { 1100ms } else { 900ms })] })
-    hold_folder(8s)
+    hold_up(:locked_folder, 8s)
     expect a.stderr().count("its check") == if is_late { 1 } else { 0 }
   })
 }
@@ -1470,7 +1477,7 @@ test "a standby is stopped at its third failure in a row, however soon it would 
     failures = each(2, 3)
     queue_checks("a", "+" + "-".repeat(failures))
     _ = start_copy("a", 1, 10, "--check check-a --check-every 50ms")
-    if each(false, true) { hold_folder(2s) }
+    if each(false, true) { hold_up(:locked_folder, 2s) }
     wait(2s)
     expect workers_started("a") == if failures == 3 { 2 } else { 1 }
   })
@@ -2114,12 +2121,6 @@ test "whenever a restore comes in a failover, the most caught-up standby wins" {
   })
 }
 
-fn freeze(wrapper: HostProcess, time: Duration) {
-  wrapper.signal(:stop)
-  wait(time)
-  wrapper.signal(:cont)
-}
-
 test "a favorite that wasn't responding starts its probation again, but not after a short pause" {
   with_group(steady_group, () => {
     _ = start_copy("b", 2, 10)
@@ -2127,7 +2128,7 @@ test "a favorite that wasn't responding starts its probation again, but not afte
     a = start_copy("a", 1, 10)
     wait(2s)
     is_long = each(true, false)
-    freeze(a, if is_long { 12s } else { 2s })
+    hold_up(:frozen_wrapper(a), if is_long { 12s } else { 2s })
     wait(if is_long { 9500ms } else { 5500ms })
     expect headline() == "term 1: b leads" and workers_started("b") == 1
     wait(3s)
@@ -2144,25 +2145,10 @@ test "a leader isn't stopped for a check that its favorite passed before it was 
     wait(1500ms)
     expect standing("a") == "ready"
     set_check("a", Script { steps: [:sleep(1s)], code: 1 })
-    freeze(a, 12s)
+    hold_up(:frozen_wrapper(a), 12s)
     wait(5s)
     expect headline() == "term 1: b leads" and workers_started("b") == 1
   })
-}
-
-type Silence = frozen_wrapper | paused_machine | hung_disk | full_disk
-
-fn silence(wrapper: HostProcess, how: Silence, time: Duration) {
-  match how {
-    :frozen_wrapper => freeze(wrapper, time)
-    :paused_machine => hold_up(:paused_machine, time)
-    :hung_disk => hold_up(:hung_disk, time)
-    :full_disk => {
-      main_host().set_disk_fault(:full)
-      wait(time)
-      main_host().set_disk_fault(:ok)
-    }
-  }
 }
 
 test "whatever silences a favorite, it has to respond through a whole probation, but only once" {
@@ -2174,7 +2160,7 @@ test "whatever silences a favorite, it has to respond through a whole probation,
     started = Clock.monotonic()
     (earlier, time) = each((1s, 4s), (1s, 5500ms), (9s, 5500ms), (1s, 12s))
     wait(earlier)
-    silence(a, each(Silence.all), time)
+    hold_up(each(:frozen_wrapper(a), :paused_machine, :hung_disk, :full_disk), time)
 
     // A call that's stalled on the simulated disk can take another second to return.
     while standing("a") == "not responding" { wait(50ms) }
@@ -2189,7 +2175,7 @@ test "a copy's backoff goes on while it's frozen" {
   with_group("--max-gap 5 --settle 1h --backoff 10s", () => {
     start_copy("a", 1, 10).signal(:kill)
     a = start_copy("a", 1, 10)
-    freeze(a, 8s)
+    hold_up(:frozen_wrapper(a), 8s)
     wait(1s)
     expect standing("a").starts_with("backing off")
     wait(1500ms)
