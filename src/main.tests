@@ -21,6 +21,15 @@ RoomyStream is ErrorStream {
 with scenarios
 with ErrorStream = RoomyStream {}
 
+// The usual settings for `with_group`. Each of the others is named for how it differs from the
+// first.
+const probation_2s = "--max-gap 5 --settle 300ms --probation 2s --backoff 1s --max-backoff 1s"
+const probation_2s_doubling_backoff = "--max-gap 5 --settle 300ms --probation 2s --backoff 1s"
+const probation_1h_backoff_1m = "--max-gap 5 --settle 300ms --probation 1h --backoff 1m"
+
+const probation_10s_settle_1s =
+  "--max-gap 5 --settle 1s --probation 10s --backoff 1s --max-backoff 1s"
+
 const idle_worker = Script { steps: [:sleep(1000h)] }
 
 // This one carries on after SIGTERM, so its stop takes the whole timeout.
@@ -885,10 +894,8 @@ test "two operators who ask at once act as if one came after the other" {
   })
 }
 
-const brisk = "--max-gap 5 --settle 300ms --probation 2s --backoff 1s --max-backoff 1s"
-
 test "init doesn't make a lost leader.lock again, but the operator can" {
-  with_group(brisk, () => {
+  with_group(probation_2s, () => {
     Exec.register("worker", stubborn_worker, ["a"])
     a = start_copy("a", 1, 10)
     wait(2s)
@@ -911,7 +918,7 @@ test "init doesn't make a lost leader.lock again, but the operator can" {
 
 test "whichever locks are removed and whatever is run, nobody succeeds a worker that still lives" {
   set_time_limit(300s)
-  with_group(brisk, () => {
+  with_group(probation_2s, () => {
     Exec.register("worker", stubborn_worker, ["a"])
     _ = start_copy("a", 1, 10)
     _ = start_copy("b", 2, 10)
@@ -920,7 +927,7 @@ test "whichever locks are removed and whatever is run, nobody succeeds a worker 
       if each(false, true) { remove_file("g/{lock}") }
     }
 
-    _ = run_command(each("init g {brisk}", "status g", "step-down g", "promote g b --force"))
+    _ = run_command(each("init g {probation_2s}", "status g", "step-down g", "promote g b --force"))
     _ = start_copy("c", 3, 10)
     wait(4s)  // a's worker has ten seconds to stop.
     expect promotions() == "a1"
@@ -928,7 +935,7 @@ test "whichever locks are removed and whatever is run, nobody succeeds a worker 
 }
 
 test "a state.json that's behind the log is refused, and gives out no term" {
-  with_group(brisk, () => {
+  with_group(probation_2s, () => {
     a = start_copy("a", 1, 10)
     b = start_copy("b", 2, 10)
     wait(2s)
@@ -962,7 +969,7 @@ test "a state.json that's behind the log is refused, and gives out no term" {
 }
 
 test "a log that's missing, empty or torn is no obstacle" {
-  with_group(brisk, () => {
+  with_group(probation_2s, () => {
     [a, _, _] = start_three(100, 100)
     log = read_file("g/log") else panic("a was promoted")
     remove_file("g/log")
@@ -984,7 +991,7 @@ fn keep_reporting(names: [Str], position: Int, time: Duration) {
 
 test "whichever earlier term's state is restored, nobody is promoted and no worker is stopped" {
   set_time_limit(300s)
-  with_group(brisk, () => {
+  with_group(probation_2s, () => {
     Exec.register("sh", Script { steps: [:sleep(300ms)] })
     _ = start_copy("a", 1, 10)
     b = start_copy("b", 2, 10)
@@ -1015,7 +1022,7 @@ test "whichever earlier term's state is restored, nobody is promoted and no work
 }
 
 test "a winner isn't promoted if the log gains its term while it waits for leader.lock" {
-  with_group(brisk, () => {
+  with_group(probation_2s, () => {
     lock = take_lock("g/leader.lock", is_shared: true)
 
     _ = start_copy("a", 1, 10)
@@ -1042,7 +1049,7 @@ fn start_broken_favorite() -> [HostProcess; 2] {
 }
 
 test "a favorite whose promotion failed leaves the leader alone until its wrapper is started anew" {
-  with_group(brisk, () => {
+  with_group(probation_2s, () => {
     [a, _] = start_broken_favorite()
     wait(20s)
     expect headline() == "term 3: b leads"
@@ -1058,7 +1065,7 @@ test "a favorite whose promotion failed leaves the leader alone until its wrappe
 }
 
 test "two copies whose promotions hang don't keep out a third that's as caught up" {
-  with_group(brisk, () => {
+  with_group(probation_2s, () => {
     Exec.register("sh", Script { steps: [:sleep(1h)] })
     Exec.register("sh", Script {}, ["c"])
     for index, name in ["a", "b", "c"] {
@@ -1073,7 +1080,7 @@ test "two copies whose promotions hang don't keep out a third that's as caught u
 }
 
 test "a suspect copy wins if it's the most caught up or is named, and success clears it" {
-  with_group(brisk, () => {
+  with_group(probation_2s, () => {
     [_, b] = start_broken_favorite()
     _ = start_copy("c", 3, 10)
     is_named = each(false, true)
@@ -1097,7 +1104,7 @@ test "a suspect copy wins if it's the most caught up or is named, and success cl
 
 test "whichever promotion commands are broken, each is tried once before a sound copy leads" {
   set_time_limit(300s)
-  with_group(brisk, () => {
+  with_group(probation_2s, () => {
     names: [Str; 3] = ["a", "b", "c"]
     sound = each(0..3)
     Exec.register(
@@ -1119,7 +1126,7 @@ fn standing_after_restart() -> Text {
 }
 
 test "a copy isn't suspect for a promotion that failed before its command was started" {
-  with_group(brisk, () => {
+  with_group(probation_2s, () => {
     is_log_at_fault = each(false, true)
     if is_log_at_fault { write_file("g/log/in-the-way", "") }
     lock = take_lock("g/leader.lock", is_shared: true)
@@ -1152,7 +1159,7 @@ test "whenever its worker crashes, a copy is suspect just if its last command to
 }
 
 test "a leader doesn't make way for a favorite that a suspect copy is ahead of" {
-  with_group(brisk, () => {
+  with_group(probation_2s, () => {
     _ = start_broken_favorite()
     _ = start_copy("f", 1, 10)
 
@@ -1181,7 +1188,7 @@ fn start_with_wrong_report() -> HostProcess {
 }
 
 test "forcing the leader takes a wrong report back" {
-  with_group(brisk, () => {
+  with_group(probation_2s, () => {
     _ = start_with_wrong_report()
     report("b", 12)
     expect run_command("promote g a") == refusal("a already leads")
@@ -1194,7 +1201,7 @@ test "forcing the leader takes a wrong report back" {
 }
 
 test "forcing the leader leaves a mark that's still reported, and logs nothing" {
-  with_group(brisk, () => {
+  with_group(probation_2s, () => {
     _ = start_with_wrong_report()
     log = read_file("g/log")
     expect run_command("promote g a --force")
@@ -1227,7 +1234,7 @@ test "however a leader was chosen, forcing it sets the mark to the furthest repo
 }
 
 test "the mark isn't lowered for a copy that's being promoted, or is stopping" {
-  with_group(brisk, () => {
+  with_group(probation_2s, () => {
     is_promoting = each(false, true)
     if is_promoting { Exec.register("sh", Script { steps: [:sleep(20s)] }) }
     Exec.register("worker", stubborn_worker)
@@ -1267,7 +1274,7 @@ fn start_checked(name: Str, rank: Int, options: Str = "") -> HostProcess {
 fn checks_started(name: Str) -> Int { Exec.calls.count(words => words.has("check-{name}")) }
 
 test "a check's options need a check, and only the grace may be zero" {
-  with_group(brisk, () => {
+  with_group(probation_2s, () => {
     options: Str = each(
       "--check true --check-failures 0",
       "--check true --check-failures -1",
@@ -1318,7 +1325,7 @@ test "the wrapper says once when checks begin to fail, and once when they pass a
 }
 
 test "checks are timed truly while the wrapper waits for its turn" {
-  with_group(brisk, () => {
+  with_group(probation_2s, () => {
     a = start_checked("a", 1)
     wait(2s)
     is_late = each(false, true)
@@ -1347,8 +1354,6 @@ test "a check that's under way is killed for a promotion or a stop, and none run
   })
 }
 
-const checked_group = "--max-gap 5 --settle 300ms --probation 2s --backoff 1s"
-
 // Starts a with a check, and waits until it leads.
 fn start_checked_leader(options: Str = "") -> HostProcess {
   a = start_checked("a", 1, options)
@@ -1358,7 +1363,7 @@ fn start_checked_leader(options: Str = "") -> HostProcess {
 }
 
 test "a copy that's failing its check is only promoted by force, but its position counts" {
-  with_group(checked_group, () => {
+  with_group(probation_2s_doubling_backoff, () => {
     a = start_checked_leader()
     _ = start_checked("b", 2, "--check-failures 1000")
     _ = start_checked("c", 3)
@@ -1381,7 +1386,7 @@ test "a copy that's failing its check is only promoted by force, but its positio
 }
 
 test "a hanging check leaves its copy unfit, and doesn't hold up its wrapper" {
-  with_group(checked_group, () => {
+  with_group(probation_2s_doubling_backoff, () => {
     set_check("b", hangs)
     b = start_copy("b", 2, 10, "--check check-b --check-timeout 1m")
     wait(7s)
@@ -1396,7 +1401,7 @@ test "a hanging check leaves its copy unfit, and doesn't hold up its wrapper" {
 }
 
 test "a forced leader is only said to be failing once a check has failed" {
-  with_group(checked_group, () => {
+  with_group(probation_2s_doubling_backoff, () => {
     has_failed = each(false, true)
     set_check("a", if has_failed { is_sick } else { hangs })
     _ = start_copy("a", 1, 10, "--check check-a --check-timeout 1m")
@@ -1437,7 +1442,7 @@ test "a copy isn't promoted if its check fails while it waits for its turn" {
 }
 
 test "a favorite's probation starts again at the first pass after any failure" {
-  with_group(checked_group, () => {
+  with_group(probation_2s_doubling_backoff, () => {
     _ = start_checked("b", 2)
     wait(1s)
     queue_checks("a", "+-".repeat(16))
@@ -1454,7 +1459,7 @@ test "a favorite's probation starts again at the first pass after any failure" {
 fn workers_started(name: Str) -> Int { Exec.calls.count(words => words == ["worker", name]) }
 
 test "a standby that never passes is started again once its grace is over, as a crash" {
-  with_group(checked_group, () => {
+  with_group(probation_2s_doubling_backoff, () => {
     _ = start_checked_leader()
     set_check("b", is_sick)
     b = start_checked("b", 2, "--check-grace 3s")
@@ -1499,7 +1504,7 @@ const unhealthy_line = "a is unhealthy, but no other copy is fit to lead"
 const recovered_line = "a is healthy again"
 
 test "a leader whose checks time out is replaced, and comes back after its probation" {
-  with_group(checked_group, () => {
+  with_group(probation_2s_doubling_backoff, () => {
     _ = start_checked_leader()
     _ = start_checked("b", 2)
     for _ in 0..3 { Exec.register_once("sh", hangs, ["check-a"]) }
@@ -1514,7 +1519,7 @@ test "a leader whose checks time out is replaced, and comes back after its proba
 }
 
 test "a leader that never fails three checks in a row stays" {
-  with_group(checked_group, () => {
+  with_group(probation_2s_doubling_backoff, () => {
     _ = start_checked_leader()
     _ = start_checked("b", 2)
     log = read_file("g/log")
@@ -1526,7 +1531,7 @@ test "a leader that never fails three checks in a row stays" {
 }
 
 test "an unhealthy leader stays until another copy is fit, and each spell is logged once" {
-  with_group(checked_group, () => {
+  with_group(probation_2s_doubling_backoff, () => {
     _ = start_checked_leader()
     report("a", 20)
     _ = start_checked("b", 2)
@@ -1549,7 +1554,7 @@ test "an unhealthy leader stays until another copy is fit, and each spell is log
 }
 
 test "a copy with no check takes over from an unhealthy leader, however that was chosen" {
-  with_group(checked_group, () => {
+  with_group(probation_2s_doubling_backoff, () => {
     set_check("b", is_sick)
     _ = start_checked("a", 1)
     expect run_command(each("status g", "promote g a", "promote g a --force")).exit_code == 0
@@ -1563,7 +1568,7 @@ test "a copy with no check takes over from an unhealthy leader, however that was
 }
 
 test "a suspect favorite takes over from an unhealthy leader, but not from one with fewer failures" {
-  with_group(brisk, () => {
+  with_group(probation_2s, () => {
     Exec.register_once("sh", is_sick, ["a"])
     _ = start_copy("a", 1, 10)
     _ = start_checked("b", 2, "--check-failures 25")
@@ -1577,7 +1582,7 @@ test "a suspect favorite takes over from an unhealthy leader, but not from one w
 }
 
 test "a check that fails everywhere doesn't cost the leader" {
-  with_group(checked_group, () => {
+  with_group(probation_2s_doubling_backoff, () => {
     _ = start_checked_leader()
     for name in ["b", "c"] { _ = start_checked(name, 2, "--check-grace 0s") }
     script = each(is_sick, hangs)
@@ -1589,7 +1594,7 @@ test "a check that fails everywhere doesn't cost the leader" {
 }
 
 test "nobody succeeds an unhealthy leader until its stubborn worker has been killed" {
-  with_group(checked_group, () => {
+  with_group(probation_2s_doubling_backoff, () => {
     Exec.register("worker", stubborn_worker, ["a"])
     _ = start_checked_leader()
     _ = start_checked("b", 2)
@@ -1602,7 +1607,7 @@ test "nobody succeeds an unhealthy leader until its stubborn worker has been kil
 }
 
 test "a leader that passes while it waits for its turn stays, and a spell after that is a new one" {
-  with_group(checked_group, () => {
+  with_group(probation_2s_doubling_backoff, () => {
     _ = start_checked_leader()
     _ = start_copy("b", 2, 0)
     set_check("a", is_sick)
@@ -1627,7 +1632,7 @@ test "a leader that passes while it waits for its turn stays, and a spell after 
 }
 
 test "an unhealthy leader that can't log carries on, and logs once it can" {
-  with_group(checked_group, () => {
+  with_group(probation_2s_doubling_backoff, () => {
     _ = start_checked_leader()
     lock = take_lock("g/log")
     set_check("a", is_sick)
@@ -1642,7 +1647,7 @@ test "an unhealthy leader that can't log carries on, and logs once it can" {
 }
 
 test "under a state.json that's behind the log, an unhealthy leader stays and logs no old term" {
-  with_group(checked_group, () => {
+  with_group(probation_2s_doubling_backoff, () => {
     _ = start_checked("a", 1)
     _ = start_copy("b", 2, each(0, 10))
     yesterday = state_file()
@@ -1686,8 +1691,6 @@ test "whatever fails as an unhealthy leader is replaced, a copy that never passe
   })
 }
 
-const patient_group = "--max-gap 5 --settle 300ms --probation 1h --backoff 1m"
-
 // Fails b's checks and then a's, and returns once a has been kept. Its next check is 4 seconds off.
 fn start_shared_fault() {
   _ = start_copy("a", 1, 10, "--check check-a --check-every 4s --check-failures 1")
@@ -1701,7 +1704,7 @@ fn start_shared_fault() {
 }
 
 test "a leader that was kept gets one more check, after the usual pause" {
-  with_group(patient_group, () => {
+  with_group(probation_1h_backoff_1m, () => {
     start_shared_fault()
     has_recovered = each(true, false)
     if has_recovered { set_check("a", passes) }
@@ -1724,7 +1727,7 @@ test "a leader that was kept gets one more check, after the usual pause" {
 const fails_slowly = Script { steps: [:sleep(3s)], code: 1 }
 
 test "a check that started while no other copy was fit isn't the one more" {
-  with_group(patient_group, () => {
+  with_group(probation_1h_backoff_1m, () => {
     start_shared_fault()
     set_check("a", fails_slowly)
     queue_checks("b", each("", "+++++"))  // b may be fit for a while in the pause.
@@ -1738,7 +1741,7 @@ test "a check that started while no other copy was fit isn't the one more" {
 }
 
 test "the one more check counts even if the other copy is unfit for a while after its start" {
-  with_group(patient_group, () => {
+  with_group(probation_1h_backoff_1m, () => {
     start_shared_fault()
     set_check("a", fails_slowly)
     set_check("b", passes)
@@ -1764,7 +1767,7 @@ test "the operator needn't wait for a leader's one more check, but a favorite do
 }
 
 test "a kept leader that couldn't log doesn't say that no other copy is fit once one is" {
-  with_group(patient_group, () => {
+  with_group(probation_1h_backoff_1m, () => {
     _ = start_copy("a", 1, 10, "--check check-a --check-every 6s --check-failures 1")
     wait(2s)
     lock = take_lock("g/log")
@@ -1803,7 +1806,7 @@ fn folders() -> Text { by_hand(() => io.list_names("g/copies").join(" ")) }
 fn delete_by_hand(path: Path) { by_hand(() => io.remove_tree(path)) }
 
 test "a forgotten copy has no folder, row or reason, and the others carry on" {
-  with_group(patient_group, () => {
+  with_group(probation_1h_backoff_1m, () => {
     a = start_with_retired_copy()
     write_file("g/copies/c/cache/old", "data")
     earlier = log_of(1)
@@ -1821,7 +1824,7 @@ test "a forgotten copy has no folder, row or reason, and the others carry on" {
 }
 
 test "a forget that's refused changes nothing" {
-  with_group(patient_group, () => {
+  with_group(probation_1h_backoff_1m, () => {
     _ = start_with_retired_copy()
     forget("c")
     expect run_command("run g d --promote true -- absent").exit_code == 1
@@ -1838,7 +1841,7 @@ test "a forget that's refused changes nothing" {
 }
 
 test "a copy is still running between workers, and comes back new once it's forgotten" {
-  with_group(patient_group, () => {
+  with_group(probation_1h_backoff_1m, () => {
     _ = start_copy("a", 1, 10)
     Exec.register_once("worker", Script { steps: [:sleep(1s)], code: 3 })
     c = start_copy("c", 3, 10)
@@ -1856,7 +1859,7 @@ test "a copy is still running between workers, and comes back new once it's forg
 }
 
 test "the last leader can be forgotten without its folder, and how it left is still told" {
-  with_group(patient_group, () => {
+  with_group(probation_1h_backoff_1m, () => {
     a = start_copy("a", 1, 10)
     wait(2s)
     stop_copy(a)
@@ -1870,7 +1873,7 @@ test "the last leader can be forgotten without its folder, and how it left is st
 }
 
 test "a leader that's being stopped for its deleted folder is still running" {
-  with_group(patient_group, () => {
+  with_group(probation_1h_backoff_1m, () => {
     Exec.register("worker", stubborn_worker, ["a"])
     a = start_with_retired_copy()
     delete_by_hand("g/copies/a")
@@ -1898,7 +1901,7 @@ test "a request to step down doesn't count against a new copy of that name" {
 }
 
 test "nothing is forgotten under a state.json that's behind the log, or if the log is locked" {
-  with_group(patient_group, () => {
+  with_group(probation_1h_backoff_1m, () => {
     _ = start_with_retired_copy()
     log = read_file("g/log")
     if each(false, true) {
@@ -1916,7 +1919,7 @@ test "nothing is forgotten under a state.json that's behind the log, or if the l
 
 test "whatever fails as a vanished leader is forgotten, its last report counts and a retry works" {
   set_time_limit(300s)
-  with_group(patient_group, () => {
+  with_group(probation_1h_backoff_1m, () => {
     a = start_copy("a", 1, 10)
     wait(1500ms)
     a.signal(:kill)
@@ -1936,7 +1939,7 @@ test "whatever fails as a vanished leader is forgotten, its last report counts a
 }
 
 test "two operators who forget at once act as if one came after the other" {
-  with_group(patient_group, () => {
+  with_group(probation_1h_backoff_1m, () => {
     for name in ["a", "b"] { stop_copy(start_copy(name, 1, 10)) }
     check_concurrent("forget g a", each("forget g a", "forget g b"), reads: ["status g"], busy: [
       "a frozen process",
@@ -1945,7 +1948,7 @@ test "two operators who forget at once act as if one came after the other" {
 }
 
 test "forgetting a copy between an election and its line in the log doesn't fail that promotion" {
-  with_group(patient_group, () => {
+  with_group(probation_1h_backoff_1m, () => {
     stop_copy(start_copy("c", 3, 10))
     lock = take_lock("g/leader.lock", is_shared: true)
 
@@ -1964,7 +1967,7 @@ test "forgetting a copy between an election and its line in the log doesn't fail
 }
 
 test "forget gives up on a winner that's frozen before it has logged its election" {
-  with_group(patient_group, () => {
+  with_group(probation_1h_backoff_1m, () => {
     stop_copy(start_copy("c", 3, 10))
     _lock = take_lock("g/log")
     a = start_copy("a", 1, 10)
@@ -1977,7 +1980,7 @@ test "forget gives up on a winner that's frozen before it has logged its electio
 }
 
 test "whatever its timeout, a stop sends one SIGTERM and kills nothing until that's over" {
-  with_group(patient_group, () => {
+  with_group(probation_1h_backoff_1m, () => {
     Exec.register("worker", stubborn_worker)
     timeout = each(2s, 60s, 61s, 5m)
     a = start_copy("a", 1, 10, "--stop-timeout {timeout}")
@@ -1993,7 +1996,7 @@ test "whatever its timeout, a stop sends one SIGTERM and kills nothing until tha
 
 test "a worker's end is a crash just if it comes before its wrapper's signal" {
   sim.set_max_delay(0ms)  // The two come within one tick.
-  with_group(patient_group, () => {
+  with_group(probation_1h_backoff_1m, () => {
     Exec.register("worker", Script { steps: [:sleep(2990ms)], code: 3, ignores_signals: true })
 
     // A simulated process isn't seen to end until it's reaped. So the wrapper's tries to watch this
@@ -2021,8 +2024,6 @@ test "a worker's end is a crash just if it comes before its wrapper's signal" {
   })
 }
 
-const steady_group = "--max-gap 5 --settle 1s --probation 10s --backoff 1s --max-backoff 1s"
-
 // Puts a state.json back as the operator would, while holding the folder's lock.
 fn restore(backup: Str) {
   _lock = take_lock("g/")
@@ -2030,7 +2031,7 @@ fn restore(backup: Str) {
 }
 
 test "standbys that started after a backup of the present term are back once it's restored" {
-  with_group(steady_group, () => {
+  with_group(probation_10s_settle_1s, () => {
     a = start_copy("a", 1, 10)
     stop_copy(start_copy("c", 3, 10))
     wait(2s)
@@ -2067,7 +2068,9 @@ fn live_through_a_term(steps: Int) -> List<Text> {
   Exec.register("worker", stubborn_worker, ["c"])
   _ = start_copy("a", 1, 10)
   while saved_state().term == 0 { wait(100ms) }
-  expect run_command("init g {steady_group.replace("--settle 1s", "--settle 1h")}").exit_code == 0
+  expect run_command(
+    "init g {probation_10s_settle_1s.replace("--settle 1s", "--settle 1h")}"
+  ).exit_code == 0
 
   var backups = [state_file()] + List<Text>()
   var copies = Map<Text, HostProcess>()
@@ -2091,7 +2094,7 @@ fn live_through_a_term(steps: Int) -> List<Text> {
 
 test "whichever state of the present term is restored, the running copies stand as they did" {
   set_time_limit(300s)
-  with_group(steady_group, () => {
+  with_group(probation_10s_settle_1s, () => {
     backups = live_through_a_term(each(4..8))
     (standings, started, signals) = (rows(), Exec.calls.size, Exec.signals.size)
     restore(backups[each(0..backups.size)])
@@ -2102,7 +2105,7 @@ test "whichever state of the present term is restored, the running copies stand 
 
 test "whenever a restore comes in a failover, the most caught-up standby wins" {
   set_time_limit(300s)
-  with_group(steady_group, () => {
+  with_group(probation_10s_settle_1s, () => {
     a = start_copy("a", 1, 10)
     _ = start_copy("c", 3, 9)
     wait(2s)
@@ -2122,7 +2125,7 @@ test "whenever a restore comes in a failover, the most caught-up standby wins" {
 }
 
 test "a favorite that wasn't responding starts its probation again, but not after a short pause" {
-  with_group(steady_group, () => {
+  with_group(probation_10s_settle_1s, () => {
     _ = start_copy("b", 2, 10)
     wait(2s)
     a = start_copy("a", 1, 10)
@@ -2137,7 +2140,7 @@ test "a favorite that wasn't responding starts its probation again, but not afte
 }
 
 test "a leader isn't stopped for a check that its favorite passed before it was frozen" {
-  with_group(steady_group, () => {
+  with_group(probation_10s_settle_1s, () => {
     _ = start_copy("b", 2, 10)
     wait(2s)
     set_check("a", Script { steps: [:sleep(1s)] })
@@ -2153,7 +2156,7 @@ test "a leader isn't stopped for a check that its favorite passed before it was 
 
 test "whatever silences a favorite, it has to respond through a whole probation, but only once" {
   set_time_limit(300s)
-  with_group(steady_group, () => {
+  with_group(probation_10s_settle_1s, () => {
     _ = start_copy("b", 2, 10)
     wait(1500ms)
     a = start_copy("a", 1, 10, each("", "--check check-a --check-timeout 1m"))
@@ -2193,7 +2196,7 @@ fn restart_leader_at(position: Int) {
 }
 
 test "a favorite that misses the leader's last write gets one try, until its wrapper starts anew" {
-  with_group(steady_group, () => {
+  with_group(probation_10s_settle_1s, () => {
     _ = start_copy("b", 2, 10)
     wait(2s)
     a = start_copy("a", 1, 10)
@@ -2215,7 +2218,7 @@ test "a favorite that misses the leader's last write gets one try, until its wra
 }
 
 test "a favorite whose worker dies in its promotion gets one try, until a promotion succeeds" {
-  with_group(steady_group, () => {
+  with_group(probation_10s_settle_1s, () => {
     _ = start_copy("b", 2, 10)
     wait(2s)
     Exec.register_once("worker", Script { steps: [:sleep(13s)], code: 3 }, ["a"])
@@ -2241,7 +2244,7 @@ type Mishap = falls_behind | fails_its_check | freezes | is_restarted | has_its_
 
 test "whatever keeps a favorite out, and however the leader's stop ends, that only happens once" {
   set_time_limit(300s)
-  with_group(brisk, () => {
+  with_group(probation_2s, () => {
     Exec.register_once("worker", stubborn_worker, ["b"])
     b = start_copy("b", 2, 10, "--stop-timeout 1s")
     wait(1s)
@@ -2274,7 +2277,7 @@ test "whatever keeps a favorite out, and however the leader's stop ends, that on
 }
 
 test "a favorite that has had its try stands in elections, and leaves another favorite its own" {
-  with_group(brisk, () => {
+  with_group(probation_2s, () => {
     b = start_copy("b", 3, 10)
     wait(1s)
     _ = start_copy("a", 1, 10)
@@ -2306,7 +2309,7 @@ fn listed() -> Text {
 }
 
 test "a link to the leader's folder doesn't keep it from being succeeded" {
-  with_group(steady_group, () => {
+  with_group(probation_10s_settle_1s, () => {
     _ = start_three(100, 100)
     add_name(:link, "a", "primary")
     expect run_command("step-down g").exit_code == 0
@@ -2318,7 +2321,7 @@ test "a link to the leader's folder doesn't keep it from being succeeded" {
 }
 
 test "a link to a standby's folder, or a snapshot of it, holds up no failover" {
-  with_group(steady_group, () => {
+  with_group(probation_10s_settle_1s, () => {
     [a, _, _] = start_three(100, 100)
     add_name(each(SecondName.all), "b", "replica")
     stop_copy(a)
@@ -2330,7 +2333,7 @@ test "a link to a standby's folder, or a snapshot of it, holds up no failover" {
 }
 
 test "a copy whose own folder is a link takes over" {
-  with_group(steady_group, () => {
+  with_group(probation_10s_settle_1s, () => {
     a = start_copy("a", 1, 10)
     wait(2s)
     by_hand(() => io.make_folders("g/copies/disk2"))
@@ -2345,7 +2348,7 @@ test "a copy whose own folder is a link takes over" {
 }
 
 test "beside a link, an election still waits for a copy that a restored state lacks" {
-  with_group(steady_group, () => {
+  with_group(probation_10s_settle_1s, () => {
     a = start_copy("a", 1, 10)
     _ = start_copy("c", 3, 9)
     wait(2s)
@@ -2365,7 +2368,7 @@ type Namesake = nobody | retired_copy | restored_copy
 
 test "whatever other name a copy's folder has, the best standby takes over as soon as ever" {
   set_time_limit(300s)
-  with_group(steady_group, () => {
+  with_group(probation_10s_settle_1s, () => {
     a = start_copy("a", 1, 10)
     _ = start_copy("b", 2, 10)
     _ = start_copy("c", 3, 9)
@@ -2393,7 +2396,7 @@ test "whatever other name a copy's folder has, the best standby takes over as so
 }
 
 test "a second name holds up no failover while its copy is stopping, or is back with another rank" {
-  with_group(steady_group, () => {
+  with_group(probation_10s_settle_1s, () => {
     is_stubborn = each(false, true)
     if is_stubborn { Exec.register("worker", stubborn_worker, ["c"]) }
     [a, _, c] = start_three(100, 100)
@@ -2408,7 +2411,7 @@ test "a second name holds up no failover while its copy is stopping, or is back 
 }
 
 test "a leader whose folder is replaced by another copy's is succeeded" {
-  with_group(steady_group, () => {
+  with_group(probation_10s_settle_1s, () => {
     [a, _, _] = start_three(100, 100)
     a.signal(:kill)
     delete_by_hand("g/copies/a")
