@@ -1,15 +1,19 @@
 // These tests run the real main on a simulated machine. The scripts in test/ use real processes.
 import exec { Script }
 import io
-import json
 import sim
-import unix
 import server/scenarios {
   CommandResult, HostProcess, becomes_true, check_all_or_nothing, check_concurrent, main_host,
   power_loss, read_file, remove_file, run_command, start_command, wait, write_file,
 }
 import ./second_names { SecondName }
-import ./state { State }
+import ./scenes/helpers {
+  by_hand, checks_started, delete_by_hand, hangs, headline, hold_up, idle_worker, is_sick,
+  keep_reporting, log_of, passes, probation_10s_settle_1s, probation_1h_backoff_1m, probation_2s,
+  probation_2s_doubling_backoff, promotions, queue_checks, ready_but_suspect, refusal, report,
+  restore, saved_state, set_check, standing, start_checked, start_checked_leader, start_copy,
+  start_three, state_file, status, stop_copy, stubborn_worker, take_lock, workers_started,
+}
 
 // The simulated standard error always has room. test/stalled_errors.sh fills a real one.
 data RoomyStream {}
@@ -19,119 +23,18 @@ RoomyStream is ErrorStream {
 }
 
 with scenarios
-with ErrorStream = RoomyStream {}
-
-// The usual settings for `with_group`. Each of the others is named for how it differs from the
-// first.
-const probation_2s = "--max-gap 5 --settle 300ms --probation 2s --backoff 1s --max-backoff 1s"
-const probation_2s_doubling_backoff = "--max-gap 5 --settle 300ms --probation 2s --backoff 1s"
-const probation_1h_backoff_1m = "--max-gap 5 --settle 300ms --probation 1h --backoff 1m"
-
-const probation_10s_settle_1s =
-  "--max-gap 5 --settle 1s --probation 10s --backoff 1s --max-backoff 1s"
-
-const idle_worker = Script { steps: [:sleep(1000h)] }
-
-// This one carries on after SIGTERM, so its stop takes the whole timeout.
-const stubborn_worker = Script { ..idle_worker, ignores_signals: true }
-
-// Does something to the machine's files, as the operator or another program would.
-fn by_hand<R>(action: fn() -> R fails io.Error) -> R {
-  main_host().run_function(() => action() catch e { panic("{e}") })
-}
-
-// The lock is held until the result is dropped. The group's folder is "g/".
-fn take_lock(path: Path, is_shared: Bool = false) -> io.Lock {
-  by_hand(() => io.lock(path, shared: is_shared))
-}
 
 // Runs a scene on a machine that has a group in the folder g.
-fn with_group(settings: Str, scene: fn()) {
-  scenarios.run(main, autostart: false, () => {
-    expect run_command("init g {settings}") == CommandResult {}
-    Exec.only_scripts = true
-    Exec.register("worker", idle_worker)
-    Exec.register("sh", Script {})
-    scene()
-  })
-}
-
-fn status() -> Text { run_command("status g").stdout }
-
-fn state_file() -> Text { read_file("g/state.json") else panic("there's a group") }
-
-// The tests report on behalf of the workers, which only sleep.
-fn report(name: Str, position: Int) { write_file("g/copies/{name}/position", "{position}\n") }
-
-fn start_copy(name: Str, rank: Int, position: Int, options: Str = "") -> HostProcess {
-  process = start_command("run g {name} --rank {rank} --promote {name} {options} -- worker {name}")
-  wait(100ms)
-  report(name, position)
-  process
-}
-
-// Returns the last column of the copy's row in the status report.
-fn standing(name: Str) -> Text {
-  row = status().lines().first_where(line => line.starts_with("{name} ")) else return "unknown"
-  row.words().list()[4..].join(" ")
-}
-
-fn headline() -> Text { status().lines()[0] }
-
-// Every promotion command that has been started, as in "a1 b2" for a's term 1 and b's term 2.
-fn promotions() -> Text {
-  Exec.calls
-    .filter_map(words => if words is ["sh", _, name, _, term] { name + term } else { none })
-    .join(" ")
-}
-
-// Returns the log's lines for one term, without their times and the term.
-fn log_of(term: Int) -> List<Text> {
-  log = read_file("g/log") else return []
-  log.lines().filter_map(line => copy line.cut_text(" term {term}: ").1)
-}
-
-// Starts a, b and c, ranked in that order, and waits until a leads at position 100.
-fn start_three(b_position: Int, c_position: Int) -> [HostProcess; 3] {
-  copies = [start_copy("a", 1, 100), start_copy("b", 2, b_position), start_copy("c", 3, c_position)]
-  wait(3s)
-  expect headline() == "term 1: a leads"
-  copies
-}
-
-type HoldUp =
-  | frozen_wrapper(HostProcess)
-  | locked_folder  // This is what a frozen process or a slow save does to everyone else.
-  | paused_machine
-  | hung_disk
-  | full_disk
-
-// Returns once that time has passed, and the hold-up is over.
-fn hold_up(how: HoldUp, time: Duration) {
-  match how {
-    :frozen_wrapper(wrapper) => {
-      wrapper.signal(:stop)
-      wait(time)
-      wrapper.signal(:cont)
-    }
-    :locked_folder => {
-      _lock = take_lock("g/")
-      wait(time)
-    }
-    :paused_machine => {
-      main_host().pause(time)
-      wait(time)
-    }
-    :hung_disk | :full_disk => {
-      main_host().set_disk_fault(if how is :full_disk { :full } else { :stalled("g") })
-      wait(time)
-      main_host().set_disk_fault(:ok)
-    }
+pub fn with_group(settings: Str, scene: fn()) {
+  with ErrorStream = RoomyStream {} {
+    scenarios.run(main, autostart: false, () => {
+      expect run_command("init g {settings}") == CommandResult {}
+      Exec.only_scripts = true
+      Exec.register("worker", idle_worker)
+      Exec.register("sh", Script {})
+      scene()
+    })
   }
-}
-
-fn refusal(message: Str) -> CommandResult {
-  CommandResult { exit_code: 1, stderr: "standby: {message}\n" }
 }
 
 test "init makes a group, and a second init replaces its settings" {
@@ -412,11 +315,6 @@ test "what a leader reports during a long stop survives a power cut" {
     wait(10s)
     expect promotions() == "a1" and standing("b") == "400 behind, which is over the allowed gap"
   })
-}
-
-// Unlike `status`, this doesn't take in the latest reports.
-fn saved_state() -> State {
-  json.decode_saved<State>(state_file()) catch e { panic("{e}") }
 }
 
 test "the saved mark keeps up with a copy's reports, through every stage of its time in the seat" {
@@ -981,14 +879,6 @@ test "a log that's missing, empty or torn is no obstacle" {
   })
 }
 
-// Waits, while each of these copies reports its position again whenever its worker is restarted.
-fn keep_reporting(names: [Str], position: Int, time: Duration) {
-  for _ in 0..time.ms() / 100 {
-    for name in names { report(name, position) }
-    wait(100ms)
-  }
-}
-
 test "whichever earlier term's state is restored, nobody is promoted and no worker is stopped" {
   set_time_limit(300s)
   with_group(probation_2s, () => {
@@ -1034,8 +924,6 @@ test "a winner isn't promoted if the log gains its term while it waits for leade
     expect promotions() == ""
   })
 }
-
-const ready_but_suspect = "ready, but its last promotion failed"
 
 // Has the favorite a fail its promotion in term 2, between b's terms 1 and 3. Returns a and b.
 fn start_broken_favorite() -> [HostProcess; 2] {
@@ -1248,31 +1136,6 @@ test "the mark isn't lowered for a copy that's being promoted, or is stopping" {
   })
 }
 
-const passes = Script {}
-const is_sick = Script { code: 1 }
-const hangs = Script { steps: [:sleep(10m)], ignores_signals: true }
-
-// Says what the copy's check does from now on.
-fn set_check(name: Str, script: Script) { Exec.register("sh", script, ["check-{name}"]) }
-
-// Says what its next few checks do, with a + for each pass and a - for each failure.
-fn queue_checks(name: Str, marks: Str) {
-  for mark in marks.bytes {
-    Exec.register_once("sh", if mark == '+' { passes } else { is_sick }, ["check-{name}"])
-  }
-}
-
-fn start_checked(name: Str, rank: Int, options: Str = "") -> HostProcess {
-  start_copy(
-    name,
-    rank,
-    10,
-    "--check check-{name} --check-every 200ms --check-timeout 1s {options}",
-  )
-}
-
-fn checks_started(name: Str) -> Int { Exec.calls.count(words => words.has("check-{name}")) }
-
 test "a check's options need a check, and only the grace may be zero" {
   with_group(probation_2s, () => {
     options: Str = each(
@@ -1352,14 +1215,6 @@ test "a check that's under way is killed for a promotion or a stop, and none run
     expect Exec.signals[..3] == [:kill, :kill, :term]
     expect not a.stderr().contains("survived") and not a.stderr().contains("its check")
   })
-}
-
-// Starts a with a check, and waits until it leads.
-fn start_checked_leader(options: Str = "") -> HostProcess {
-  a = start_checked("a", 1, options)
-  wait(1500ms)
-  expect headline() == "term 1: a leads"
-  a
 }
 
 test "a copy that's failing its check is only promoted by force, but its position counts" {
@@ -1455,8 +1310,6 @@ test "a favorite's probation starts again at the first pass after any failure" {
     expect headline() == "term 2: a leads"
   })
 }
-
-fn workers_started(name: Str) -> Int { Exec.calls.count(words => words == ["worker", name]) }
 
 test "a standby that never passes is started again once its grace is over, as a crash" {
   with_group(probation_2s_doubling_backoff, () => {
@@ -1781,11 +1634,6 @@ test "a kept leader that couldn't log doesn't say that no other copy is fit once
   })
 }
 
-fn stop_copy(wrapper: HostProcess) {
-  wrapper.signal(:term)
-  expect wrapper.wait_for_exit(1s) == 0
-}
-
 // Leaves a leading in term 1, b ready and c stopped, and returns a's wrapper.
 fn start_with_retired_copy() -> HostProcess {
   a = start_copy("a", 1, 10)
@@ -1802,8 +1650,6 @@ fn forget(name: Str) {
 
 // The names in copies/, as in "a b".
 fn folders() -> Text { by_hand(() => io.list_names("g/copies").join(" ")) }
-
-fn delete_by_hand(path: Path) { by_hand(() => io.remove_tree(path)) }
 
 test "a forgotten copy has no folder, row or reason, and the others carry on" {
   with_group(probation_1h_backoff_1m, () => {
@@ -2022,12 +1868,6 @@ test "a worker's end is a crash just if it comes before its wrapper's signal" {
     expect headline() == "term 1: nobody leads since a {ending}"
     expect saved_state().crashes_of("a") == if is_signal_first { 0 } else { 1 }
   })
-}
-
-// Puts a state.json back as the operator would, while holding the folder's lock.
-fn restore(backup: Str) {
-  _lock = take_lock("g/")
-  write_file("g/state.json", backup)
 }
 
 test "standbys that started after a backup of the present term are back once it's restored" {
