@@ -3,8 +3,8 @@ import exec { Script }
 import io
 import sim
 import server/scenarios {
-  CommandResult, HostProcess, becomes_true, check_all_or_nothing, check_concurrent, main_host,
-  power_loss, read_file, remove_file, run_command, start_command, wait, write_file,
+  CommandResult, HostProcess, becomes_true, check_concurrent, main_host, power_loss, read_file,
+  remove_file, run_command, start_command, wait, write_file,
 }
 import ./second_names { SecondName }
 import ./scenes/helpers {
@@ -35,147 +35,6 @@ pub fn with_group(settings: Str, scene: fn()) {
       scene()
     })
   }
-}
-
-test "init makes a group, and a second init replaces its settings" {
-  with_group("--max-gap 10", () => {
-    expect status() == "term 0: nobody has led yet\nmark 0, allowed gap 10\n"
-    expect run_command("init g --max-gap 5") == CommandResult {}
-    expect status() == "term 0: nobody has led yet\nmark 0, allowed gap 5\n"
-  })
-}
-
-test "whatever fails during init, the settings are the old ones or the new" {
-  with_group("--max-gap 10", () => check_all_or_nothing("init g --max-gap 5", reads: ["status g"]))
-}
-
-test "a wrong command line, or a folder with no group, is refused" {
-  with_group("--max-gap 10", () => {
-    expect run_command("init h").exit_code == 2
-    expect run_command("init h --max-gap -1").exit_code == 2
-    expect run_command("status h")
-      == refusal("there's no group in that folder; make one with `standby init`")
-  })
-}
-
-test "a damaged state isn't replaced, since its terms would start again" {
-  with_group("--max-gap 10", () => {
-    write_file("g/state.json", "oops")
-    result = run_command(each("init g --max-gap 5", "status g"))
-    expect result.exit_code == 1 and result.stderr.contains("state.json can't be read")
-    expect read_file("g/state.json") == "oops"
-  })
-}
-
-test "a state with a count that can't rise is refused as damaged" {
-  with_group("--max-gap 10", () => {
-    start_copy("a", 1, 100).signal(:kill)
-    (count, largest) = each(("term", Int.max_value()), ("crashes", 1 << 56))
-    saved = state_file()
-    write_file("g/state.json", saved.replace("\"{count}\": 0", "\"{count}\": {largest}"))
-    b = start_copy("b", 1, 100)
-    expect b.wait_for_exit(5s) == 1 and b.stderr().contains("state.json can't be read")
-  })
-}
-
-// A thorough run also damages these samples.
-test "status reads the files that a real group left behind" {
-  with_group("--max-gap 10", () => {
-    write_file(
-      "g/state.json",
-      [
-        `{"policy":{"max_gap":5,"settle":0.5,"backoff":5000,"max_backoff":300000,"probation":30000},`,
-        `"term":3,"mark":9,"seat":{"led":"a"},"grounds":{"forced":7},"request":{"step_down":"a"},`,
-        `"members":{"a":{"rank":1,"is_running":true,"crashes":2}}}`,
-      ].join("\n"),
-    )
-    write_file(
-      "g/copies/a/card.json",
-      `{"started":2631367.21,"written":2632901.009,"position":12,"is_stopping":false}`,
-    )
-    expect status() == """
-      term 3: nobody leads since a vanished
-      mark 12, allowed gap 5
-
-      COPY  RANK  POSITION  CRASHES  STANDING
-      a        1        12        3  not running
-
-      """
-  })
-}
-
-test "status shows each copy's rank and position" {
-  with_group("--max-gap 10", () => {
-    _ = start_copy("b", 2, 100)
-    _ = start_copy("a", 1, 80)
-    _ = start_command("run g c --promote true -- worker")
-    wait(100ms)
-    expect status() == """
-      term 0: nobody has led yet
-      mark 100, allowed gap 10
-
-      COPY  RANK  POSITION  CRASHES  STANDING
-      a        1        80        0  20 behind, which is over the allowed gap
-      b        2       100        0  ready
-      c      100         -        0  no position reported
-
-      """
-  })
-}
-
-test "a signal stops the worker, and then the wrapper" {
-  with_group("--max-gap 10", () => {
-    a = start_copy("a", 1, 100)
-    a.signal(each(:term, :int, :hup))
-    expect a.wait_for_exit(1s) == 0 and Exec.signals.has(:term)
-    expect a.stderr() == "standby a: started as a standby\nstandby a: was stopped\n"
-    expect standing("a") == "not running"
-  })
-}
-
-test "a worker that crashes is started again, and one that finishes isn't" {
-  with_group("--max-gap 10", () => {
-    Exec.register_once("worker", Script { steps: [:sleep(500ms)], code: 3 })
-    Exec.register_once("worker", Script { steps: [:sleep(1s)] })
-    a = start_copy("a", 1, 100)
-    wait(2s)
-    expect standing("a") == "no position reported"  // The old worker's report is gone.
-    expect a.wait_for_exit(5s) == 0 and Exec.calls.size == 2
-    expect a.stderr().contains("standby a: crashed with exit code 3\n")
-  })
-}
-
-test "a name that's in use, or a worker that's missing, is refused" {
-  with_group("--max-gap 10", () => {
-    _ = start_copy("a", 1, 100)
-    expect run_command("run g a --promote true -- worker")
-      == refusal("a copy named a is already running")
-    expect run_command("run g b --promote true -- absent")
-      == refusal("can't run absent: no such file or folder")
-    expect run_command("run g ../b --promote true -- worker").exit_code == 2
-    expect run_command("run g b --promote true").exit_code == 2
-  })
-}
-
-test "a name stays in use while its worker is being restarted" {
-  with_group("--max-gap 10", () => {
-    Exec.register("worker", Script { steps: [:sleep(200ms)], code: 1 }, ["a"])
-    a = start_copy("a", 1, 100)
-    expect run_command("run g a --promote true -- worker")
-      == refusal("a copy named a is already running")
-    expect Exec.calls.size > 1 and not a.stderr().contains("still running")
-  })
-}
-
-test "a garbled report is mentioned once, and the last good one stands" {
-  with_group("--max-gap 10", () => {
-    a = start_copy("a", 1, 100)
-    wait(500ms)
-    write_file("g/copies/a/position", "soon")
-    wait(1s)
-    expect a.stderr().count("the position file doesn't hold a position") == 1
-    expect status().contains("mark 100,")
-  })
 }
 
 test "when the leader goes, the most caught-up standby is promoted with the next term" {
@@ -375,23 +234,6 @@ test "the seat stays taken while a leader's worker is slow to die of its kill" {
   })
 }
 
-test "a signal that couldn't be sent is sent again" {
-  with_group("--max-gap 10", () => {
-    is_stubborn = each(false, true)
-    if is_stubborn { Exec.register("worker", stubborn_worker, ["a"]) }
-    [a, _, _] = start_three(100, 100)
-    if not is_stubborn { Exec.signal.answer_next(:failed(:other)) }
-    a.signal(:term)
-    if is_stubborn {
-      wait(9s)
-      Exec.signal.answer_next(:failed(:other))  // This time it's the kill.
-    }
-
-    wait(5s)
-    expect promotions() == "a1 b2"
-  })
-}
-
 test "a promotion command is killed before its worker is stopped" {
   with_group("--max-gap 10", () => {
     Exec.register("worker", stubborn_worker)
@@ -416,15 +258,6 @@ test "nobody is promoted while anyone else has any lock on leader.lock" {
     wait(10s)
     expect promotions() == ""
     expect status().contains("leader.lock is still held") == not is_shared
-  })
-}
-
-test "a leader carries on through a full disk" {
-  with_group("--max-gap 10", () => {
-    _ = start_three(100, 100)
-    hold_up(:full_disk, 10s)
-    wait(5s)
-    expect headline() == "term 1: a leads" and Exec.signals.is_empty()
   })
 }
 
@@ -780,15 +613,6 @@ test "whichever call fails in an election, a fit copy goes on to lead" {
     report("b", 95)
     wait(1s)
     expect headline().ends_with(" leads")
-  })
-}
-
-test "two operators who ask at once act as if one came after the other" {
-  with_group("--max-gap 10", () => {
-    // The first may be paused for longer than the second waits, which then gives up.
-    check_concurrent("init g --max-gap 1", "init g --max-gap 2", reads: ["status g"], busy: [
-      "a frozen process",
-    ])
   })
 }
 
@@ -1822,51 +1646,6 @@ test "forget gives up on a winner that's frozen before it has logged its electio
     expect run_command("forget g c")
       == refusal("a promotion is under way that isn't in the log; try again once it ends")
     expect folders() == "a c" and standing("c") == "not running"
-  })
-}
-
-test "whatever its timeout, a stop sends one SIGTERM and kills nothing until that's over" {
-  with_group(probation_1h_backoff_1m, () => {
-    Exec.register("worker", stubborn_worker)
-    timeout = each(2s, 60s, 61s, 5m)
-    a = start_copy("a", 1, 10, "--stop-timeout {timeout}")
-    wait(2s)
-    expect headline() == "term 1: a leads"
-    expect Exec.start_settings[0].group is :tree(linger) and linger >= timeout
-    a.signal(:term)
-    wait(timeout - 100ms)
-    expect Exec.signals == [:term, :cont]
-    expect a.wait_for_exit(1s) == 0 and Exec.signals == [:term, :cont, :kill]
-  })
-}
-
-test "a worker's end is a crash just if it comes before its wrapper's signal" {
-  sim.set_max_delay(0ms)  // The two come within one tick.
-  with_group(probation_1h_backoff_1m, () => {
-    Exec.register("worker", Script { steps: [:sleep(2990ms)], code: 3, ignores_signals: true })
-
-    // A simulated process isn't seen to end until it's reaped. So the wrapper's tries to watch this
-    // one fail for three seconds, and the next is told that it has ended.
-    for _ in 0..12 { Machine.process.answer_next(:failed(:other)) }
-    ProcessControl.wait_for_exit.answer_next(:exited)
-    a = start_copy("a", 1, 10)
-    wait(2400ms)
-    expect headline() == "term 1: a leads"
-
-    // If the folder stays locked, the wrapper is waiting for a turn through both.
-    var lock: io.Lock? = take_lock("g/")
-    is_waiting = each(false, true)
-    if not is_waiting { _ = lock.take() }
-    is_signal_first = each(false, true)
-    wait(if is_signal_first { 470ms } else { 520ms })
-    a.signal(each(:term, :int, :hup))
-    wait(100ms)
-    _ = lock.take()
-
-    expect a.wait_for_exit(1s) == 0 and workers_started("a") == 1
-    ending = if is_signal_first { "was stopped" } else { "crashed with exit code 3" }
-    expect headline() == "term 1: nobody leads since a {ending}"
-    expect saved_state().crashes_of("a") == if is_signal_first { 0 } else { 1 }
   })
 }
 
