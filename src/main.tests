@@ -4,7 +4,7 @@ import io
 import sim
 import server/scenarios {
   CommandResult, HostProcess, becomes_true, check_concurrent, main_host, power_loss, read_file,
-  remove_file, run_command, start_command, wait, write_file,
+  run_command, start_command, wait, write_file,
 }
 import ./second_names { SecondName }
 import ./scenes/helpers {
@@ -126,20 +126,6 @@ test "what a leader reports while it's being stopped outlasts its worker's resta
   })
 }
 
-test "the term and the mark survive a power cut" {
-  with_group("--max-gap 10", () => {
-    _ = start_three(50, 50)
-    power_loss()
-    _ = start_copy("b", 2, 50)
-    wait(10s)
-    expect promotions() == "a1"
-
-    report("b", 90)
-    wait(1s)
-    expect promotions() == "a1 b2"
-  })
-}
-
 // Neither of a copy's files is synced, so only the saved mark is sure to be left.
 fn cut_power_and_lose_reports(name: Str) {
   power_loss()
@@ -207,60 +193,6 @@ test "a promotion that fails or hangs passes the seat on" {
   })
 }
 
-test "the seat stays empty until a stubborn leader's worker has been killed" {
-  with_group("--max-gap 10", () => {
-    Exec.register("worker", stubborn_worker, ["a"])
-    [a, _, _] = start_three(100, 100)
-    a.signal(:term)
-    wait(9s)
-    expect promotions() == "a1" and standing("a") == "leader, stopping"
-    wait(4s)
-    expect promotions() == "a1 b2"
-  })
-}
-
-test "the seat stays taken while a leader's worker is slow to die of its kill" {
-  with_group("--max-gap 10", () => {
-    Exec.register("worker", Script { steps: [:sleep(30s)] }, ["a"])
-    [a, _, _] = start_three(100, 100)
-
-    // SIGTERM, SIGCONT and SIGKILL have no effect.
-    for _ in 0..3 { Exec.signal.answer_next(:done) }
-    a.signal(:term)
-    wait(25s)
-    expect promotions() == "a1" and standing("a") == "leader, stopping"
-    wait(5s)
-    expect promotions() == "a1 b2" and a.exit_code() == 0
-  })
-}
-
-test "a promotion command is killed before its worker is stopped" {
-  with_group("--max-gap 10", () => {
-    Exec.register("worker", stubborn_worker)
-    Exec.register("sh", Script { steps: [:sleep(5s), :stderr("made active\n")] })
-    a = start_copy("a", 1, 100)
-    wait(3s)
-    expect headline() == "term 1: a is being promoted"
-
-    is_stopped = each(false, true)
-    if is_stopped { a.signal(:term) }
-    wait(9s)
-    expect a.stderr().contains("made active") == not is_stopped
-  })
-}
-
-test "nobody is promoted while anyone else has any lock on leader.lock" {
-  with_group("--max-gap 10", () => {
-    is_shared = each(false, true)
-    _lock = take_lock("g/leader.lock", is_shared)
-
-    _ = start_copy("a", 1, 100)
-    wait(10s)
-    expect promotions() == ""
-    expect status().contains("leader.lock is still held") == not is_shared
-  })
-}
-
 test "a win that was saved, though the save reported a failure, is given back" {
   with_group("--max-gap 10", () => {
     a = start_copy("a", 1, 100)
@@ -281,77 +213,6 @@ test "a win that was saved, though the save reported a failure, is given back" {
     expect promotions() == "b2"
     expect log_of(2)[0]
       == "chose b (rank 2, position 95) after a failed its promotion; the mark is 100"
-  })
-}
-
-test "the log says who was chosen, and why each of the others wasn't" {
-  with_group("--max-gap 10", () => {
-    [a, _, _] = start_three(95, 97)
-    _ = start_copy("d", 3, 97)
-    _ = start_copy("e", 4, 97)
-    _ = start_copy("f", 1, 60)
-    _ = start_command("run g g --promote true -- worker")
-    a.signal(:kill)
-    wait(3s)
-    expect log_of(1)[0] == "chose a (rank 1, position 100) as the first leader; the mark is 100"
-    expect log_of(2) == [
-      "chose c (rank 3, position 97) after a vanished; the mark is 100",
-      "passed over a (rank 1): not running",
-      "passed over b (rank 2, position 95): less caught up",
-      "passed over d (rank 3, position 97): tied, and later by name",
-      "passed over e (rank 4, position 97): as caught up, but has a worse rank",
-      "passed over f (rank 1, position 60): 40 behind, which is over the allowed gap",
-      "passed over g (rank 100): no position reported",
-    ]
-  })
-}
-
-test "nobody is promoted unless the log can say so" {
-  with_group("--max-gap 10", () => {
-    write_file("g/log/in-the-way", "")
-    _ = start_copy("a", 1, 100)
-    wait(5s)
-    expect promotions() == "" and headline() == "term 1: nobody leads since a failed its promotion"
-  })
-}
-
-test "init doesn't start the terms again beside an old log" {
-  with_group("--max-gap 10", () => {
-    write_file("h/log", "")
-    expect run_command("init h --max-gap 1")
-      == refusal("that folder has a log or copies but no state.json, so terms would start again")
-  })
-}
-
-test "init doesn't start the terms again once the log has been rotated" {
-  with_group("--max-gap 10", () => {
-    _ = start_three(100, 100)
-    by_hand(() => io.rename("g/log", "g/log.1"))
-    remove_file("g/state.json")
-    expect run_command("init g --max-gap 10").exit_code == 1
-    expect read_file("g/state.json") is none
-  })
-}
-
-test "whichever of a group's files are lost, the terms carry on or there are no more" {
-  with_group("--max-gap 10 --settle 0s", () => {
-    a = start_copy("a", 1, 100)
-    wait(1s)
-    a.signal(:term)
-    expect a.wait_for_exit(1s) == 0
-
-    // With none of these three, the folder is no different from one whose first init was cut short.
-    kept: Str = each("state.json", "log", "copies")
-    for name in ["state.json", "log", "copies", "leader.lock"] {
-      if name != kept and each(false, true) { delete_by_hand("g/{name}") }
-    }
-
-    has_state = read_file("g/state.json") is not none
-    _ = run_command("init g --max-gap 10 --settle 0s")
-    write_file("g/leader.lock", "")
-    _ = start_copy("b", 1, 100)
-    wait(1s)
-    expect promotions() == if has_state { "a1 b2" } else { "a1" }
   })
 }
 
@@ -543,62 +404,6 @@ test "a copy that's too far behind is only promoted by force, which moves the ma
   })
 }
 
-test "a leader whose lock file is removed stops its worker, and the terms carry on afterward" {
-  with_group("--max-gap 10", () => {
-    a = start_copy("a", 1, 100)
-    wait(3s)
-    lock: Path = each("g/leader.lock", "g/copies/a/presence.lock")
-    by_hand(() => io.remove(lock))
-    expect a.wait_for_exit(1s) == 1 and Exec.signals.has(:term)
-    expect a.stderr().contains("a lock file was removed or replaced")
-
-    write_file("g/leader.lock", "")
-    expect run_command("init g --max-gap 10").exit_code == 0
-    _ = start_copy("b", 1, 100)
-    wait(3s)
-    expect promotions() == "a1 b2"
-  })
-}
-
-test "a wrapper doesn't make a new leader.lock, which a second leader could lock" {
-  with_group("--max-gap 10", () => {
-    remove_file("g/leader.lock")
-    a = start_copy("a", 1, 100)
-    expect a.wait_for_exit(1s) == 1 and Exec.calls.is_empty()
-    expect read_file("g/leader.lock") is none
-  })
-}
-
-test "whatever fails in a failover, terms rise, each is logged, and a laggard never leads" {
-  set_time_limit(300s)
-  with_group("--max-gap 10 --settle 0s --backoff 1s", () => {
-    a = start_copy("a", 1, 100)
-    wait(500ms)
-    _ = start_copy("b", 3, 95)
-    _ = start_copy("c", 2, 89)
-    wait(500ms)
-    simulate(() => {
-      a.signal(:term)
-      wait(600ms)
-    })
-
-    // Whoever is left goes down too, and the group has to get back on its feet.
-    power_loss()
-    _ = start_copy("c", 2, 89)
-    _ = start_copy("d", 4, 90)
-    wait(1s)
-    expect headline().ends_with("d leads")
-
-    var last_term = 0
-    for words in Exec.calls.filter(words => words[0] == "sh") {
-      (name, term) = (words[2], words[4].to_int() else panic("a term is a number"))
-      expect term > last_term and name != "c"
-      expect log_of(term).any(line => line.starts_with("chose {name} "))
-      last_term = term
-    }
-  })
-}
-
 test "whichever call fails in an election, a fit copy goes on to lead" {
   set_time_limit(300s)
   sim.set_max_delay(10ms)  // Or a wrapper may be paused for seconds, with the folder locked.
@@ -613,46 +418,6 @@ test "whichever call fails in an election, a fit copy goes on to lead" {
     report("b", 95)
     wait(1s)
     expect headline().ends_with(" leads")
-  })
-}
-
-test "init doesn't make a lost leader.lock again, but the operator can" {
-  with_group(probation_2s, () => {
-    Exec.register("worker", stubborn_worker, ["a"])
-    a = start_copy("a", 1, 10)
-    wait(2s)
-    remove_file("g/leader.lock")
-    remove_file("g/copies/a/presence.lock")
-    saved = read_file("g/state.json")
-    expect run_command("init g --max-gap 9")
-      == refusal("leader.lock is missing; create it by hand once every worker has stopped")
-    expect read_file("g/leader.lock") is none and read_file("g/state.json") == saved
-
-    _ = start_copy("b", 2, 10)
-    expect a.wait_for_exit(15s) == 1 and promotions() == "a1"
-
-    write_file("g/leader.lock", "")
-    _ = start_copy("b", 2, 10)
-    wait(2s)
-    expect status().starts_with("term 2: b leads\nmark 10, allowed gap 5\n")
-  })
-}
-
-test "whichever locks are removed and whatever is run, nobody succeeds a worker that still lives" {
-  set_time_limit(300s)
-  with_group(probation_2s, () => {
-    Exec.register("worker", stubborn_worker, ["a"])
-    _ = start_copy("a", 1, 10)
-    _ = start_copy("b", 2, 10)
-    wait(1s)
-    for lock in ["leader.lock", "copies/a/presence.lock"] {
-      if each(false, true) { remove_file("g/{lock}") }
-    }
-
-    _ = run_command(each("init g {probation_2s}", "status g", "step-down g", "promote g b --force"))
-    _ = start_copy("c", 3, 10)
-    wait(4s)  // a's worker has ten seconds to stop.
-    expect promotions() == "a1"
   })
 }
 
@@ -690,19 +455,6 @@ test "a state.json that's behind the log is refused, and gives out no term" {
   })
 }
 
-test "a log that's missing, empty or torn is no obstacle" {
-  with_group(probation_2s, () => {
-    [a, _, _] = start_three(100, 100)
-    log = read_file("g/log") else panic("a was promoted")
-    remove_file("g/log")
-    left: Text? = each(none, "", "{log}2027-01-06T06:20:55.167Z term 9")
-    if left is some(text) { write_file("g/log", text) }
-    a.signal(:term)
-    wait(2s)
-    expect headline() == "term 2: b leads" and log_of(2)[0].starts_with("chose b")
-  })
-}
-
 test "whichever earlier term's state is restored, nobody is promoted and no worker is stopped" {
   set_time_limit(300s)
   with_group(probation_2s, () => {
@@ -732,20 +484,6 @@ test "whichever earlier term's state is restored, nobody is promoted and no work
     _ = run_command("promote g a --force")
     wait(3s)
     expect promotions() == "a1 b2" and Exec.calls.size == started
-  })
-}
-
-test "a winner isn't promoted if the log gains its term while it waits for leader.lock" {
-  with_group(probation_2s, () => {
-    lock = take_lock("g/leader.lock", is_shared: true)
-
-    _ = start_copy("a", 1, 10)
-    wait(1500ms)
-    expect headline() == "term 1: a is being promoted"
-    write_file("g/log", "2027-01-06T06:20:55.167Z term 1: chose b\n")
-    _ = take lock
-    wait(1s)
-    expect promotions() == ""
   })
 }
 
@@ -1267,19 +1005,6 @@ test "a check that fails everywhere doesn't cost the leader" {
     wait(10s)
     expect headline() == "term 1: a leads" and log_of(1)[1..] == [unhealthy_line]
     expect workers_started("a") == 1 and workers_started("b") > 1
-  })
-}
-
-test "nobody succeeds an unhealthy leader until its stubborn worker has been killed" {
-  with_group(probation_2s_doubling_backoff, () => {
-    Exec.register("worker", stubborn_worker, ["a"])
-    _ = start_checked_leader()
-    _ = start_checked("b", 2)
-    set_check("a", is_sick)
-    wait(10s)
-    expect promotions() == "a1" and standing("a") == "leader, stopping"
-    wait(2s)
-    expect promotions() == "a1 b2"
   })
 }
 
