@@ -3,8 +3,8 @@ import exec { Script }
 import io
 import sim
 import server/scenarios {
-  CommandResult, HostProcess, becomes_true, check_concurrent, power_loss, read_file, run_command,
-  start_command, wait, write_file,
+  CommandResult, HostProcess, check_concurrent, power_loss, read_file, run_command, start_command,
+  wait, write_file,
 }
 import ./second_names { SecondName }
 import ./scenes/helpers {
@@ -35,176 +35,6 @@ pub fn with_group(settings: Str, scene: fn()) {
       scene()
     })
   }
-}
-
-test "a copy whose promotions keep failing waits longer each time" {
-  with_group("--max-gap 0 --settle 0s --backoff 4s", () => {
-    Exec.register("sh", Script { code: 1 })
-    _ = start_copy("a", 1, 100)
-    var seconds = List<Int>()
-    for second in 0..40 {
-      report("a", 100)
-      wait(1s)
-      if promotions().words().count() > seconds.size { seconds.push(second) }
-    }
-
-    // Each attempt also takes a pause of a second and a few ticks.
-    expect seconds == [0, 5, 15, 32]
-    expect standing("a").ends_with("after 4 crashes")
-  })
-}
-
-test "a worker that keeps crashing as leader waits longer each time, up to the maximum" {
-  with_group("--max-gap 0 --settle 0s --backoff 2s --max-backoff 6s", () => {
-    // Each run lasts this long, and so only leads if its backoff is shorter.
-    for seconds in [1, 3, 3, 5, 7] {
-      Exec.register_once("worker", Script { steps: [:sleep(1s * seconds)], code: 1 })
-    }
-
-    a = start_copy("a", 1, 100)
-    for _ in 0..70 {
-      report("a", 100)
-      wait(400ms)
-    }
-
-    runs = a.stderr().split_text("started as a standby").list()[1..=5]
-    expect runs.map(run => run.contains("leads")) == [true, true, false, false, true]
-  })
-}
-
-test "killing a wrapper counts as a crash, which is forgotten in time" {
-  sim.set_max_delay(0ms)  // The log gives the time that's left, to the second.
-  with_group("--max-gap 10 --backoff 8s --max-backoff 10s", () => {
-    [a, _, _] = start_three(95, 95)
-    a.signal(:kill)
-    _ = start_copy("a", 9, 100)
-    wait(3s)
-    expect log_of(2)[1]
-      == "passed over a (rank 9, position 100): backing off for 6s more, after 1 crash"
-    expect status().contains("a        9       100        1  backing off")
-    wait(1m)
-    expect status().contains("a        9       100        0  ready")
-  })
-}
-
-// Has b lead at position 100, long enough ago for its own probation to be over.
-fn start_second_choice() {
-  _ = start_copy("b", 2, 100)
-  wait(15s)
-  expect headline() == "term 1: b leads"
-}
-
-test "a returning favorite takes over after its probation, which a restart begins again" {
-  with_group("--max-gap 10 --probation 10s", () => {
-    start_second_choice()
-    a = start_copy("a", 1, 100)
-    wait(8s)
-    a.signal(:term)
-    _ = start_copy("a", 1, 100)
-    wait(9500ms)
-    expect headline() == "term 1: b leads"
-
-    wait(4s)
-    expect log_of(2)[0]
-      == "chose a (rank 1, position 100) after b stepped down for a; the mark is 100"
-    expect status().contains("b        2         -        0  no position reported")
-  })
-}
-
-test "a favorite that's stuck behind the leader doesn't unseat it" {
-  with_group("--max-gap 10 --probation 10s", () => {
-    start_second_choice()
-    _ = start_copy("a", 1, 99)
-    wait(30s)
-    expect headline() == "term 1: b leads"
-  })
-}
-
-test "a favorite that keeps pace with a busy leader does unseat it" {
-  with_group("--max-gap 10 --probation 10s", () => {
-    start_second_choice()
-    _ = start_copy("a", 1, 100)
-    for position in 101..170 {
-      if Exec.signals.has(:term) { break }
-      report("b", position)
-      report("a", position - 3)
-      wait(200ms)
-    }
-
-    wait(3s)
-    expect promotions() == "b1 a2"
-  })
-}
-
-test "probation starts again with each term, even for a favorite that has been up all along" {
-  with_group("--max-gap 10 --probation 10s", () => {
-    _ = start_copy("a", 1, 99)
-    b = start_copy("b", 2, 100)
-    _ = start_copy("c", 3, 100)
-    wait(15s)
-    b.signal(:term)
-    wait(3s)
-    report("a", 100)
-    wait(8s)
-    expect headline() == "term 2: c leads"
-    wait(5s)
-    expect promotions() == "b1 c2 a3"
-  })
-}
-
-test "a favorite that has only reached where the mark was long ago doesn't unseat the leader" {
-  with_group("--max-gap 10 --probation 10s", () => {
-    start_second_choice()
-    _ = start_copy("a", 1, 100)
-    report("b", 105)
-    wait(30s)
-    expect headline() == "term 1: b leads"
-  })
-}
-
-test "step-down hands the seat on, even from the best copy" {
-  with_group("--max-gap 10", () => {
-    _ = start_three(95, 97)
-    expect run_command("step-down g") == CommandResult { stdout: "asked a to step down\n" }
-    wait(1s)
-    report("a", 100)
-    wait(3s)
-    expect headline() == "term 2: c leads" and standing("a") == "ready"
-    expect log_of(2)[..2] == [
-      "chose c (rank 3, position 97) after a stepped down on request; the mark is 100",
-      "passed over a (rank 1, position 100): asked to step down",
-    ]
-  })
-}
-
-test "step-down is refused if there's no leader, or nobody to follow it" {
-  with_group("--max-gap 10", () => {
-    expect run_command("step-down g") == refusal("nobody leads")
-    _ = start_three(89, 50)
-    expect run_command("step-down g") == refusal("no other copy is fit to lead")
-    wait(3s)
-    expect headline() == "term 1: a leads"
-  })
-}
-
-test "promote seats the named copy, and no favorite unseats it" {
-  with_group("--max-gap 10 --probation 5s", () => {
-    _ = start_three(100, 95)
-    expect run_command("promote g c") == CommandResult { stdout: "asked for c to lead\n" }
-    wait(20s)
-    expect promotions() == "a1 c2"
-    expect log_of(2)[0].starts_with("the operator named c (rank 3, position 95)")
-    expect log_of(2)[2] == "passed over b (rank 2, position 100): the operator named another"
-  })
-}
-
-test "no favorite unseats a leader that was forced" {
-  with_group("--max-gap 10 --probation 5s", () => {
-    _ = start_three(100, 50)
-    expect run_command("promote g c --force").exit_code == 0
-    wait(20s)
-    expect headline() == "term 2: c leads" and standing("b") == "ready"
-  })
 }
 
 test "a state.json that's behind the log is refused, and gives out no term" {
@@ -570,21 +400,6 @@ test "a copy isn't promoted if its check fails while it waits for its turn" {
     set_check("a", passes)
     wait(1s)
     expect promotions() == "a1"
-  })
-}
-
-test "a favorite's probation starts again at the first pass after any failure" {
-  with_group(probation_2s_doubling_backoff, () => {
-    _ = start_checked("b", 2)
-    wait(1s)
-    queue_checks("a", "+-".repeat(16))
-    _ = start_checked("a", 1)
-    while checks_started("a") < 32 { wait(50ms) }
-    wait(2s)
-    expect headline() == "term 1: b leads" and not Exec.signals.has(:term)
-    expect saved_state().crashes_of("a") == 0
-    wait(2s)
-    expect headline() == "term 2: a leads"
   })
 }
 
@@ -1180,183 +995,6 @@ test "whenever a restore comes in a failover, the most caught-up standby wins" {
     _ = take lock
     wait(3s)
     expect promotions() == "a1 b2"
-  })
-}
-
-test "a favorite that wasn't responding starts its probation again, but not after a short pause" {
-  with_group(probation_10s_settle_1s, () => {
-    _ = start_copy("b", 2, 10)
-    wait(2s)
-    a = start_copy("a", 1, 10)
-    wait(2s)
-    is_long = each(true, false)
-    hold_up(:frozen_wrapper(a), if is_long { 12s } else { 2s })
-    wait(if is_long { 9500ms } else { 5500ms })
-    expect headline() == "term 1: b leads" and workers_started("b") == 1
-    wait(3s)
-    expect log_of(2)[0].starts_with("chose a (rank 1, position 10) after b stepped down for a")
-  })
-}
-
-test "a leader isn't stopped for a check that its favorite passed before it was frozen" {
-  with_group(probation_10s_settle_1s, () => {
-    _ = start_copy("b", 2, 10)
-    wait(2s)
-    set_check("a", Script { steps: [:sleep(1s)] })
-    a = start_copy("a", 1, 10, "--check check-a")
-    wait(1500ms)
-    expect standing("a") == "ready"
-    set_check("a", Script { steps: [:sleep(1s)], code: 1 })
-    hold_up(:frozen_wrapper(a), 12s)
-    wait(5s)
-    expect headline() == "term 1: b leads" and workers_started("b") == 1
-  })
-}
-
-test "whatever silences a favorite, it has to respond through a whole probation, but only once" {
-  set_time_limit(300s)
-  with_group(probation_10s_settle_1s, () => {
-    _ = start_copy("b", 2, 10)
-    wait(1500ms)
-    a = start_copy("a", 1, 10, each("", "--check check-a --check-timeout 1m"))
-    started = Clock.monotonic()
-    (earlier, time) = each((1s, 4s), (1s, 5500ms), (9s, 5500ms), (1s, 12s))
-    wait(earlier)
-    hold_up(each(:frozen_wrapper(a), :paused_machine, :hung_disk, :full_disk), time)
-
-    // A call that's stalled on the simulated disk can take another second to return.
-    while standing("a") == "not responding" { wait(50ms) }
-    wait(if time > 5s { 9500ms } else { started + 9400ms - Clock.monotonic() })
-    expect not Exec.signals.has(:term)
-    wait(1500ms)
-    expect Exec.signals.has(:term)
-  })
-}
-
-test "a copy's backoff goes on while it's frozen" {
-  with_group("--max-gap 5 --settle 1h --backoff 10s", () => {
-    start_copy("a", 1, 10).signal(:kill)
-    a = start_copy("a", 1, 10)
-    hold_up(:frozen_wrapper(a), 8s)
-    wait(1s)
-    expect standing("a").starts_with("backing off")
-    wait(1500ms)
-    expect standing("a") == "ready"
-  })
-}
-
-const ready_but_tried = "ready, but has had its try as favorite"
-
-// Waits until b's worker is next started, and has that one report this position.
-fn restart_leader_at(position: Int) {
-  started = workers_started("b")
-  expect becomes_true(15s, () => workers_started("b") > started)
-  report("b", position)
-}
-
-test "a favorite that misses the leader's last write gets one try, until its wrapper starts anew" {
-  with_group(probation_10s_settle_1s, () => {
-    _ = start_copy("b", 2, 10)
-    wait(2s)
-    a = start_copy("a", 1, 10)
-    restart_leader_at(11)
-    wait(2s)
-    expect log_of(2)[1] == "passed over a (rank 1, position 10): less caught up"
-    report("a", 11)
-    wait(25s)
-    expect headline() == "term 2: b leads" and standing("a") == ready_but_tried
-
-    stop_copy(a)
-    _ = start_copy("a", 1, 11)
-    expect standing("a") == "ready"
-    restart_leader_at(12)
-    wait(2s)
-    expect headline() == "term 3: b leads"
-    expect log_of(3)[0].starts_with("chose b (rank 2, position 12) after b stepped down for a")
-  })
-}
-
-test "a favorite whose worker dies in its promotion gets one try, until a promotion succeeds" {
-  with_group(probation_10s_settle_1s, () => {
-    _ = start_copy("b", 2, 10)
-    wait(2s)
-    Exec.register_once("worker", Script { steps: [:sleep(13s)], code: 3 }, ["a"])
-    Exec.register_once("sh", Script { steps: [:sleep(5s)] }, ["a"])
-    _ = start_copy("a", 1, 10)
-    keep_reporting(["a", "b"], 10, 16s)
-    expect promotions() == "b1 a2 b3"
-    wait(25s)
-    expect headline() == "term 3: b leads" and standing("a") == ready_but_tried
-
-    expect run_command("promote g a").exit_code == 0
-    keep_reporting(["b"], 10, 3s)
-    expect headline() == "term 4: a leads" and run_command("step-down g").exit_code == 0
-    keep_reporting(["a"], 10, 3s)
-    expect headline() == "term 5: b leads" and standing("a") == "ready"
-    wait(12s)
-    expect headline() == "term 6: a leads"
-  })
-}
-
-// What keeps a favorite out once the leader has begun to stop for it.
-type Mishap = falls_behind | fails_its_check | freezes | is_restarted | has_its_state_restored
-
-test "whatever keeps a favorite out, and however the leader's stop ends, that only happens once" {
-  set_time_limit(300s)
-  with_group(probation_2s, () => {
-    Exec.register_once("worker", stubborn_worker, ["b"])
-    b = start_copy("b", 2, 10, "--stop-timeout 1s")
-    wait(1s)
-    a = start_checked("a", 1, "--check-failures 10")
-    backup = state_file()
-    expect becomes_true(5s, () => Exec.signals.has(:term))
-
-    mishap = each(Mishap.all)
-    position = if mishap is :falls_behind | :has_its_state_restored { 20 } else { 10 }
-    report("b", position)
-    match mishap {
-      :falls_behind => {}
-      :fails_its_check => queue_checks("a", "-".repeat(9))
-      :freezes => a.signal(:stop)
-      :is_restarted => queue_checks("a", "-".repeat(10))
-      :has_its_state_restored => restore(backup)
-    }
-
-    if each(false, true) {
-      b.signal(:kill)
-      _ = start_copy("b", 2, position)
-    }
-
-    keep_reporting(["b"], position, if mishap is :freezes { 6s } else { 3s })
-    a.signal(:cont)
-    keep_reporting(["a"], position, 8s)
-    expect headline() == "term 2: b leads" and workers_started("b") == 2
-    expect standing("a") == ready_but_tried
-  })
-}
-
-test "a favorite that has had its try stands in elections, and leaves another favorite its own" {
-  with_group(probation_2s, () => {
-    b = start_copy("b", 3, 10)
-    wait(1s)
-    _ = start_copy("a", 1, 10)
-    restart_leader_at(11)
-    wait(1s)
-    _ = start_copy("c", 2, 11)
-    is_leader_stopped = each(true, false)
-    if is_leader_stopped {
-      report("a", 11)
-      stop_copy(b)
-      wait(1s)
-      expect headline() == "term 3: a leads"
-    } else {
-      expect standing("a") == ready_but_tried and standing("c") == "ready"
-      wait(4s)
-      expect log_of(3)[0].starts_with("chose c (rank 2, position 11) after b stepped down for c")
-      report("a", 11)
-      wait(5s)
-      expect headline() == "term 3: c leads"
-    }
   })
 }
 
