@@ -4,24 +4,15 @@ import exec { Script }
 import server/scenarios { CommandResult, run_command }
 import ./scenes/helpers { idle_worker }
 
-// The simulated standard error always has room. test/stalled_errors.sh fills a real one.
-data RoomyStream {}
-
-RoomyStream is ErrorStream {
-  fn offer(self, bytes: [u8]) { _ = Stderr.write(bytes) }
-}
-
 with scenarios
 
 // Runs a scene on a machine that has a group in the folder g.
 pub fn with_group(settings: Str, scene: fn()) {
-  with ErrorStream = RoomyStream {} {
-    scenarios.run(main, autostart: false, () => {
-      expect run_command("init g {settings}") == CommandResult {}
-      Exec.only_scripts = true
-      Exec.register("worker", idle_worker)
-      Exec.register("sh", Script {})
-      scene()
-    })
-  }
+  scenarios.run(main, autostart: false, () => {
+    expect run_command("init g {settings}") == CommandResult {}
+    Exec.only_scripts = true
+    Exec.register("worker", idle_worker)
+    Exec.register("sh", Script {})
+    scene()
+  })
 }

@@ -3,9 +3,11 @@ import exec { Script }
 import sim
 import server/scenarios { wait }
 import ../main { with_group }
+import ../messages
 import ./helpers { hold_up, log_of, promotions, report, standing, start_copy, start_three, status }
 
 with scenarios
+with messages
 
 test "a copy whose promotions keep failing waits longer each time" {
   with_group("--max-gap 0 --settle 0s --backoff 4s", () => {

@@ -3,6 +3,7 @@ import exec { Script }
 import sim
 import server/scenarios { read_file, run_command, wait }
 import ../main { with_group }
+import ../messages
 import ./helpers {
   checks_started, hangs, headline, hold_up, is_sick, keep_reporting, log_of, passes, probation_2s,
   probation_2s_doubling_backoff, promotions, queue_checks, refusal, report, saved_state, set_check,
@@ -11,6 +12,7 @@ import ./helpers {
 }
 
 with scenarios
+with messages
 
 test "a check's options need a check, and only the grace may be zero" {
   with_group(probation_2s, () => {

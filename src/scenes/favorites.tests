@@ -2,6 +2,7 @@
 import exec { Script }
 import server/scenarios { becomes_true, run_command, wait }
 import ../main { with_group }
+import ../messages
 import ./helpers {
   checks_started, headline, hold_up, keep_reporting, log_of, probation_10s_settle_1s, probation_2s,
   probation_2s_doubling_backoff, promotions, queue_checks, report, restore, saved_state, set_check,
@@ -10,6 +11,7 @@ import ./helpers {
 }
 
 with scenarios
+with messages
 
 // Has b lead at position 100, long enough ago for its own probation to be over.
 fn start_second_choice() {

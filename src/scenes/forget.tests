@@ -6,6 +6,7 @@ import server/scenarios {
   wait, write_file,
 }
 import ../main { with_group }
+import ../messages
 import ./helpers {
   by_hand, delete_by_hand, headline, log_of, probation_1h_backoff_1m, promotions, refusal, report,
   saved_state, standing, start_copy, start_three, state_file, status, stop_copy, stubborn_worker,
@@ -13,6 +14,7 @@ import ./helpers {
 }
 
 with scenarios
+with messages
 
 // Leaves a leading in term 1, b ready and c stopped, and returns a's wrapper.
 fn start_with_retired_copy() -> HostProcess {

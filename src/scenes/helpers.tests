@@ -1,4 +1,5 @@
-// The helpers that scenes in more than one file use. Any other is at the top of its own file.
+// The helpers that scenes in more than one file use, and what goes with them. Any other is at the
+// top of its own file.
 import exec { Script }
 import io
 import json
@@ -9,10 +10,9 @@ import ../state { State }
 
 with scenarios
 
-// Settings
+// Settings for `with_group`
 
-// The usual settings for `with_group`. Each of the others is named for how it differs from the
-// first.
+// Each of the others is named for how it differs from this one.
 pub const probation_2s = "--max-gap 5 --settle 300ms --probation 2s --backoff 1s --max-backoff 1s"
 pub const probation_2s_doubling_backoff = "--max-gap 5 --settle 300ms --probation 2s --backoff 1s"
 pub const probation_1h_backoff_1m = "--max-gap 5 --settle 300ms --probation 1h --backoff 1m"

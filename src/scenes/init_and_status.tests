@@ -4,9 +4,11 @@ import server/scenarios {
   wait, write_file,
 }
 import ../main { with_group }
+import ../messages
 import ./helpers { refusal, start_copy, state_file, status }
 
 with scenarios
+with messages
 
 test "init makes a group, and a second init replaces its settings" {
   with_group("--max-gap 10", () => {

@@ -5,12 +5,14 @@ import server/scenarios {
   CommandResult, HostProcess, power_loss, read_file, run_command, wait, write_file,
 }
 import ../main { with_group }
+import ../messages
 import ./helpers {
   headline, hold_up, log_of, probation_2s, promotions, refusal, report, saved_state, standing,
   start_copy, start_three, state_file, status, stubborn_worker,
 }
 
 with scenarios
+with messages
 
 // Neither of a copy's files is synced, so only the saved mark is sure to be left.
 fn cut_power_and_lose_reports(name: Str) {

@@ -3,6 +3,7 @@ import exec { Script }
 import io
 import server/scenarios { read_file, remove_file, run_command, wait, write_file }
 import ../main { with_group }
+import ../messages
 import ./helpers {
   by_hand, headline, is_sick, probation_2s, probation_2s_doubling_backoff, promotions, refusal,
   set_check, standing, start_checked, start_checked_leader, start_copy, start_three, status,
@@ -10,6 +11,7 @@ import ./helpers {
 }
 
 with scenarios
+with messages
 
 test "the seat stays empty until a stubborn leader's worker has been killed" {
   with_group("--max-gap 10", () => {

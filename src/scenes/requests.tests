@@ -1,9 +1,11 @@
 // The operator's `step-down` and `promote`. mark.tests has what `--force` does to the mark.
 import server/scenarios { CommandResult, run_command, wait }
 import ../main { with_group }
+import ../messages
 import ./helpers { headline, log_of, promotions, refusal, report, standing, start_three }
 
 with scenarios
+with messages
 
 test "step-down hands the seat on, even from the best copy" {
   with_group("--max-gap 10", () => {

@@ -2,6 +2,7 @@
 import exec { Script }
 import server/scenarios { HostProcess, read_file, run_command, wait, write_file }
 import ../main { with_group }
+import ../messages
 import ./helpers {
   headline, is_sick, keep_reporting, log_of, probation_10s_settle_1s, probation_2s,
   probation_2s_doubling_backoff, promotions, refusal, report, restore, saved_state, set_check,
@@ -9,6 +10,7 @@ import ./helpers {
 }
 
 with scenarios
+with messages
 
 // Each copy's row in the status report, without its count of crashes.
 fn rows() -> List<Text> {

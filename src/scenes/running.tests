@@ -2,9 +2,11 @@
 import exec { Script }
 import server/scenarios { run_command, wait, write_file }
 import ../main { with_group }
+import ../messages
 import ./helpers { headline, hold_up, refusal, standing, start_copy, start_three, status }
 
 with scenarios
+with messages
 
 test "a worker that crashes is started again, and one that finishes isn't" {
   with_group("--max-gap 10", () => {

@@ -2,6 +2,7 @@
 import io
 import server/scenarios { read_file, run_command, start_command, wait }
 import ../main { with_group }
+import ../messages
 import ../second_names { SecondName }
 import ./helpers {
   by_hand, delete_by_hand, headline, log_of, probation_10s_settle_1s, promotions, report, restore,
@@ -10,6 +11,7 @@ import ./helpers {
 }
 
 with scenarios
+with messages
 
 fn add_name(how: SecondName, target: Str, name: Str) { by_hand(() => how.make(target, name)) }
 

@@ -4,12 +4,14 @@ import io
 import sim
 import server/scenarios { wait }
 import ../main { with_group }
+import ../messages
 import ./helpers {
   headline, probation_1h_backoff_1m, promotions, saved_state, standing, start_copy, start_three,
   stubborn_worker, take_lock, workers_started,
 }
 
 with scenarios
+with messages
 
 test "a signal stops the worker, and then the wrapper" {
   with_group("--max-gap 10", () => {

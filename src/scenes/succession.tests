@@ -3,9 +3,11 @@ import exec { Script }
 import sim
 import server/scenarios { main_host, wait, write_file }
 import ../main { with_group }
+import ../messages
 import ./helpers { headline, hold_up, log_of, promotions, report, start_copy, start_three, status }
 
 with scenarios
+with messages
 
 test "when the leader goes, the most caught-up standby is promoted with the next term" {
   with_group("--max-gap 10", () => {

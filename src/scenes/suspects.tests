@@ -3,12 +3,14 @@ import exec { Script }
 import sim
 import server/scenarios { HostProcess, run_command, wait, write_file }
 import ../main { with_group }
+import ../messages
 import ./helpers {
   headline, keep_reporting, log_of, probation_2s, promotions, ready_but_suspect, report, standing,
   start_copy, status, take_lock,
 }
 
 with scenarios
+with messages
 
 // Has the favorite a fail its promotion in term 2, between b's terms 1 and 3. Returns a and b.
 fn start_broken_favorite() -> [HostProcess; 2] {

@@ -4,12 +4,14 @@ import server/scenarios {
   power_loss, read_file, remove_file, run_command, start_command, wait, write_file,
 }
 import ../main { with_group }
+import ../messages
 import ./helpers {
   by_hand, delete_by_hand, headline, log_of, probation_2s, promotions, refusal, report, start_copy,
   start_three, take_lock,
 }
 
 with scenarios
+with messages
 
 test "the term and the mark survive a power cut" {
   with_group("--max-gap 10", () => {

@@ -2,6 +2,7 @@
 import exec { Script }
 import server/scenarios { power_loss, read_file, run_command, wait }
 import ../main { with_group }
+import ../messages
 import ./helpers {
   checks_started, hangs, headline, is_sick, keep_reporting, log_of, passes, probation_1h_backoff_1m,
   probation_2s, probation_2s_doubling_backoff, promotions, queue_checks, ready_but_suspect, report,
@@ -10,6 +11,7 @@ import ./helpers {
 }
 
 with scenarios
+with messages
 
 const unhealthy_line = "a is unhealthy, but no other copy is fit to lead"
 const recovered_line = "a is healthy again"
