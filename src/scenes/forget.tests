@@ -2,15 +2,15 @@
 import exec { Script }
 import io
 import server/scenarios {
-  CommandResult, HostProcess, check_concurrent, power_loss, read_file, run_command, start_command,
-  wait, write_file,
+  HostProcess, check_concurrent, power_loss, read_file, run_command, start_command, wait,
+  write_file,
 }
 import ../main { with_group }
 import ../messages
 import ./helpers {
-  by_hand, delete_by_hand, headline, log_of, probation_1h_backoff_1m, promotions, refusal, report,
-  saved_state, standing, start_copy, start_three, state_file, status, stop_copy, stubborn_worker,
-  take_lock, workers_started,
+  by_hand, delete_by_hand, forget, headline, log_of, probation_1h_backoff_1m, promotions, refusal,
+  report, saved_state, standing, start_copy, start_three, state_file, status, stop_copy,
+  stubborn_worker, take_lock, workers_started,
 }
 
 with scenarios
@@ -24,10 +24,6 @@ fn start_with_retired_copy() -> HostProcess {
   wait(1s)
   expect headline() == "term 1: a leads" and standing("b") == "ready"
   a
-}
-
-fn forget(name: Str) {
-  expect run_command("forget g {name}") == CommandResult { stdout: "forgot {name}\n" }
 }
 
 // The names in copies/, as in "a b".

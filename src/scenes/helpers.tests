@@ -45,6 +45,14 @@ pub fn start_copy(name: Str, rank: Int, position: Int, options: Str = "") -> Hos
   process
 }
 
+// Starts a with these options and then b, both at position 10, and waits until a leads.
+pub fn start_two(a_options: Str = "") -> [HostProcess; 2] {
+  copies = [start_copy("a", 1, 10, a_options), start_copy("b", 2, 10)]
+  wait(2s)
+  expect headline() == "term 1: a leads" and standing("b") == "ready"
+  copies
+}
+
 // Starts a, b and c, ranked in that order, and waits until a leads at position 100.
 pub fn start_three(b_position: Int, c_position: Int) -> [HostProcess; 3] {
   copies = [start_copy("a", 1, 100), start_copy("b", 2, b_position), start_copy("c", 3, c_position)]
@@ -56,6 +64,10 @@ pub fn start_three(b_position: Int, c_position: Int) -> [HostProcess; 3] {
 pub fn stop_copy(wrapper: HostProcess) {
   wrapper.signal(:term)
   expect wrapper.wait_for_exit(1s) == 0
+}
+
+pub fn forget(name: Str) {
+  expect run_command("forget g {name}") == CommandResult { stdout: "forgot {name}\n" }
 }
 
 // Checks

@@ -5,9 +5,9 @@ import server/scenarios { read_file, remove_file, run_command, wait, write_file 
 import ../main { with_group }
 import ../messages
 import ./helpers {
-  by_hand, headline, is_sick, probation_2s, probation_2s_doubling_backoff, promotions, refusal,
-  set_check, standing, start_checked, start_checked_leader, start_copy, start_three, status,
-  stubborn_worker, take_lock,
+  by_hand, headline, is_sick, probation_10s_settle_1s, probation_2s, probation_2s_doubling_backoff,
+  promotions, refusal, set_check, standing, start_checked, start_checked_leader, start_copy,
+  start_three, start_two, status, stubborn_worker, take_lock,
 }
 
 with scenarios
@@ -143,5 +143,24 @@ test "whichever locks are removed and whatever is run, nobody succeeds a worker 
     _ = start_copy("c", 3, 10)
     wait(4s)  // a's worker has ten seconds to stop.
     expect promotions() == "a1"
+  })
+}
+
+test "a frozen leader keeps its seat, can't be forced, and carries on once it's resumed" {
+  with_group(probation_10s_settle_1s, () => {
+    [a, _] = start_two()
+    log = read_file("g/log")
+    turn = take_lock("g/")  // So it isn't frozen with the folder locked.
+    a.signal(:stop)
+    _ = take turn
+    wait(7s)
+    expect standing("a") == "leader, not responding" and standing("b") == "ready"
+    expect run_command("promote g a --force")
+      == refusal("can't lower the mark for a: not responding")
+
+    a.signal(:cont)
+    wait(1s)
+    expect headline() == "term 1: a leads" and standing("a") == "leader"
+    expect read_file("g/log") == log
   })
 }

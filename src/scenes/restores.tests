@@ -4,9 +4,10 @@ import server/scenarios { HostProcess, read_file, run_command, wait, write_file 
 import ../main { with_group }
 import ../messages
 import ./helpers {
-  headline, is_sick, keep_reporting, log_of, probation_10s_settle_1s, probation_2s,
+  forget, headline, is_sick, keep_reporting, log_of, probation_10s_settle_1s, probation_2s,
   probation_2s_doubling_backoff, promotions, refusal, report, restore, saved_state, set_check,
-  standing, start_checked, start_copy, state_file, status, stop_copy, stubborn_worker, take_lock,
+  standing, start_checked, start_copy, start_two, state_file, status, stop_copy, stubborn_worker,
+  take_lock,
 }
 
 with scenarios
@@ -183,5 +184,20 @@ test "whenever a restore comes in a failover, the most caught-up standby wins" {
     _ = take lock
     wait(3s)
     expect promotions() == "a1 b2"
+  })
+}
+
+test "a forgotten copy comes back with a restored state, and can be forgotten again" {
+  with_group(probation_10s_settle_1s, () => {
+    [_, b] = start_two()
+    stop_copy(b)
+    backup = state_file()
+    forget("b")
+    restore(backup)
+    expect standing("b") == "not running"
+
+    forget("b")
+    expect standing("b") == "unknown" and headline() == "term 1: a leads"
+    expect log_of(1).count(line => line == "the operator forgot b") == 2
   })
 }

@@ -6,8 +6,9 @@ import server/scenarios { wait }
 import ../main { with_group }
 import ../messages
 import ./helpers {
-  headline, probation_1h_backoff_1m, promotions, saved_state, standing, start_copy, start_three,
-  stubborn_worker, take_lock, workers_started,
+  headline, is_sick, log_of, probation_10s_settle_1s, probation_1h_backoff_1m, promotions,
+  saved_state, set_check, standing, start_copy, start_three, start_two, status, stubborn_worker,
+  take_lock, workers_started,
 }
 
 with scenarios
@@ -82,5 +83,22 @@ test "a worker's end is a crash just if it comes before its wrapper's signal" {
     ending = if is_signal_first { "was stopped" } else { "crashed with exit code 3" }
     expect headline() == "term 1: nobody leads since a {ending}"
     expect saved_state().crashes_of("a") == if is_signal_first { 0 } else { 1 }
+  })
+}
+
+test "a signal during a stop for failed checks changes neither its timeout nor its cause" {
+  with_group(probation_10s_settle_1s, () => {
+    Exec.register("worker", stubborn_worker, ["a"])
+    [a, _] = start_two("--check check-a --check-every 200ms --check-failures 1 --stop-timeout 3s")
+    set_check("a", is_sick)
+    while not Exec.signals.has(:term) { wait(10ms) }
+    wait(1s)
+    a.signal(:term)
+    expect a.wait_for_exit(1900ms) is none
+    expect a.wait_for_exit(300ms) == 0
+
+    wait(2s)
+    expect headline() == "term 2: b leads" and log_of(2)[0].contains("after a failed its checks")
+    expect status().contains("a        1         -        1  not running\n")
   })
 }

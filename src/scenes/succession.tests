@@ -4,7 +4,10 @@ import sim
 import server/scenarios { main_host, wait, write_file }
 import ../main { with_group }
 import ../messages
-import ./helpers { headline, hold_up, log_of, promotions, report, start_copy, start_three, status }
+import ./helpers {
+  headline, hold_up, log_of, probation_10s_settle_1s, promotions, report, start_copy, start_three,
+  start_two, status,
+}
 
 with scenarios
 with messages
@@ -116,5 +119,16 @@ test "whichever call fails in an election, a fit copy goes on to lead" {
     report("b", 95)
     wait(1s)
     expect headline().ends_with(" leads")
+  })
+}
+
+test "a leader whose worker finishes is succeeded, and has no crash" {
+  with_group(probation_10s_settle_1s, () => {
+    Exec.register("worker", Script { steps: [:sleep(4s)] }, ["a"])
+    [a, _] = start_two()
+    expect a.wait_for_exit(3s) == 0
+    wait(2s)
+    expect log_of(2)[0] == "chose b (rank 2, position 10) after a finished; the mark is 10"
+    expect status().contains("a        1         -        0  not running\n")
   })
 }
