@@ -26,19 +26,17 @@ try() {
   esac
 
   "$PROGRAM" init g --max-gap 5 --settle 0s --probation 1s
-  "$PROGRAM" run g a --rank 2 --promote true --stop-timeout 2m \
-    --check 'test ! -e sick' --check-failures 1 -- sh -c "$worker" 2> a.err &
-  echo $! > a.pid
+  start a --rank 2 --promote true --stop-timeout 2m \
+    --check 'test ! -e sick' --check-failures 1 -- sh -c "$worker"
   wait_for status_has '^term 1: a leads'
-  idle='echo 10 > "$STANDBY_POSITION_FILE"; exec sleep 600'
-  start b 3 sh -c "$idle"
+  start b --rank 3 -- sh -c "$idle"
   wait_for status_has '^b .*ready'
 
   case $cause in
     signal) signal TERM a ;;
     request) "$PROGRAM" step-down g > /dev/null ;;
     checks) touch sick ;;
-    favorite) start c 1 sh -c "$idle" ;;
+    favorite) start c --rank 1 -- sh -c "$idle" ;;
     lock) rm g/copies/a/presence.lock ;;
   esac
 

@@ -4,7 +4,7 @@ set -eu
 . "$(dirname "$0")/helpers"
 
 "$PROGRAM" init g --max-gap 100 --settle 0s --backoff 100ms --max-backoff 1s --probation 1h
-for rank in 1 2 3 4 5 6 7 8; do start "copy$rank" "$rank"; done
+for rank in 1 2 3 4 5 6 7 8; do start "copy$rank" --rank "$rank"; done
 
 is_active_in() { grep -qs "^$1 " journal; }
 
@@ -14,8 +14,8 @@ for term in $(seq 30); do
   wait_for status_has ' ready$'
   leader=$(tail -n 1 journal | cut -d ' ' -f 2)
   case $((term % 4)) in
-    0) end KILL "$leader" || true; start "$leader" "${leader#copy}" ;;
-    1) end TERM "$leader"; start "$leader" "${leader#copy}" ;;
+    0) end KILL "$leader" || true; start "$leader" --rank "${leader#copy}" ;;
+    1) end TERM "$leader"; start "$leader" --rank "${leader#copy}" ;;
     2) kill -KILL "$(cat "$leader.worker")" ;;
     3) "$PROGRAM" step-down g > /dev/null ;;
   esac

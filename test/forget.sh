@@ -6,13 +6,13 @@ set -eu
 workers() { cat a.err b.err | grep -c 'started as a standby'; }
 
 "$PROGRAM" init g --max-gap 1000 --settle 300ms --probation 1h
-start a 1
+start a --rank 1
 wait_for status_has '^term 1: a leads'
-start b 2
+start b --rank 2
 wait_for status_has '^b .*ready'
 
 retired="$(seq -f 'old%g' 11) $(printf '%0200d' 0)"
-for old in $retired; do start "$old" 3; done
+for old in $retired; do start "$old" --rank 3; done
 for old in $retired; do
   wait_for status_has "^$old .*ready"
   end TERM "$old"

@@ -6,17 +6,12 @@ set -eu
 check='touch $STANDBY_NAME.asked; sleep 1
   test g/copies/$STANDBY_NAME/position -nt $STANDBY_NAME.asked'
 
-start_checked() {
-  "$PROGRAM" run g "$1" --promote 'echo $1 > $STANDBY_NAME.term' --check-every 200ms \
-    --check 'echo $STANDBY_WORKER_PID > $STANDBY_NAME.new; mv $STANDBY_NAME.new $STANDBY_NAME.worker
-      '"$check" -- "$toy_worker" 2> "$1.err" &
-  echo $! > "$1.pid"
-}
+note_worker='echo $STANDBY_WORKER_PID > $STANDBY_NAME.new; mv $STANDBY_NAME.new $STANDBY_NAME.worker'
 
 "$PROGRAM" init g --max-gap 1000 --settle 300ms --backoff 1s
-start_checked a
+start a --check-every 200ms --check "$note_worker; $check"
 wait_for grep -qsx '1 a' journal
-start_checked b
+start b --check-every 200ms --check "$note_worker; $check"
 wait_for status_has '^b .*ready'
 
 kill -STOP "$(cat b.worker)"

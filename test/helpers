@@ -1,14 +1,28 @@
 # Shared by the scripts here. Each runs in an empty folder, and keeps its group in g.
 toy_worker=$(dirname "$0")/../examples/worker.sh
+toy_promotion='echo $STANDBY_WORKER_PID > $STANDBY_NAME.worker; echo $1 > $STANDBY_NAME.term'
 
-# start NAME RANK [WORKER...]: starts a wrapper, and keeps its process id in NAME.pid.
-start() {
-  name=$1 rank=$2
-  shift 2
-  [ $# -gt 0 ] || set -- "$toy_worker"
-  "$PROGRAM" run g "$name" --rank "$rank" \
-    --promote 'echo $STANDBY_WORKER_PID > $STANDBY_NAME.worker; echo $1 > $STANDBY_NAME.term' \
-    -- "$@" 2>> "$name.err" &
+# A worker for `sh -c`, which reports 10 and does nothing else.
+idle='echo 10 > "$STANDBY_POSITION_FILE"; exec sleep 600'
+
+# start NAME [OPTION...] [-- WORKER...]: starts a wrapper, and keeps its process id in NAME.pid and
+# its standard error in NAME.err. The worker and the promotion command default to the toy ones.
+start() { launch "$@" 2>> "$1.err"; }
+
+# Does the same, but leaves standard error to the caller.
+launch() {
+  name=$1 has_promotion= has_worker=
+  shift
+  for word; do
+    case $word in
+      --promote) has_promotion=1 ;;
+      --) has_worker=1; break ;;
+    esac
+  done
+
+  [ $has_promotion ] || set -- --promote "$toy_promotion" "$@"
+  [ $has_worker ] || set -- "$@" -- "$toy_worker"
+  "$PROGRAM" run g "$name" "$@" &
   echo $! > "$name.pid"
 }
 

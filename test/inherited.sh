@@ -14,12 +14,11 @@ echo "$STANDBY_NAME" >> "$1"
 END
 
 "$PROGRAM" init g --max-gap 0 --settle 0s
-"$PROGRAM" run g a \
+start a \
   --promote 'sh record promotion; echo "$1 $STANDBY_TERM $STANDBY_WORKER_PID" > promoted' \
   -- sh -c 'echo 0 > "$STANDBY_POSITION_FILE"
     until [ -s promoted ]; do sleep 0.1; done
-    sh record worker; echo $$ > worker.id; sleep 600' 2> a.err &
-echo $! > a.pid
+    sh record worker; echo $$ > worker.id; sleep 600'
 wait_for test -s worker.id
 
 cat > expected << END

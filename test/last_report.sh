@@ -17,9 +17,9 @@ for wrapper in left-alone stopped; do
   mkdir "$top/$wrapper"
   cd "$top/$wrapper"
   "$PROGRAM" init g --max-gap 100 --settle 0s --backoff 1h --max-backoff 1h
-  start a 1 sh -c 'setsid sh ../helper & exec sh ../idle'
+  start a --rank 1 -- sh -c 'setsid sh ../helper & exec sh ../idle'
   wait_for status_has '^term 1: a leads'
-  start b 2 sh ../idle
+  start b --rank 2 -- sh ../idle
   wait_for status_has '^b .*ready'
 
   kill_keeper a

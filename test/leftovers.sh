@@ -5,7 +5,7 @@ set -eu
 . "$(dirname "$0")/helpers"
 
 start_evasive() {
-  start "$1" 1 sh -c 'trap "" TERM; setsid "$0" & echo $! > "$STANDBY_NAME.helper"; wait' "$toy_worker"
+  start "$1" --rank 1 -- sh -c 'trap "" TERM; setsid "$0" & echo $! > "$STANDBY_NAME.helper"; wait' "$toy_worker"
 }
 
 "$PROGRAM" init g --max-gap 100 --settle 0s --probation 1h
@@ -18,7 +18,7 @@ wait_for status_has '^b .*ready'
 end KILL a || true
 wait_for grep -qx '2 b' journal
 wait_for status_has '^term 2: b leads'
-start c 2
+start c --rank 2
 wait_for status_has '^c .*ready'
 
 # If the process that does that killing is killed first, the helper lives on, and so does its lock.

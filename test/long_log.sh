@@ -5,14 +5,14 @@ set -eu
 
 "$PROGRAM" init g --max-gap 100 --settle 0s --probation 1h
 trap 'end_all; rm -f g/log' EXIT
-start a 1
+start a --rank 1
 wait_for status_has '^term 1: a leads'
 cp g/state.json yesterday
 truncate -s 100G long
 { echo; cat g/log; } >> long
 mv long g/log
 
-start b 2
+start b --rank 2
 wait_for status_has '^b .*ready'
 timeout 10 "$PROGRAM" promote g a --force | grep -q '^the mark is now'
 timeout 10 "$PROGRAM" step-down g

@@ -7,11 +7,10 @@ set -eu
 tried='^a .*ready, but has had its try as favorite$'
 
 "$PROGRAM" init g --max-gap 1000 --settle 1s --probation 1s --backoff 1s --max-backoff 1s
-start b 2
+start b --rank 2
 wait_for status_has '^term 1: b leads'
-"$PROGRAM" run g a --rank 1 --promote 'test -e fixed || { kill -9 $STANDBY_WORKER_PID; sleep 5; }' -- sh -c \
-  'echo $$ > a.worker; setsid "$0" & echo $! > a.helper; wait' "$toy_worker" 2> a.err &
-echo $! > a.pid
+start a --rank 1 --promote 'test -e fixed || { kill -9 $STANDBY_WORKER_PID; sleep 5; }' -- sh -c \
+  'echo $$ > a.worker; setsid "$0" & echo $! > a.helper; wait' "$toy_worker"
 wait_for status_has '^term 3: b leads'
 wait_for status_has "$tried"
 cp g/log settled

@@ -25,10 +25,7 @@ helper ended
 worker started
 END
 
-start_a() {
-  "$PROGRAM" run g a --promote "$promote" -- sh ../worker "$worker" 2>> a.err &
-  echo $! > a.pid
-}
+start_a() { start a --promote "$promote" -- sh ../worker "$worker"; }
 
 has_three_events() { [ "$(wc -l < events)" -ge 3 ]; }
 

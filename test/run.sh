@@ -4,9 +4,9 @@ set -eu
 . "$(dirname "$0")/helpers"
 
 "$PROGRAM" init g --max-gap 100 --settle 500ms --backoff 1s --probation 1h
-start a 1
+start a --rank 1
 wait_for grep -qsx '1 a' journal
-start b 2
+start b --rank 2
 wait_for status_has '^b .*ready'
 
 # A crashed worker is replaced by a standby, and comes back as one.
@@ -22,7 +22,7 @@ grep -q 'term 3: chose a .* after b stepped down for a' g/log
 "$PROGRAM" init g --max-gap 100 --settle 500ms --backoff 1s --probation 1h
 
 # A frozen standby holds the election up only until it's seen to be silent.
-start c 3
+start c --rank 3
 wait_for status_has '^b .*ready'
 wait_for status_has '^c .*ready'
 signal STOP b

@@ -4,13 +4,12 @@ set -eu
 . "$(dirname "$0")/helpers"
 
 "$PROGRAM" init g --max-gap 5 --settle 1s --probation 1h
-idle='echo 10 > "$STANDBY_POSITION_FILE"; exec sleep 600'
-start a 1 sh -c "$idle"
+start a --rank 1 -- sh -c "$idle"
 wait_for status_has '^term 1: a leads'
 mkdir g/copies/disk2 outside
 ln -s disk2 g/copies/b
-start b 2 sh -c "$idle"
-start c 3 sh -c "$idle"
+start b --rank 2 -- sh -c "$idle"
+start c --rank 3 -- sh -c "$idle"
 wait_for status_has '^b .*ready'
 wait_for status_has '^c .*ready'
 

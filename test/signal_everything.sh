@@ -20,12 +20,10 @@ begin() {
   seconds=$2
   shift 2
   "$PROGRAM" init g --max-gap 5 --settle 1s --probation 10s --backoff 1s --max-backoff 1s
-  "$PROGRAM" run g a --rank 1 --promote true "$@" -- sh ../start.sh "$seconds" 2> a.err &
-  echo $! > a.pid
+  start a --rank 1 --promote true "$@" -- sh ../start.sh "$seconds"
   wait_for status_has '^term 1: a leads'
-  "$PROGRAM" run g b --rank 2 --promote '[ -e saved ] && echo saved > found || echo lost > found' \
-    -- sh -c 'echo 10 > "$STANDBY_POSITION_FILE"; exec sleep 600' 2> b.err &
-  echo $! > b.pid
+  start b --rank 2 --promote '[ -e saved ] && echo saved > found || echo lost > found' \
+    -- sh -c "$idle"
   wait_for status_has '^b .*ready'
 }
 

@@ -4,15 +4,11 @@ set -eu
 . "$(dirname "$0")/helpers"
 
 top=$PWD
-idle='echo 10 > "$STANDBY_POSITION_FILE"; exec sleep 600'
 
-# start_piped NAME RANK OPTION...: starts a wrapper whose standard error is the pipe NAME.pipe.
+# start_piped NAME OPTION...: starts a wrapper whose standard error is the pipe NAME.pipe.
 start_piped() {
-  name=$1 rank=$2
-  shift 2
-  mkfifo "$name.pipe"
-  "$PROGRAM" run g "$name" --rank "$rank" "$@" -- sh -c "$idle" 2<> "$name.pipe" &
-  echo $! > "$name.pid"
+  mkfifo "$1.pipe"
+  launch "$@" -- sh -c "$idle" 2<> "$1.pipe"
 }
 
 stall() { dd if=/dev/zero of="$1.pipe" bs=1 oflag=nonblock 2> /dev/null || true; }
@@ -25,9 +21,9 @@ new_group() {
 }
 
 new_group leader
-start_piped a 1 --promote true --check 'test ! -e a.sick' --check-every 200ms
+start_piped a --rank 1 --promote true --check 'test ! -e a.sick' --check-every 200ms
 wait_for status_has '^term 1: a leads'
-start b 2 sh -c "$idle"
+start b --rank 2 -- sh -c "$idle"
 wait_for status_has '^b .*ready'
 stall a
 touch a.sick
@@ -40,10 +36,10 @@ end TERM a
 # Only a promotion command that writes to the pipe is held up.
 for promote in 'echo promoting >&2' true; do
   new_group "${promote%% *}"
-  start a 1 sh -c "$idle"
+  start a --rank 1 -- sh -c "$idle"
   wait_for status_has '^term 1: a leads'
-  start_piped b 2 --promote "$promote" --promote-timeout 2s
-  start c 3 sh -c "$idle"
+  start_piped b --rank 2 --promote "$promote" --promote-timeout 2s
+  start c --rank 3 -- sh -c "$idle"
   wait_for status_has '^b .*ready'
   wait_for status_has '^c .*ready'
   stall b
@@ -59,7 +55,7 @@ done
 
 # A command's output waits for the reader, and the wrapper's messages start again once there's room.
 new_group drained
-start_piped a 1 --check 'test ! -e a.sick' --check-every 200ms \
+start_piped a --rank 1 --check 'test ! -e a.sick' --check-every 200ms \
   --promote 'until [ -e stalled ]; do sleep 0.1; done; echo held up >&2'
 wait_for grep -qs 'term 1: chose a' g/log
 stall a

@@ -5,9 +5,9 @@ set -eu
 . "$(dirname "$0")/helpers"
 
 "$PROGRAM" init g --max-gap 1000 --settle 0s --backoff 0s --probation 1h
-start b 1
+start b --rank 1
 wait_for grep -qsx '1 b' journal
-start a 1 sh -c 'echo $$ > a.worker; setsid "$0" & echo $! > a.helper; wait' "$toy_worker"
+start a --rank 1 -- sh -c 'echo $$ > a.worker; setsid "$0" & echo $! > a.helper; wait' "$toy_worker"
 wait_for test -s a.helper
 helper=$(cat a.helper)
 trap 'kill -KILL $helper 2> /dev/null || true; end_all' EXIT

@@ -33,10 +33,9 @@ try() {
   cd "$timeout-$how"
   trap end_all EXIT
   "$PROGRAM" init g --max-gap 5 --settle 1s --probation 1h --backoff 1h --max-backoff 1h
-  "$PROGRAM" run g a --rank 1 --promote true --stop-timeout "$timeout" -- sh ../start.sh 2> a.err &
-  echo $! > a.pid
+  start a --rank 1 --promote true --stop-timeout "$timeout" -- sh ../start.sh
   wait_for status_has '^term 1: a leads'
-  start b 2 sh -c 'echo 10 > "$STANDBY_POSITION_FILE"; exec sleep 600'
+  start b --rank 2 -- sh -c "$idle"
   wait_for status_has '^b .*ready'
 
   case $how in

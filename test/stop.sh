@@ -12,9 +12,8 @@ touch $1.survived
 END
 
 "$PROGRAM" init g --max-gap 0 --settle 0s
-"$PROGRAM" run g a --promote true --stop-timeout 5s -- sh -c \
-  'echo 0 > "$STANDBY_POSITION_FILE"; setsid sh stubborn left & sh stubborn frozen & wait' 2> a.err &
-echo $! > a.pid
+start a --promote true --stop-timeout 5s -- sh -c \
+  'echo 0 > "$STANDBY_POSITION_FILE"; setsid sh stubborn left & sh stubborn frozen & wait'
 wait_for status_has 'a leads'
 wait_for test -s left.id -a -s frozen.id
 

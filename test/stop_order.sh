@@ -29,10 +29,9 @@ begin() {
   esac
 
   "$PROGRAM" init g --max-gap 5 --settle $settle
-  "$PROGRAM" run g a --promote "$promote" --stop-timeout "$2" \
+  start a --promote "$promote" --stop-timeout "$2" \
     --check "$check" --check-every 500ms --check-timeout 1m --check-failures 1 \
-    -- sh -c 'echo $$ > script; setsid sh ../service & wait' 2> a.err &
-  echo $! > a.pid
+    -- sh -c 'echo $$ > script; setsid sh ../service & wait'
   wait_for status_has "$standing"
   case $3 in
     promoting | checking) wait_for test -s command ;;

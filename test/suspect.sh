@@ -5,11 +5,10 @@ set -eu
 . "$(dirname "$0")/helpers"
 
 "$PROGRAM" init g --max-gap 1000 --settle 300ms --probation 1s --backoff 1s --max-backoff 1s
-start b 2
+start b --rank 2
 wait_for status_has '^term 1: b leads'
-"$PROGRAM" run g a --rank 1 --promote false -- sh -c \
-  'echo $$ > a.worker; setsid "$0" & echo $! > a.helper; wait' "$toy_worker" 2> a.err &
-echo $! > a.pid
+start a --rank 1 --promote false -- sh -c \
+  'echo $$ > a.worker; setsid "$0" & echo $! > a.helper; wait' "$toy_worker"
 wait_for status_has '^a .*ready, but its last promotion failed$'
 wait_for status_has '^term .*: b leads'
 cp g/log settled
@@ -26,6 +25,6 @@ wait_for status_has '^a .* 0  ready, but its last promotion failed$'
 cmp settled g/log
 
 end TERM a
-start a 1
+start a --rank 1
 wait_for status_has '^term .*: a leads'
 check_journal
