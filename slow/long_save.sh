@@ -3,15 +3,7 @@
 set -eu
 . "$(dirname "$0")/../test/helpers"
 
-cat > service << 'END'
-trap 'echo TERM >> signals; is_stopping=1' TERM
-is_stopping=
-echo 10 > "$STANDBY_POSITION_FILE"
-until [ $is_stopping ]; do sleep 0.1; done
-sleep 70
-touch saved
-END
-echo 'sh ../service; echo "the script went on"' > start.sh
+echo 'sh "$service" 70; echo "the script went on"' > start.sh
 
 # try TIMEOUT SECONDS SAVED: stops the leader, which should take that long, and save or not.
 try() {
@@ -21,8 +13,7 @@ try() {
   "$PROGRAM" init g --max-gap 5 --settle 1s --probation 10s --backoff 1s --max-backoff 1s
   start a --rank 1 --promote true --stop-timeout "$1" -- sh ../start.sh
   wait_for status_has '^term 1: a leads'
-  start b --rank 2 --promote '[ -e saved ] && echo saved > found || echo lost > found' \
-    -- sh -c "$idle"
+  start b --rank 2 --promote "$look_for_save" -- sh -c "$idle"
   wait_for status_has '^b .*ready'
 
   began=$(date +%s)

@@ -4,25 +4,16 @@
 set -eu
 . "$(dirname "$0")/../test/helpers"
 
-cat > service << 'END'
-trap 'echo TERM >> signals; is_stopping=1' TERM
-is_stopping=
-echo 10 > "$STANDBY_POSITION_FILE"
-until [ $is_stopping ]; do sleep 0.1; done
-sleep 65
-touch saved
-END
-
 try() {
   shape=$1 cause=$2
   mkdir "$shape-$cause"
   cd "$shape-$cause"
   trap end_all EXIT
   case $shape in
-    direct) worker='exec sh ../service' ;;
-    pipeline) worker='sh ../service 2> /dev/null | cat' ;;
-    session) worker='setsid sh ../service & wait' ;;
-    orphan) worker='(setsid sh ../service &); exec sleep 600' ;;
+    direct) worker='exec sh "$service" 65' ;;
+    pipeline) worker='sh "$service" 65 2> /dev/null | cat' ;;
+    session) worker='setsid sh "$service" 65 & wait' ;;
+    orphan) worker='(setsid sh "$service" 65 &); exec sleep 600' ;;
   esac
 
   "$PROGRAM" init g --max-gap 5 --settle 0s --probation 1s

@@ -1,9 +1,19 @@
 # Shared by the scripts here. Each runs in an empty folder, and keeps its group in g.
-toy_worker=$(dirname "$0")/../examples/worker.sh
+project=$(cd "$(dirname "$0")/.." && pwd)
+
+toy_worker=$project/examples/worker.sh
 toy_promotion='echo $STANDBY_WORKER_PID > $STANDBY_NAME.worker; echo $1 > $STANDBY_NAME.term'
 
 # A worker for `sh -c`, which reports 10 and does nothing else.
 idle='echo 10 > "$STANDBY_POSITION_FILE"; exec sleep 600'
+
+# A worker that saves after SIGTERM is `sh "$service" SECONDS`. A successor that's promoted by
+# $look_for_save writes `saved` or `lost` to ./found.
+export service="$project/test/service"
+look_for_save='[ -e saved ] && echo saved > found || echo lost > found'
+
+# This is about the first that was started in this folder.
+is_service_gone() { [ ! -e "/proc/$(head -n 1 services)" ]; }
 
 # start NAME [OPTION...] [-- WORKER...]: starts a wrapper, and keeps its process id in NAME.pid and
 # its standard error in NAME.err. The worker and the promotion command default to the toy ones.

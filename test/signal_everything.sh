@@ -4,13 +4,7 @@
 set -eu
 . "$(dirname "$0")/helpers"
 
-cat > service << 'END'
-trap 'trap "" TERM; sleep $1; touch saved; exit 0' TERM
-echo $$ > service.id
-echo 10 > "$STANDBY_POSITION_FILE"
-while :; do sleep 0.1; done
-END
-echo 'echo $$ > script.id; sh ../service $1; echo "the script went on"' > start.sh
+echo 'echo $$ > script.id; sh "$service" $1; echo "the script went on"' > start.sh
 
 # begin FOLDER SECONDS [OPTION...]: a leads, with a service that needs that long, and b is ready.
 begin() {
@@ -22,8 +16,7 @@ begin() {
   "$PROGRAM" init g --max-gap 5 --settle 1s --probation 10s --backoff 1s --max-backoff 1s
   start a --rank 1 --promote true "$@" -- sh ../start.sh "$seconds"
   wait_for status_has '^term 1: a leads'
-  start b --rank 2 --promote '[ -e saved ] && echo saved > found || echo lost > found' \
-    -- sh -c "$idle"
+  start b --rank 2 --promote "$look_for_save" -- sh -c "$idle"
   wait_for status_has '^b .*ready'
 }
 
@@ -54,8 +47,6 @@ expect_stop() {
   status_has '^a  *1  *-  *0  *not running' || give_up "$PWD: a has a crash"
 }
 
-is_service_gone() { [ ! -e "/proc/$(cat service.id)" ]; }
-
 try_save() {
   folder=$1
   shift
@@ -74,9 +65,8 @@ try_slow_save() {
 
 try_script_alone() {
   begin "alone-$1" 2 --stop-timeout "$1"
-  cp service.id first.id
   kill -TERM "$(cat script.id)"
-  within 1 test ! -e "/proc/$(cat first.id)"
+  within 1 is_service_gone
   within 5 status_has '^term 2: b leads'
   grep -q 'term 2: chose b .* after a was killed by signal 15' g/log || give_up "$1: the wrong ending"
   [ ! -e saved ] || give_up "$1: the service wasn't killed at once"

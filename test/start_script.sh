@@ -4,19 +4,12 @@
 set -eu
 . "$(dirname "$0")/helpers"
 
-cat > service << 'END'
-trap 'echo TERM >> signals; sleep 1; touch saved; exit 0' TERM
-echo $$ >> services
-while :; do echo 10 > "$STANDBY_POSITION_FILE"; sleep 0.1; done
-END
 cat > start.sh << 'END'
 echo $$ > script
-setsid sh ../service &
+setsid sh "$service" 1 &
 until [ -e quit ]; do sleep 0.1; done
 exit 3
 END
-
-is_service_gone() { [ ! -e "/proc/$(head -n 1 services)" ]; }
 
 # Kills the script while its wrapper is frozen, which leaves the service running for now.
 crash_unseen() {

@@ -4,18 +4,6 @@
 set -eu
 . "$(dirname "$0")/helpers"
 
-cat > service << 'END'
-trap 'echo TERM >> signals; is_stopping=1' TERM
-is_stopping=
-echo $$ >> services
-echo 10 > "$STANDBY_POSITION_FILE"
-until [ $is_stopping ]; do sleep 0.1; done
-sleep 1
-touch saved
-END
-
-is_service_gone() { [ ! -e "/proc/$(head -n 1 services)" ]; }
-
 # begin FOLDER TIMEOUT DOING: starts a, and has its wrapper doing that.
 begin() {
   mkdir "$1"
@@ -31,7 +19,7 @@ begin() {
   "$PROGRAM" init g --max-gap 5 --settle $settle
   start a --promote "$promote" --stop-timeout "$2" \
     --check "$check" --check-every 500ms --check-timeout 1m --check-failures 1 \
-    -- sh -c 'echo $$ > script; setsid sh ../service & wait'
+    -- sh -c 'echo $$ > script; setsid sh "$service" 1 & wait'
   wait_for status_has "$standing"
   case $3 in
     promoting | checking) wait_for test -s command ;;
