@@ -7,9 +7,7 @@ echo 'sh "$service" 70; echo "the script went on"' > start.sh
 
 # try TIMEOUT SECONDS SAVED: stops the leader, which should take that long, and save or not.
 try() {
-  mkdir "$1"
-  cd "$1"
-  trap end_all EXIT
+  enter "$1"
   "$PROGRAM" init g --max-gap 5 --settle 1s --probation 10s --backoff 1s --max-backoff 1s
   start a --rank 1 --promote true --stop-timeout "$1" -- sh ../start.sh
   wait_for status_has '^term 1: a leads'
@@ -25,10 +23,6 @@ try() {
   [ "$(cat found)" = "$3" ] || give_up "$1: the work was $(cat found)"
 }
 
-try 5m 70 saved &
-patient=$!
-try 65s 65 lost &
-hasty=$!
-code=0
-for pid in $patient $hasty; do wait "$pid" || code=1; done
-exit $code
+in_parallel try 5m 70 saved
+in_parallel try 65s 65 lost
+wait_for_tries

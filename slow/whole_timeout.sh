@@ -6,9 +6,7 @@ set -eu
 
 try() {
   shape=$1 cause=$2
-  mkdir "$shape-$cause"
-  cd "$shape-$cause"
-  trap end_all EXIT
+  enter "$shape-$cause"
   case $shape in
     direct) worker='exec sh "$service" 65' ;;
     pipeline) worker='sh "$service" 65 2> /dev/null | cat' ;;
@@ -36,14 +34,10 @@ try() {
   [ "$(cat signals)" = TERM ] || give_up "$shape, $cause: it got $(wc -l < signals) signals"
 }
 
-tries=
 for shape in direct pipeline session orphan; do
   for cause in signal request checks favorite lock; do
-    try $shape $cause &
-    tries="$tries $!"
+    in_parallel try $shape $cause
   done
 done
 
-code=0
-for pid in $tries; do wait "$pid" || code=1; done
-exit $code
+wait_for_tries

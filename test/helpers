@@ -58,6 +58,27 @@ end_all() {
 }
 trap end_all EXIT
 
+# Moves to a new folder, for a try that runs in a subshell with a group of its own.
+enter() {
+  mkdir "$1"
+  cd "$1"
+  trap end_all EXIT
+}
+
+# in_parallel COMMAND...: starts a try, which `wait_for_tries` waits for.
+tries=
+in_parallel() {
+  "$@" &
+  tries="$tries $!"
+}
+
+# Fails if any of them did, but only once they have all ended.
+wait_for_tries() {
+  code=0
+  for pid in $tries; do wait "$pid" || code=1; done
+  return $code
+}
+
 give_up() {
   echo "$*"
   "$PROGRAM" status g

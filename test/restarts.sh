@@ -31,8 +31,7 @@ has_three_events() { [ "$(wc -l < events)" -ge 3 ]; }
 
 try() {
   role=$1 wrapper=$2
-  mkdir "$role-$wrapper"
-  cd "$role-$wrapper"
+  enter "$role-$wrapper"
   trap 'touch go; end_all' EXIT
   case $role in
     standby) settle=1h promote=true worker=leaky standing='^a .*ready' ;;
@@ -58,14 +57,10 @@ try() {
   cmp -s ../expected events || give_up "$role, $wrapper: $(paste -sd , events)"
 }
 
-tries=
 for role in standby promoting leader; do
   for wrapper in left-alone TERM KILL; do
-    try $role $wrapper &
-    tries="$tries $!"
+    in_parallel try $role $wrapper
   done
 done
 
-code=0
-for pid in $tries; do wait "$pid" || code=1; done
-exit $code
+wait_for_tries

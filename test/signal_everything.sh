@@ -8,9 +8,7 @@ echo 'echo $$ > script.id; sh "$service" $1; echo "the script went on"' > start.
 
 # begin FOLDER SECONDS [OPTION...]: a leads, with a service that needs that long, and b is ready.
 begin() {
-  mkdir "$1"
-  cd "$1"
-  trap end_all EXIT
+  enter "$1"
   seconds=$2
   shift 2
   "$PROGRAM" init g --max-gap 5 --settle 1s --probation 10s --backoff 1s --max-backoff 1s
@@ -73,21 +71,19 @@ try_script_alone() {
   grep -q '^State:.[^Z]' "/proc/$(cat a.pid)/status" || give_up "$1: the wrapper has ended"
 }
 
-try_slow_save &
-tries=$!
-for timeout in 10s 5m; do
-  try_script_alone $timeout &
-  tries="$tries $!"
-done
+try_four_saves() {
+  lane=$1
+  shift
+  for round in 1 2 3 4; do (try_save "$lane-$round" "$@"); done
+}
+
+in_parallel try_slow_save
+for timeout in 10s 5m; do in_parallel try_script_alone $timeout; done
 
 # Twenty tries with each timeout, ten at a time.
 for lane in 1 2 3 4 5; do
-  for round in 1 2 3 4; do (try_save "default-$lane-$round"); done &
-  tries="$tries $!"
-  for round in 1 2 3 4; do (try_save "5m-$lane-$round" --stop-timeout 5m); done &
-  tries="$tries $!"
+  in_parallel try_four_saves "default-$lane"
+  in_parallel try_four_saves "5m-$lane" --stop-timeout 5m
 done
 
-code=0
-for pid in $tries; do wait "$pid" || code=1; done
-exit $code
+wait_for_tries

@@ -22,9 +22,7 @@ crash_unseen() {
 
 try() {
   timeout=$1 how=$2
-  mkdir "$timeout-$how"
-  cd "$timeout-$how"
-  trap end_all EXIT
+  enter "$timeout-$how"
   "$PROGRAM" init g --max-gap 5 --settle 1s --probation 1h --backoff 1h --max-backoff 1h
   start a --rank 1 --promote true --stop-timeout "$timeout" -- sh ../start.sh
   wait_for status_has '^term 1: a leads'
@@ -54,22 +52,17 @@ try() {
 
 # A script that has ended before its wrapper can look at it.
 try_brief() {
-  mkdir brief
-  cd brief
+  enter brief
   "$PROGRAM" init g --max-gap 5
   timeout -s KILL 10 "$PROGRAM" run g a --promote true --stop-timeout 5m -- sh -c 'sleep 600 &' 2> a.err \
     || give_up "a brief script's leftover was waited for"
 }
 
-try_brief &
-tries=$!
+in_parallel try_brief
 for timeout in 10s 5m; do
   for how in stopped killed exited vanished resumed never-resumed; do
-    try $timeout $how &
-    tries="$tries $!"
+    in_parallel try $timeout $how
   done
 done
 
-code=0
-for pid in $tries; do wait "$pid" || code=1; done
-exit $code
+wait_for_tries

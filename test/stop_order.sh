@@ -6,9 +6,7 @@ set -eu
 
 # begin FOLDER TIMEOUT DOING: starts a, and has its wrapper doing that.
 begin() {
-  mkdir "$1"
-  cd "$1"
-  trap end_all EXIT
+  enter "$1"
   settle=0s promote=true check=true standing='a leads'
   case $3 in
     standing-by) settle=1h standing='^a .*ready' ;;
@@ -58,17 +56,15 @@ try_worker_first() {
   [ ! -e signals ] || give_up "$PWD: the service wasn't killed at once"
 }
 
-tries=
+try_both_orders() {
+  for kind in TERM INT HUP; do (try_wrapper_first "$1" "$2" $kind); done
+  [ "$2" = frozen ] || (try_worker_first "$1" "$2")
+}
+
 for timeout in 10s 5m; do
   for doing in standing-by promoting leading checking waiting frozen; do
-    {
-      for kind in TERM INT HUP; do (try_wrapper_first $timeout $doing $kind); done
-      [ $doing = frozen ] || (try_worker_first $timeout $doing)
-    } &
-    tries="$tries $!"
+    in_parallel try_both_orders $timeout $doing
   done
 done
 
-code=0
-for pid in $tries; do wait "$pid" || code=1; done
-exit $code
+wait_for_tries
