@@ -48,8 +48,40 @@ end() {
   wait "$pid" 2> /dev/null
 }
 
-# Kills the process that would kill whatever a leader's worker leaves behind.
+# start_leaky NAME OPTION...: starts a copy whose toy worker is a helper in a session of its own.
+start_leaky() {
+  start "$@" -- sh -c \
+    'echo $$ > $STANDBY_NAME.worker; setsid "$0" & echo $! > $STANDBY_NAME.helper; wait' "$toy_worker"
+}
+
+# Kills the process that would kill whatever a copy's worker leaves behind.
 kill_keeper() { kill -KILL "$(cut -d ' ' -f 4 "/proc/$(cat "$1.worker")/stat")"; }
+
+# Ends a copy's worker, but leaves the process in NAME.helper until `kill_helper` or the script's end.
+strand_helper() {
+  helper=$(cat "$1.helper")
+  trap 'kill -KILL $helper 2> /dev/null || true; end_all' EXIT
+  kill_keeper "$1"
+}
+
+kill_helper() {
+  kill -KILL "$helper"
+  trap end_all EXIT
+}
+
+# Checks that a second wrapper can't take the name.
+expect_name_in_use() {
+  timeout 20 "$PROGRAM" run g "$1" --promote true -- true 2>&1 | grep -q "$1 is already running"
+}
+
+# Has a leaky standby's wrapper wait out a leftover, so that it has to join the group again.
+make_rejoin() {
+  strand_helper "$1"
+  wait_for grep -q 'killed by signal 9' "$1.err"
+  wait_for status_has "^$1 .*not running"
+  wait_for sh -c 'tail -n 1 "$0.err" | grep -q "still running"' "$1"
+  kill_helper
+}
 
 end_all() {
   for file in *.pid; do

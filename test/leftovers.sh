@@ -5,7 +5,8 @@ set -eu
 . "$(dirname "$0")/helpers"
 
 start_evasive() {
-  start "$1" --rank 1 -- sh -c 'trap "" TERM; setsid "$0" & echo $! > "$STANDBY_NAME.helper"; wait' "$toy_worker"
+  start "$1" --rank 1 \
+    -- sh -c 'trap "" TERM; setsid "$0" & echo $! > "$STANDBY_NAME.helper"; wait' "$toy_worker"
 }
 
 "$PROGRAM" init g --max-gap 100 --settle 0s --probation 1h
@@ -22,9 +23,7 @@ start c --rank 2
 wait_for status_has '^c .*ready'
 
 # If the process that does that killing is killed first, the helper lives on, and so does its lock.
-helper=$(cat b.helper)
-trap 'kill -KILL $helper 2> /dev/null || true; end_all' EXIT
-kill_keeper b
+strand_helper b
 wait_for grep -q 'still running' b.err
 
 # The work that it does meanwhile reaches the saved mark.
@@ -38,9 +37,8 @@ flock --nonblock --shared g/leader.lock true && give_up "the helper has lost the
 # It has b's presence lock too, so the seat and the name are still taken.
 status_has '^term 2: b leads'
 status_has '^b .*leader, stopping'
-timeout 20 "$PROGRAM" run g b --promote true -- true 2>&1 | grep -q 'b is already running'
+expect_name_in_use b
 
-kill -KILL "$helper"
-trap end_all EXIT
+kill_helper
 wait_for grep -qx '3 c' journal
 check_journal

@@ -9,20 +9,13 @@ tried='^a .*ready, but has had its try as favorite$'
 "$PROGRAM" init g --max-gap 1000 --settle 1s --probation 1s --backoff 1s --max-backoff 1s
 start b --rank 2
 wait_for status_has '^term 1: b leads'
-start a --rank 1 --promote 'test -e fixed || { kill -9 $STANDBY_WORKER_PID; sleep 5; }' -- sh -c \
-  'echo $$ > a.worker; setsid "$0" & echo $! > a.helper; wait' "$toy_worker"
+start_leaky a --rank 1 --promote 'test -e fixed || { kill -9 $STANDBY_WORKER_PID; sleep 5; }'
 wait_for status_has '^term 3: b leads'
 wait_for status_has "$tried"
 cp g/log settled
 
-"$PROGRAM" run g a --promote true -- true 2>&1 | grep -q 'a is already running'
-helper=$(cat a.helper)
-trap 'kill -KILL $helper 2> /dev/null || true; end_all' EXIT
-kill_keeper a
-wait_for status_has '^a .*not running'
-wait_for sh -c 'tail -n 1 a.err | grep -q "still running"'
-kill -KILL "$helper"
-trap end_all EXIT
+expect_name_in_use a
+make_rejoin a
 wait_for status_has "$tried"
 sleep 3  # long enough for a probation and an election
 cmp settled g/log

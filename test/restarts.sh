@@ -47,7 +47,7 @@ try() {
   sleep 3  # long enough for a restart
   if [ "$wrapper" != left-alone ]; then
     end "$wrapper" a || true
-    "$PROGRAM" run g a --promote true -- true 2>&1 | grep -q 'a is already running'
+    expect_name_in_use a
   fi
 
   touch go

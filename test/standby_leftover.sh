@@ -7,13 +7,11 @@ set -eu
 "$PROGRAM" init g --max-gap 1000 --settle 0s --backoff 0s --probation 1h
 start b --rank 1
 wait_for grep -qsx '1 b' journal
-start a --rank 1 -- sh -c 'echo $$ > a.worker; setsid "$0" & echo $! > a.helper; wait' "$toy_worker"
+start_leaky a --rank 1
 wait_for test -s a.helper
-helper=$(cat a.helper)
-trap 'kill -KILL $helper 2> /dev/null || true; end_all' EXIT
 wait_for status_has '^a .*ready'
 
-kill_keeper a
+strand_helper a
 wait_for grep -q 'killed by signal 9' a.err
 sleep 3  # long enough for a restart
 if "$PROGRAM" promote g a; then
