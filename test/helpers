@@ -133,6 +133,9 @@ wait_for() { within 60 "$@"; }
 
 status_has() { "$PROGRAM" status g | grep -q -- "$1"; }
 
+# Prints the names that have a row in the status report, as in "a b".
+listed() { "$PROGRAM" status g | tail -n +5 | cut -d ' ' -f 1 | xargs; }
+
 # If two copies were ever active at once, the journal's terms would go backward or be shared.
 check_journal() {
   awk '$1 < term || ($1 == term && $2 != name) { exit 1 } { term = $1; name = $2 }' journal \

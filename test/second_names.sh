@@ -26,6 +26,6 @@ wait_for status_has '^a .*ready'
 end TERM b
 within 4 status_has '^term 3: a leads'
 
-[ "$("$PROGRAM" status g | tail -n +5 | cut -d ' ' -f 1 | xargs)" = 'a b c' ] || give_up "a wrong row"
+[ "$(listed)" = 'a b c' ] || give_up "a wrong row"
 [ "$(grep -oE '(chose|over) [^ ]*' g/log | cut -d ' ' -f 2 | xargs)" = 'a b a c a b c' ] \
   || give_up "a wrong line in the log"
