@@ -3,7 +3,7 @@
 import exec
 import tasks
 import ./checks { Plan, Results }
-import ./commands
+import ./processes
 import ./presence
 
 // How long a killed check is waited for. One that's stuck on a disk, or under sudo, may not die.
@@ -90,7 +90,7 @@ fn run_check(
   edit dying: List<exec.Child>,
 ) -> Outcome {
   deadline = Clock.monotonic() + plan.timeout
-  check = commands.start_check(plan.command, variables) catch e {
+  check = processes.start_check(plan.command, variables) catch e {
     return if tasks.is_canceled() { :not_counted } else { :failed("{e}") }
   }
 

@@ -7,7 +7,7 @@
 import io
 import json
 import tasks
-import ./commands { Locks }
+import ./processes { Locks }
 import ./election { Candidate, Name, Rank }
 import ./history
 import ./policy { Policy }

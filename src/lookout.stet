@@ -3,7 +3,7 @@
 import exec
 import sockets
 import tasks
-import ./commands
+import ./processes
 
 const noted = tasks.Notify.new()
 
@@ -41,11 +41,11 @@ pub fn is_stop(signals: sockets.SignalQueue) -> Bool {
 // Kills what the worker leaves if it ends by itself, and returns once the task is canceled.
 pub fn keep_watch(worker: exec.ChildId, signals: sockets.SignalQueue) {
   (signal, has_ended) =
-    tasks.race(() => signals.next(), () => commands.wait_for_first_process(worker))
+    tasks.race(() => signals.next(), () => processes.wait_for_first_process(worker))
   if signal is not none { Lookout.note(:signal) }
   if has_ended and not is_stop(signals) {
     Lookout.note(:worker_end)
-    commands.kill_leftovers(worker)
+    processes.kill_leftovers(worker)
   }
 
   _ = tasks.sleep(forever)

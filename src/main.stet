@@ -49,14 +49,14 @@ claim before Folder.save(_, now) inside Folder.change, Folder.init {
 
 // Keeps exactly one of several copies of a worker active. The copies share the folder DIR.
 type Action =
-  | init(dir: cli.File, Init)  // make a group, or replace its settings
-  | run(dir: cli.File, name: Name, worker: Words, Run)  // run one copy of the worker
+  | init(dir: cli.File, InitOptions)  // make a group, or replace its settings
+  | run(dir: cli.File, name: Name, worker: Words, RunOptions)  // run one copy of the worker
   | status(dir: cli.File)  // show who leads, and how each copy stands
   | step_down(dir: cli.File)  // have the leader make way for the best standby
-  | promote(dir: cli.File, name: Name, Promote)  // have this copy lead
+  | promote(dir: cli.File, name: Name, PromoteOptions)  // have this copy lead
   | forget(dir: cli.File, name: Name)  // take a retired copy out of the group
 
-data Init {
+data InitOptions {
   max_gap: Position,  // how far behind a standby may be, and still be promoted automatically
   settle: Wait = 2s,  // how long the standbys get to catch up before an election
   // how long a copy has to stay up after a crash before it may lead, doubled by each crash
@@ -65,7 +65,7 @@ data Init {
   probation: Wait = 30s,   // how long a favorite has to stay up before it unseats a healthy leader
 }
 
-data Run {
+data RunOptions {
   promote: Text,  // the shell command that makes the worker active, given the term as $1
   rank: Rank = 100,  // the operator's preference, in which lower is better
   promote_timeout: Wait = 30s,  // how long that command may take
@@ -82,7 +82,7 @@ data Run {
         and check_failures is none
         and check_grace is none), "the --check-* options need --check"
 
-data Promote {
+data PromoteOptions {
   // even if it's failing its check, backing off, or so far behind that work will be lost
   force: Bool,
 }
@@ -91,9 +91,9 @@ type Words = List<Text> where it.size > 0
 type Wait = Duration where it >= 0s, "can't be negative"
 
 Action is cli.Cli
-Run is cli.Cli { promote as "--promote COMMAND", check as "--check COMMAND" }
+RunOptions is cli.Cli { promote as "--promote COMMAND", check as "--check COMMAND" }
 
-fn Init.policy(self) -> Policy {
+fn InitOptions.policy(self) -> Policy {
   Policy {
     max_gap: @max_gap,
     settle: @settle,
@@ -103,7 +103,7 @@ fn Init.policy(self) -> Policy {
   }
 }
 
-fn Run.check_plan(self) -> Plan? {
+fn RunOptions.check_plan(self) -> Plan? {
   Plan {
     command: try @check,
     pause: @check_every else 2s,
@@ -115,7 +115,7 @@ fn Run.check_plan(self) -> Plan? {
 
 // A wrapper mustn't be held up by a reader that has stalled, so this list leaves out Log, Stderr,
 // Console and Stdout, which all wait for one.
-fn run_copy(group: Folder, name: Name, worker: Words, options: Run) -> u8
+fn run_copy(group: Folder, name: Name, worker: Words, options: RunOptions) -> u8
     uses files, programs, tasks, Clock, Timer, Process, Random, Signals.open_queue,
       Signals.received, Signals.release, exec.any_env, exec.any_program, system.any_setting,
       Log.implement, ErrorStream, Machine.process, ProcessControl.wait_for_exit {

@@ -15,8 +15,8 @@ import ./policy { Position }
 // A wrapper that holds its lock but publishes nothing for this long is taken to be frozen.
 const max_silence = 5s
 
-// After a hold-up this long, a card that was already a tick and a turn old may pass for frozen.
-const long_hold_up = 3.5s
+// After a stall this long, a card that was already a tick and a turn old may pass for frozen.
+const long_stall = 3.5s
 
 // Enough for every wrapper that was held up to publish again.
 const recovery = 1s
@@ -42,31 +42,36 @@ pub data Card {
 
 Card is Json
 
-// Notices when this wrapper has been held up, as by a hung disk or a paused machine. The others may
-// have been too, so their silence means nothing until they've had time to recover.
-pub type Pulse { last_beat: Duration, steady_from: Duration }
+// Notices when this wrapper's own ticks have stalled, as by a hung disk or a paused machine. The
+// others may have stalled too, so their silence means nothing until they've had time to recover.
+pub type TickStallDetector { last_beat: Duration, steady_from: Duration }
 
-pub fn Pulse.new(now: Duration) -> Pulse { Pulse { last_beat: now, steady_from: now } }
+pub fn TickStallDetector.new(now: Duration) -> TickStallDetector {
+  TickStallDetector { last_beat: now, steady_from: now }
+}
 
-pub fn Pulse.beat(edit self, now: Duration) {
-  if now - @last_beat >= long_hold_up { @steady_from = now + recovery }
+pub fn TickStallDetector.beat(edit self, now: Duration) {
+  if now - @last_beat >= long_stall { @steady_from = now + recovery }
   @last_beat = now
 }
 
-pub fn Pulse.is_steady(self) -> Bool { @last_beat >= @steady_from }
+pub fn TickStallDetector.is_steady(self) -> Bool { @last_beat >= @steady_from }
 
 // Notices when this wrapper's cards have stopped for long enough that it was taken to be frozen.
-pub type Streak { last_card: Duration, pub readonly since: Duration }
+// Its probation starts again when such a silence ends.
+pub type CardSilenceDetector { last_card: Duration, pub readonly last_ended: Duration }
 
-pub fn Streak.new(now: Duration) -> Streak { Streak { last_card: now, since: now } }
+pub fn CardSilenceDetector.new(now: Duration) -> CardSilenceDetector {
+  CardSilenceDetector { last_card: now, last_ended: now }
+}
 
-pub fn Streak.note_time(edit self, now: Duration) {
-  if is_silent(@last_card, now) { @since = now }
+pub fn CardSilenceDetector.note_time(edit self, now: Duration) {
+  if is_silent(@last_card, now) { @last_ended = now }
 }
 
 // The others only saw this card from `now`, which is well after it was `written` if the disk is
 // slow.
-pub fn Streak.note_card(edit self, written: Duration, now: Duration) {
+pub fn CardSilenceDetector.note_card(edit self, written: Duration, now: Duration) {
   @note_time(now)
   @last_card = written
 }
@@ -203,12 +208,12 @@ test "a wrapper is unresponsive after five seconds of silence" {
   expect health_of(none, 15s) == :unresponsive
 }
 
-test "a streak starts again after any silence that the others could have seen" {
-  var streak = Streak(0s)
-  streak.note_card(3s, 5s)
-  expect streak.since == 0s
-  streak.note_card(6s, 8.1s)  // The last card was over five seconds old before this one showed.
-  expect streak.since == 8.1s
-  streak.note_time(11.1s)
-  expect streak.since == 11.1s
+test "a wrapper notices any silence of its own that the others could have seen" {
+  var silences = CardSilenceDetector(0s)
+  silences.note_card(3s, 5s)
+  expect silences.last_ended == 0s
+  silences.note_card(6s, 8.1s)  // The last card was over five seconds old before this one showed.
+  expect silences.last_ended == 8.1s
+  silences.note_time(11.1s)
+  expect silences.last_ended == 11.1s
 }

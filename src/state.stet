@@ -52,8 +52,8 @@ pub type Refusal =
   | still_running(Name)
   | already_leads(Name)
   | unfit(Name, Objection)
-  | still_promoting(Name)
-  | unfit_leader(Name, Objection)
+  | cannot_lower_mark_yet(Name)         // This copy is still being promoted.
+  | cannot_lower_mark(Name, Objection)  // This leader isn't up, or hasn't reported.
 
 pub type State {
   pub readonly policy: Policy,
@@ -290,10 +290,10 @@ pub fn State.lower_mark(edit self, leader: Name, candidates: [Candidate]) {
     every candidate in candidates { (candidate.position else 0) <= @mark }
   }
 
-  if @seat != :led(leader) { fail Refusal.still_promoting(leader) }
+  if @seat != :led(leader) { fail Refusal.cannot_lower_mark_yet(leader) }
   own = candidates.first_where(each => each.name == leader) else fail Refusal.unknown_copy(leader)
   forced = Election { ..@election(candidates), request: :force(leader) }
-  if forced.objection(own) is some(why) { fail Refusal.unfit_leader(leader, why) }
+  if forced.objection(own) is some(why) { fail Refusal.cannot_lower_mark(leader, why) }
   @mark = election.furthest_position(candidates)
 }
 

@@ -86,7 +86,7 @@ test "lowering the mark keeps a waiting request, and needs a leader that respond
   var state = led_by_a()
   state.request_promotion("b", true, [standby("b", 50)])
   frozen = Candidate { ..standby("a", 40), health: :unresponsive }
-  expect state.lower_mark("a", [frozen]) fails Refusal.unfit_leader("a", :unresponsive)
+  expect state.lower_mark("a", [frozen]) fails Refusal.cannot_lower_mark("a", :unresponsive)
 
   state.lower_mark("a", [standby("a", 40), Candidate { ..frozen, name: "b", position: 50 }])
   expect state.mark == 50 and state.request == :force("b")

@@ -52,8 +52,8 @@ pub fn refusal(why: Refusal) -> Text {
     :unknown_copy(name) => "there's no copy named {name}"
     :still_running(name) => "{name} is still running"
     :already_leads(name) => "{name} already leads"
-    :still_promoting(name) => "can't lower the mark for {name}: being promoted"
-    :unfit_leader(name, cause) => "can't lower the mark for {name}: {objection(cause)}"
+    :cannot_lower_mark_yet(name) => "can't lower the mark for {name}: being promoted"
+    :cannot_lower_mark(name, cause) => "can't lower the mark for {name}: {objection(cause)}"
     :unfit(name, cause) => {
       hint = if cause is :no_check_passed | :failing_check | :too_far_behind(_) | :backing_off(..) {
         " (--force overrides that)"

@@ -7,12 +7,12 @@ import system
 import tasks
 import ./checker { Board, Checks }
 import ./checks { Plan, Reprieve, Results }
-import ./commands { CannotStart, Locks }
+import ./processes { CannotStart, Locks }
 import ./election { Name, Rank, Reign }
 import ./folder { Folder, Problem }
 import ./lookout { Lookout, Watch }
 import ./policy { Position }
-import ./presence { Card, CopyFolder, Pulse, Streak }
+import ./presence { Card, CopyFolder, TickStallDetector, CardSilenceDetector }
 import ./state { Ending, State, Succession, Term }
 import ./wording
 import ./history
@@ -67,15 +67,15 @@ data Sample { mark: Position, taken: Duration }
 data Vacancy { term: Term, since: Duration }
 
 // One run of the worker, from its start to its end.
-type Run {
+type WorkerRun {
   group: read Folder,
   settings: read Settings,
   presence_lock: read io.File,
   leader_lock: read io.File,  // only borrowed, so that a run can't close it early
   worker: exec.Child,
   started: Duration,
-  pulse: Pulse,
-  streak: Streak,
+  stalls: TickStallDetector,
+  silences: CardSilenceDetector,
   is_suspect: Bool,
   results: Results,  // as they stood at the start of this tick
   role: Role = :standby,
@@ -147,7 +147,8 @@ fn run_once(
   claim before State.end_run(_, _, how) {
     how is :vanished
       or (have_all_ended()
-        and (Run.take_office never returned _ or last Folder.is_leader_lock_held returned false))
+        and (WorkerRun.take_office never returned _
+          or last Folder.is_leader_lock_held returned false))
   }
 
   // Every run's ending is recorded as it was, so that a crash is counted.
@@ -181,7 +182,7 @@ fn wait_for_leftovers(group: Folder, name: Name, signals: sockets.SignalQueue) {
 }
 
 spec fn have_all_ended() -> Bool {
-  after commands.start(_, _, _, _) returned child { commands.has_ended(child) }
+  after processes.start(_, _, _, _) returned child { processes.has_ended(child) }
 }
 
 fn run_worker(
@@ -193,7 +194,7 @@ fn run_worker(
 ) -> Outcome {
   // The worker and its promotion command get the same two open files, so the lock that's taken for
   // the promotion is one that the worker holds too.
-  claim before commands.start(_, _, locks, _) {
+  claim before processes.start(_, _, locks, _) {
     identical(locks.presence, presence_lock)
       and Folder.open_leader_lock returned _
       and every Folder.open_leader_lock(_) returned opened { identical(locks.leader, opened) }
@@ -202,9 +203,9 @@ fn run_worker(
   // Both have ended before the wrapper lets go of that lock, which it does on the way out of here.
   claim have_all_ended()
   claim never uses io.File.unlock except [io.lock, io.append_lines]
-  claim never uses exec.start except [commands.start, commands.start_check]
-  claim never uses Exec.signal except [commands.stop, commands.kill_leftovers, checker.run_check]
-  claim if succeeds and Run.take_office returned _ { result.was_promoted }
+  claim never uses exec.start except [processes.start, processes.start_check]
+  claim never uses Exec.signal except [processes.stop, processes.kill_leftovers, checker.run_check]
+  claim if succeeds and WorkerRun.take_office returned _ { result.was_promoted }
 
   leader_lock = group.open_leader_lock()
   position_file = group.copy_folder(settings.name).prepare_position_file()
@@ -213,17 +214,17 @@ fn run_worker(
     exec.any_env("STANDBY_POSITION_FILE", position_file),
   ]
   locks = Locks { presence: presence_lock, leader: leader_lock }
-  worker = commands.start(settings.worker, variables, locks, settings.stop_timeout)
+  worker = processes.start(settings.worker, variables, locks, settings.stop_timeout)
   started = presence.uptime()
-  var current = Run {
+  var current = WorkerRun {
     group,
     settings,
     presence_lock,
     leader_lock,
     worker,
     started,
-    pulse: Pulse(started),
-    streak: Streak(started),
+    stalls: TickStallDetector(started),
+    silences: CardSilenceDetector(started),
     is_suspect,
     results: Results(has_check: settings.check is not none),
   }
@@ -240,15 +241,15 @@ fn run_worker(
 }
 
 // Whether this promotion command has ended, or else is the one that `stop` would kill.
-spec fn Run.accounts_for(self, child: exec.Child) -> Bool {
-  commands.has_ended(child) or (@role is :promoting(command, _) and identical(command, child))
+spec fn WorkerRun.accounts_for(self, child: exec.Child) -> Bool {
+  processes.has_ended(child) or (@role is :promoting(command, _) and identical(command, child))
 }
 
 // The lookout's task is over before the stop, in which the worker's other processes get their time.
-fn Run.wait_for_ending(edit self, signals: sockets.SignalQueue) -> Ending {
+fn WorkerRun.wait_for_ending(edit self, signals: sockets.SignalQueue) -> Ending {
   claim identical(@worker, old @worker)
-  claim after commands.start(_, _, _, _) returned child { @accounts_for(child) }
-  claim if Run.take_office returned _ { @role is not :standby }
+  claim after processes.start(_, _, _, _) returned child { @accounts_for(child) }
+  claim if WorkerRun.take_office returned _ { @role is not :standby }
   claim before State.end_run(_, _, how) { how is :vanished }
 
   worker_id = @worker.id()
@@ -263,10 +264,10 @@ fn Run.wait_for_ending(edit self, signals: sockets.SignalQueue) -> Ending {
 
 // Any check has been killed by the time that this returns, so none runs while the worker is
 // stopped.
-fn Run.supervise_and_check(edit self) -> Ending {
+fn WorkerRun.supervise_and_check(edit self) -> Ending {
   claim identical(@worker, old @worker)
-  claim after commands.start(_, _, _, _) returned child { @accounts_for(child) }
-  claim if Run.take_office returned _ { @role is not :standby }
+  claim after processes.start(_, _, _, _) returned child { @accounts_for(child) }
+  claim if WorkerRun.take_office returned _ { @role is not :standby }
   claim before State.end_run(_, _, how) { how is :vanished }
 
   with Checks = Board(@results) {
@@ -284,15 +285,15 @@ fn Run.supervise_and_check(edit self) -> Ending {
   }
 }
 
-fn Run.supervise(edit self) -> Ending {
+fn WorkerRun.supervise(edit self) -> Ending {
   claim identical(@worker, old @worker)
-  claim after commands.start(_, _, _, _) returned child { @accounts_for(child) }
-  claim if Run.take_office returned _ { @role is not :standby }
+  claim after processes.start(_, _, _, _) returned child { @accounts_for(child) }
+  claim if WorkerRun.take_office returned _ { @role is not :standby }
 
   // The harm: a seat is freed while its worker may be active.
   claim before State.give_back_seat(_, name) {
     name == old @settings.name
-      and Run.take_office never returned _
+      and WorkerRun.take_office never returned _
       and last Folder.is_leader_lock_held returned false
   }
 
@@ -301,8 +302,8 @@ fn Run.supervise(edit self) -> Ending {
   say(@settings.name, "started as a standby")
   loop {
     invariant identical(@worker, old @worker)
-    invariant after commands.start(_, _, _, _) returned child { @accounts_for(child) }
-    invariant if Run.take_office returned _ { @role is not :standby }
+    invariant after processes.start(_, _, _, _) returned child { @accounts_for(child) }
+    invariant if WorkerRun.take_office returned _ { @role is not :standby }
 
     Checks.set_role(@role.checked_as())
     (exit, is_stop, _) = tasks.race(
@@ -346,13 +347,13 @@ fn ending_of(exit: exec.StopResult) -> Ending? {
   }
 }
 
-fn Run.warn(edit self, trouble: Str) {
+fn WorkerRun.warn(edit self, trouble: Str) {
   if @troubles.add(trouble) and not @earlier_troubles.has(trouble) { say(@settings.name, trouble) }
 }
 
-fn Run.locks(self) -> Locks { Locks { presence: @presence_lock, leader: @leader_lock } }
+fn WorkerRun.locks(self) -> Locks { Locks { presence: @presence_lock, leader: @leader_lock } }
 
-fn Run.has_lost_locks(edit self) -> Bool {
+fn WorkerRun.has_lost_locks(edit self) -> Bool {
   is_intact = @group.still_has(@settings.name, @locks()) catch e {
     @warn("{e}")
     return false
@@ -361,7 +362,7 @@ fn Run.has_lost_locks(edit self) -> Bool {
   not is_intact
 }
 
-fn Run.relay_report(edit self) {
+fn WorkerRun.relay_report(edit self) {
   match @group.copy_folder(@settings.name).report() {
     :at(position) => @position = position
     :blank => {}
@@ -371,9 +372,9 @@ fn Run.relay_report(edit self) {
   @publish()
 }
 
-fn Run.publish(edit self, is_stopping: Bool = false) {
+fn WorkerRun.publish(edit self, is_stopping: Bool = false) {
   written = presence.uptime()
-  @streak.note_time(written)
+  @silences.note_time(written)
   card = Card {
     started: @started,
     written,
@@ -381,17 +382,17 @@ fn Run.publish(edit self, is_stopping: Bool = false) {
     is_stopping,
     is_suspect: @is_suspect,
     verdict: @results.verdict,
-    silent_until: @streak.since - @started,
+    silent_until: @silences.last_ended - @started,
     rank: @settings.rank,
     name: @settings.name,
   }
 
   @group.copy_folder(@settings.name).publish(card)
-  @streak.note_card(written, presence.uptime())
+  @silences.note_card(written, presence.uptime())
 }
 
 // Puts a standby back in a restored state. Any state from a leader's own term has that leader.
-fn Run.stay_in_group(self) {
+fn WorkerRun.stay_in_group(self) {
   (name, rank) = (@settings.name, @settings.rank)
   if @group.has_lost(name, rank) and @group.still_has(name, @locks()) {
     @group.decide((edit state, _) => state.begin_run(name, rank), turn_wait)
@@ -399,7 +400,7 @@ fn Run.stay_in_group(self) {
 }
 
 // This and the three below return an ending if the worker has to be stopped.
-fn Run.play_role(edit self) -> Ending? {
+fn WorkerRun.play_role(edit self) -> Ending? {
   match @role {
     :standby => @stand_by()
     :promoting(..) => @watch_promotion()
@@ -407,22 +408,22 @@ fn Run.play_role(edit self) -> Ending? {
   }
 }
 
-fn Run.stand_by(edit self) -> Ending? {
+fn WorkerRun.stand_by(edit self) -> Ending? {
   // A term is on the disk before anybody hears of it.
-  claim before Run.take_office(_, taken) {
+  claim before WorkerRun.take_office(_, taken) {
     last Folder.save(_, saved) returned _
       and saved.term == taken.term
       and saved.holder() == taken.winner.name
   }
 
   // The election was among all the copies that the survey found.
-  claim before Run.take_office(_, taken) {
+  claim before WorkerRun.take_office(_, taken) {
     last Folder.survey returned found and taken.election.candidates == found.candidates
   }
 
   // The harm: a promotion loses more work than the operator allowed, judged by the saved mark and
   // by every position that was read in this turn.
-  claim before Run.take_office(_, taken) {
+  claim before WorkerRun.take_office(_, taken) {
     last Folder.load returned was
       and taken.winner.position is some(position)
       and (was.request == :force(taken.winner.name)
@@ -431,14 +432,14 @@ fn Run.stand_by(edit self) -> Ending? {
   }
 
   // The harm: a copy that keeps crashing leads before it has stayed up for as long as that costs.
-  claim before Run.take_office(_, taken) {
+  claim before WorkerRun.take_office(_, taken) {
     last Folder.save(_, saved) returned _
       and (saved.grounds is :forced(_)
         or taken.winner.up_for >= saved.policy.backoff_after(saved.crashes_of(taken.winner.name)))
   }
 
   // The harm: a worker that isn't working is promoted, judged by this wrapper's own results.
-  claim before Run.take_office(_, taken) {
+  claim before WorkerRun.take_office(_, taken) {
     last Folder.load returned was
       and last checker.halt returned results
       and (was.request == :force(taken.winner.name) or results.verdict is :unchecked | :passing(_))
@@ -456,7 +457,7 @@ fn Run.stand_by(edit self) -> Ending? {
   }
 
   if @results.is_unhealthy() { return :failed_checks }
-  @pulse.beat(presence.uptime())
+  @stalls.beat(presence.uptime())
 
   // While there's a leader, a standby takes no turns, so one that freezes holds nobody up.
   if @group.is_leader_lock_held() {
@@ -465,7 +466,7 @@ fn Run.stand_by(edit self) -> Ending? {
   }
 
   name = @settings.name
-  edit pulse = @pulse
+  edit stalls = @stalls
   edit won_term = @won_term
   var vacancy = @vacancy
   var has_seat = false
@@ -479,8 +480,8 @@ fn Run.stand_by(edit self) -> Ending? {
     now = presence.uptime()
     since = if vacancy is some(seen) and seen.term == state.term { seen.since } else { now }
     vacancy = Vacancy { term: state.term, since }
-    pulse.beat(now)
-    if now - since < state.policy.settle or not pulse.is_steady() { return none }
+    stalls.beat(now)
+    if now - since < state.policy.settle or not stalls.is_steady() { return none }
     if state.election(candidates).winner()?.name != name { return none }
     if @group.is_anyone_missing(state) { return none }
 
@@ -505,23 +506,23 @@ fn Run.stand_by(edit self) -> Ending? {
   none
 }
 
-fn Run.take_office(edit self, won: Succession) {
+fn WorkerRun.take_office(edit self, won: Succession) {
   // The promotion command only starts once this copy alone holds the leader's lock, and the log has
   // been written.
-  claim before commands.start(_, _, locks, _) {
+  claim before processes.start(_, _, locks, _) {
     any io.File.lock(file, _, is_shared) returned _ {
       identical(file, locks.leader) and not is_shared
     }
   }
 
-  claim before commands.start(_, _, _, _) {
+  claim before processes.start(_, _, _, _) {
     any wording.succession(logged, _) returned lines {
       logged == won and any io.append_lines(_, added, _, _) returned _ { added == lines.bytes }
     }
   }
 
   // The harm: a term is given out that the log has already reached.
-  claim before commands.start(_, _, _, _) {
+  claim before processes.start(_, _, _, _) {
     last history.last_term returned logged and logged < won.term
   }
 
@@ -536,13 +537,14 @@ fn Run.take_office(edit self, won: Succession) {
     exec.any_env("STANDBY_TERM", "{won.term}"),
     exec.any_env("STANDBY_WORKER_PID", "{Exec.pid(@worker)}"),
   ]
-  command = commands.start(["sh", "-c", @settings.promote, "sh", "{won.term}"], variables, @locks())
+  command =
+    processes.start(["sh", "-c", @settings.promote, "sh", "{won.term}"], variables, @locks())
   @role = :promoting(command, presence.uptime() + @settings.promote_timeout)
 }
 
-fn Run.watch_promotion(edit self) -> Ending? {
+fn WorkerRun.watch_promotion(edit self) -> Ending? {
   :promoting(command, deadline) = @role else panic("only called during a promotion")
-  if not commands.is_over(command) {
+  if not processes.is_over(command) {
     if presence.uptime() < deadline {
       save_mark(@group)  // The worker may be active already.
       return none
@@ -562,9 +564,9 @@ fn Run.watch_promotion(edit self) -> Ending? {
 }
 
 // If a promotion command has ended, the copy is now suspect unless that succeeded.
-fn Run.judge_promotion(edit self) {
+fn WorkerRun.judge_promotion(edit self) {
   :promoting(command, _) = @role else return
-  if not commands.is_over(command) { return }
+  if not processes.is_over(command) { return }
   ending = ending_of(exec.wait_for_end(command)) else panic("the command has ended")
   @is_suspect = ending is not :finished
   if @is_suspect {
@@ -573,7 +575,7 @@ fn Run.judge_promotion(edit self) {
 }
 
 // The leader's turn at each tick is also what saves the mark as it rises.
-fn Run.lead(edit self) -> Ending? {
+fn WorkerRun.lead(edit self) -> Ending? {
   // The harm: a leader is stopped for its checks though it has recovered, or though no other copy
   // was seen to be working.
   claim if succeeds and result == :failed_checks {
@@ -688,23 +690,23 @@ fn Office.recent_mark(edit self, state: State, now: Duration) -> Position {
   state.mark
 }
 
-fn Run.stop(edit self, takes_turns: Bool) {
-  claim commands.has_ended(@worker)
+fn WorkerRun.stop(edit self, takes_turns: Bool) {
+  claim processes.has_ended(@worker)
 
   // The harm: a promotion command makes the worker active while that's being stopped.
-  claim before commands.stop(child, _, _, _) {
+  claim before processes.stop(child, _, _, _) {
     if old @role is :promoting(command, _) {
-      identical(child, command) or commands.has_ended(command)
+      identical(child, command) or processes.has_ended(command)
     }
   }
 
   // This keeps the others from waiting on a copy that's about to go.
   @publish(is_stopping: true) catch e { @warn("{e}") }
   if @role is :promoting(command, _) {
-    commands.stop(command, :kill, 0s, () => {})
+    processes.stop(command, :kill, 0s, () => {})
   }
 
-  commands.stop(@worker, :term, @settings.stop_timeout, () => {
+  processes.stop(@worker, :term, @settings.stop_timeout, () => {
     if not takes_turns { return }
 
     // No trouble may keep the worker from stopping.

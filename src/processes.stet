@@ -1,4 +1,5 @@
-// Starts the operator's commands.
+// The processes of a worker, a promotion command or a check. This starts them, waits for them,
+// stops them and kills what they leave behind.
 import exec
 import io
 import net
