@@ -58,11 +58,12 @@ type Action =
 
 data InitOptions {
   max_gap: Position,  // how far behind a standby may be, and still be promoted automatically
-  settle: Wait = 2s,  // how long the standbys get to catch up before an election
+  settle: Wait = policy.default_settle,  // how long the standbys get to catch up before an election
   // how long a copy has to stay up after a crash before it may lead, doubled by each crash
-  backoff: Wait = 5s,
-  max_backoff: Wait = 5m,  // where that doubling stops
-  probation: Wait = 30s,   // how long a favorite has to stay up before it unseats a healthy leader
+  backoff: Wait = policy.default_backoff,
+  max_backoff: Wait = policy.default_max_backoff,  // where that doubling stops
+  // how long a favorite has to stay up before it unseats a healthy leader
+  probation: Wait = policy.default_probation,
 }
 
 data RunOptions {

@@ -6,16 +6,22 @@ pub type Position = Int where 0 <= it, "can't be negative"
 
 type Span = time.Milliseconds where it >= 0s
 
+// These are the defaults of `init`, and of any setting that a state.json leaves out.
+pub const default_settle = 2s
+pub const default_backoff = 5s
+pub const default_max_backoff = 5m
+pub const default_probation = 30s
+
 pub data Policy {
   // How far behind the mark a standby may be, and still be promoted automatically.
   max_gap: Position,
   // How long a vacant seat stays open, so that the standbys can finish replaying.
-  settle: Span = 2s,
+  settle: Span = default_settle,
   // How long a copy has to stay up after one crash before it may lead. Each crash doubles that.
-  backoff: Span = 5s,
-  max_backoff: Span = 5m,
+  backoff: Span = default_backoff,
+  max_backoff: Span = default_max_backoff,
   // How long a favorite has to stay up before it unseats a healthy leader.
-  probation: Span = 30s,
+  probation: Span = default_probation,
 }
 
 // How long a copy with this many crashes has to stay up before it may lead.
