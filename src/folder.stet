@@ -4,7 +4,7 @@
 //   leader.lock  locked by the leader
 //   log          each succession, and why the other copies were passed over
 //   copies/      a folder for each copy (see presence.stet)
-part folder/forget, folder/survey
+part folder/forget, folder/second_names, folder/survey
 
 import io
 import json
@@ -13,7 +13,7 @@ import ./processes { Locks }
 import ./election { Candidate, Name, Rank }
 import ./history
 import ./policy { Policy }
-import ./presence { CopyFolder, Sighting }
+import ./presence { Card, CopyFolder, Sighting }
 import ./state { Refusal, State, Term }
 import ./wording
 
@@ -192,23 +192,10 @@ pub fn Folder.is_anyone_missing(self, state: State) -> Bool {
   })
 }
 
-// A link to a copy's folder, or a snapshot of it, looks up too, but will never be in the state.
 fn Folder.is_missing(self, name: Name, state: State) -> Bool {
   card = @copy_folder(name).card_if_up() else return false
   rank = card.rank else return false
-  if state.is_running_with(name, rank) { return false }
-  if card.name is some(owner) { return owner == name }
-
-  // An older build's card has no name, so it's taken for a known copy's if it's beside that one's
-  // lock. Of two known copies, it's taken for the one that's running.
-  is_known = state.members.has(name)
-  not state.members.any((other, member) => {
-    other != name and (member.is_running or not is_known) and @have_one_lock(name, other)
-  })
-}
-
-fn Folder.have_one_lock(self, name: Name, other: Name) -> Bool {
-  io.is_same_file(@copy_folder(name).lock_file(), @copy_folder(other).lock_file()) catch _ { false }
+  not state.is_running_with(name, rank) and @is_own_card(name, card, state)
 }
 
 // Swaps the presence lock of a copy that's between runs for one that no process has inherited.

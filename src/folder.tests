@@ -1,7 +1,6 @@
 import system { FakeDisk }
 import tasks
 import unix { FakeProcess }
-import ./presence { Card }
 import ./second_names { SecondName }
 
 with Fs, Disk, FileInfo, FileControl = FakeDisk.new(), Process = FakeProcess.new()

@@ -17,11 +17,7 @@ fn Folder.look_at(self, name: Name) -> Sighting {
   }
 
   seen = @copy_folder(name).look()
-  if seen.owner is some(owner) and owner != name and @have_one_lock(name, owner) {
-    return Sighting { ..seen, health: :down }
-  }
-
-  seen
+  if @has_owners_lock(name, seen.owner) { Sighting { ..seen, health: :down } } else { seen }
 }
 
 pub spec fn was_looked_at(name: Name) -> Bool {
