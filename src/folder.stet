@@ -4,7 +4,7 @@
 //   leader.lock  locked by the leader
 //   log          each succession, and why the other copies were passed over
 //   copies/      a folder for each copy (see presence.stet)
-part folder/forget, folder/second_names, folder/survey
+part folder/forget, folder/restores, folder/second_names, folder/survey
 
 import io
 import json
@@ -142,13 +142,6 @@ pub fn Folder.decide<R: Owned, E>(
   }, wait)
 }
 
-// A term is saved before it's logged, so the log is only ahead if an old state has been put back.
-fn Folder.check_against_log(self, state: State) {
-  // A log that's out of reach shows nothing. Each promotion fails on it instead.
-  logged = @last_logged_term() catch io.Error { reason: :denied, .. } { return }
-  if state.term < logged { fail Problem.old_state(state.term, logged) }
-}
-
 pub fn Folder.last_logged_term(self) -> Term { history.last_term(@log_file()) }
 
 pub fn Folder.add_to_log(self, lines: Str, wait: Duration = lock_wait) {
@@ -173,29 +166,6 @@ pub fn Folder.join(self, name: Name) -> io.File {
     file.lock(presence_wait) catch io.Error { reason: :busy, .. } { fail Problem.name_in_use(name) }
     file
   })
-}
-
-// Whether a state from the present term has been put back that lacks this running copy. This takes
-// no turn, so it may find the file half written. A state that stays unreadable fails every turn.
-pub fn Folder.has_lost(self, name: Name, rank: Rank) -> Bool {
-  state = @load() catch _ { return false }
-  if state.is_running_with(name, rank) { return false }
-  @check_against_log(state) catch Problem.old_state(..) { return false }
-  true
-}
-
-// Whether a copy is up that this state lacks, and so is about to put itself in it.
-pub fn Folder.is_anyone_missing(self, state: State) -> Bool {
-  io.list_names("{@path}/copies").any(entry => {
-    name = Name.of(entry) else return false
-    @is_missing(name, state) catch _ { false }  // A bad file mustn't stop an election.
-  })
-}
-
-fn Folder.is_missing(self, name: Name, state: State) -> Bool {
-  card = @copy_folder(name).card_if_up() else return false
-  rank = card.rank else return false
-  not state.is_running_with(name, rank) and @is_own_card(name, card, state)
 }
 
 // Swaps the presence lock of a copy that's between runs for one that no process has inherited.

@@ -323,10 +323,6 @@ fn WorkerRun.supervise(edit self) -> Ending {
     if @has_lost_locks() { fail Problem.lost_lock }
     @results = Checks.results()
     @relay_report() catch e { @warn("{e}") }
-    if @role is :standby {
-      @stay_in_group() catch e { @warn("{e}") }
-    }
-
     outcome = @play_role() catch e {
       @warn("{e}")
       continue
@@ -391,21 +387,26 @@ fn WorkerRun.publish(edit self, is_stopping: Bool = false) {
   @silences.note_card(written, presence.uptime())
 }
 
-// Puts a standby back in a restored state. Any state from a leader's own term has that leader.
-fn WorkerRun.stay_in_group(self) {
-  (name, rank) = (@settings.name, @settings.rank)
-  if @group.has_lost(name, rank) and @group.still_has(name, @locks()) {
-    @group.decide((edit state, _) => state.begin_run(name, rank), turn_wait)
-  }
-}
-
 // This and the three below return an ending if the worker has to be stopped.
 fn WorkerRun.play_role(edit self) -> Ending? {
   match @role {
-    :standby => @stand_by()
+    :standby => {
+      @stay_in_group() catch e { @warn("{e}") }
+      @stand_by()
+    }
     :promoting(..) => @watch_promotion()
     :leading(_) => @lead()
   }
+}
+
+// What's left of a role while the worker is being stopped.
+fn WorkerRun.play_role_in_stop(self) {
+  if @role is :standby { @stay_in_group() } else { save_mark(@group) }
+}
+
+// folder/restores.stet tells how a standby recovers from a restored state.
+fn WorkerRun.stay_in_group(self) {
+  @group.put_back_standby(@settings.name, @settings.rank, @locks(), turn_wait)
 }
 
 fn WorkerRun.stand_by(edit self) -> Ending? {
@@ -707,9 +708,9 @@ fn WorkerRun.stop(edit self, takes_turns: Bool) {
   }
 
   processes.stop(@worker, :term, @settings.stop_timeout, () => {
-    if not takes_turns { return }
-
     // No trouble may keep the worker from stopping.
-    (if @role is :standby { @stay_in_group() } else { save_mark(@group) }) catch _ {}
+    if takes_turns {
+      @play_role_in_stop() catch _ {}
+    }
   })
 }
