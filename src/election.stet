@@ -15,21 +15,23 @@ pub type Rank = Int where 0 <= it, "can't be negative"
 
 pub type Health = up | stopping | unresponsive | down
 
-pub data Candidate {
-  name: Name,
-  rank: Rank,
+// What a copy's own folder shows of it.
+pub data Sighting {
   health: Health,
-  position: Position?,          // none until its worker first reports
+  owner: Name? = none,          // the name on its card
+  position: Position? = none,   // none until its worker first reports
   up_for: Duration = 0s,        // since its worker last started
   silent_until: Duration = 0s,  // how long it had been up when it last stopped being unresponsive
-  crashes: Size = 0,
-  is_suspect: Bool = false,   // whether its wrapper's last promotion command failed or timed out
-  has_had_try: Bool = false,  // whether a leader has stepped down for it in vain
+  is_suspect: Bool = false,     // whether its wrapper's last promotion command failed or timed out
+  has_had_try: Bool = false,    // whether a leader has stepped down for it in vain
   verdict: Verdict = :unchecked,
 }
 
+// A copy as the state records it, and as it was seen.
+pub data Candidate { name: Name, rank: Rank, crashes: Size = 0, seen: Sighting }
+
 // Only the time since its last silence counts, and with a check, only its latest run of passes.
-fn Candidate.has_served(self, probation: Duration) -> Bool {
+fn Sighting.has_served(self, probation: Duration) -> Bool {
   if @up_for - @silent_until < probation { return false }
   match @verdict {
     :unchecked => @up_for >= probation
@@ -40,7 +42,7 @@ fn Candidate.has_served(self, probation: Duration) -> Bool {
 
 // Returns 0 if none of them has reported.
 pub fn furthest_position(candidates: [Candidate]) -> Position {
-  candidates.max_by(candidate => candidate.position else 0)?.position else 0
+  candidates.max_by(candidate => candidate.seen.position else 0)?.seen.position else 0
 }
 
 // Why a copy may not lead, whoever else is standing.
@@ -84,27 +86,27 @@ pub fn Election.names(self, name: Name) -> Bool {
 }
 
 pub spec fn Election.is_fit(self, candidate: Candidate) -> Bool {
-  candidate.health is :up
-    and candidate.position is some(position)
+  candidate.seen.health is :up
+    and candidate.seen.position is some(position)
     and (@request == :force(candidate.name)
-      or (candidate.verdict is :unchecked | :passing(_)
+      or (candidate.seen.verdict is :unchecked | :passing(_)
         and @mark - position <= @policy.max_gap
-        and candidate.up_for >= @policy.backoff_after(candidate.crashes)))
+        and candidate.seen.up_for >= @policy.backoff_after(candidate.crashes)))
 }
 
 pub fn Election.objection(self, candidate: Candidate) -> Objection? {
   claim (result is none) == @is_fit(candidate)
 
-  match candidate.health {
+  match candidate.seen.health {
     :up => {}
     :stopping => return :stopping
     :unresponsive => return :unresponsive
     :down => return :down
   }
 
-  position = candidate.position else return :no_position
+  position = candidate.seen.position else return :no_position
   if @request == :force(candidate.name) { return none }
-  match candidate.verdict {
+  match candidate.seen.verdict {
     :unchecked | :passing(_) => {}
     :awaited | :never_passed => return :no_check_passed
     :failing => return :failing_check
@@ -112,8 +114,8 @@ pub fn Election.objection(self, candidate: Candidate) -> Objection? {
 
   if @mark - position > @policy.max_gap { return :too_far_behind(@mark - position) }
   backoff = @policy.backoff_after(candidate.crashes)
-  if candidate.up_for < backoff {
-    return :backing_off(candidate.crashes, backoff - candidate.up_for)
+  if candidate.seen.up_for < backoff {
+    return :backing_off(candidate.crashes, backoff - candidate.seen.up_for)
   }
 
   none
@@ -129,13 +131,24 @@ fn Election.precedence(self, candidate: Candidate) -> (Int, Int, Bool, Int, Text
     1
   }
 
-  (tier, -(candidate.position else -1), candidate.is_suspect, candidate.rank, candidate.name)
+  (
+    tier,
+    -(candidate.seen.position else -1),
+    candidate.seen.is_suspect,
+    candidate.rank,
+    candidate.name,
+  )
 }
 
 spec fn is_at_least_as_good(a: Candidate, b: Candidate) -> Bool {
-  wins_tie = if a.is_suspect == b.is_suspect { a.rank <= b.rank } else { b.is_suspect }
-  a.position is some(ours)
-    and b.position is some(theirs)
+  wins_tie = if a.seen.is_suspect == b.seen.is_suspect {
+    a.rank <= b.rank
+  } else {
+    b.seen.is_suspect
+  }
+
+  a.seen.position is some(ours)
+    and b.seen.position is some(theirs)
     and (ours > theirs or (ours == theirs and wins_tie))
 }
 
@@ -162,14 +175,14 @@ pub fn Election.winner(self) -> Candidate? {
 }
 
 spec fn Election.is_true_reason(self, reason: Reason, loser: Candidate, winner: Candidate) -> Bool {
-  is_level = loser.position == winner.position
-  is_tied = is_level and loser.is_suspect == winner.is_suspect
+  is_level = loser.seen.position == winner.seen.position
+  is_tied = is_level and loser.seen.is_suspect == winner.seen.is_suspect
   match reason {
     :unfit(_) => not @is_fit(loser)
     :not_named => @names(winner.name)
     :stepped_down => @request == :step_down(loser.name)
-    :less_caught_up => (loser.position else 0) < (winner.position else 0)
-    :suspect => is_level and loser.is_suspect and not winner.is_suspect
+    :less_caught_up => (loser.seen.position else 0) < (winner.seen.position else 0)
+    :suspect => is_level and loser.seen.is_suspect and not winner.seen.is_suspect
     :worse_rank => is_tied and loser.rank > winner.rank
     :later_name => is_tied and loser.rank == winner.rank and loser.name > winner.name
   }
@@ -184,8 +197,8 @@ pub fn Election.reason_against(self, loser: Candidate, winner: Candidate) -> Rea
   if @objection(loser) is some(objection) { return :unfit(objection) }
   if @names(winner.name) { return :not_named }
   if @request == :step_down(loser.name) { return :stepped_down }
-  if loser.position != winner.position { return :less_caught_up }
-  if loser.is_suspect != winner.is_suspect { return :suspect }
+  if loser.seen.position != winner.seen.position { return :less_caught_up }
+  if loser.seen.is_suspect != winner.seen.is_suspect { return :suspect }
   if loser.rank != winner.rank { :worse_rank } else { :later_name }
 }
 
@@ -208,18 +221,21 @@ pub fn Election.has_successor(self, leader: Name) -> Bool {
 
 spec fn Election.may_unseat(self, candidate: Candidate, reign: Reign) -> Bool {
   @is_fit(candidate)
-    and not candidate.is_suspect
-    and not candidate.has_had_try
+    and not candidate.seen.is_suspect
+    and not candidate.seen.has_had_try
     and candidate.rank < reign.rank
-    and candidate.up_for >= @policy.probation
-    and candidate.up_for - candidate.silent_until >= @policy.probation
-    and (candidate.verdict is :unchecked
-      or (candidate.verdict is :passing(since) and candidate.up_for - since >= @policy.probation))
+    and candidate.seen.up_for >= @policy.probation
+    and candidate.seen.up_for - candidate.seen.silent_until >= @policy.probation
+    and (candidate.seen.verdict is :unchecked
+      or (candidate.seen.verdict is :passing(since)
+        and candidate.seen.up_for - since >= @policy.probation))
     and reign.led_for >= @policy.probation
-    and candidate.position is some(position)
+    and candidate.seen.position is some(position)
     and position >= reign.recent_mark
     and every other in @candidates {
-      if other.is_suspect and other.health is :up { (other.position else 0) <= position }
+      if other.seen.is_suspect and other.seen.health is :up {
+        (other.seen.position else 0) <= position
+      }
     }
 }
 
@@ -233,16 +249,17 @@ pub fn Election.challenger(self, reign: Reign) -> Candidate? {
   if reign.led_for < @policy.probation { return none }
 
   // A suspect copy that's ahead of the favorite would win the election that follows.
-  suspects = @candidates.filter(candidate => candidate.is_suspect and candidate.health is :up)
+  suspects =
+    @candidates.filter(candidate => candidate.seen.is_suspect and candidate.seen.health is :up)
   target = max(reign.recent_mark, furthest_position(suspects))
   @candidates
     .filter(candidate => {
       candidate.rank < reign.rank
-        and not candidate.is_suspect
-        and not candidate.has_had_try
-        and candidate.has_served(@policy.probation)
+        and not candidate.seen.is_suspect
+        and not candidate.seen.has_had_try
+        and candidate.seen.has_served(@policy.probation)
         and @objection(candidate) is none
-        and (candidate.position else -1) >= target
+        and (candidate.seen.position else -1) >= target
     })
     .min_by(candidate => @precedence(candidate))
 }

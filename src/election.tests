@@ -1,5 +1,11 @@
+fn up_at(position: Position?) -> Sighting { Sighting { health: :up, position } }
+
+fn seen_as(name: Name, rank: Rank, seen: Sighting, crashes: Size = 0) -> Candidate {
+  Candidate { name, rank, crashes, seen }
+}
+
 fn standby(name: Name, rank: Rank, position: Position?) -> Candidate {
-  Candidate { name, rank, health: :up, position }
+  seen_as(name, rank, up_at(position))
 }
 
 // An election with a mark of 100 and an allowed gap of 10.
@@ -32,7 +38,8 @@ test "the gap is exact at the largest position" {
 }
 
 test "a copy that isn't up, or hasn't reported, doesn't win" {
-  absent = Candidate { ..standby("a", 1, 100), health: each(:stopping, :unresponsive, :down) }
+  absent =
+    seen_as("a", 1, Sighting { health: each(:stopping, :unresponsive, :down), position: 100 })
   expect among([absent, standby("b", 1, none), standby("c", 9, 90)]).winner_name() == "c"
 }
 
@@ -54,34 +61,36 @@ test "a name can't leave the group's folder or break a line of the log" {
 }
 
 test "a copy that has crashed is passed over until it has stayed up through its backoff" {
-  shaky = Candidate { ..standby("a", 1, 100), crashes: 2, up_for: 9s }
+  shaky = seen_as("a", 1, Sighting { ..up_at(100), up_for: 9s }, crashes: 2)
   expect among([]).objection(shaky) == :backing_off(2, 1s)
   expect among([shaky, standby("b", 2, 95)]).winner_name() == "b"
   expect among([shaky]).winner_name() == "nobody"
-  expect among([Candidate { ..shaky, up_for: 10s }, standby("b", 2, 95)]).winner_name() == "a"
+
+  steadier = Candidate { ..shaky, seen: Sighting { ..shaky.seen, up_for: 10s } }
+  expect among([steadier, standby("b", 2, 95)]).winner_name() == "a"
 }
 
 const long_reign = Reign { name: "leader", rank: 2, led_for: 1h, recent_mark: 98 }
 
-fn unseats(candidate: Candidate, reign: Reign = long_reign) -> Bool {
-  among([candidate]).challenger(reign) is not none
+fn unseats(seen: Sighting, reign: Reign = long_reign, rank: Rank = 1, crashes: Size = 0) -> Bool {
+  among([seen_as("a", rank, seen, crashes)]).challenger(reign) is not none
 }
 
 test "a favorite unseats the leader once both have been through the probation" {
-  favorite = Candidate { ..standby("a", 1, 98), up_for: 30s }
+  favorite = Sighting { ..up_at(98), up_for: 30s }
   expect unseats(favorite)
-  expect not unseats(Candidate { ..favorite, up_for: 29.999s })
+  expect not unseats(Sighting { ..favorite, up_for: 29.999s })
   expect unseats(favorite, Reign { ..long_reign, led_for: 30s })
   expect not unseats(favorite, Reign { ..long_reign, led_for: 29.999s })
 }
 
 test "nobody unseats the leader without a better rank, or while it's lagging or unfit" {
-  favorite = Candidate { ..standby("a", 1, 100), up_for: 1m }
-  expect not unseats(Candidate { ..favorite, rank: 2 })
-  expect not unseats(Candidate { ..favorite, position: 97 })
-  expect not unseats(Candidate { ..favorite, crashes: 5 })
-  expect not unseats(Candidate { ..favorite, has_had_try: true })
-  expect not unseats(Candidate { ..favorite, health: :unresponsive })
+  favorite = Sighting { ..up_at(100), up_for: 1m }
+  expect not unseats(favorite, rank: 2)
+  expect not unseats(Sighting { ..favorite, position: 97 })
+  expect not unseats(favorite, crashes: 5)
+  expect not unseats(Sighting { ..favorite, has_had_try: true })
+  expect not unseats(Sighting { ..favorite, health: :unresponsive })
 }
 
 test "a leader that stepped down only wins again if nobody else is fit" {
@@ -90,7 +99,8 @@ test "a leader that stepped down only wins again if nobody else is fit" {
     request: :step_down("a"),
   }
 
-  expect election.winner_name() == if election.candidates[1].position == 90 { "b" } else { "a" }
+  expect election.winner_name()
+    == if election.candidates[1].seen.position == 90 { "b" } else { "a" }
 }
 
 test "the operator's choice wins if it's fit, and force waives the gap and the backoff" {
@@ -103,7 +113,7 @@ test "the operator's choice wins if it's fit, and force waives the gap and the b
 }
 
 test "a suspect copy loses a tie whatever its rank, and ranks still part two suspects" {
-  suspect = Candidate { ..standby("a", each(1, 2, 3), 99), is_suspect: true }
+  suspect = seen_as("a", each(1, 2, 3), Sighting { ..up_at(99), is_suspect: true })
   election = among([suspect, standby("b", 2, 99)])
   expect election.winner_name() == "b"
   expect election.reason_against(suspect, election.candidates[1]) == :suspect
@@ -121,15 +131,16 @@ test "a check's objections come after a missing position, and before the gap and
     (:never_passed, :no_check_passed),
     (:failing, :failing_check),
   )
-  sick = Candidate { ..standby("a", 1, 0), crashes: 9, verdict }
+  sick = seen_as("a", 1, Sighting { ..up_at(0), verdict }, crashes: 9)
   expect among([]).objection(sick) == why
-  expect among([]).objection(Candidate { ..sick, position: none }) == :no_position
+  unreported = Candidate { ..sick, seen: Sighting { ..sick.seen, position: none } }
+  expect among([]).objection(unreported) == :no_position
   expect Election { ..among([sick]), request: :force("a") }.winner_name() == "a"
 }
 
 test "a favorite with a check has to have been passing for all of the probation" {
-  favorite = Candidate { ..standby("a", 1, 100), up_for: 1m }
-  expect unseats(Candidate { ..favorite, verdict: :passing(30s) })
+  favorite = Sighting { ..up_at(100), up_for: 1m }
+  expect unseats(Sighting { ..favorite, verdict: :passing(30s) })
   verdict: Verdict = each(:passing(30.001s), :awaited, :never_passed, :failing)
-  expect not unseats(Candidate { ..favorite, verdict })
+  expect not unseats(Sighting { ..favorite, verdict })
 }

@@ -10,10 +10,10 @@ import io
 import json
 import tasks
 import ./processes { Locks }
-import ./election { Candidate, Name, Rank }
+import ./election { Candidate, Name, Rank, Sighting }
 import ./history
 import ./policy { Policy }
-import ./presence { Card, CopyFolder, Sighting }
+import ./presence { Card, CopyFolder }
 import ./state { Refusal, State, Term }
 import ./wording
 

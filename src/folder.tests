@@ -23,19 +23,19 @@ fn Folder.add_copy(self, name: Name, report: Str) -> io.File {
 test "a copy is up while it holds its presence lock, and its last report outlasts it" {
   group = new_group()
   lock = group.add_copy("a", "100")
-  expect group.look().candidates[0].health == :up
+  expect group.look().candidates[0].seen.health == :up
 
   io.save("g/copies/a/position", "120")
   lock.close()
   survey = group.look()
-  expect survey.candidates[0].health == :down and not survey.state.is_running("a")
+  expect survey.candidates[0].seen.health == :down and not survey.state.is_running("a")
   expect survey.state.mark == 120
 }
 
 test "the card stands in for a report that's blank or garbled" {
   group = new_group()
   _lock = group.add_copy("a", each("", "soon"))
-  expect group.look().candidates[0].position == 7
+  expect group.look().candidates[0].seen.position == 7
 }
 
 test "a name can only be in use once" {
@@ -55,7 +55,7 @@ test "an unreadable report rules a standby out, and stops the survey if it's the
   _ = group.change((edit state, candidates) => state.elect("a", candidates))
 
   Fs.denied = ["g/copies/b/position"]
-  expect group.look().candidates[1].health == :unresponsive
+  expect group.look().candidates[1].seen.health == :unresponsive
   Fs.denied = ["g/copies/a/position"]
   expect group.look() fails io.Error { reason: :denied, .. }
 }
@@ -92,7 +92,7 @@ test "whatever has become of its files, a standby is running just while its lock
 
   lock.close()
   survey = group.look()
-  expect survey.candidates[0].health == :down and not survey.state.is_running("a")
+  expect survey.candidates[0].seen.health == :down and not survey.state.is_running("a")
 }
 
 test "a frozen wrapper's copy gains no uptime, and keeps its seat" {
@@ -103,7 +103,8 @@ test "a frozen wrapper's copy gains no uptime, and keeps its seat" {
   group.copy_folder("a").publish(Card { started: now - 1h, written: now - 59m })
 
   survey = group.look()
-  expect survey.candidates[0].health == :unresponsive and survey.candidates[0].up_for == 1m
+  expect survey.candidates[0].seen.health == :unresponsive
+    and survey.candidates[0].seen.up_for == 1m
   expect survey.state.holder() == "a" and survey.state.crashes_of("a") == 0
 }
 

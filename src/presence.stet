@@ -9,7 +9,7 @@ import json { Json }
 import time
 import unix
 import ./checks { Verdict }
-import ./election { Health, Name, Rank }
+import ./election { Health, Name, Rank, Sighting }
 import ./policy { Position }
 
 // A wrapper that holds its lock but publishes nothing for this long is taken to be frozen.
@@ -27,6 +27,8 @@ const max_report_bytes = 4096
 // The time since boot, which all processes agree on, and which doesn't jump when the date is set.
 pub fn uptime() -> Duration { Process.read_clock(:since_boot) / 1000 * 1us }
 
+// Wrappers from other builds read this too, so it's kept apart from the Sighting that `look` makes
+// of it.
 pub data Card {
   started: time.Milliseconds,  // the uptime at which the worker started
   written: time.Milliseconds,  // the uptime at which this was written
@@ -80,17 +82,6 @@ fn is_silent(last_card: Duration, now: Duration) -> Bool { now - last_card > max
 
 // What's in the position file. It's `blank` for a moment whenever a worker rewrites it in place.
 pub type Report = at(Position) | blank | garbled
-
-pub data Sighting {
-  health: Health,
-  owner: Name? = none,  // the name on its card
-  position: Position? = none,
-  up_for: Duration = 0s,
-  silent_until: Duration = 0s,
-  is_suspect: Bool = false,
-  has_had_try: Bool = false,
-  verdict: Verdict = :unchecked,
-}
 
 pub type CopyFolder { path: Path }
 

@@ -232,14 +232,14 @@ pub fn State.elect(edit self, name: Name, candidates: [Candidate]) -> Succession
   claim if result is some(won) and old @request != :force(name) {
     @grounds is not :forced(_)
       and candidates.has(won.winner)
-      and won.winner.position is some(position)
+      and won.winner.seen.position is some(position)
       and old @mark - position <= @policy.max_gap
   }
 
   // The harm: a copy that has just crashed gets straight back in.
   claim if result is some(won) and won.winner.crashes > 0 and old @request != :force(name) {
-    won.winner.up_for >= min(@policy.backoff, @policy.max_backoff)
-      and won.winner.up_for >= @policy.backoff_after(won.winner.crashes)
+    won.winner.seen.up_for >= min(@policy.backoff, @policy.max_backoff)
+      and won.winner.seen.up_for >= @policy.backoff_after(won.winner.crashes)
   }
 
   :vacant(predecessor) = copy @seat else return none
@@ -250,7 +250,7 @@ pub fn State.elect(edit self, name: Name, candidates: [Candidate]) -> Succession
   @term += 1
   @seat = :promoting(name)
   @grounds = if @request == :force(name) {
-    :forced(winner.position else panic("a winner has a position"))
+    :forced(winner.seen.position else panic("a winner has a position"))
   } else if held.names(name) {
     :named
   } else {
@@ -278,16 +278,16 @@ pub fn State.lower_mark(edit self, leader: Name, candidates: [Candidate]) {
   claim if fails { @mark == old @mark }
   claim if succeeds {
     @seat == :led(leader)
-      and any candidate in candidates { candidate.name == leader and candidate.health is :up }
+      and any candidate in candidates { candidate.name == leader and candidate.seen.health is :up }
   }
 
   claim if succeeds {
-    any candidate in candidates { candidate.position == @mark }
+    any candidate in candidates { candidate.seen.position == @mark }
   }
 
   // The harm: work that a copy still has stops counting.
   claim if succeeds {
-    every candidate in candidates { (candidate.position else 0) <= @mark }
+    every candidate in candidates { (candidate.seen.position else 0) <= @mark }
   }
 
   if @seat != :led(leader) { fail Refusal.cannot_lower_mark_yet(leader) }
@@ -304,20 +304,20 @@ pub fn State.reason_to_leave(self, reign: Reign, candidates: [Candidate]) -> End
   claim if result is some(:yielded(name)) {
     any favorite in candidates {
       favorite.name == name
-        and favorite.health is :up
+        and favorite.seen.health is :up
         and favorite.rank < reign.rank
-        and not favorite.has_had_try
-        and favorite.up_for >= @policy.probation
-        and favorite.up_for - favorite.silent_until >= @policy.probation
+        and not favorite.seen.has_had_try
+        and favorite.seen.up_for >= @policy.probation
+        and favorite.seen.up_for - favorite.seen.silent_until >= @policy.probation
     }
   }
 
   // The harm: it makes way while a suspect copy is placed to win the seat.
   claim if result is some(:yielded(name)) {
     any favorite in candidates {
-      favorite.name == name and not favorite.is_suspect and every other in candidates {
-        if other.is_suspect and other.health is :up {
-          (other.position else 0) <= (favorite.position else 0)
+      favorite.name == name and not favorite.seen.is_suspect and every other in candidates {
+        if other.seen.is_suspect and other.seen.health is :up {
+          (other.seen.position else 0) <= (favorite.seen.position else 0)
         }
       }
     }

@@ -1,5 +1,7 @@
-fn standby(name: Name, position: Position) -> Candidate {
-  Candidate { name, rank: 1, health: :up, position }
+import ./election { Health, Sighting }
+
+fn standby(name: Name, position: Position, health: Health = :up) -> Candidate {
+  Candidate { name, rank: 1, seen: Sighting { health, position } }
 }
 
 // A group with an allowed gap of 10, in which a leads term 1 at position 100.
@@ -85,9 +87,9 @@ test "a forced request lapses if its copy's worker ends first" {
 test "lowering the mark keeps a waiting request, and needs a leader that responds" {
   var state = led_by_a()
   state.request_promotion("b", true, [standby("b", 50)])
-  frozen = Candidate { ..standby("a", 40), health: :unresponsive }
+  frozen = standby("a", 40, :unresponsive)
   expect state.lower_mark("a", [frozen]) fails Refusal.cannot_lower_mark("a", :unresponsive)
 
-  state.lower_mark("a", [standby("a", 40), Candidate { ..frozen, name: "b", position: 50 }])
+  state.lower_mark("a", [standby("a", 40), standby("b", 50, :unresponsive)])
   expect state.mark == 50 and state.request == :force("b")
 }

@@ -67,7 +67,7 @@ pub fn refusal(why: Refusal) -> Text {
 }
 
 fn particulars(candidate: Candidate) -> Text {
-  position = candidate.position else return "rank {candidate.rank}"
+  position = candidate.seen.position else return "rank {candidate.rank}"
   "rank {candidate.rank}, position {position}"
 }
 
@@ -126,10 +126,10 @@ fn seat(state: State) -> Text {
 
 fn standing(state: State, candidate: Candidate) -> Text {
   if state.holder() == candidate.name {
-    return match candidate.health {
+    return match candidate.seen.health {
       :stopping => "leader, stopping"
       :unresponsive => "leader, not responding"
-      :up | :down => if candidate.verdict.is_failure() {
+      :up | :down => if candidate.seen.verdict.is_failure() {
         "leader, failing its check"
       } else {
         "leader"
@@ -138,8 +138,8 @@ fn standing(state: State, candidate: Candidate) -> Text {
   }
 
   if state.election([]).objection(candidate) is some(why) { return objection(why) }
-  if candidate.is_suspect { return "ready, but its last promotion failed" }
-  if candidate.has_had_try { "ready, but has had its try as favorite" } else { "ready" }
+  if candidate.seen.is_suspect { return "ready, but its last promotion failed" }
+  if candidate.seen.has_had_try { "ready, but has had its try as favorite" } else { "ready" }
 }
 
 pub fn status(state: State, candidates: [Candidate], is_leader_lock_held: Bool) -> Text {
@@ -153,7 +153,7 @@ pub fn status(state: State, candidates: [Candidate], is_leader_lock_held: Bool) 
 
   var rows: List<List<Text>> = [["COPY", "RANK", "POSITION", "CRASHES", "STANDING"]]
   for candidate in candidates {
-    position: Text = if candidate.position is some(number) { "{number}" } else { "-" }
+    position: Text = if candidate.seen.position is some(number) { "{number}" } else { "-" }
     rows.push([
       candidate.name,
       "{candidate.rank}",

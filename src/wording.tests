@@ -1,11 +1,11 @@
 import sim
-import ./election { Election }
+import ./election { Election, Sighting }
 import ./policy { Policy }
 
 test "a succession has one line for the winner, and one for each other copy" (
   others: List<Candidate>,
 ) {
-  winner = Candidate { name: "winner", rank: 0, health: :up, position: 100 }
+  winner = Candidate { name: "winner", rank: 0, seen: Sighting { health: :up, position: 100 } }
   var candidates: List<Candidate> = []
   for index, other in others { candidates.push(Candidate { ..other, name: "copy{index}" }) }
   candidates.insert(Sim.below(candidates.size + 1), winner)

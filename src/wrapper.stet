@@ -426,7 +426,7 @@ fn WorkerRun.stand_by(edit self) -> Ending? {
   // by every position that was read in this turn.
   claim before WorkerRun.take_office(_, taken) {
     last Folder.load returned was
-      and taken.winner.position is some(position)
+      and taken.winner.seen.position is some(position)
       and (was.request == :force(taken.winner.name)
         or (was.mark <= position + was.policy.max_gap
           and folder.covers_what_was_read(position + was.policy.max_gap)))
@@ -436,7 +436,8 @@ fn WorkerRun.stand_by(edit self) -> Ending? {
   claim before WorkerRun.take_office(_, taken) {
     last Folder.save(_, saved) returned _
       and (saved.grounds is :forced(_)
-        or taken.winner.up_for >= saved.policy.backoff_after(saved.crashes_of(taken.winner.name)))
+        or taken.winner.seen.up_for
+          >= saved.policy.backoff_after(saved.crashes_of(taken.winner.name)))
   }
 
   // The harm: a worker that isn't working is promoted, judged by this wrapper's own results.

@@ -63,22 +63,15 @@ pub spec fn covers_what_was_read(mark: Int) -> Bool {
 // Whether each position that has been read is some candidate's.
 spec fn has_what_was_read(candidates: [Candidate]) -> Bool {
   every Folder.look_at(_, _) returned seen {
-    any candidate in candidates { candidate.position == seen.position }
+    any candidate in candidates { candidate.seen.position == seen.position }
   }
 }
 
 // Whether a candidate that's up is described as it was seen in its own folder.
 spec fn is_as_seen(candidate: Candidate) -> Bool {
-  candidate.health is not :up
+  candidate.seen.health is not :up
     or any Folder.look_at(_, name) returned seen {
-      name == candidate.name
-        and seen.health is :up
-        and seen.position == candidate.position
-        and seen.up_for == candidate.up_for
-        and seen.silent_until == candidate.silent_until
-        and seen.is_suspect == candidate.is_suspect
-        and seen.has_had_try == candidate.has_had_try
-        and seen.verdict == candidate.verdict
+      name == candidate.name and seen == candidate.seen
     }
 }
 
@@ -86,7 +79,7 @@ spec fn is_as_recorded(candidate: Candidate, state: State) -> Bool {
   state.members.get(candidate.name) is some(member)
     and candidate.rank == member.rank
     and candidate.crashes == member.crashes
-    and (candidate.health is not :up or member.is_running)
+    and (candidate.seen.health is not :up or member.is_running)
 }
 
 // A survey decides nothing. It can only empty the seat, or have a request lapse.
@@ -173,18 +166,7 @@ fn Folder.survey(self, take state: State) -> Survey {
       if seen.health is :down { state.end_run(name, :vanished) }
     }
 
-    candidates.push(Candidate {
-      name,
-      rank: member.rank,
-      health: seen.health,
-      position: seen.position,
-      up_for: seen.up_for,
-      silent_until: seen.silent_until,
-      crashes: state.crashes_of(name),
-      is_suspect: seen.is_suspect,
-      has_had_try: seen.has_had_try,
-      verdict: seen.verdict,
-    })
+    candidates.push(Candidate { name, rank: member.rank, crashes: state.crashes_of(name), seen })
   }
 
   Survey { state, candidates: candidates.sorted_by(candidate => candidate.name[..]) }
