@@ -229,7 +229,7 @@ fn run_worker(
     results: Results(has_check: settings.check is not none),
   }
 
-  ending = current.wait_for_ending(signals) catch e {
+  ending = current.tick_with_lookout(signals) catch e {
     // If its presence lock is lost, a turn would free the seat while the worker still lives.
     current.stop(takes_turns: false)
     fail e
@@ -245,8 +245,9 @@ spec fn WorkerRun.accounts_for(self, child: exec.Child) -> Bool {
   processes.has_ended(child) or (@role is :promoting(command, _) and identical(command, child))
 }
 
-// The lookout's task is over before the stop, in which the worker's other processes get their time.
-fn WorkerRun.wait_for_ending(edit self, signals: sockets.SignalQueue) -> Ending {
+// Ticks beside the task that sees whether a signal or the worker's end comes first. That task is
+// over before the stop, in which the worker's other processes get their time.
+fn WorkerRun.tick_with_lookout(edit self, signals: sockets.SignalQueue) -> Ending {
   claim identical(@worker, old @worker)
   claim after processes.start(_, _, _, _) returned child { @accounts_for(child) }
   claim if WorkerRun.take_office returned _ { @role is not :standby }
@@ -255,23 +256,23 @@ fn WorkerRun.wait_for_ending(edit self, signals: sockets.SignalQueue) -> Ending 
   worker_id = @worker.id()
   with Lookout = Watch() {
     ending =
-      tasks.cancel_when(() => @supervise_and_check(), () => lookout.keep_watch(worker_id, signals))
+      tasks.cancel_when(() => @tick_with_checks(), () => lookout.keep_watch(worker_id, signals))
 
     // Whoever signaled the wrapper may have ended the worker, a check or the promotion command too.
     if lookout.is_stop(signals) { :stopped } else { ending }
   }
 }
 
-// Any check has been killed by the time that this returns, so none runs while the worker is
-// stopped.
-fn WorkerRun.supervise_and_check(edit self) -> Ending {
+// Ticks beside the task that runs checks, if the copy has one. Any check has been killed by the
+// time that this returns, so none runs while the worker is stopped.
+fn WorkerRun.tick_with_checks(edit self) -> Ending {
   claim identical(@worker, old @worker)
   claim after processes.start(_, _, _, _) returned child { @accounts_for(child) }
   claim if WorkerRun.take_office returned _ { @role is not :standby }
   claim before State.end_run(_, _, how) { how is :vanished }
 
   with Checks = Board(@results) {
-    plan = copy @settings.check else return @supervise()
+    plan = copy @settings.check else return @tick_until_ending()
     name = copy @settings.name
     started = @started
     variables: List<exec.EnvVar> = [
@@ -279,13 +280,15 @@ fn WorkerRun.supervise_and_check(edit self) -> Ending {
       exec.any_env("STANDBY_WORKER_PID", "{Exec.pid(@worker)}"),
     ]
     tasks.cancel_when(
-      () => @supervise(),
+      () => @tick_until_ending(),
       () => checker.keep_checking(plan, variables, started, message => say(name, message)),
     )
   }
 }
 
-fn WorkerRun.supervise(edit self) -> Ending {
+// Each tick publishes the copy's card and plays its role, until the worker ends or has to be
+// stopped.
+fn WorkerRun.tick_until_ending(edit self) -> Ending {
   claim identical(@worker, old @worker)
   claim after processes.start(_, _, _, _) returned child { @accounts_for(child) }
   claim if WorkerRun.take_office returned _ { @role is not :standby }
