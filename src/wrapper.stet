@@ -1,5 +1,7 @@
 // One copy's wrapper. It keeps a worker running, tells the other copies how that's doing, and
 // promotes it if it wins an election.
+part wrapper/leader
+
 import exec
 import io
 import sockets
@@ -8,7 +10,7 @@ import tasks
 import ./checker { Board, Checks }
 import ./checks { Plan, Reprieve, Results }
 import ./processes { CannotStart, Locks }
-import ./election { Name, Rank, Reign }
+import ./election { Candidate, Name, Rank, Reign }
 import ./folder { Folder, Problem }
 import ./lookout { Lookout, Watch }
 import ./policy { Position }
@@ -52,16 +54,6 @@ fn Role.checked_as(self) -> checker.Role? {
     :leading(_) => :leader
   }
 }
-
-data Office {
-  since: Duration,         // when this copy began to lead
-  sample: Sample? = none,  // the mark as it last sampled that
-  // the start of the unhealthy spell that the log shows it to be in
-  logged_spell: Duration? = none,
-  reprieve: Reprieve,
-}
-
-data Sample { mark: Position, taken: Duration }
 
 // When this copy first saw the seat vacant after that term.
 data Vacancy { term: Term, since: Duration }
@@ -577,122 +569,6 @@ fn WorkerRun.judge_promotion(edit self) {
   if @is_suspect {
     say(@settings.name, "the promotion command {wording.ending(ending)}")
   }
-}
-
-// The leader's turn at each tick is also what saves the mark as it rises.
-fn WorkerRun.lead(edit self) -> Ending? {
-  // The harm: a leader is stopped for its checks though it has recovered, or though no other copy
-  // was seen to be working.
-  claim if succeeds and result == :failed_checks {
-    last checker.halt returned results
-      and results.is_unhealthy()
-      and any Folder.look_at(_, other) returned seen {
-        other != old @settings.name
-          and seen.health is :up
-          and seen.verdict is :unchecked | :passing(_)
-      }
-  }
-
-  // The harm: it's stopped for its checks while it's still owed one more.
-  claim if succeeds and result == :failed_checks {
-    Reprieve.note_look returned _ and @role is :leading(held) and not held.reprieve.is_owed
-  }
-
-  // The harm: it's otherwise unseated though the operator didn't ask, and no copy was seen to have
-  // stayed up through its probation.
-  claim if succeeds and result is some(ending) and ending is not :failed_checks {
-    last Folder.load returned was
-      and (was.request is not none
-        or (ending is :yielded(favorite) and folder.was_seen_up(favorite, was.policy.probation)))
-  }
-
-  claim if succeeds and result is some(:yielded(favorite)) { folder.was_seen_unsuspected(favorite) }
-  claim if succeeds and result is some(:yielded(favorite)) {
-    last Folder.load returned was and folder.was_seen_passing(favorite, was.policy.probation)
-  }
-
-  claim if succeeds and result is some(:yielded(favorite)) {
-    last Folder.load returned was and folder.was_seen_responding(favorite, was.policy.probation)
-  }
-
-  // The harm: it steps down for one favorite again and again.
-  claim if succeeds and result is some(:yielded(favorite)) {
-    folder.was_seen_untried(favorite)
-      and any CopyFolder.use_try(marked) returned _ { marked == (old @group).copy_folder(favorite) }
-  }
-
-  // The harm: a leader stops on the word of an old state, under which nobody can succeed it.
-  claim if succeeds and result is not none {
-    last Folder.load returned was
-      and every history.last_term(_) returned logged { logged <= was.term }
-  }
-
-  claim before State.reason_to_leave(_, reign, _) { reign.rank == old @settings.rank }
-
-  // Its promotion has succeeded. This is done at every tick, so that a failure doesn't last.
-  @group.copy_folder(@settings.name).renew_try() catch e { @warn("{e}") }
-
-  :leading(office) = edit @role else panic("only called while leading")
-  settings = @settings
-  started = @started
-  (ending, term, spell, has_successor) = @group.decide((edit state, candidates) => {
-    state.confirm_promotion(candidates)
-    now = presence.uptime()
-    recent_mark = office.recent_mark(state, now)
-    results = Checks.results()
-    is_other_fit = state.election(candidates).has_successor(settings.name)
-    office.reprieve.note_look(now - started, is_other_fit, results)
-    reign = Reign {
-      name: settings.name,
-      rank: settings.rank,
-      led_for: now - office.since,
-      recent_mark,
-      is_unhealthy: results.is_unhealthy(),
-      is_owed_check: office.reprieve.is_owed,
-    }
-
-    (state.reason_to_leave(reign, candidates), state.term, results.unhealthy_since, is_other_fit)
-  }, turn_wait) catch e {
-    if e is Problem(:old_state(..)) { save_mark(@group) }  // The worker is still active.
-    fail e
-  }
-
-  // A check may have passed while the turn was being saved.
-  if ending == :failed_checks and not checker.halt().is_unhealthy() { return none }
-  if ending is some(:yielded(favorite)) { @group.copy_folder(favorite).use_try() }
-  if ending is none {
-    office.log_health(@group, term, settings.name, spell, has_successor)
-  }
-
-  ending
-}
-
-// This is outside the turn, so that a log that can't be written doesn't keep the mark from being
-// saved. No later term can be logged first, since this copy has the leader's lock.
-fn Office.log_health(
-  edit self,
-  group: Folder,
-  term: Term,
-  name: Name,
-  spell: Duration?,
-  has_successor: Bool,
-) {
-  if @logged_spell == spell { return }
-  if @logged_spell is not none {
-    group.add_to_log(wording.recovered_leader(term, name, Clock.now()), turn_wait)
-    @logged_spell = none
-  }
-
-  if spell is not none and not has_successor {
-    group.add_to_log(wording.unhealthy_leader(term, name, Clock.now()), turn_wait)
-    @logged_spell = spell
-  }
-}
-
-fn Office.recent_mark(edit self, state: State, now: Duration) -> Position {
-  if @sample is some(last) and now - last.taken < state.policy.settle { return last.mark }
-  @sample = Sample { mark: state.mark, taken: now }
-  state.mark
 }
 
 fn WorkerRun.stop(edit self, takes_turns: Bool) {
