@@ -31,28 +31,17 @@ pub spec fn was_seen_up(name: Name, time: Duration) -> Bool {
   }
 }
 
-// Whether the copy has been seen to have gone this long without a silence.
-pub spec fn was_seen_responding(name: Name, time: Duration) -> Bool {
-  any Folder.look_at(_, looked) returned seen {
-    looked == name and seen.up_for - seen.silent_until >= time
-  }
-}
-
-// Whether the copy has been seen to have no check, or to have passed every one for this long.
-pub spec fn was_seen_passing(name: Name, time: Duration) -> Bool {
+// Whether the copy has been seen to be neither suspect nor tried, and to have gone through the
+// probation with no silence and no failed check.
+pub spec fn was_seen_deserving(name: Name, probation: Duration) -> Bool {
   any Folder.look_at(_, looked) returned seen {
     looked == name
+      and not seen.is_suspect
+      and not seen.has_had_try
+      and seen.up_for - seen.silent_until >= probation
       and (seen.verdict is :unchecked
-        or (seen.verdict is :passing(since) and seen.up_for - since >= time))
+        or (seen.verdict is :passing(since) and seen.up_for - since >= probation))
   }
-}
-
-pub spec fn was_seen_unsuspected(name: Name) -> Bool {
-  any Folder.look_at(_, looked) returned seen { looked == name and not seen.is_suspect }
-}
-
-pub spec fn was_seen_untried(name: Name) -> Bool {
-  any Folder.look_at(_, looked) returned seen { looked == name and not seen.has_had_try }
 }
 
 // Whether no position that has been read is beyond this one.

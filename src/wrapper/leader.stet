@@ -46,18 +46,10 @@ fn WorkerRun.lead(edit self) -> Ending? {
         or (ending is :yielded(favorite) and folder.was_seen_up(favorite, was.policy.probation)))
   }
 
-  claim if succeeds and result is some(:yielded(favorite)) { folder.was_seen_unsuspected(favorite) }
+  // The harm: it steps down for a favorite that hasn't earned that, or for one again and again.
   claim if succeeds and result is some(:yielded(favorite)) {
-    last Folder.load returned was and folder.was_seen_passing(favorite, was.policy.probation)
-  }
-
-  claim if succeeds and result is some(:yielded(favorite)) {
-    last Folder.load returned was and folder.was_seen_responding(favorite, was.policy.probation)
-  }
-
-  // The harm: it steps down for one favorite again and again.
-  claim if succeeds and result is some(:yielded(favorite)) {
-    folder.was_seen_untried(favorite)
+    last Folder.load returned was
+      and folder.was_seen_deserving(favorite, was.policy.probation)
       and any CopyFolder.use_try(marked) returned _ { marked == (old @group).copy_folder(favorite) }
   }
 
