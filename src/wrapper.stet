@@ -1,6 +1,6 @@
 // One copy's wrapper. It keeps a worker running, tells the other copies how that's doing, and
 // promotes it if it wins an election.
-part wrapper/leader
+part wrapper/leader, wrapper/standby
 
 import exec
 import io
@@ -45,18 +45,18 @@ pub data Settings {
 }
 
 // A role only moves forward. The way back to being a standby is a new run of the worker.
-type Role = standby | promoting(command: exec.Child, deadline: Duration) | leading(Office)
+type Role =
+  | standby(Candidacy)
+  | promoting(command: exec.Child, deadline: Duration)
+  | leading(Office)
 
 fn Role.checked_as(self) -> checker.Role? {
   match self {
-    :standby => :standby
+    :standby(_) => :standby
     :promoting(..) => none
     :leading(_) => :leader
   }
 }
-
-// When this copy first saw the seat vacant after that term.
-data Vacancy { term: Term, since: Duration }
 
 // One run of the worker, from its start to its end.
 type WorkerRun {
@@ -66,13 +66,10 @@ type WorkerRun {
   leader_lock: read io.File,  // only borrowed, so that a run can't close it early
   worker: exec.Child,
   started: Duration,
-  stalls: TickStallDetector,
   silences: CardSilenceDetector,
   is_suspect: Bool,
   results: Results,  // as they stood at the start of this tick
-  role: Role = :standby,
-  vacancy: Vacancy? = none,
-  won_term: Term? = none,  // the last term that it won, whether or not that was saved
+  role: Role,
   position: Position? = none,
   // What went wrong in this tick and the one before, so that a lasting problem is reported once.
   troubles: Set<Text> = Set(),
@@ -215,10 +212,10 @@ fn run_worker(
     leader_lock,
     worker,
     started,
-    stalls: TickStallDetector(started),
     silences: CardSilenceDetector(started),
     is_suspect,
     results: Results(has_check: settings.check is not none),
+    role: :standby(Candidacy { stalls: TickStallDetector(started) }),
   }
 
   ending = current.tick_with_lookout(signals) catch e {
@@ -227,7 +224,7 @@ fn run_worker(
     fail e
   }
 
-  was_promoted = current.role is not :standby
+  was_promoted = current.role is not :standby(_)
   current.stop(takes_turns: true)
   Outcome { ending, was_promoted, is_suspect: current.is_suspect }
 }
@@ -242,7 +239,7 @@ spec fn WorkerRun.accounts_for(self, child: exec.Child) -> Bool {
 fn WorkerRun.tick_with_lookout(edit self, signals: sockets.SignalQueue) -> Ending {
   claim identical(@worker, old @worker)
   claim after processes.start(_, _, _, _) returned child { @accounts_for(child) }
-  claim if WorkerRun.take_office returned _ { @role is not :standby }
+  claim if WorkerRun.take_office returned _ { @role is not :standby(_) }
   claim before State.end_run(_, _, how) { how is :vanished }
 
   worker_id = @worker.id()
@@ -260,7 +257,7 @@ fn WorkerRun.tick_with_lookout(edit self, signals: sockets.SignalQueue) -> Endin
 fn WorkerRun.tick_with_checks(edit self) -> Ending {
   claim identical(@worker, old @worker)
   claim after processes.start(_, _, _, _) returned child { @accounts_for(child) }
-  claim if WorkerRun.take_office returned _ { @role is not :standby }
+  claim if WorkerRun.take_office returned _ { @role is not :standby(_) }
   claim before State.end_run(_, _, how) { how is :vanished }
 
   with Checks = Board(@results) {
@@ -283,7 +280,7 @@ fn WorkerRun.tick_with_checks(edit self) -> Ending {
 fn WorkerRun.tick_until_ending(edit self) -> Ending {
   claim identical(@worker, old @worker)
   claim after processes.start(_, _, _, _) returned child { @accounts_for(child) }
-  claim if WorkerRun.take_office returned _ { @role is not :standby }
+  claim if WorkerRun.take_office returned _ { @role is not :standby(_) }
 
   // The harm: a seat is freed while its worker may be active.
   claim before State.give_back_seat(_, name) {
@@ -298,7 +295,7 @@ fn WorkerRun.tick_until_ending(edit self) -> Ending {
   loop {
     invariant identical(@worker, old @worker)
     invariant after processes.start(_, _, _, _) returned child { @accounts_for(child) }
-    invariant if WorkerRun.take_office returned _ { @role is not :standby }
+    invariant if WorkerRun.take_office returned _ { @role is not :standby(_) }
 
     Checks.set_role(@role.checked_as())
     (exit, is_stop, _) = tasks.race(
@@ -385,7 +382,7 @@ fn WorkerRun.publish(edit self, is_stopping: Bool = false) {
 // This and the three below return an ending if the worker has to be stopped.
 fn WorkerRun.play_role(edit self) -> Ending? {
   match @role {
-    :standby => {
+    :standby(_) => {
       @stay_in_group() catch e { @warn("{e}") }
       @stand_by()
     }
@@ -396,111 +393,7 @@ fn WorkerRun.play_role(edit self) -> Ending? {
 
 // What's left of a role while the worker is being stopped.
 fn WorkerRun.play_role_in_stop(self) {
-  if @role is :standby { @stay_in_group() } else { save_mark(@group) }
-}
-
-// folder/restores.stet tells how a standby recovers from a restored state.
-fn WorkerRun.stay_in_group(self) {
-  @group.put_back_standby(@settings.name, @settings.rank, @locks(), turn_wait)
-}
-
-fn WorkerRun.stand_by(edit self) -> Ending? {
-  // A term is on the disk before anybody hears of it.
-  claim before WorkerRun.take_office(_, taken) {
-    last Folder.save(_, saved) returned _
-      and saved.term == taken.term
-      and saved.holder() == taken.winner.name
-  }
-
-  // The election was among all the copies that the survey found.
-  claim before WorkerRun.take_office(_, taken) {
-    last Folder.survey returned found and taken.election.candidates == found.candidates
-  }
-
-  // The harm: a promotion loses more work than the operator allowed, judged by the saved mark and
-  // by every position that was read in this turn.
-  claim before WorkerRun.take_office(_, taken) {
-    last Folder.load returned was
-      and taken.winner.seen.position is some(position)
-      and (was.request == :force(taken.winner.name)
-        or (was.mark <= position + was.policy.max_gap
-          and folder.covers_what_was_read(position + was.policy.max_gap)))
-  }
-
-  // The harm: a copy that keeps crashing leads before it has stayed up for as long as that costs.
-  claim before WorkerRun.take_office(_, taken) {
-    last Folder.save(_, saved) returned _
-      and (saved.grounds is :forced(_)
-        or taken.winner.seen.up_for
-          >= saved.policy.backoff_after(saved.crashes_of(taken.winner.name)))
-  }
-
-  // The harm: a worker that isn't working is promoted, judged by this wrapper's own results.
-  claim before WorkerRun.take_office(_, taken) {
-    last Folder.load returned was
-      and last checker.halt returned results
-      and (was.request == :force(taken.winner.name) or results.verdict is :unchecked | :passing(_))
-  }
-
-  // The harm: a standby sits in the seat, so that nobody is ever promoted.
-  claim after Folder.survey(_, _) returned found {
-    if succeeds and found.state.holder() == @settings.name {
-      result == :promotion_failed or any Folder.save(_, saved) returned _ { saved.holder() is none }
-    }
-  }
-
-  claim every State.elect(_, _, _) returned won {
-    if succeeds and won is not none { @role is :promoting(..) or result == :promotion_failed }
-  }
-
-  if @results.is_unhealthy() { return :failed_checks }
-  @stalls.beat(presence.uptime())
-
-  // While there's a leader, a standby takes no turns, so one that freezes holds nobody up.
-  if @group.is_leader_lock_held() {
-    @vacancy = none
-    return none
-  }
-
-  name = @settings.name
-  edit stalls = @stalls
-  edit won_term = @won_term
-  var vacancy = @vacancy
-  var has_seat = false
-  won = @group.decide((edit state, candidates) => {
-    if state.holder() is some(holder) {
-      has_seat = holder == name and won_term == state.term
-      if not has_seat { state.give_back_seat(name) }  // A restored state may still show it there.
-      return none
-    }
-
-    now = presence.uptime()
-    since = if vacancy is some(seen) and seen.term == state.term { seen.since } else { now }
-    vacancy = Vacancy { term: state.term, since }
-    stalls.beat(now)
-    if now - since < state.policy.settle or not stalls.is_steady() { return none }
-    if state.election(candidates).winner()?.name != name { return none }
-    if @group.is_anyone_missing(state) { return none }
-
-    // Its card may be out of date, if it had to wait for this turn or couldn't be written.
-    verdict = checker.halt().verdict
-    if not verdict.allows_promotion() and state.request != :force(name) { return none }
-    succession = state.elect(name, candidates)
-    won_term = succession?.term
-    succession
-  }, turn_wait)
-
-  @vacancy = vacancy
-
-  // An earlier win was saved, though the save reported a failure. The seat has to be given back.
-  if has_seat { return :promotion_failed }
-  @take_office(try won) catch e {
-    if e is CannotStart(_) { @is_suspect = true }
-    @warn("{e}")
-    return :promotion_failed
-  }
-
-  none
+  if @role is :standby(_) { @stay_in_group() } else { save_mark(@group) }
 }
 
 fn WorkerRun.take_office(edit self, won: Succession) {
