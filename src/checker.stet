@@ -3,8 +3,8 @@
 import exec
 import tasks
 import ./checks { Plan, Results }
-import ./processes
 import ./presence
+import ./processes
 
 // How long a killed check is waited for. One that's stuck on a disk, or under sudo, may not die.
 const kill_wait = 250ms

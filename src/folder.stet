@@ -9,11 +9,11 @@ part folder/forget, folder/restores, folder/second_names, folder/survey
 import io
 import json
 import tasks
-import ./processes { Locks }
 import ./election { Candidate, Name, Rank, Sighting }
 import ./history
 import ./policy { Policy }
 import ./presence { Card, CopyFolder }
+import ./processes { Locks }
 import ./state { Refusal, State, Term }
 import ./wording
 
