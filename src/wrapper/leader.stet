@@ -66,7 +66,8 @@ fn WorkerRun.lead(edit self) -> Ending? {
 
   :leading(office) = edit @role else panic("only called while leading")
   findings = @group.decide((edit state, candidates) => {
-    office.take_turn(edit state, candidates, @settings, @started)
+    state.confirm_promotion(candidates)
+    office.assess(state, candidates, @settings, @started)
   }, turn_wait) catch e {
     if e is Problem(:old_state(..)) { save_mark(@group) }  // The worker is still active.
     fail e
@@ -81,14 +82,13 @@ fn WorkerRun.lead(edit self) -> Ending? {
   ending
 }
 
-fn Office.take_turn(
+fn Office.assess(
   edit self,
-  edit state: State,
+  state: State,
   candidates: [Candidate],
   settings: Settings,
   started: Duration,
 ) -> Findings {
-  state.confirm_promotion(candidates)
   now = presence.uptime()
   recent_mark = @recent_mark(state, now)
   results = Checks.results()
