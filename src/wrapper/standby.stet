@@ -82,6 +82,7 @@ fn WorkerRun.stand_by(edit self) -> Ending? {
   }
 
   bid = @group.decide((edit state, candidates) => {
+    prove every candidate in candidates { candidate.crashes == state.crashes_of(candidate.name) }
     candidacy.take_turn(edit state, candidates, @group, @settings.name)
   }, turn_wait)
 
