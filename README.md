@@ -1,26 +1,33 @@
 # Leader and Standbys
 
-`standby` keeps exactly one of several copies of a worker active on a Linux machine. Each copy runs
-under its own wrapper, and the wrappers agree through file locks in a shared folder, with no
-coordinator. When the leader exits or steps down, the most caught-up standby takes over with a new
-term number.
+`standby` runs several copies of a service on one Linux machine, and keeps exactly one of them active.
+When that one crashes or is stopped, the copy that's most caught up takes over. There's no coordinator,
+since the copies agree through file locks in a folder that they share.
 
-## Before you start
-- **Helpers have to keep descriptors 100 and 101 open.** Those are the copy's locks. A helper that
-  closes them, as Python's `subprocess` has it do by default, survives unseen if the `stet-exec` process
-  above the worker is killed, and can then be active beside the next leader.
-- **Nothing in the group's folder may be a link out of it.** The program won't follow one. With such a
-  log every promotion fails, and such a position file can't be read. A second name for a copy's folder
-  within `copies`, such as a link or a `cp -al` snapshot, is fine and isn't a copy. But restart any wrapper
-  from an earlier build first, since it may wait for that name instead of taking over.
-- **A wrapper drops its own messages while its standard error is full,** as when a log collector has
-  stalled, and carries on. The group's log loses nothing. A worker, a check or a promotion command that
-  writes there still waits for the reader, so it can fail its check or time out.
+## How it works
+A *group* is that folder and the copies that use it. Each *copy* is your program, the *worker*, running
+under a `standby run` process, its *wrapper*. The active copy is the *leader*, and is said to hold the
+*seat*. The others are *standbys*, which replay the leader's work so as to be ready.
+
+Each worker reports its *position*, a number that counts the work it has done or replayed. The furthest
+position that any copy has reported is the *mark*, even if that copy has since died. You choose the
+*allowed gap*, which is how far behind the mark a standby may be and still be *fit* to lead.
+
+When the seat is empty, the wrappers hold an election, which the most caught-up fit copy wins. Its
+wrapper then runs a command of yours that makes the worker active. That's a *promotion*, and each one
+starts a new *term* with a higher number. If no copy is fit, nobody leads until one is, or until you
+force a promotion. The group's `log` file says who won each term, and why each of the others didn't.
+
+You can also give each copy a *rank*, which breaks ties. A copy with a better rank than the leader's is
+a *favorite*, and takes the seat once it has caught up and stayed up through a *probation*. A copy that
+has crashed has to stay up through a *backoff* before it may lead.
 
 ## Try it
-Build it with `stet build -o tmp/standby`. Then, from this folder:
+This runs two copies of a toy worker, [examples/worker.sh](examples/worker.sh), and kills the leader.
+That worker becomes active when its promotion command writes the term to a file. Start in this folder:
 
 ```sh
+stet build -o tmp/standby
 PATH=$PWD/tmp:$PWD/examples:$PATH
 cd "$(mktemp -d)"
 standby init group --max-gap 10
@@ -32,11 +39,32 @@ kill -9 $a
 sleep 4; cat group/log           # b has taken over
 kill $b
 ```
-The log ends with lines like these:
+The log ends with lines like these, though the times and positions will differ:
 ```text
 2027-01-06T06:20:55.167Z term 2: chose b (rank 2, position 15) after a vanished; the mark is 15
 2027-01-06T06:20:55.167Z term 2: passed over a (rank 1): not running
 ```
+
+## Running your own worker
+A worker has to do three things.
+- **Start as a standby,** and stay in the foreground. A leader steps down by being restarted.
+- **Write its position,** as a whole number, to the file `$STANDBY_POSITION_FILE`, and go on doing so as
+  leader. It can't be elected until it has. Write a new file and rename it, as the toy worker does, so
+  that a kill can't lose a report.
+- **Become active when the promotion command says so.** That runs in `sh`, with the term in `$1` and
+  `$STANDBY_TERM`, and the worker's process id in `$STANDBY_WORKER_PID`. It has to exit with 0, and
+  anything that it leaves running is killed. It's a short command like `pg_ctl promote`, not the service.
+
+The worker and the promotion command both get the copy's name in `$STANDBY_NAME`. Watch out for these:
+- **Keep descriptors 100 and 101 open, in helper processes too.** Those are the copy's locks, and while
+  any process has the leader's, nobody else is promoted. A helper that closes them, as Python's
+  `subprocess` has it do by default, survives unseen if the `stet-exec` process above the worker is
+  killed. It can then be active beside the next leader.
+- **A worker gets none of its wrapper's other descriptors,** apart from standard output and standard
+  error. So an argument such as `<(...)` doesn't work.
+- **If a worker ends by itself, whatever it leaves running is killed at once.** If its wrapper is frozen,
+  that can take up to `--stop-timeout`, however short or long. A leader keeps the seat meanwhile, so
+  nobody is promoted.
 
 ## Commands
 | Command | What it does |
@@ -53,35 +81,35 @@ They exit with 0, with 1 if they fail or refuse, and with 2 for a wrong command 
 
 | Option of `init` | Default | Meaning |
 |-|-|-|
-| `--max-gap` | required | How far a standby may be behind the *mark*, the furthest position that any copy has reported. |
+| `--max-gap` | required | How far a standby may be behind the mark. |
 | `--settle` | 2s | How long the standbys get to catch up before an election. |
-| `--probation` | 30s | How long a copy with a better rank has to stay up before it unseats a healthy leader. It starts again after that copy has been `not responding`. |
+| `--probation` | 30s | How long a favorite has to stay up before it unseats a healthy leader. |
 | `--backoff`, `--max-backoff` | 5s, 5m | How long a copy has to stay up after a crash before it may lead. Each crash doubles that, up to the maximum. |
 
 | Option of `run` | Default | Meaning |
 |-|-|-|
-| `--rank` | 100 | Breaks ties between equally caught-up copies, and marks a favorite. Lower is better. |
+| `--rank` | 100 | The copy's rank. Lower is better. |
 | `--promote-timeout` | 30s | How long the promotion command may take. |
-| `--stop-timeout` | 10s | How long all of the worker's processes have between their one SIGTERM and SIGKILL. A stop ends as soon as they all have. |
+| `--stop-timeout` | 10s | How long all of the worker's processes have between their one SIGTERM and SIGKILL. |
 | `--check` | none | A command that exits with 0 if the worker is really working. The four below need it. |
 | `--check-every` | 2s | The pause between one check's end and the next one's start. |
 | `--check-timeout` | 5s | How long a check may take. |
 | `--check-failures` | 3 | How many failures in a row make the worker *unhealthy*. |
 | `--check-grace` | 30s | How long after a worker's start failures aren't counted, unless it passes first. Of these four, only this may be zero. |
 
-## What a worker has to do
-- **Start as a standby,** and stay in the foreground. A leader steps down by being restarted. If a worker
-  ends by itself, whatever it leaves running is killed at once. If its wrapper is frozen, that can take
-  up to `--stop-timeout`, however short or long. A leader keeps the seat meanwhile, so nobody is promoted.
-- **Write its position,** a whole number that counts the work it has replayed or done, to the file
-  `$STANDBY_POSITION_FILE`, as leader too. It can't be elected until it has. Write a new file and
-  rename it, as [examples/worker.sh](examples/worker.sh) does, so that a kill can't lose a report.
-- **Become active when the promotion command says so.** That runs in `sh`, with the term in `$1` and
-  `$STANDBY_TERM`, and the worker's process id in `$STANDBY_WORKER_PID`. It has to exit with 0, and
-  anything that it leaves running is killed. It's a short command like `pg_ctl promote`, not the service.
+## The group's folder
+Keep it on a local disk, and run all of its copies as one user.
+- **Nothing else should write to the group's log,** so don't send a worker's output there. The wrappers
+  and commands take *turns* to read and save the group's state, and other output at the log's end slows
+  every turn. With 100 MB of it, the leader's wrapper took a fifth of a core, and enough of it stops failovers.
+- **Nothing in the folder may be a link out of it.** The program won't follow one. With such a log every
+  promotion fails, and such a position file can't be read. A second name for a copy's folder within
+  `copies`, such as a link or a `cp -al` snapshot, is fine and isn't a copy.
 
-Both get the copy's name in `$STANDBY_NAME`. They also inherit its locks, as descriptors 100 and 101,
-and should leave those alone.
+## A wrapper's messages
+A wrapper says what it's doing on standard error. It drops its own messages while that's full, as when a
+log collector has stalled, and carries on. The group's log loses nothing. A worker, a check or a promotion
+command that writes there still waits for the reader, so it can fail its check or time out.
 
 ## Stopping a copy
 Send its wrapper SIGTERM, SIGINT or SIGHUP. From then on it's a stop and not a crash, and all of the
@@ -102,8 +130,9 @@ TimeoutStopSec=30s
 ```
 
 ## Health checks
-Without `--check`, a frozen worker can keep the seat, or win it. This check catches the example worker
-freezing, by seeing whether it writes its position again within a second:
+Without `--check`, a frozen worker can keep the seat, or win it. Copies with and without checks can share
+a group. This check catches the toy worker freezing, by seeing whether it writes its position again within
+a second:
 ```sh
 check='touch $STANDBY_NAME.asked; sleep 1
   test group/copies/$STANDBY_NAME/position -nt $STANDBY_NAME.asked'
@@ -131,9 +160,6 @@ that's 12 and 26 seconds, or about 4 and 10 with the check above, which always t
 worker and the settling time come after that. A worker that has never passed gets its grace as well.
 A leader that was kept can stay for about `every + 2 × timeout` after another copy becomes fit.
 
-Copies with and without checks can share a group. But restart any wrapper from a build before `--check`
-first, since it can't see other copies' checks, or read the state after a leader has failed its own.
-
 ## When a promotion fails
 A copy whose promotion command fails or times out is *suspect*, until a promotion of it succeeds or
 its wrapper is started anew. It never unseats a healthy leader as a favorite, and it loses to any fit
@@ -146,9 +172,21 @@ A favorite gets one try. Once a leader has stepped down for it, it unseats no le
 promotion of it succeeds or its wrapper is started anew. Neither time nor a restart of its worker clears
 that. Meanwhile `status` calls it `ready, but has had its try as favorite`, where it would say `ready`.
 It isn't suspect for that: it stands in elections as before, and `promote` can name it. Each favorite has
-its own try. A leader's wrapper from a build before this rule doesn't follow it, so restart those.
+its own try.
+
+## Upgrading
+Wrappers from different builds can share a group, but restart the older ones before you rely on a newer feature.
+- **Before you use `--check`,** restart any wrapper from a build without it. That can't see other copies'
+  checks, or read the state after a leader has failed its own.
+- **Before you give a copy's folder a second name,** restart any wrapper from a build that didn't allow
+  those, since it may wait for that name instead of taking over.
+- **A leader's wrapper from a build before favorites had one try** doesn't follow that rule, so restart it.
 
 ## Recovering
+**A wrapper is frozen.** After five seconds of silence, `status` calls it `not responding`, and elections pass
+it over. A frozen leader keeps its seat, since its worker may still be active, and a process that's frozen
+while it has the folder locked holds up everyone's changes. Resume it or kill it.
+
 **A copy reported a position that was too high,** so every standby seems too far behind. Correct the
 report or stop that copy, then run `promote DIR LEADER --force`. It prints the new mark, and logs it if
 it fell. It's refused while the leader is being promoted, is stopping or isn't responding.
