@@ -19,7 +19,7 @@ starts a new *term* with a higher number. If no copy is fit, nobody leads until 
 force a promotion. The group's `log` file says who won each term, and why each of the others didn't.
 
 You can also give each copy a *rank*, which breaks ties. A copy with a better rank than the leader's is
-a *favorite*, and takes the seat once it has caught up and stayed up through a *probation*. A copy that
+a *favorite*, and can take the seat once it has caught up and stayed up through a *probation*. A copy that
 has crashed has to stay up through a *backoff* before it may lead.
 
 ## Try it
@@ -122,7 +122,8 @@ before its wrapper has been signaled has ended by itself, and the rest are kille
 
 **Under a service manager,** make the wrapper the main process, with `exec` if a script starts it. Have
 the manager signal the wrapper alone, or at least first, and wait for longer than `--stop-timeout` before
-it kills anything, since killing a wrapper kills its worker at once. With systemd and the default timeout:
+it kills anything, since killing a wrapper kills all of its worker's processes at once. With systemd and
+the default timeout:
 ```ini
 [Service]
 KillMode=mixed
@@ -147,9 +148,8 @@ its copy's promotion or stop. The wrapper says when checks begin to fail, and wh
 - **An unhealthy standby** is stopped and started again. That's a crash, but doesn't make it suspect.
 - **So is an unhealthy leader,** even one that you named, as soon as another copy is fit. Until then
   it keeps the seat, and the log says so. If it passes first, it stays.
-- **A leader that was kept gets one more check,** after the usual pause. In that spell, it's only
-  stopped for its checks once one that started while another copy was fit has failed too. It gets
-  only one in a spell, even if it's kept again.
+- **A leader that was kept gets one more check** before it's stopped, which has to start while another copy
+  is fit.
 - **A fault that all the copies share can still cost a failover.** A leader that turns unhealthy beside
   a fit copy is stopped at once, even if that copy just hasn't seen the fault yet.
 
@@ -175,7 +175,7 @@ It isn't suspect for that: it stands in elections as before, and `promote` can n
 its own try.
 
 ## Upgrading
-Wrappers from different builds can share a group, but restart the older ones before you rely on a newer feature.
+Wrappers from different builds can share a group, but an older one lacks the newer rules.
 - **Before you use `--check`,** restart any wrapper from a build without it. That can't see other copies'
   checks, or read the state after a leader has failed its own.
 - **Before you give a copy's folder a second name,** restart any wrapper from a build that didn't allow
@@ -216,110 +216,74 @@ allowed gap can be promoted, and an old request is carried out. To restore safel
 A log that was rotated, or restored too, can't reveal an old state, and terms would be given out
 again. In that case, set `"term"` to the highest that was ever given out before you start any copy.
 
-## What's proved
-The numbers are those of the rules in [NOTES.md](NOTES.md). A *turn* is one reading and saving of the
-group's state. The proofs are about one process at a time, for whatever it reads and whichever calls
-fail. They share three gaps, which are only tested:
-- **Your commands.** The proofs go by the settings and requests that are saved, and by the options that a
-  wrapper holds. That those are what you typed isn't proved, nor that only `--force` saves a forced request.
-- **The winner's worker.** The proofs say which copy wins. That the worker which is then promoted is that
-  copy's isn't proved.
-- **Who's up.** A copy that's counted as up was seen to be up. That none is wrongly counted out isn't proved.
+## What's proved, and what's only tested
+The main decisions are proved, given what a wrapper has read. Unless you step in, the most caught-up fit
+copy wins an election, the winner is within the allowed gap, and a healthy leader only makes way for a
+favorite that was seen to serve its probation. No save lowers the term that it read, and the backoff
+doubles with each recorded crash, up to its maximum.
 
-1. **Never two active.** Only the order of steps that this rests on is proved.
-   - A promotion command only starts once its wrapper has locked `leader.lock` exclusively. That command
-     and the worker both inherit that lock, and their copy's presence lock.
-   - A promotion command has ended before its worker is told to stop.
-   - A wrapper only lets go of `leader.lock`, or gives up the seat, once it has seen both of them end.
-     After a promotion, it also keeps the seat until it finds that lock free. The exception is a seat
-     that a restored state shows it in, which it only frees if its worker was never promoted and it has
-     found that lock free.
-   - Another process only frees a copy's seat after finding that copy's presence lock free, or finding
-     another copy's card and lock under its name.
-2. **Terms.** A copy only gets the seat when it's vacant, and with the next term. That term is saved
-   before the promotion command starts, and is above the last term that was found in the log. No save
-   lowers the term that it read. A leader doesn't step down in a turn that finds the log ahead of the state.
+That two copies are never active at once is only tested, though the order of steps that it rests on is
+proved. That a failover does happen is only tested too, as are the timings and recovery from kills, power
+cuts and disk faults.
+
+### Rule by rule
+The numbers are those of the rules in [NOTES.md](NOTES.md). Each proof is about one process, for whatever it
+reads and whichever calls fail.
+
+1. **Never two active.** A promotion command only starts once its wrapper has locked `leader.lock`
+   exclusively, and that command and the worker both inherit the copy's locks. The command ends before the
+   worker is told to stop. A wrapper only lets go of that lock once it has seen both end, and after a
+   promotion it keeps the seat until it finds the lock free. Anyone but that copy's wrapper only frees the
+   seat on finding the copy's own lock free, or another copy's files under its name.
+   The rest is tested, with real processes that are killed, frozen or leave helpers behind. That includes
+   `flock` itself, the killing of a process tree, noticing a removed lock file, and not restarting a worker
+   while anything from its last run lives. It assumes that workers keep descriptors 100 and 101 open, and
+   that nobody makes a new `leader.lock` while a worker lives.
+2. **Terms.** A copy only gets a vacant seat, and with the next term. That term is saved before the
+   promotion command starts, and is above the last that was found in the log. Finding that one, telling the
+   command its term, and that `init` doesn't start the terms again or remake `leader.lock`, are only tested.
 3. **The gap.** Unless you force it, the winner is within the allowed gap of the saved mark, and of every
-   position that was read for its election. A seat is only freed in a turn that has read its holder's
-   position. If the holder's lock is found free, its position is read after that.
-4. **The successor.** Every copy in the group stands in an election, and there's a winner whenever one is
-   fit. Unless you named a copy, it's the most caught up of those that are fit. A leader that you asked to
-   step down comes last. A standby whose turn succeeds and gives it the seat either starts its promotion
-   command or declares the promotion failed.
-5. **Probation.** Unless you ask, a healthy leader only steps down for a copy that has a better rank and
-   was seen to have stayed up through its probation, with no silence on record in that time. If that copy
-   has a check, it was also seen to have been passing for that long. That a wrapper records each of its
-   silences is only tested. The copy was also seen not to have had its try, and the call that records
-   the try has succeeded before the leader stops. That the record is read back, and what clears it, is
+   position that was read for its election. A seat is only freed in a turn that has read its holder's position.
+4. **The successor.** Every copy in the state stands in an election, and there's a winner whenever one is
+   fit. Unless you steer it, that's the most caught up of those, and a suspect copy loses a tie to one that
+   isn't. Noticing a dead copy, the settling time, riding out a hold-up of the whole group, and giving the
+   seat back after a failed promotion are only tested.
+5. **Favorites.** Unless you ask, a healthy leader only steps down for a copy with a better rank that was
+   seen to have gone through its probation with no silence or failed check on record. It was also seen not
+   to be suspect or to have had its try, and no suspect copy that's up was ahead of it. Keeping those
+   records, and that it has caught up with a recent mark, are only tested.
+6. **Backoff.** Each recorded crash adds one to its copy's count, which only staying up long enough or being
+   forgotten clears. Unless you force it, the winner was seen to have stayed up through its backoff. Telling
+   a crash from a clean exit is only tested.
+7. **The log.** An election's lines are logged before the promotion command starts, and the reason that's
+   chosen for a fit copy's loss is true. The cause that's given for an unfit one, the log's wording and
+   numbers, and that it has all of its lines, are only tested.
+8. **The mark.** Each saved mark is at least every position that was read in that turn. It only falls when
+   a forced promotion is confirmed, or when you force the leader. That a mark which rises does get saved is
    only tested.
-6. **Backoff.** Each recorded crash adds one to its copy's count. Only staying up long enough, or being
-   forgotten, clears that. The wait is `--backoff` after one crash, and doubles with each further one, up
-   to `--max-backoff`. Unless you force it, the winner has been up for that long.
-7. **The log.** An election's lines are added to the log before the promotion command starts. The reason
-   that's chosen for a fit copy's loss, such as `less caught up`, is true. A copy that's passed over as
-   unfit is unfit, but which cause is given, such as `not running`, is only tested.
-8. **Suspects.** Unless you ask, a healthy leader only steps down for a copy that was seen not to be
-   suspect, and only while no suspect copy that's up is ahead of that one. In an election that you haven't
-   steered, a suspect copy never beats a fit one at the same position that isn't suspect.
-9. **The mark.** Each saved mark is at least every position that was read in that turn. It only falls when
-   a forced promotion is confirmed, or when you force the leader itself. Forcing the leader sets it to the
-   furthest of the copies' positions, and only works while that leader is up.
-10. **Checks.** Unless you force it, a wrapper only promotes its worker if its latest recorded check
-    passed, or it has no check. A recorded failure ends a run of passes. It counts toward
-    `--check-failures`, unless it's in the grace and before any pass, and the worker is unhealthy once the
-    count reaches that limit. A recorded pass clears the count, and makes the worker healthy.
-11. **An unhealthy leader.** A leader is only stopped for its checks while its recorded results are
-    unhealthy, and another copy was seen to be up and to be passing or have no check.
-    - If you've asked for nothing, an unhealthy leader is told to leave exactly when another copy is fit
-      and the leader isn't owed one more check.
-    - It comes to be owed that check when it first records, in an unhealthy spell, that no other copy is
-      fit, and at no other time. It's never stopped for its checks while it's owed one. Telling which
-      failed check was the one more is only tested.
-12. **An unhealthy leader's worker ends first.** Rule 1's proofs cover this, since they hold however a
-    worker's run ends.
-13. **Forgetting leaves the others alone.** Only what this rests on is proved.
-    - `forget` starts no process, and signals none.
-    - It only moves the copy's folder away after finding its presence lock free, and saving a mark that's
-      at least every position that was read.
-    - It leaves the seat, the term and the settings as its turn found them, and makes no request. Taking
-      a copy out of the state changes no other copy's record.
-    - During a promotion, it only logs once the log has reached that promotion's term.
-14. **A refused `forget`** has logged nothing, and moved or removed no folder. Until its line is in the
-    log, it only saves what any turn would. A disk error isn't a refusal: that also exits with 1, but may
-    come after the line was logged or the folder was moved.
-15. **Unread messages.** The compiler checks that a wrapper uses none of the usual ways to print, which
-    wait for a reader. That the write which it uses instead never waits is only tested, with a full pipe.
-16. **A stop's timeout** is only tested, as is telling whether a signal came before the worker's end. The
-    scripts in slow/ try stops of over a minute on real processes, and `stet test --scripts` doesn't run
-    those, so run each in an empty folder with `PROGRAM` set.
+9. **Checks.** Unless you force it, a wrapper with a check only promotes its worker if the latest recorded
+   result is a pass. The counting of recorded failures, with the grace, is proved too. Running, judging,
+   recording and publishing checks, and restarting an unhealthy standby, are only tested.
+10. **An unhealthy leader** is only stopped for its checks while its recorded results are unhealthy, it isn't
+    owed one more check, and another copy was seen to be up and passing or to have no check. That it truly
+    records whether another copy is fit, and which check was the one more, is only tested.
+11. **Forgetting** starts and signals no process. It only moves a folder away after finding that copy's lock
+    free, and saving a mark that covers every position that was read. If it's refused, it has logged and
+    removed nothing. A disk error also exits with 1, but isn't a refusal, and may come after either. That it
+    removes just that copy, leaves the other workers running and can be run again is only tested.
+12. **Unread messages.** The compiler checks that a wrapper uses none of the usual ways to print, which
+    wait for a reader. That the write which it uses instead never waits is only tested.
+13. **A stop's timeout** is only tested, as is telling whether a signal came before the worker's end.
 
-## What's only tested
-Besides the gaps above:
-- That two copies are never active at once. This also rests on the kernel's `flock`, and on the
-  runtime's killing of a process tree. It's tried with real processes that are killed, frozen or leave
-  helpers behind. It assumes that workers keep descriptors 100 and 101 open, and that nobody makes a
-  new `leader.lock` while a worker lives. A wrapper checks four times a second that its lock files
-  haven't been removed, and stops its worker if they have.
-- That a worker isn't started again while anything from its last run lives. The proofs of rule 1 are
-  each about one run.
-- That processes take turns at the state, that a mark which rises is saved, and that saves are durable.
-- That `init` doesn't start the terms again after state.json is lost, or make `leader.lock` again.
-- Finding the log's last term, and that a state that's behind it fails the commands and stops no standby.
-- That running copies are put back in a restored state, and that an election waits for them, but not for
-  a second name of a copy's folder.
-- That a copy which has died is noticed, and that a hold-up of the whole group doesn't change who wins.
-- That each path names the right file, and that the promotion command is told the right term.
-- Parsing positions, testing a lock, measuring how long a copy has been up or has led, telling that a
-  wrapper is frozen, and telling a crash from a clean exit.
-- That a failed promotion ends the run, which gives the seat back.
-- What makes a copy suspect, and what clears that.
-- Running checks: their timing, their variables, telling a pass from a failure, and killing them.
-- That each result is recorded and shown to the other copies, and that a new worker starts with none.
-- That an unhealthy standby is started again, and the log's lines on a leader's health.
-- That a leader truly records whether another copy is fit.
-- That `forget` does take a stopped copy out, removes just its folder and can be run again if it's cut
-  short, and that the other workers carry on through it.
-- The settling time, and that a favorite has to have caught up with a recent mark.
-- The wording of the log, its numbers, and that it has a line for each copy and for a lowered mark.
-- That a failover does happen, and recovery from kills, power cuts and disk faults, which are
-  simulated at each step of a failover.
+### What all the proofs rely on
+These are only tested:
+- The saved settings and requests, and a wrapper's options, are what you typed. Only `--force` forces.
+- The worker that's promoted is the winning copy's, and each path names the right file.
+- Positions are parsed, locks are tested and times are measured correctly. No copy is wrongly taken to be
+  dead or frozen, and a second name for a folder holds up no election.
+- Processes take turns at the state, saves are durable, and a restored state is handled as described above.
+
+`stet prove --thorough` checks the proofs, and `stet test --thorough --scripts` runs the tests. Those in
+src/scenes/ run the whole program on a simulated machine, with a file for each rule, and the scripts in test/
+use real processes. Run those in slow/, which try stops of over a minute, by hand: each needs an empty
+folder, and the built program's full path in `PROGRAM`.
